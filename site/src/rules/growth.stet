@@ -1,0 +1,97 @@
+// How life spreads over the rock between one low tide and the next.
+import random { Rng }
+import ./grid { Spot, neighbors, patch_count }
+import ./patch { Owner, Patch }
+import ./season { Season }
+import ./species { Species, overgrows }
+
+// All of the rock, in the order of its spots.
+pub type Bed = List<Patch> where it.size == patch_count
+
+// The chance, in thousandths, that the tide brings a species to a patch that has room for it.
+table drift(species: Species, season: Season) -> Int {
+  :sea_lettuce    | :spring or :summer => 600
+  :sea_lettuce    | _                  => 300
+  :nori           | :autumn or :winter => 600
+  :nori           | _                  => 300
+  :acorn_barnacle | :spring            => 220
+  :acorn_barnacle | _                  => 120
+  :coralline      | _                  => 100
+  :sea_sac        | :winter            => 50
+  :sea_sac        | _                  => 130
+  :rockweed       | _                  => 90
+  :goose_barnacle | :winter            => 260
+  :goose_barnacle | _                  => 160
+  :sponge         | _                  => 140
+  :pink_anemone   | :summer            => 160
+  :pink_anemone   | _                  => 90
+  :green_anemone  | _                  => 160
+  :mussel         | _                  => 8
+}
+
+// Each neighbor of the same species adds this much to the chance. It's how mussels mostly spread,
+// so a wide clearing outlasts a lone gap.
+const creep = 16
+
+fn chance(species: Species, season: Season, around: [Species]) -> F64 {
+  F64(drift(species, season) + creep * around.count(other => other == species)) / 1000.0
+}
+
+// The ways in which a patch may change in one tide, if the star leaves it alone.
+pub spec fn may_follow(before: Patch, after: Patch) -> Bool {
+  after.height == before.height and match (before.species(), after.species()) {
+    (none, none) => true
+    (none, some(newcomer)) => newcomer.is_pioneer()
+    (some(owner), none) => owner != :mussel
+    (some(owner), some(next)) => next == owner or overgrows(next, owner)
+  }
+}
+
+// When several species arrive on one tide, the one that comes latest in the succession wins.
+fn next_patch(
+  patch: Patch,
+  is_shaded: Bool,
+  around: [Species],
+  season: Season,
+  edit dice: Rng,
+) -> Patch {
+  claim may_follow(patch, result)
+
+  arrivals = Species.all.filter(species => dice.chance(chance(species, season, around)))
+  winner = arrivals.last_where(species => patch.has_room_for(species, is_shaded))
+  Patch.held(patch.height, Owner { species: winner else return patch.aged(is_shaded) })
+}
+
+// The bed after one high tide. `shade` lists the patches that stones keep damp.
+pub fn grow(bed: Bed, shade: [Spot], season: Season, edit dice: Rng) -> Bed {
+  claim every spot: Spot { may_follow(bed[spot], result[spot]) }
+
+  var next = List<Patch>()
+  for spot in 0..patch_count {
+    around = neighbors(spot).filter_map(other => bed[other].species())
+    next.push(next_patch(bed[spot], shade.has(spot), around, season, edit dice))
+  }
+
+  next
+}
+
+// How many patches a species holds.
+pub fn cover(bed: [Patch], species: Species) -> Size {
+  bed.count(patch => patch.species() == species)
+}
+
+// The species that are attached to the rock, each listed once.
+pub fn residents(bed: [Patch]) -> List<Species> {
+  claim every species: Species {
+    result.has(species) == (any patch in bed { patch.species() == species })
+  }
+
+  claim every later in 0..result.size { not result[..later].has(result[later]) }
+
+  var found = List<Species>()
+  for patch in bed {
+    if patch.species() is some(species) and not found.has(species) { found.push(species) }
+  }
+
+  found
+}
