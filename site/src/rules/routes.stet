@@ -1,0 +1,125 @@
+// Finds the dampest way across the rock to every patch.
+import ./grid { Spot, neighbors, patch_count, touches }
+
+// What the star loses on each patch, in the order of the spots.
+pub type Dryness = List<Size> where it.size == patch_count
+
+// A walk begins at one of `starts`, and goes from each patch to one that touches it.
+pub spec fn is_walk(steps: [Spot], starts: [Spot], end: Spot) -> Bool {
+  steps.size > 0
+    and starts.has(steps[0])
+    and steps[steps.size - 1] == end
+    and (every i in 1..steps.size { touches(steps[i - 1], steps[i]) })
+}
+
+pub spec fn drying(steps: [Spot], dryness: Dryness) -> Int { steps.sum(spot => dryness[spot]) }
+
+pub data Route { steps: List<Spot>, cost: Int }
+
+// The best route that's known to each spot.
+pub type Routes = List<Route?> where it.size == patch_count
+
+pub spec fn are_real(routes: Routes, starts: [Spot], dryness: Dryness) -> Bool {
+  every spot: Spot {
+    if routes[spot] is some(route) {
+      is_walk(route.steps, starts, spot) and route.cost == drying(route.steps, dryness)
+    }
+  }
+}
+
+pub spec fn costs_at_most(route: Route?, limit: Int) -> Bool {
+  route is some(found) and found.cost <= limit
+}
+
+spec fn has_starts(routes: Routes, starts: [Spot], dryness: Dryness) -> Bool {
+  every start in starts { costs_at_most(routes[start], dryness[start]) }
+}
+
+spec fn has_no_shortcut(routes: Routes, from: Spot, dryness: Dryness) -> Bool {
+  every to: Spot {
+    if touches(from, to) and routes[from] is some(route) {
+      costs_at_most(routes[to], route.cost + dryness[to])
+    }
+  }
+}
+
+// No route can be bettered by a step from a neighbor. `no_walk_is_cheaper` shows that this is
+// enough.
+pub spec fn are_settled(routes: Routes, starts: [Spot], dryness: Dryness) -> Bool {
+  has_starts(routes, starts, dryness)
+    and (every from: Spot { has_no_shortcut(routes, from, dryness) })
+}
+
+pub proof fn no_walk_is_cheaper(
+  routes: Routes,
+  starts: [Spot],
+  dryness: Dryness,
+  steps: [Spot],
+  end: Spot,
+) {
+  require are_settled(routes, starts, dryness) and is_walk(steps, starts, end)
+  claim costs_at_most(routes[end], drying(steps, dryness))
+
+  if steps.size > 1 {
+    no_walk_is_cheaper(routes, starts, dryness, steps[..steps.size - 1], steps[steps.size - 2])
+  }
+}
+
+// Sweeps the rock until no route gets any better, as in the Bellman-Ford algorithm.
+pub fn cheapest_routes(starts: [Spot], dryness: Dryness) -> Routes {
+  claim are_real(result, starts, dryness) and are_settled(result, starts, dryness)
+
+  var routes: Routes = List.filled_by(patch_count, spot => {
+    if starts.has(spot) { some(Route { steps: [spot], cost: dryness[spot] }) } else { none }
+  })
+
+  loop {
+    invariant are_real(routes, starts, dryness) and has_starts(routes, starts, dryness)
+
+    spec before = routes
+
+    var has_improved = false
+    for from in 0..patch_count {
+      invariant are_real(routes, starts, dryness) and has_starts(routes, starts, dryness)
+      invariant has_improved or routes == before
+      invariant has_improved or (every done in 0..from { has_no_shortcut(before, done, dryness) })
+
+      if step_from(edit routes, from, starts, dryness) { has_improved = true }
+    }
+
+    if not has_improved { return routes }
+  }
+}
+
+// Tries going on from one spot to each of its neighbors. Returns whether that bettered a route.
+fn step_from(edit routes: Routes, from: Spot, starts: [Spot], dryness: Dryness) -> Bool {
+  proved require are_real(routes, starts, dryness) and has_starts(routes, starts, dryness)
+  claim are_real(routes, starts, dryness) and has_starts(routes, starts, dryness)
+  claim result or (routes == old routes and has_no_shortcut(routes, from, dryness))
+
+  route = copy routes[from] else return false
+  var has_improved = false
+  around = neighbors(from)
+  for done, to in around {
+    invariant are_real(routes, starts, dryness) and has_starts(routes, starts, dryness)
+    invariant has_improved or routes == old routes
+    invariant every other in around[..done] {
+      costs_at_most(routes[other], route.cost + dryness[other])
+    }
+
+    cost = route.cost + dryness[to]
+    if is_better(cost, route.steps.size + 1, routes[to]) {
+      routes[to] = Route { steps: route.steps + [to], cost }
+      has_improved = true
+    }
+  }
+
+  has_improved
+}
+
+// Water costs nothing, so the number of steps breaks a tie, or the star would wander about the
+// pool.
+fn is_better(cost: Int, step_count: Int, known: Route?) -> Bool {
+  route = known else return true
+  cost < route.cost or (cost == route.cost and step_count < route.steps.size)
+}
