@@ -31,7 +31,7 @@ table drift(species: Species, season: Season) -> Int {
 
 // Each neighbor of the same species adds this much to the chance. It's how mussels mostly spread,
 // so a wide clearing outlasts a lone gap.
-const creep = 16
+const creep = 20
 
 fn chance(species: Species, season: Season, around: [Species]) -> F64 {
   F64(drift(species, season) + creep * around.count(other => other == species)) / 1000.0

@@ -5,10 +5,10 @@ pub const tides_a_year = 4 * tides_a_season
 
 // `moisture` is how much drying the star can bear in one low tide.
 pub table Season | label: Str | moisture: Int {
-  spring         | "Spring"   | 10
-  summer         | "Summer"   | 8
-  autumn         | "Autumn"   | 10
-  winter         | "Winter"   | 12
+  spring         | "Spring"   | 12
+  summer         | "Summer"   | 10
+  autumn         | "Autumn"   | 12
+  winter         | "Winter"   | 13
 }
 
 pub fn season_of(tide: Size) -> Season { Season.all[tide % tides_a_year / tides_a_season] }

@@ -5,8 +5,8 @@ import json { Json }
 pub table Height | label: Str     | dryness: Size {
   pool           | "pool"         | 0
   low            | "low shore"    | 2
-  middle         | "middle shore" | 4
-  high           | "high shore"   | 5
+  middle         | "middle shore" | 5
+  high           | "high shore"   | 6
 }
 
 pub Height is Json

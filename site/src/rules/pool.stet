@@ -1,0 +1,97 @@
+// A whole pool, and the three things that happen to it: a stone is shifted, the star forages, and
+// the tide comes in.
+import json { Json }
+import random
+import ./grid { Spot }
+import ./growth { Bed, grow, may_follow, residents }
+import ./patch { Patch }
+import ./season { Season, season_of }
+import ./shore { deep_end, first_bed }
+import ./star { Outlook, Trip, best_trip, is_as_good, is_safe, outlook, worth }
+import ./stones { Ground, Stone, Stones, ground_at }
+
+pub type Pool {
+  pub readonly seed: Int,
+  pub readonly tide: Size = 0,
+  pub readonly bed: Bed,
+  // The same rock, under the same stones and the same tides, had there never been a star.
+  pub readonly starless: Bed,
+  pub readonly stones: Stones,
+  pub readonly star: Spot,
+}
+  // The star is never left out in the open.
+  claim ground_at(@bed, @stones, @star).is_resting_place()
+  claim @bed[deep_end].height == :pool
+
+pub Pool is Json
+
+pub fn Pool.new(seed: Int) -> Pool {
+  bed = first_bed(seed)
+  Pool { seed, bed, starless: bed, stones: Stones(), star: deep_end }
+}
+
+pub fn Pool.season(self) -> Season { season_of(@tide) }
+
+pub fn Pool.ground(self, spot: Spot) -> Ground { ground_at(@bed, @stones, spot) }
+
+pub fn Pool.outlook(self) -> Outlook { outlook(@bed, @stones, @star, @season().moisture) }
+
+// The trip that the star will make at this low tide, if the stones stay as they are.
+pub fn Pool.plan(self) -> Trip? { best_trip(@bed, @outlook()) }
+
+// The star is alive in the pool too, so it counts.
+pub fn Pool.species_count(self) -> Int { residents(@bed).size + 1 }
+
+pub fn Pool.starless_count(self) -> Int { residents(@starless).size }
+
+// Returns false if another stone is there. If the star's nook is opened, it drops into the water.
+pub fn Pool.shift_stone(edit self, stone: Stone, place: Spot) -> Bool {
+  claim result == not (old @stones).places.has(place)
+  claim if result { @stones.places[stone] == place }
+  claim identical(self, Pool { ..old self, stones: @stones, star: @star })
+  claim @star == if @ground(old @star).is_resting_place() { old @star } else { deep_end }
+
+  has_moved = @stones.shift(stone, place)
+  if not ground_at(@bed, @stones, @star).is_resting_place() { @star = deep_end }
+  has_moved
+}
+
+// The star eats its meal down to bare rock, and goes to rest. Returns the trip that it made.
+pub fn Pool.forage(edit self) -> Trip? {
+  spec before = old self
+  claim if result is some(trip) {
+    is_safe(trip, before.outlook()) and worth(before.bed[trip.meal]) > 0 and @star == trip.back[0]
+  }
+
+  claim every other: Trip {
+    if is_safe(other, before.outlook()) and worth(before.bed[other.meal]) > 0 {
+      result is some(trip) and is_as_good(trip, other, before.bed)
+    }
+  }
+
+  claim if result is none { identical(self, before) }
+  claim every spot: Spot {
+    @bed[spot]
+      == if result?.meal == spot { Patch.bare(before.bed[spot].height) } else { before.bed[spot] }
+  }
+
+  trip = try @plan()
+  @bed[trip.meal] = Patch.bare(@bed[trip.meal].height)
+  @star = trip.back[0]
+  trip
+}
+
+// The sea covers the rock, and brings its newcomers.
+pub fn Pool.flood(edit self) {
+  claim @tide == old @tide + 1 and @star == old @star and @stones == old @stones
+  claim every spot: Spot {
+    may_follow((old @bed)[spot], @bed[spot]) and may_follow((old @starless)[spot], @starless[spot])
+  }
+
+  // Both beds get the same luck, so that the star is the only difference between them.
+  var dice = random.stream(@seed, @tide), same_dice = random.stream(@seed, @tide)
+  season = season_of(@tide)
+  @bed = grow(@bed, @stones.shade(), season, edit dice)
+  @starless = grow(@starless, @stones.shade(), season, edit same_dice)
+  @tide += 1
+}

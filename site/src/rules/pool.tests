@@ -1,0 +1,60 @@
+import ./grid { patch_count, spots }
+import ./growth { cover }
+import ./species { Height, Species }
+
+type Step = shift(Stone, Spot) | pass_tide
+
+fn pass_tides(edit pool: Pool, count: Int) {
+  for _ in 0..count {
+    _ = pool.forage()
+    pool.flood()
+  }
+}
+
+test "every pool has the same amount of rock at each height" (seed: Int) {
+  bed = Pool(seed).bed
+  expect Height.all.map(height => bed.count(patch => patch.height == height)) == [12, 24, 38, 43]
+}
+
+test "the count is the star, and each species that holds a patch" (seed: u8, steps: List<Step>) {
+  var pool = Pool(seed)
+  for step in steps {
+    match step {
+      :shift(stone, place) => _ = pool.shift_stone(stone, place)
+      :pass_tide => pass_tides(edit pool, 1)
+    }
+
+    expect pool.species_count() == 1 + Species.all.count(species => cover(pool.bed, species) > 0)
+  }
+}
+
+test "a pool reads back as it was saved" (seed: Int) {
+  var pool = Pool(seed)
+  pass_tides(edit pool, 3)
+  expect json.try_decode<Pool>(json.encode(pool)) == pool
+}
+
+test "a saved pool whose star is out in the open isn't read" {
+  saved = json.encode(Pool(1))
+  expect saved.contains(`"star":71`)
+  expect json.try_decode<Pool>(saved.replace(`"star":71`, `"star":0`)) is none
+}
+
+test "opening the star's nook drops it into the water" {
+  var pool = Pool(1)
+  _ = pool.shift_stone(1, 15)
+  pool.star = 28
+  _ = pool.shift_stone(2, 100)
+  expect pool.star == 28
+  _ = pool.shift_stone(1, 16)
+  expect pool.star == deep_end
+}
+
+test "the star keeps room for others, and without it the mussels take over" {
+  for seed in 1..=5 {
+    var pool = Pool(seed)
+    pass_tides(edit pool, 96)
+    expect cover(pool.starless, :mussel) == patch_count and pool.starless_count() == 1
+    expect pool.species_count() >= 5
+  }
+}
