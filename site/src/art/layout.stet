@@ -1,0 +1,96 @@
+// Where things are in the picture of the pool, which is scaled to fit the screen.
+import ../rules/grid { Spot, across, row_of, spots }
+
+pub const width = 1120.0
+pub const height = 810.0
+pub const horizon = 84.0
+
+// Above this line there's only sea and sky.
+pub const skyline = 136.0
+
+pub data Point { x: F64, y: F64 }
+
+pub fn Point.distance_to(self, other: Point) -> F64 { (@x - other.x).hypot(@y - other.y) }
+
+pub fn Point.toward(self, other: Point, share: F64) -> Point {
+  Point { x: @x + (other.x - @x) * share, y: @y + (other.y - @y) * share }
+}
+
+// The middles and corners of the patches all lie on one lattice. A patch is two steps wide, and
+// four from its top corner to its bottom one.
+pub data Node { across: Int, down: Int }
+
+pub fn corners(spot: Spot) -> List<Node> {
+  [(0, -2), (1, -1), (1, 1), (0, 2), (-1, 1), (-1, -1)].map(((right, down)) => {
+    Node { across: across(spot) + right, down: 3 * row_of(spot) + down }
+  })
+}
+
+// Each node is nudged by an amount of its own, so that the rock doesn't look tiled.
+pub fn Node.point(self) -> Point {
+  x = F64(@across)
+  y = F64(@down)
+  Point {
+    x: 60.0 + 40.0 * x + 5.0 * (x * 12.9 + y * 78.2).sin(),
+    y: 192.0 + 22.6 * y + 5.0 * (x * 39.3 + y * 11.1).sin(),
+  }
+}
+
+pub fn middle(spot: Spot) -> Point {
+  Node { across: across(spot), down: 3 * row_of(spot) }.point()
+}
+
+pub fn stone_point(place: Spot) -> Point { corners(place)[3].point() }
+
+// It's none in the sky, and outside the picture.
+pub fn patch_at(point: Point) -> Spot? {
+  if not is_on_rock(point) { return none }
+  spots.min_by(spot => middle(spot).distance_to(point))
+}
+
+pub fn stone_place_at(point: Point) -> Spot? {
+  if not is_on_rock(point) { return none }
+  spots.min_by(place => stone_point(place).distance_to(point))
+}
+
+fn is_on_rock(point: Point) -> Bool { 0.0 <= point.x <= width and skyline <= point.y <= height }
+
+// The edge of an area, as a closed loop for each of its parts and holes.
+pub type Outline = List<List<Point>>
+
+pub fn outline(area: [Spot]) -> Outline {
+  var sides = Set<(Node, Node)>()
+  for spot in area {
+    around = corners(spot)
+    for i in 0..6 { sides.add((around[i], around[(i + 1) % 6])) }
+  }
+
+  // Two patches run along the side that they share in opposite directions.
+  var next = Map<Node, Node>()
+  for (from, to) in sides {
+    if not sides.has((to, from)) { next[from] = to }
+  }
+
+  var loops = Outline()
+  for start in next.keys() {
+    var points = List<Point>(), node = copy start
+    while next.swap_remove(node) is some(following) {
+      points.push(node.point())
+      node = following
+    }
+
+    if not points.is_empty() { loops.push(points) }
+  }
+
+  loops
+}
+
+// Irons out the zigzag of the patches' sides.
+pub fn smoothed(loops: Outline) -> Outline {
+  loops.map(points => {
+    count = points.size
+    List.filled_by(count, i => {
+      points[i].toward(points[(i + 1) % count].toward(points[(i + count - 1) % count], 0.5), 0.4)
+    })
+  })
+}
