@@ -1,20 +1,17 @@
 import browser
 import ./art/layout { height, width }
-import ./art/brush { fitted_pen, sheet }
-import ./art/rock
-import ./art/sky
+import ./art/brush { fitted_pen }
+import ./art/scene { Painter }
 import ./rules/pool { Pool }
 
 var pool = Pool(2)
 
 fn animate(canvas: HTMLCanvasElement) {
-  bare_rock = sheet(width, height, 2.0, pen => rock.draw_rock(pen, @pool.bed))
+  var painter = Painter(@pool.bed)
   loop {
     seconds = (await Window.next_frame()) / 1000.0
     pen = fitted_pen(canvas, width, height) else return
-    sky.draw_sky(pen, @pool.season(), seconds)
-    pen.draw_image(bare_rock, 0, 0, width, height)
-    rock.draw_water(pen, rock.contour(@pool.bed, :pool), seconds)
+    painter.paint(pen, @pool, seconds)
   }
 }
 

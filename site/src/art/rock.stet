@@ -5,19 +5,23 @@ import ../rules/grid { spots }
 import ../rules/growth { Bed }
 import ../rules/species { Height }
 import ./layout { Outline, Point, height, outline, skyline, smoothed, width }
-import ./brush { Pen, between, disc, downward, fill, rounded, stroke }
+import ./brush { Pen, between, blob, disc, downward, fill, placed, rounded, stroke }
 
 // The colors of a ledge's floor, and of the wall that leads down to it.
 table ledge_colors(level: Height) -> (Str, Str) {
-  :high   => ("#cdbfa3", "#e3d8bf")
-  :middle => ("#a39681", "#6f6354")
-  :low    => ("#76776c", "#4a4a44")
-  :pool   => ("#4f8a86", "#27474b")
+  :high   => ("#bfb6a6", "#ddd5c4")
+  :middle => ("#988f80", "#5f574c")
+  :low    => ("#6c7068", "#3f423f")
+  :pool   => ("#3f8288", "#1f4149")
 }
 
-// The edge of all the rock that's no higher than `level`.
+// The edge of all the rock that's no higher than `level`. A ledge that reaches the bottom row runs
+// on out of the picture.
 pub fn contour(bed: Bed, level: Height) -> Outline {
-  smoothed(outline(spots.filter(spot => Int(bed[spot].height) <= Int(level))))
+  edge = outline(spots.filter(spot => Int(bed[spot].height) <= Int(level)))
+  smoothed(edge.map(points => points.map(point => {
+    if point.y > height - 62.0 { Point { x: point.x, y: height + 50.0 } } else { point }
+  })))
 }
 
 pub fn draw_rock(pen: Pen, bed: Bed) {
@@ -31,6 +35,7 @@ pub fn draw_rock(pen: Pen, bed: Bed) {
 
   pen.save()
   pen.clip(rock)
+  draw_mottling(pen, edit dice)
   draw_grain(pen, edit dice)
   pen.restore()
 }
@@ -56,6 +61,15 @@ fn draw_ledge(pen: Pen, rim: Path2D, level: Height) {
   fill(pen, rim, floor)
   stroke(pen, rim, "rgb(20 20 20 / 0.1)", 8.0)
   pen.restore()
+}
+
+fn draw_mottling(pen: Pen, edit dice: Rng) {
+  for i in 0..260 {
+    at = Point { x: between(edit dice, 0.0, width), y: between(edit dice, skyline, height) }
+    color = if i % 2 == 0 { "rgb(40 40 50 / 0.07)" } else { "rgb(255 245 225 / 0.08)" }
+    stain = blob(between(edit dice, 18.0, 64.0), 9, 0.55, edit dice)
+    placed(pen, at, () => fill(pen, stain, color))
+  }
 }
 
 fn draw_grain(pen: Pen, edit dice: Rng) {
@@ -85,7 +99,7 @@ pub fn draw_water(pen: Pen, edge: Outline, seconds: F64) {
   surface = rounded(edge)
   pen.save()
   pen.clip(surface)
-  pen.fill_style = downward(pen, 400.0, 680.0, ["rgb(30 170 190 / 0.4)", "rgb(110 230 220 / 0.34)"])
+  pen.fill_style = downward(pen, 400.0, 680.0, ["rgb(30 170 190 / 0.3)", "rgb(110 230 220 / 0.24)"])
   pen.fill(surface)
   for band in 0..16 {
     stroke(pen, ripple(F64(band), seconds), "rgb(225 255 250 / 0.2)", 2.0)
