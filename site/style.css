@@ -1,5 +1,101 @@
 @import "stet/look";
 
-/* The build works out the page's colors from this one. `stet doc PAGE-PARTS.look` has the other settings, and the classes. */
-@palette { color: #2a5bd7 }
-#pool { width: 1120px; aspect-ratio: 1120 / 810; }
+@palette { color: #0f7482; gray: warm }
+
+:root {
+  --radius: 10px;
+  --font-heading: "Iowan Old Style", "Palatino Linotype", Palatino, Georgia, serif;
+  --paper: light-dark(#f4efe4, #101a21);
+  --sheet: light-dark(#fffcf5, #18252e);
+  --rule: light-dark(#ded5c2, #2b3c47);
+  --star: light-dark(#b9480f, #ffa04d);
+  --water: light-dark(#1a97b3, #5ccbe3);
+}
+
+body { background: var(--paper); }
+
+h1, h2, h3 { font-family: var(--font-heading); letter-spacing: 0; }
+
+/* The page is as wide as it can be while the whole pool and its buttons fit in the window. */
+.page {
+  max-width: max(62rem, calc((100dvh - 9.5rem) * 1120 / 810 + 24rem));
+  margin: 0 auto;
+  padding: 0 1rem 3rem;
+}
+
+.masthead {
+  display: flex;
+  flex-wrap: wrap;
+  align-items: center;
+  gap: 0.25rem 1.25rem;
+  min-height: 3.75rem;
+}
+
+.masthead h1 { margin: 0; font-size: 1.5rem; }
+.date { margin: 0; display: flex; gap: 0.6rem; }
+.date span { color: var(--muted-foreground); }
+
+main {
+  display: grid;
+  grid-template-columns: minmax(0, 1fr) 21rem;
+  gap: 1rem;
+}
+
+aside { display: flex; flex-direction: column; gap: 0.75rem; }
+
+.panel, .stage {
+  background: var(--sheet);
+  border: 1px solid var(--rule);
+  border-radius: 14px;
+}
+
+.panel { padding: 0.8rem 1rem; }
+.panel h2 { margin: 0; font-size: 1.1rem; }
+
+/* The pool */
+
+.stage { align-self: start; overflow: hidden; }
+
+#pool {
+  display: block;
+  width: 100%;
+  aspect-ratio: 1120 / 810;
+  touch-action: none;
+  outline-offset: -3px;
+}
+
+.controls {
+  display: flex;
+  align-items: center;
+  justify-content: end;
+  gap: 0.5rem;
+  min-height: 4.25rem;
+  padding: 0.5rem 0.9rem;
+}
+
+.controls button { flex: none; }
+.tide { min-width: 9.2rem; }
+
+/* The forecast keeps its height while its words change, so that nothing jumps. */
+
+.forecast { min-height: 8.9rem; }
+.plan { margin: 0.25rem 0 0.5rem; }
+.cost { font-size: 0.85rem; }
+.drops { display: flex; gap: 0.4rem; margin: 0 0.1rem 0.4rem; }
+
+.drops i {
+  width: 0.8rem;
+  height: 0.8rem;
+  border: 1.5px solid var(--water);
+  border-radius: 0 50% 50%;
+  background: var(--water);
+  rotate: 45deg;
+  transition: background 0.2s, border-color 0.2s;
+}
+
+.drops .spent { border-color: var(--star); background: transparent; }
+
+@media (max-width: 56rem) {
+  .page { padding-inline: 0.5rem; }
+  main { grid-template-columns: minmax(0, 1fr); }
+}

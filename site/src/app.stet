@@ -1,23 +1,26 @@
-import browser
-import ./art/layout { height, width }
-import ./art/brush { fitted_pen }
-import ./art/scene { Painter }
-import ./rules/pool { Pool }
-
-var pool = Pool(2)
-
-fn animate(canvas: HTMLCanvasElement) {
-  var painter = Painter(@pool.bed)
-  loop {
-    seconds = (await Window.next_frame()) / 1000.0
-    pen = fitted_pen(canvas, width, height) else return
-    painter.paint(pen, @pool, seconds)
-  }
-}
+import ./state/visit
+import ./views/forecast { Forecast }
+import ./views/stage { Stage }
+import ./views/words
 
 view Page() {
-  <main>
+  <div class="page">
+    <Masthead/>
+    <main>
+      <Stage/>
+      <aside>
+        <Forecast/>
+      </aside>
+    </main>
+  </div>
+}
+
+view Masthead() {
+  <header class="masthead">
     <h1>"One Star in the Pool"</h1>
-    <canvas id="pool" role="img" aria-label="The pool" on.mount={await animate(element)}></canvas>
-  </main>
+    <p class="date">
+      <strong>{words.season_and_year(visit.shown.tide)}</strong>
+      <span>{words.tide_number(visit.shown.tide)}</span>
+    </p>
+  </header>
 }

@@ -1,11 +1,65 @@
-import test_tabs { css, open_tab, wait }
+// The first pool is always the same. Its star is on spot 71, and its first meal is on spot 44.
+import test_tabs { css, wait }
+import ./art/layout { Point, middle }
+import ./helpers { color_at, date, is_orange, open_pool, pass_season, pass_tide }
 
-test "the pool is drawn as water below dry rock, with the star in it" with test_tabs {
-  tab = open_tab("/")
-  wait(100ms)
-  water = tab.color_at(css("#pool"), 540.0, 470.0)
-  rock = tab.color_at(css("#pool"), 10.0, 200.0)
+with test_tabs
+
+test "the pool is drawn as water below dry rock, with the star in it" {
+  tab = open_pool()
+  water = color_at(tab, Point { x: 605.0, y: 487.0 })
+  rock = color_at(tab, Point { x: 10.0, y: 200.0 })
   expect water.b > water.r + 40 and rock.r > rock.b
-  star = tab.color_at(css("#pool"), 580.0, 526.0)
-  expect star.r > 230 and star.r > star.b
+  expect is_orange(color_at(tab, middle(71)))
+}
+
+test "the forecast gives the meal and its cost" {
+  tab = open_pool()
+  expect tab.texts(css(".forecast p")) == [
+    "It will eat grown mussels on the low shore, and rest in the water.",
+    "The trip takes 4 of its 12 drops of moisture.",
+  ]
+  expect tab.count(css(".drops i")) == 12 and tab.count(css(".drops .spent")) == 4
+}
+
+test "the star goes to its meal and back, and then the tide turns" {
+  tab = open_pool()
+  tab.click("Next low tide")
+  wait(1200ms)
+  expect is_orange(color_at(tab, middle(44))) and not is_orange(color_at(tab, middle(71)))
+  expect date(tab) == "Spring, year 1. Low tide 1 of 6"
+
+  wait(4s)
+  expect is_orange(color_at(tab, middle(57))) and not is_orange(color_at(tab, middle(44)))
+  expect date(tab) == "Spring, year 1. Low tide 2 of 6" and tab.is_visible("Next low tide")
+}
+
+test "a double click passes one tide" {
+  tab = open_pool()
+  tab.double_click(css(".tide"))
+  expect date(tab) == "Spring, year 1. Low tide 2 of 6"
+}
+
+test "Next season stops at the season's first tide, when the star has less moisture" {
+  tab = open_pool()
+  pass_tide(tab)
+  pass_season(tab)
+  expect date(tab) == "Summer, year 1. Low tide 1 of 6" and tab.count(css(".drops i")) == 10
+  for _ in 0..3 { pass_season(tab) }
+  expect date(tab) == "Spring, year 2. Low tide 1 of 6"
+}
+
+test "a season plays to its end by itself" {
+  tab = open_pool()
+  tab.click("Next season")
+  expect tab.is_disabled("Next season")
+  expect test_tabs.becomes_true(20s, () => tab.is_visible("Next low tide"))
+  expect date(tab) == "Summer, year 1. Low tide 1 of 6"
+}
+
+test "someone who asks for less motion gets the next tide at once" {
+  tab = open_pool()
+  tab.set_reduced_motion(true)
+  tab.click("Next low tide")
+  expect date(tab) == "Spring, year 1. Low tide 2 of 6" and not tab.is_visible("Skip ahead")
 }

@@ -3,7 +3,7 @@ import browser
 import random { Rng }
 import ../rules/patch { Stage }
 import ../rules/species { Species }
-import ./brush { Pen, between, blob, fill, placed, polar, sheet }
+import ./brush { Pen, between, placed, polar, sheet }
 import ./layout { Point }
 import ./shells
 import ./weeds
@@ -63,10 +63,12 @@ fn scatter(count: Int, radius: F64, edit dice: Rng) -> List<Point> {
 }
 
 // Mussels lie on a dark mat of their own threads, which joins neighbors into one bed.
-fn draw_threads(pen: Pen, share: F64, edit dice: Rng) {
-  for radius in [56.0, 48.0] {
-    fill(pen, blob(radius * (0.5 + share / 2.0), 11, 0.2, edit dice), "rgb(18 24 44 / 0.2)")
-  }
+fn draw_threads(pen: Pen, share: F64) {
+  mat = pen.create_radial_gradient(0, 0, 14, 0, 0, 22.0 + 32.0 * share)
+  mat.add_color_stop(0, "rgb(18 24 44 / 0.5)")
+  mat.add_color_stop(1, "rgb(18 24 44 / 0)")
+  pen.fill_style = mat
+  pen.fill_rect(-clump_size / 2.0, -clump_size / 2.0, clump_size, clump_size)
 }
 
 // Each `variety` gives another arrangement.
@@ -75,7 +77,7 @@ pub fn draw_clump(pen: Pen, species: Species, stage: Stage, variety: Int) {
   form = habit(species)
   share = growth(stage)
   count = (F64(form.count) * share).ceil().to_int_clamped(1, 99)
-  if species == :mussel { draw_threads(pen, share, edit dice) }
+  if species == :mussel { draw_threads(pen, share) }
   for point in scatter(count, 14.0 + 19.0 * share, edit dice) {
     size = form.size * share * between(edit dice, 0.88, 1.1)
     placed(pen, point, () => draw_one(pen, species, edit dice), size: size)

@@ -9,9 +9,9 @@ import ./brush { Pen, between, blob, disc, downward, fill, placed, rounded, stro
 
 // The colors of a ledge's floor, and of the wall that leads down to it.
 table ledge_colors(level: Height) -> (Str, Str) {
-  :high   => ("#bfb6a6", "#ddd5c4")
-  :middle => ("#988f80", "#5f574c")
-  :low    => ("#6c7068", "#3f423f")
+  :high   => ("#d0c6b2", "#e8e0ce")
+  :middle => ("#ab9a82", "#6b5a47")
+  :low    => ("#7d887c", "#434d46")
   :pool   => ("#3f8288", "#1f4149")
 }
 
@@ -19,9 +19,12 @@ table ledge_colors(level: Height) -> (Str, Str) {
 // on out of the picture.
 pub fn contour(bed: Bed, level: Height) -> Outline {
   edge = outline(spots.filter(spot => Int(bed[spot].height) <= Int(level)))
-  smoothed(edge.map(points => points.map(point => {
-    if point.y > height - 62.0 { Point { x: point.x, y: height + 50.0 } } else { point }
-  })))
+  smoothed(edge.map(points => points.map(run_on)))
+}
+
+fn run_on(point: Point) -> Point {
+  if point.y < height - 62.0 { return point }
+  Point { x: point.x + (width / 2.0 - point.x) * 0.2, y: height + 50.0 }
 }
 
 pub fn draw_rock(pen: Pen, bed: Bed) {
@@ -119,4 +122,25 @@ fn ripple(band: F64, seconds: F64) -> Path2D {
   }
 
   path
+}
+
+// The sea comes up from the bottom of the picture. `level` is from 0 to 1.
+pub fn draw_flood(pen: Pen, level: F64, seconds: F64) {
+  for wave in [0.0, 1.0, 2.0] {
+    top = (height + 30.0) * (1.0 - level) + 96.0 * level + wave * 46.0 * (1.1 - level)
+    crest = Path2D("M-20 {height + 60.0}")
+    for step in 0..=58 {
+      x = F64(step) * 20.0 - 20.0
+      crest.line_to(
+        x,
+        top
+          + 9.0 * (x / 70.0 + seconds * 3.0 + wave * 2.0).sin()
+          + 4.0 * (x / 27.0 - seconds * 2.0).sin(),
+      )
+    }
+
+    crest.line_to(width + 20.0, height + 60.0)
+    fill(pen, crest, "rgb(36 142 165 / 0.4)")
+    stroke(pen, crest, "rgb(255 255 255 / {0.8 - wave * 0.28})", 7.0 - wave * 2.0)
+  }
 }

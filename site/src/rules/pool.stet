@@ -7,7 +7,7 @@ import ./growth { Bed, grow, may_follow, residents }
 import ./patch { Patch }
 import ./season { Season, season_of }
 import ./shore { deep_end, first_bed }
-import ./star { Outlook, Trip, best_trip, is_as_good, is_safe, outlook, worth }
+import ./star { Outlook, Trip, best_trip, cheapest_trips, is_as_good, is_safe, outlook, worth }
 import ./stones { Ground, Stone, Stones, ground_at }
 
 pub type Pool {
@@ -38,6 +38,11 @@ pub fn Pool.outlook(self) -> Outlook { outlook(@bed, @stones, @star, @season().m
 
 // The trip that the star will make at this low tide, if the stones stay as they are.
 pub fn Pool.plan(self) -> Trip? { best_trip(@bed, @outlook()) }
+
+// The patches that the star could get to and return from.
+pub fn Pool.reach(self) -> List<Spot> {
+  cheapest_trips(@outlook()).filter(trip => trip.cost <= @season().moisture).map(trip => trip.meal)
+}
 
 // The star is alive in the pool too, so it counts.
 pub fn Pool.species_count(self) -> Int { residents(@bed).size + 1 }

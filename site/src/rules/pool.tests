@@ -53,7 +53,9 @@ test "opening the star's nook drops it into the water" {
 test "the star keeps room for others, and without it the mussels take over" {
   for seed in 1..=5 {
     var pool = Pool(seed)
-    pass_tides(edit pool, 96)
+
+    // The last corner falls by chance, and can hold out for several years.
+    pass_tides(edit pool, 192)
     expect cover(pool.starless, :mussel) == patch_count and pool.starless_count() == 1
     expect pool.species_count() >= 5
   }

@@ -3,7 +3,7 @@ import math { tau }
 import random { Rng }
 import ./grid { Spot, across, patch_count, row_of, spots }
 import ./growth { Bed }
-import ./patch { Owner, Patch }
+import ./patch { Age, Owner, Patch }
 import ./species { Height, Species }
 
 // The deepest patch, which is under water in every pool.
@@ -28,19 +28,30 @@ fn distance_from_deep_end(spot: Spot, lobes: Lobes) -> F64 {
     * (1.0 + 0.16 * (2.0 * angle + lobes.first).sin() + 0.16 * (3.0 * angle + lobes.second).sin())
 }
 
-// Mussels have most of the rock already, and only the commonest of the others are holding on.
+// Mussels have most of the rock already, and only the commonest of the others are holding on. The
+// star has been cropping those near the water, so the old ones are the player's to lead it to.
+table first_mussels(height: Height) -> (F64, Age) {
+  :pool => (0.25, 0)
+  :low  => (0.75, 4)
+  else  => (0.8, 24)
+}
+
 fn first_patch(height: Height, edit dice: Rng) -> Patch {
   claim result.height == height
 
-  species = if dice.chance(0.76) { Species.mussel } else { holdout(height, dice.chance(0.5)) }
-  Patch.held(height, Owner { species, age: dice.below(if species == :mussel { 20 } else { 8 }) })
+  (share, greatest_age) = first_mussels(height)
+  if dice.chance(share) {
+    return Patch.held(height, Owner { species: :mussel, age: dice.below(greatest_age + 1) })
+  }
+
+  Patch.held(height, Owner { species: holdout(height, dice.chance(0.5)), age: dice.below(8) })
 }
 
 table holdout(height: Height, is_weed: Bool) -> Species {
-  :pool           | _     => :coralline
-  :low or :middle | true  => :sea_lettuce
-  :high           | true  => :rockweed
-  _               | false => :acorn_barnacle
+  :pool                    | false => :coralline
+  :pool or :low or :middle | true  => :sea_lettuce
+  :high                    | true  => :rockweed
+  _                        | false => :acorn_barnacle
 }
 
 pub fn first_bed(seed: Int) -> Bed {

@@ -1,0 +1,60 @@
+// What's drawn over the rock to explain it: the damp, the star's reach and its route.
+import browser
+import math { tau }
+import ../rules/grid { Spot }
+import ../rules/star { Trip }
+import ./brush { Pen, fill, rounded, stroke }
+import ./layout { Outline, middle }
+
+const ink = "rgb(12 18 30 / 0.7)"
+
+// The damp lies under what lives there, and only its edge is drawn on top.
+pub fn draw_damp(pen: Pen, edge: Outline) { fill(pen, rounded(edge), "rgb(70 175 215 / 0.5)") }
+
+pub fn draw_damp_edge(pen: Pen, edge: Outline) {
+  stroke(pen, rounded(edge), "rgb(175 232 250 / 0.6)", 1.5)
+}
+
+// A nook is marked with a crescent moon, as somewhere to rest.
+pub fn draw_nook(pen: Pen, spot: Spot) {
+  at = middle(spot)
+  moon = Path2D("M{at.x + 3.0} {at.y - 8.0}a13 13 0 1 0 11 18a11.5 11.5 0 0 1-11-18z")
+  stroke(pen, moon, ink, 5.0)
+  fill(pen, moon, "#d9f6ff")
+}
+
+pub fn draw_reach(pen: Pen, edge: Outline) {
+  draw_dashes(pen, rounded(edge), "#fff4d6", 2.5, [9.0, 9.0], 0.0)
+}
+
+// The dots march the way that the star will go. The way back is only drawn if it's different.
+pub fn draw_trip(pen: Pen, trip: Trip, seconds: F64) {
+  if trip.back != trip.out {
+    draw_dashes(pen, line_through(trip.back), "#d9f6ff", 5.5, [0.1, 13.0], seconds * 14.0)
+  }
+
+  draw_dashes(pen, line_through(trip.out), "#ffb13d", 8.0, [0.1, 16.0], -seconds * 18.0)
+  draw_ring(pen, trip.meal, 39.0 + 2.0 * (seconds * 3.0).sin(), "#ffb13d", 4.5)
+}
+
+pub fn draw_ring(pen: Pen, spot: Spot, radius: F64, color: Str, thickness: F64) {
+  ring = Path2D()
+  ring.arc(middle(spot).x, middle(spot).y, radius, 0, tau)
+  stroke(pen, ring, ink, thickness + 3.0)
+  stroke(pen, ring, color, thickness)
+}
+
+fn line_through(steps: [Spot]) -> Path2D {
+  path = Path2D()
+  for step in steps { path.line_to(middle(step).x, middle(step).y) }
+  path
+}
+
+fn draw_dashes(pen: Pen, path: Path2D, color: Str, thickness: F64, dashes: [F64], offset: F64) {
+  pen.save()
+  pen.set_line_dash(dashes)
+  pen.line_dash_offset = offset
+  stroke(pen, path, ink, thickness + 3.0)
+  stroke(pen, path, color, thickness)
+  pen.restore()
+}

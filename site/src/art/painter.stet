@@ -1,0 +1,86 @@
+// Paints one frame of the pool, from the sky to the star.
+import browser
+import math { pi }
+import ../rules/growth { Bed }
+import ./brush { Pen, placed, sheet }
+import ./clumps { Stamps }
+import ./figures
+import ./layout { Outline, height, middle, stone_point, width }
+import ./marks
+import ./motion { Motion }
+import ./rock
+import ./scene { Scene }
+import ./sky
+
+// A painter keeps the drawings that last from frame to frame. It's made for one pool's rock.
+pub type Painter { bare_rock: HTMLCanvasElement, waterline: Outline, stamps: Stamps }
+
+pub fn Painter.new(bed: Bed) -> Painter {
+  bare_rock = sheet(width, height, 2.0, pen => rock.draw_rock(pen, bed))
+  Painter { bare_rock, waterline: rock.contour(bed, :pool), stamps: Stamps() }
+}
+
+// `moving` is none while the pool waits for the player.
+pub fn Painter.paint(edit self, pen: Pen, scene: Scene, moving: Motion?, seconds: F64) {
+  sky.draw_sky(pen, scene.season, seconds)
+  pen.draw_image(@bare_rock, 0, 0, width, height)
+  marks.draw_damp(pen, scene.damp)
+  @paint_life(pen, scene.bed, moving, seconds)
+  rock.draw_water(pen, @waterline, seconds)
+  marks.draw_damp_edge(pen, scene.damp)
+  if moving is none { marks.draw_reach(pen, scene.reach) }
+  paint_stones(pen, scene)
+  for nook in scene.nooks { marks.draw_nook(pen, nook) }
+  if moving is none and scene.trip is some(trip) { marks.draw_trip(pen, trip, seconds) }
+  paint_star(pen, scene, moving, seconds)
+  if moving is some(tide) and tide.sea_level() > 0.0 {
+    rock.draw_flood(pen, tide.sea_level(), seconds)
+  }
+}
+
+fn Painter.paint_life(edit self, pen: Pen, bed: Bed, moving: Motion?, seconds: F64) {
+  for spot, patch in bed {
+    owner = patch.owner else continue
+    current = (seconds * 1.2 + F64(spot)).sin() * if patch.height == :pool { 2.0 } else { 0.6 }
+
+    // A meal shrinks as it's eaten, and a newcomer springs up as the sea goes out.
+    size = match moving {
+      some(Motion { phase: :feeding(meal), progress }) if meal == spot => 1.0 - progress
+      some(Motion { phase: :ebbing, progress }) if owner.age == 0 => progress
+      else => 1.0
+    }
+
+    variety = spot * 7 / 3
+    placed(
+      pen,
+      middle(spot),
+      () => @stamps.stamp(pen, owner.species, owner.stage(), variety, current),
+      size: size,
+    )
+  }
+}
+
+fn paint_stones(pen: Pen, scene: Scene) {
+  for stone, place in scene.stones {
+    placed(pen, stone_point(place), () => figures.draw_stone(pen, stone, 0.0))
+  }
+}
+
+fn paint_star(pen: Pen, scene: Scene, moving: Motion?, seconds: F64) {
+  resting_place = scene.star else return
+  at = moving?.star_point() else middle(resting_place)
+  hunch = if moving is some(Motion { phase: :feeding(_), progress }) {
+    (progress * pi).sin()
+  } else {
+    0.0
+  }
+
+  // Its arms work as it travels, and it turns a little as it goes.
+  travel = at.x + at.y
+  placed(
+    pen,
+    at,
+    () => figures.draw_star(pen, seconds * 0.8 + travel / 14.0, hunch: hunch),
+    angle: travel / 260.0,
+  )
+}

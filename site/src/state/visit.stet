@@ -1,0 +1,74 @@
+// The player's pool, and the playback of its tides.
+import ../art/motion { Motion, Phase }
+import ../rules/pool { Pool }
+import ../rules/season { tide_in_season, tides_a_season }
+import ../rules/star { Trip }
+
+const first_seed = 2
+
+pub var pool = Pool(first_seed)
+
+// Tides take effect at once, and are then played back on a copy of the pool as it was. So a
+// playback can be cut short at any moment, and nothing is lost.
+var past: Pool? = none
+pub var moving: Motion? = none
+
+// Everything on the page reads this, so the figures keep in step with the picture.
+pub live shown = @past else @pool
+pub live is_playing = @past is not none
+
+pub fn pass_tide() { pass_tides(1) }
+
+pub fn pass_season() { pass_tides(tides_a_season + 1 - tide_in_season(@pool.tide)) }
+
+fn pass_tides(count: Int) {
+  before = copy @pool
+  for _ in 0..count {
+    _ = @pool.forage()
+    @pool.flood()
+  }
+
+  if not Window.matches_media("(prefers-reduced-motion: reduce)") { play_back(before, count) }
+}
+
+pub fn skip_playback() {
+  play_back.stop()
+  @past = none
+  @moving = none
+}
+
+action play_back(before: Pool, count: Int) {
+  restart if running
+
+  // A run of tides is a time-lapse, in which the sea only comes in once so that it doesn't flash.
+  pace = if count == 1 { 1.0 } else { 0.35 }
+  var replayed = copy before
+  for tide in 1..=count {
+    @past = replayed
+    if replayed.forage() is some(trip) { await play_trip(trip, replayed, pace) }
+    if tide == count { await play(:flooding, 0.7) }
+    replayed.flood()
+  }
+
+  @past = replayed
+  await play(:ebbing, 0.8)
+  @past = none
+  @moving = none
+}
+
+fn play_trip(trip: Trip, fed: Pool, pace: F64) {
+  await play(:crawling(trip.out), pace * 0.22 * F64(trip.out.size))
+  await play(:feeding(trip.meal), pace * 0.6)
+  @past = fed
+  await play(:crawling(trip.back.reversed()), pace * 0.18 * F64(trip.back.size))
+}
+
+fn play(phase: Phase, seconds: F64) {
+  @moving = Motion { phase, progress: 0.0 }
+  start = await Window.next_frame()
+  var progress = 0.0
+  while progress < 1.0 {
+    progress = min(((await Window.next_frame()) - start) / (seconds * 1000.0), 1.0)
+    @moving = Motion { phase, progress }
+  }
+}

@@ -1,0 +1,31 @@
+// What the star means to do at this low tide.
+import ../rules/pool { Pool }
+import ../state/visit
+import ./words
+
+pub view Forecast() {
+  <section class="panel forecast">
+    <h2>"The star's next meal"</h2>
+    if visit.is_playing {
+      <p class="plan muted">"The star feeds, and the sea comes and goes…"</p>
+    } else {
+      <Plan pool={visit.shown}/>
+    }
+  </section>
+}
+
+view Plan(pool: Pool) {
+  live trip = pool.plan()
+  live moisture = pool.season().moisture
+
+  if @trip is some(trip) {
+    <p class="plan">{words.plan(pool, trip)}</p>
+    <div class="drops" aria-hidden="true">
+      for drop in 0..@moisture { <i class.spent={drop >= @moisture - trip.cost}></i> }
+    </div>
+    <p class="cost muted">"The trip takes {trip.cost} of its {@moisture} drops of moisture."</p>
+  } else {
+    <p class="plan">"It can't reach a meal and get back, so it will go hungry."</p>
+    <p class="cost muted">"Lay stones toward the mussels to give it a damp route."</p>
+  }
+}
