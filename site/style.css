@@ -64,6 +64,9 @@ aside { display: flex; flex-direction: column; gap: 0.75rem; }
   outline-offset: -3px;
 }
 
+#pool.over-stone { cursor: grab; }
+#pool.holding { cursor: grabbing; }
+
 .controls {
   display: flex;
   align-items: center;
@@ -73,6 +76,7 @@ aside { display: flex; flex-direction: column; gap: 0.75rem; }
   padding: 0.5rem 0.9rem;
 }
 
+.caption { flex: 1; margin: 0; font-size: 0.9rem; line-height: 1.3; }
 .controls button { flex: none; }
 .tide { min-width: 9.2rem; }
 

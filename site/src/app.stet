@@ -1,10 +1,19 @@
+import widgets/shortcuts
+import widgets/toasts
+import widgets/tooltips
+import ./state/commands
 import ./state/visit
 import ./views/forecast { Forecast }
 import ./views/stage { Stage }
 import ./views/words
 
 view Page() {
-  <div class="page">
+  var listener = shortcuts.Listener()
+
+  <div
+    class="page"
+    on.keydown={if @listener.press(event, commands.all) is some(command) { commands.run(command) }}
+  >
     <Masthead/>
     <main>
       <Stage/>
@@ -12,6 +21,8 @@ view Page() {
         <Forecast/>
       </aside>
     </main>
+    <toasts.ToastList/>
+    <tooltips.Tooltips/>
   </div>
 }
 

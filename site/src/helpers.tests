@@ -1,6 +1,7 @@
 // What the page tests share.
 import test_tabs { BrowserTab, TestColor, css, open_tab, wait }
-import ./art/layout { Point, width }
+import ./art/layout { Point, stone_point, width }
+import ./rules/grid { Spot }
 
 // Every frame has to be painted, so the tests run at a low frame rate.
 pub fn open_pool() -> BrowserTab {
@@ -39,3 +40,28 @@ pub fn pass_season(tab: BrowserTab) {
   tab.click("Next season")
   tab.click("Skip ahead")
 }
+
+pub fn point_at(tab: BrowserTab, point: Point) {
+  pixel = on_screen(tab, point)
+  tab.point_at(css("#pool"), pixel.x, pixel.y)
+}
+
+pub fn click_at(tab: BrowserTab, point: Point) {
+  point_at(tab, point)
+  tab.pointer_down()
+  tab.pointer_up()
+}
+
+// Drags a stone from its place to a point, and doesn't let go.
+pub fn carry_stone(tab: BrowserTab, from: Spot, to: Point) {
+  point_at(tab, stone_point(from))
+  tab.pointer_down()
+  point_at(tab, to)
+}
+
+pub fn drag_stone(tab: BrowserTab, from: Spot, to: Spot) {
+  carry_stone(tab, from, stone_point(to))
+  tab.pointer_up()
+}
+
+pub fn text_of(tab: BrowserTab, selector: Str) -> Text { tab.texts(css(selector)).join(" ") }

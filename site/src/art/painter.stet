@@ -9,7 +9,7 @@ import ./layout { Outline, height, middle, stone_point, width }
 import ./marks
 import ./motion { Motion }
 import ./rock
-import ./scene { Scene }
+import ./scene { Pointing, Scene }
 import ./sky
 
 // A painter keeps the drawings that last from frame to frame. It's made for one pool's rock.
@@ -21,7 +21,14 @@ pub fn Painter.new(bed: Bed) -> Painter {
 }
 
 // `moving` is none while the pool waits for the player.
-pub fn Painter.paint(edit self, pen: Pen, scene: Scene, moving: Motion?, seconds: F64) {
+pub fn Painter.paint(
+  edit self,
+  pen: Pen,
+  scene: Scene,
+  pointing: Pointing,
+  moving: Motion?,
+  seconds: F64,
+) {
   sky.draw_sky(pen, scene.season, seconds)
   pen.draw_image(@bare_rock, 0, 0, width, height)
   marks.draw_damp(pen, scene.damp)
@@ -29,7 +36,11 @@ pub fn Painter.paint(edit self, pen: Pen, scene: Scene, moving: Motion?, seconds
   rock.draw_water(pen, @waterline, seconds)
   marks.draw_damp_edge(pen, scene.damp)
   if moving is none { marks.draw_reach(pen, scene.reach) }
-  paint_stones(pen, scene)
+  if pointing.stone is none and pointing.spot is some(spot) {
+    marks.draw_ring(pen, spot, 43.0, "white", 2.0)
+  }
+
+  paint_stones(pen, scene, pointing)
   for nook in scene.nooks { marks.draw_nook(pen, nook) }
   if moving is none and scene.trip is some(trip) { marks.draw_trip(pen, trip, seconds) }
   paint_star(pen, scene, moving, seconds)
@@ -60,9 +71,11 @@ fn Painter.paint_life(edit self, pen: Pen, bed: Bed, moving: Motion?, seconds: F
   }
 }
 
-fn paint_stones(pen: Pen, scene: Scene) {
+fn paint_stones(pen: Pen, scene: Scene, pointing: Pointing) {
   for stone, place in scene.stones {
-    placed(pen, stone_point(place), () => figures.draw_stone(pen, stone, 0.0))
+    is_held = pointing.stone == stone
+    (lift, size) = if is_held { (16.0, 1.15) } else { (0.0, 1.0) }
+    placed(pen, stone_point(place), () => figures.draw_stone(pen, stone, lift), size: size)
   }
 }
 

@@ -18,6 +18,9 @@ pub data Scene {
   trip: Trip? = none,
 }
 
+// The patch that the player is pointing at, and the stone that they're holding.
+pub data Pointing { spot: Spot?, stone: Int? }
+
 pub fn scene_of(pool: Pool) -> Scene {
   Scene {
     season: pool.season(),

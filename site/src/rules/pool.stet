@@ -44,6 +44,11 @@ pub fn Pool.reach(self) -> List<Spot> {
   cheapest_trips(@outlook()).filter(trip => trip.cost <= @season().moisture).map(trip => trip.meal)
 }
 
+// The moisture that the cheapest trip to a patch and back would take.
+pub fn Pool.cost_to(self, spot: Spot) -> Int? {
+  cheapest_trips(@outlook()).first_where(trip => trip.meal == spot)?.cost
+}
+
 // The star is alive in the pool too, so it counts.
 pub fn Pool.species_count(self) -> Int { residents(@bed).size + 1 }
 

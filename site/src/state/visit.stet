@@ -1,8 +1,11 @@
 // The player's pool, and the playback of its tides.
+import extra/undo
 import ../art/motion { Motion, Phase }
+import ../rules/grid { Spot }
 import ../rules/pool { Pool }
 import ../rules/season { tide_in_season, tides_a_season }
 import ../rules/star { Trip }
+import ../rules/stones { Stone }
 
 const first_seed = 2
 
@@ -17,6 +20,20 @@ pub var moving: Motion? = none
 pub live shown = @past else @pool
 pub live is_playing = @past is not none
 
+// Stones can be put back, but only until the tide comes in.
+var history = undo.History<Pool>.new(max_steps: 50)
+pub live can_undo = @history.can_undo()
+
+// Returns false if another stone is there.
+pub fn shift_stone(stone: Stone, place: Spot) -> Bool {
+  before = copy @pool
+  has_moved = @pool.shift_stone(stone, place)
+  if has_moved { @history.record(before) }
+  has_moved
+}
+
+pub fn undo_shift() { @history.undo(edit @pool) }
+
 pub fn pass_tide() { pass_tides(1) }
 
 pub fn pass_season() { pass_tides(tides_a_season + 1 - tide_in_season(@pool.tide)) }
@@ -28,6 +45,7 @@ fn pass_tides(count: Int) {
     @pool.flood()
   }
 
+  @history.clear()
   if not Window.matches_media("(prefers-reduced-motion: reduce)") { play_back(before, count) }
 }
 

@@ -1,5 +1,6 @@
 // What the star means to do at this low tide.
 import ../rules/pool { Pool }
+import ../state/hand
 import ../state/visit
 import ./words
 
@@ -9,7 +10,7 @@ pub view Forecast() {
     if visit.is_playing {
       <p class="plan muted">"The star feeds, and the sea comes and goes…"</p>
     } else {
-      <Plan pool={visit.shown}/>
+      <Plan pool={hand.preview}/>
     }
   </section>
 }

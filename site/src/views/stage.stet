@@ -2,12 +2,24 @@
 import browser
 import icons { Icon }
 import ../art/brush { fitted_pen }
-import ../art/layout { height, width }
+import ../art/layout { Point, height, width }
 import ../art/painter { Painter }
-import ../art/scene { scene_of }
+import ../art/scene { Pointing, scene_of }
+import ../state/commands
+import ../state/hand
 import ../state/visit
+import ./words
 
-live picture = scene_of(visit.shown)
+live picture = scene_of(hand.preview)
+live pointing = Pointing { spot: hand.pointed_at, stone: hand.hold?.stone }
+
+live caption = if hand.hold is some(held) {
+  words.holding(visit.pool, held.stone, held.place)
+} else if hand.pointed_at is some(spot) {
+  words.closer_look(visit.shown, spot)
+} else {
+  "Drag a stone to give the star a damp route. It can reach anything inside the dashed line."
+}
 
 fn animate(canvas: HTMLCanvasElement) {
   var painting = Painter(visit.shown.bed)
@@ -15,29 +27,89 @@ fn animate(canvas: HTMLCanvasElement) {
     now = await Window.next_frame()
     is_still = Window.matches_media("(prefers-reduced-motion: reduce)")
     pen = fitted_pen(canvas, width, height) else return
-    painting.paint(pen, @picture, visit.moving, if is_still { 0.0 } else { now / 1000.0 })
+    painting.paint(
+      pen,
+      @picture,
+      @pointing,
+      visit.moving,
+      if is_still { 0.0 } else { now / 1000.0 },
+    )
   }
 }
 
 pub view Stage() {
   <section class="stage" aria-label="The pool">
-    <canvas id="pool" role="img" aria-label="The rock" on.mount={await animate(element)}></canvas>
+    <Rock/>
     <div class="controls">
-      <TideButtons/>
+      <p class="caption" aria-live="polite">{@caption}</p>
+      <Buttons/>
     </div>
   </section>
 }
 
-// The main button skips a playback, so that a double click can't spend two tides.
-view TideButtons() {
-  <button disabled={visit.is_playing} on.click={visit.pass_season()}>
+fn point_of(event: PointerEvent) -> Point {
+  Point { x: event.x * width / event.width, y: event.y * height / event.height }
+}
+
+// A finger is less exact than a mouse, and usually on a smaller picture.
+fn reach_of(event: PointerEvent) -> F64 {
+  if event.touch { 56.0 } else { 38.0 }
+}
+
+fn press_key(event: KeyEvent) {
+  match event.key {
+    "ArrowLeft" => hand.step(-1, 0)
+    "ArrowRight" => hand.step(1, 0)
+    "ArrowUp" => hand.step(0, -1)
+    "ArrowDown" => hand.step(0, 1)
+    "Enter" | " " => if not event.repeat { hand.lift_or_set_down() }
+    else => return
+  }
+
+  event.prevent_default()
+}
+
+view Rock() {
+  var is_over_stone = false
+
+  <canvas
+    id="pool"
+    tabindex="0"
+    role="application"
+    aria-label="The rock. The arrow keys look around, and Enter lifts the nearest stone or sets it down."
+    class.over-stone={@is_over_stone}
+    class.holding={hand.hold is not none}
+    on.mount={await animate(element)}
+    on.pointerdown={
+      if event.button == 0 { hand.press_at(point_of(event), event.id, reach_of(event)) }
+    }
+    on.pointermove={
+      hand.move_to(point_of(event), event.id)
+      @is_over_stone = hand.stone_near(point_of(event), reach_of(event)) is not none
+    }
+    on.pointerup={hand.release(event.id)}
+    on.pointercancel={hand.put_back()}
+    on.pointerleave={if not event.touch { hand.leave() }}
+    on.blur={hand.put_back()}
+    on.keydown={press_key(event)}
+  ></canvas>
+}
+
+view Buttons() {
+  <button
+    class="ghost icon"
+    aria-label="Undo"
+    data-tip="Undo a stone's move"
+    disabled={not visit.can_undo}
+    on.click={commands.run(:undo)}
+  >
+    <Icon name={icons.undo_2}/>
+  </button>
+  <button disabled={visit.is_playing} on.click={commands.run(:next_season)}>
     <Icon name={icons.fast_forward}/>
     "Next season"
   </button>
-  <button
-    class="primary tide"
-    on.click={if visit.is_playing { visit.skip_playback() } else { visit.pass_tide() }}
-  >
+  <button class="primary tide" on.click={commands.run(:next_tide)}>
     <Icon name={icons.waves}/>
     if visit.is_playing { "Skip ahead" } else { "Next low tide" }
   </button>

@@ -4,7 +4,8 @@ import ../rules/patch { Patch }
 import ../rules/pool { Pool }
 import ../rules/season { season_of, tide_in_season, tides_a_season, year_of }
 import ../rules/species { Height }
-import ../rules/star { Trip }
+import ../rules/star { Trip, worth }
+import ../rules/stones { Ground, Stone }
 
 pub fn season_and_year(tide: Size) -> Text { "{season_of(tide).label}, year {year_of(tide)}" }
 
@@ -28,4 +29,50 @@ pub fn plan(pool: Pool, trip: Trip) -> Text {
   meal = pool.bed[trip.meal]
   shelter = if pool.ground(trip.back[0]) == :nook { "a nook" } else { "the water" }
   "It will eat {occupant(meal)} {whereabouts(meal.height)}, and rest in {shelter}."
+}
+
+pub fn capitalized(text: Str) -> Text { text[..1].upper_ascii() + text[1..] }
+
+table shelter_note(ground: Ground) -> Str {
+  :nook => ", in a nook"
+  :damp => ", in the damp"
+  else  => ""
+}
+
+pub fn describe(patch: Patch) -> Text {
+  "{capitalized(occupant(patch))} {whereabouts(patch.height)}"
+}
+
+// Says what's on a patch, and why the star will or won't go there.
+pub fn closer_look(pool: Pool, spot: Spot) -> Text {
+  "{describe(pool.bed[spot])}{shelter_note(pool.ground(spot))}. {verdict(pool, spot)}"
+}
+
+fn verdict(pool: Pool, spot: Spot) -> Text {
+  patch = pool.bed[spot]
+  if patch.owner is none { return "It's waiting for a newcomer." }
+  if worth(patch) == 0 { return "The star doesn't eat this." }
+
+  cost = pool.cost_to(spot) else panic("every patch is joined to every other")
+  moisture = pool.season().moisture
+  if cost > moisture {
+    return "Too dry: the trip takes {cost} drops, and the star has {moisture}."
+  }
+
+  chosen = pool.plan() else panic("a star that can reach a meal has a plan")
+  if chosen.meal == spot { return "This is the star's next meal." }
+  if worth(pool.bed[chosen.meal]) > worth(patch) {
+    return "It's in reach, but so is a richer meal."
+  }
+
+  "It's in reach for {cost.with_noun("drop", "drops")}, but as good a meal takes {chosen.cost}."
+}
+
+pub fn holding(pool: Pool, stone: Stone, place: Spot?) -> Text {
+  target = place else return "That's off the rock, so the stone would go back where it was."
+  if pool.stones.at(target) is some(other) and other != stone {
+    return "There's a stone there already."
+  }
+
+  "A stone keeps three patches damp. Two side by side make a nook where the star can rest."
 }

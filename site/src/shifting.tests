@@ -1,0 +1,137 @@
+// Shifting stones on the page. In the first pool they start on 14, 4, 8, 23, 39 and 50, and there
+// are old mussels on 48, two steps from the water.
+import test_tabs { BrowserTab, css, wait }
+import ./art/layout { Point, middle, stone_point }
+import ./helpers {
+  carry_stone, click_at, color_at, date, drag_stone, is_orange, on_screen, open_pool, pass_tide,
+  point_at, text_of,
+}
+
+with test_tabs
+
+const first_plan = "It will eat grown mussels on the low shore, and rest in the water."
+const damp_plan = "It will eat old mussels on the middle shore, and rest in the water."
+const nook_plan = "It will eat old mussels on the middle shore, and rest in a nook."
+
+fn plan(tab: BrowserTab) -> Text { text_of(tab, ".plan") }
+
+fn expect_nothing_moved(tab: BrowserTab) {
+  expect plan(tab) == first_plan and tab.is_disabled("Undo") and tab.count(css(".holding")) == 0
+}
+
+test "a dragged stone changes the forecast before it's let go, and Undo takes it back" {
+  tab = open_pool()
+  before = color_at(tab, stone_point(48))
+  carry_stone(tab, 4, stone_point(48))
+  expect plan(tab) == damp_plan and tab.is_disabled("Undo") and tab.count(css(".holding")) == 1
+  tab.pointer_up()
+  expect plan(tab) == damp_plan and color_at(tab, stone_point(48)) != before
+  tab.click("Undo")
+  expect_nothing_moved(tab)
+}
+
+test "one click lifts a stone, and another sets it down" {
+  tab = open_pool()
+  click_at(tab, stone_point(4))
+  click_at(tab, stone_point(48))
+  point_at(tab, middle(100))
+  expect plan(tab) == damp_plan and not tab.is_disabled("Undo")
+}
+
+test "clicking a stone twice isn't a move" {
+  tab = open_pool()
+  click_at(tab, stone_point(4))
+  click_at(tab, stone_point(4))
+  expect_nothing_moved(tab)
+}
+
+test "a finger can drag a stone" {
+  tab = open_pool()
+  (from, to) = (on_screen(tab, stone_point(4)), on_screen(tab, stone_point(48)))
+  tab.finger_down(css("#pool"), from.x, from.y)
+  tab.finger_move(css("#pool"), to.x, to.y)
+  tab.finger_up()
+  expect plan(tab) == damp_plan and not tab.is_disabled("Undo")
+}
+
+test "the keys can move a stone" {
+  tab = open_pool()
+  tab.focus(css("#pool"))
+  for key in ["right", "right", "right", "right", "up", "enter", "left", "left", "enter"] {
+    tab.press(key)
+  }
+
+  expect plan(tab) == damp_plan and not tab.is_disabled("Undo")
+  tab.press("ctrl+z")
+  expect_nothing_moved(tab)
+}
+
+test "a stone goes back if it's dropped in the sky or on another, or if Escape is pressed" {
+  tab = open_pool()
+  carry_stone(tab, 4, Point { x: 500.0, y: 30.0 })
+  expect text_of(tab, ".caption") == "That's off the rock, so the stone would go back where it was."
+  tab.pointer_up()
+  expect_nothing_moved(tab)
+
+  drag_stone(tab, 4, 8)
+  expect text_of(tab, ".toast").contains("There's a stone there already.")
+  expect_nothing_moved(tab)
+
+  carry_stone(tab, 4, stone_point(48))
+  tab.press("escape")
+  tab.pointer_up()
+  expect_nothing_moved(tab)
+}
+
+test "a tide that's started in the middle of a drag leaves the stone where it was" {
+  tab = open_pool()
+  carry_stone(tab, 4, stone_point(48))
+  tab.press("n")
+  tab.pointer_up()
+  tab.press("n")
+  expect tab.is_disabled("Undo") and is_orange(color_at(tab, middle(57)))
+}
+
+test "lifting a stone ends a playback, and a tide can't be undone" {
+  tab = open_pool()
+  drag_stone(tab, 4, 48)
+  tab.click("Next low tide")
+  wait(400ms)
+  click_at(tab, stone_point(8))
+  expect date(tab) == "Spring, year 1. Low tide 2 of 6" and tab.is_disabled("Undo")
+}
+
+test "the star rests in a nook, and drops into the water when that's opened" {
+  tab = open_pool()
+  drag_stone(tab, 4, 48)
+  drag_stone(tab, 8, 35)
+  expect plan(tab) == nook_plan
+  expect text_of(tab, ".cost") == "The trip takes 1 of its 12 drops of moisture."
+  pass_tide(tab)
+  expect is_orange(color_at(tab, middle(48)))
+
+  drag_stone(tab, 35, 8)
+  expect text_of(tab, ".toast").contains("dropped back into the water")
+  expect is_orange(color_at(tab, middle(71))) and not is_orange(color_at(tab, middle(48)))
+  tab.click("Undo")
+  expect is_orange(color_at(tab, middle(48)))
+}
+
+test "pointing at a patch says why the star will or won't go there" {
+  tab = open_pool()
+  for (spot, words) in [
+    (44, "Grown mussels on the low shore. This is the star's next meal."),
+    (48, "Old mussels on the middle shore. Too dry: the trip takes 14 drops, and the star has 12."),
+    (45, "Young mussels on the low shore. It's in reach, but so is a richer meal."),
+    (32, "Grown mussels on the low shore. It's in reach for 8 drops, but as good a meal takes 4."),
+    (47, "Sea lettuce on the low shore. The star doesn't eat this."),
+    (
+      63,
+      "Acorn barnacles on the middle shore, in the damp. It's in reach, but so is a richer meal.",
+    ),
+    (71, "Bare rock in the pool. It's waiting for a newcomer."),
+  ] {
+    point_at(tab, middle(spot))
+    expect text_of(tab, ".caption") == words
+  }
+}

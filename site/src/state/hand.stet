@@ -1,0 +1,108 @@
+// The player's hand: what it's pointing at, and the stone that it's holding.
+//
+// A stone can be dragged, or lifted with one click and set down with another, or moved by the keys.
+// The pool doesn't change until the stone is set down.
+import widgets/toasts
+import ../art/layout { Point, middle, patch_at, stone_place_at, stone_point }
+import ../rules/grid { Spot, column_of, row_of, spot_at }
+import ../rules/pool { Pool }
+import ../rules/stones { Stone }
+import ./visit
+
+// `place` is where the stone would land. It's none while the stone is off the rock.
+pub data Hold { stone: Stone, place: Spot? }
+
+// A press that lifted a stone stays a click until it has gone some way from `start`.
+data Press { pointer: Int, start: Point, is_lifting: Bool }
+
+const drag_distance = 16.0
+
+pub var hold: Hold? = none
+pub var pointed_at: Spot? = none
+var press: Press? = none
+
+// The pool as it would be if the stone were set down now.
+pub live preview = with_stone(visit.shown, @hold)
+
+fn with_stone(pool: Pool, held: Hold?) -> Pool {
+  var changed = copy pool
+  if held is some(Hold { stone, place: some(place) }) { _ = changed.shift_stone(stone, place) }
+  changed
+}
+
+// `reach` is how near the point a stone has to be.
+pub fn stone_near(point: Point, reach: F64) -> Stone? {
+  place = try nearest_stone_place(point)
+  if stone_point(place).distance_to(point) > reach { return none }
+  visit.pool.stones.at(place)
+}
+
+fn nearest_stone_place(point: Point) -> Spot? {
+  visit.pool.stones.places.min_by(place => stone_point(place).distance_to(point))
+}
+
+pub fn press_at(point: Point, pointer: Int, reach: F64) {
+  if @press is not none { return }
+  stone = if @hold is none { stone_near(point, reach) } else { none }
+  if stone is some(found) { lift(found) }
+  @press = Press { pointer, start: point, is_lifting: stone is not none }
+  move_to(point, pointer)
+}
+
+pub fn move_to(point: Point, pointer: Int) {
+  if edit @press is some(pressing) {
+    if pressing.pointer != pointer { return }
+    if pressing.is_lifting and pressing.start.distance_to(point) < drag_distance { return }
+    pressing.is_lifting = false
+  }
+
+  @pointed_at = patch_at(point)
+  if edit @hold is some(held) { held.place = stone_place_at(point) }
+}
+
+pub fn release(pointer: Int) {
+  pressing = copy @press else return
+  if pressing.pointer != pointer { return }
+  @press = none
+  if not pressing.is_lifting { set_down() }
+}
+
+pub fn leave() { @pointed_at = none }
+
+// Moves the held stone by whole patches, or the place that's pointed at if there isn't one.
+pub fn step(right: Int, down: Int) {
+  from = @hold?.place else @pointed_at else visit.pool.star
+  to = spot_at(column_of(from) + right, row_of(from) + down) else from
+  @pointed_at = to
+  if edit @hold is some(held) { held.place = to }
+}
+
+pub fn lift_or_set_down() {
+  if @hold is not none { return set_down() }
+  place = nearest_stone_place(middle(@pointed_at else visit.pool.star)) else return
+  lift(visit.pool.stones.at(place) else return)
+}
+
+fn lift(stone: Stone) {
+  visit.skip_playback()
+  @hold = Hold { stone, place: visit.pool.stones.places[stone] }
+}
+
+pub fn put_back() {
+  @hold = none
+  @press = none
+}
+
+fn set_down() {
+  held = copy @hold else return
+  put_back()
+  place = held.place else return
+  if visit.pool.stones.at(place) == held.stone { return }
+
+  resting_place = copy visit.pool.star
+  if not visit.shift_stone(held.stone, place) {
+    toasts.show("There's a stone there already.")
+  } else if visit.pool.star != resting_place {
+    toasts.show("You opened the star's nook, so it dropped back into the water.")
+  }
+}
