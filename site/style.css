@@ -54,7 +54,7 @@ aside { display: flex; flex-direction: column; gap: 0.75rem; }
 
 /* The pool */
 
-.stage { align-self: start; overflow: hidden; }
+.stage { position: relative; align-self: start; overflow: hidden; }
 
 #pool {
   display: block;
@@ -66,6 +66,8 @@ aside { display: flex; flex-direction: column; gap: 0.75rem; }
 
 #pool.over-stone { cursor: grab; }
 #pool.holding { cursor: grabbing; }
+
+.twin-switch { position: absolute; top: 0.6rem; left: 50%; translate: -50%; font-size: 0.85rem; }
 
 .controls {
   display: flex;
@@ -98,6 +100,61 @@ aside { display: flex; flex-direction: column; gap: 0.75rem; }
 }
 
 .drops .spent { border-color: var(--star); background: transparent; }
+
+/* The field guide */
+
+.census { flex: 1; }
+.census header { display: flex; align-items: baseline; justify-content: space-between; }
+.census h2 b { color: var(--star); font-size: 2rem; line-height: 1; }
+.census header p { margin: 0; font-size: 0.9rem; }
+
+.census ul {
+  display: grid;
+  grid-template-columns: repeat(4, minmax(0, 1fr));
+  gap: 0.1rem;
+  margin: 0.5rem -0.4rem;
+  padding: 0;
+  list-style: none;
+}
+
+.census li { margin: 0; }
+
+.entry {
+  position: relative;
+  display: flex;
+  flex-direction: column;
+  align-items: center;
+  justify-content: start;
+  gap: 0.15rem;
+  width: 100%;
+  height: 100%;
+  padding: 0.25rem 0.1rem;
+  border-radius: var(--radius);
+  font-size: 0.75rem;
+  line-height: 1.1;
+  text-align: center;
+  white-space: normal;
+}
+
+button.entry:hover { background: var(--paper); }
+button.entry[aria-pressed="true"] { background: var(--paper); box-shadow: inset 0 0 0 2px var(--water); }
+.entry canvas { width: 3.4rem; height: 3.4rem; border-radius: 50%; background: #cfc6b2; transition: 0.4s; }
+.entry.absent { color: var(--muted-foreground); }
+.entry.absent canvas { filter: grayscale(1); opacity: 0.3; }
+
+.tally {
+  position: absolute;
+  top: 0.15rem;
+  left: calc(50% + 0.7rem);
+  min-width: 1.25rem;
+  padding: 0.2rem 0.25rem;
+  border-radius: 1rem;
+  background: var(--foreground);
+  color: var(--sheet);
+  font-weight: 600;
+}
+
+.lore { min-height: 4.6rem; margin: 0; font-size: 0.85rem; line-height: 1.35; }
 
 @media (max-width: 56rem) {
   .page { padding-inline: 0.5rem; }

@@ -3,6 +3,7 @@ import widgets/toasts
 import widgets/tooltips
 import ./state/commands
 import ./state/visit
+import ./views/census { Census }
 import ./views/forecast { Forecast }
 import ./views/stage { Stage }
 import ./views/words
@@ -19,6 +20,7 @@ view Page() {
       <Stage/>
       <aside>
         <Forecast/>
+        <Census/>
       </aside>
     </main>
     <toasts.ToastList/>

@@ -4,7 +4,7 @@ import math { tau }
 import ../rules/grid { Spot }
 import ../rules/star { Trip }
 import ./brush { Pen, fill, rounded, stroke }
-import ./layout { Outline, middle }
+import ./layout { Outline, height, middle, outline, width }
 
 const ink = "rgb(12 18 30 / 0.7)"
 
@@ -57,4 +57,14 @@ fn draw_dashes(pen: Pen, path: Path2D, color: Str, thickness: F64, dashes: [F64]
   stroke(pen, path, ink, thickness + 3.0)
   stroke(pen, path, color, thickness)
   pen.restore()
+}
+
+// Dims all of the picture but some patches.
+pub fn draw_spotlight(pen: Pen, lit: [Spot]) {
+  edge = rounded(outline(lit))
+  shadow = Path2D(edge)
+  shadow.rect(0, 0, width, height)
+  pen.fill_style = "rgb(10 18 30 / 0.55)"
+  pen.fill(shadow, :evenodd)
+  stroke(pen, edge, "white", 2.5)
 }

@@ -32,7 +32,7 @@ pub fn Painter.paint(
   sky.draw_sky(pen, scene.season, seconds)
   pen.draw_image(@bare_rock, 0, 0, width, height)
   marks.draw_damp(pen, scene.damp)
-  @paint_life(pen, scene.bed, moving, seconds)
+  @paint_life(pen, scene, moving, seconds)
   rock.draw_water(pen, @waterline, seconds)
   marks.draw_damp_edge(pen, scene.damp)
   if moving is none { marks.draw_reach(pen, scene.reach) }
@@ -44,19 +44,21 @@ pub fn Painter.paint(
   for nook in scene.nooks { marks.draw_nook(pen, nook) }
   if moving is none and scene.trip is some(trip) { marks.draw_trip(pen, trip, seconds) }
   paint_star(pen, scene, moving, seconds)
+  if not pointing.picked_out.is_empty() { marks.draw_spotlight(pen, pointing.picked_out) }
   if moving is some(tide) and tide.sea_level() > 0.0 {
     rock.draw_flood(pen, tide.sea_level(), seconds)
   }
 }
 
-fn Painter.paint_life(edit self, pen: Pen, bed: Bed, moving: Motion?, seconds: F64) {
-  for spot, patch in bed {
+fn Painter.paint_life(edit self, pen: Pen, scene: Scene, moving: Motion?, seconds: F64) {
+  for spot, patch in scene.bed {
     owner = patch.owner else continue
     current = (seconds * 1.2 + F64(spot)).sin() * if patch.height == :pool { 2.0 } else { 0.6 }
 
     // A meal shrinks as it's eaten, and a newcomer springs up as the sea goes out.
     size = match moving {
-      some(Motion { phase: :feeding(meal), progress }) if meal == spot => 1.0 - progress
+      some(Motion { phase: :feeding(meal), progress }) if meal == spot and scene.star is not none =>
+        1.0 - progress
       some(Motion { phase: :ebbing, progress }) if owner.age == 0 => progress
       else => 1.0
     }

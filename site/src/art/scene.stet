@@ -18,18 +18,32 @@ pub data Scene {
   trip: Trip? = none,
 }
 
-// The patch that the player is pointing at, and the stone that they're holding.
-pub data Pointing { spot: Spot?, stone: Int? }
+// The patch that the player is pointing at, the stone that they're holding, and any patches that
+// they've asked to have picked out.
+pub data Pointing { spot: Spot?, stone: Int?, picked_out: List<Spot> }
 
 pub fn scene_of(pool: Pool) -> Scene {
   Scene {
     season: pool.season(),
     bed: pool.bed,
     stones: pool.stones.places,
-    damp: outline(spots.filter(spot => pool.ground(spot) is :damp | :nook)),
+    damp: damp_outline(pool),
     nooks: spots.filter(spot => pool.ground(spot) == :nook),
     star: pool.star,
     reach: outline(pool.reach()),
     trip: pool.plan(),
   }
+}
+
+pub fn starless_scene_of(pool: Pool) -> Scene {
+  Scene {
+    season: pool.season(),
+    bed: pool.starless,
+    stones: pool.stones.places,
+    damp: damp_outline(pool),
+  }
+}
+
+fn damp_outline(pool: Pool) -> Outline {
+  outline(spots.filter(spot => pool.ground(spot) is :damp | :nook))
 }

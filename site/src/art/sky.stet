@@ -25,7 +25,7 @@ pub fn draw_sky(pen: Pen, season: Season, seconds: F64) {
   tones = colors(season)
   pen.fill_style = downward(pen, 0.0, horizon, [tones.zenith, tones.haze])
   pen.fill_rect(0, 0, width, horizon)
-  draw_sun(pen, season, 700.0, horizon)
+  draw_sun(pen, season, 790.0, horizon)
   for i in 0..4 {
     x = (F64(i) * 347.0 + seconds * (3.0 + F64(i))) % (width + 240.0) - 120.0
     draw_cloud(pen, Point { x, y: 22.0 + F64(i * 13 % 34) })

@@ -1,6 +1,7 @@
 // What the buttons and their shortcuts do.
 import widgets/shortcuts
 import ./hand
+import ./lens
 import ./visit
 
 pub type Command = next_tide | next_season | undo | put_back
@@ -21,6 +22,6 @@ pub fn run(command: Command) {
     :next_tide => if visit.is_playing { visit.skip_playback() } else { visit.pass_tide() }
     :next_season => if not visit.is_playing { visit.pass_season() }
     :undo => if not was_holding { visit.undo_shift() }
-    :put_back => {}
+    :put_back => lens.clear_species()
   }
 }

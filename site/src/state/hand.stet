@@ -7,6 +7,7 @@ import ../art/layout { Point, middle, patch_at, stone_place_at, stone_point }
 import ../rules/grid { Spot, column_of, row_of, spot_at }
 import ../rules/pool { Pool }
 import ../rules/stones { Stone }
+import ./lens
 import ./visit
 
 // `place` is where the stone would land. It's none while the stone is off the rock.
@@ -37,7 +38,9 @@ pub fn stone_near(point: Point, reach: F64) -> Stone? {
   visit.pool.stones.at(place)
 }
 
+// The twin is only for looking at, so it has no stones to lift.
 fn nearest_stone_place(point: Point) -> Spot? {
+  if lens.is_starless { return none }
   visit.pool.stones.places.min_by(place => stone_point(place).distance_to(point))
 }
 
@@ -85,6 +88,7 @@ pub fn lift_or_set_down() {
 
 fn lift(stone: Stone) {
   visit.skip_playback()
+  lens.clear_species()
   @hold = Hold { stone, place: visit.pool.stones.places[stone] }
 }
 

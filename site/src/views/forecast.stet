@@ -1,13 +1,20 @@
 // What the star means to do at this low tide.
 import ../rules/pool { Pool }
 import ../state/hand
+import ../state/lens
 import ../state/visit
 import ./words
 
 pub view Forecast() {
   <section class="panel forecast">
-    <h2>"The star's next meal"</h2>
-    if visit.is_playing {
+    <h2>
+      if lens.is_starless { "A pool with no star" } else { "The star's next meal" }
+    </h2>
+    if lens.is_starless {
+      <p class="plan">
+        "In 1963, Robert Paine began prying the stars off a stretch of shore, and mussels took it over. He called the star a keystone species."
+      </p>
+    } else if visit.is_playing {
       <p class="plan muted">"The star feeds, and the sea comes and goes…"</p>
     } else {
       <Plan pool={hand.preview}/>

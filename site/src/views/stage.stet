@@ -4,21 +4,35 @@ import icons { Icon }
 import ../art/brush { fitted_pen }
 import ../art/layout { Point, height, width }
 import ../art/painter { Painter }
-import ../art/scene { Pointing, scene_of }
+import ../art/scene { Pointing, scene_of, starless_scene_of }
+import ../rules/grid { spots }
 import ../state/commands
 import ../state/hand
+import ../state/lens
 import ../state/visit
 import ./words
 
-live picture = scene_of(hand.preview)
-live pointing = Pointing { spot: hand.pointed_at, stone: hand.hold?.stone }
-
-live caption = if hand.hold is some(held) {
-  words.holding(visit.pool, held.stone, held.place)
-} else if hand.pointed_at is some(spot) {
-  words.closer_look(visit.shown, spot)
+live picture = if lens.is_starless {
+  starless_scene_of(visit.shown)
 } else {
-  "Drag a stone to give the star a damp route. It can reach anything inside the dashed line."
+  scene_of(hand.preview)
+}
+
+live picked_out = match lens.species {
+  some(species) => spots.filter(spot => lens.bed[spot].species() == species)
+  none => []
+}
+
+live pointing = Pointing { spot: hand.pointed_at, stone: hand.hold?.stone, picked_out: @picked_out }
+
+live caption = match (lens.is_starless, hand.hold, hand.pointed_at) {
+  (true, _, some(spot)) => "{words.describe(lens.bed[spot])}."
+  (true, _, none) =>
+    "The same rock, the same stones and the same tides, had there never been a star."
+  (false, some(held), _) => words.holding(visit.pool, held.stone, held.place)
+  (false, none, some(spot)) => words.closer_look(visit.shown, spot)
+  (false, none, none) =>
+    "Drag a stone to give the star a damp route. It can reach anything inside the dashed line."
 }
 
 fn animate(canvas: HTMLCanvasElement) {
@@ -40,6 +54,7 @@ fn animate(canvas: HTMLCanvasElement) {
 pub view Stage() {
   <section class="stage" aria-label="The pool">
     <Rock/>
+    <TwinSwitch/>
     <div class="controls">
       <p class="caption" aria-live="polite">{@caption}</p>
       <Buttons/>
@@ -93,6 +108,17 @@ view Rock() {
     on.blur={hand.put_back()}
     on.keydown={press_key(event)}
   ></canvas>
+}
+
+view TwinSwitch() {
+  <div class="segmented twin-switch" role="group" aria-label="Which pool to show">
+    <button aria-pressed={not lens.is_starless} on.click={lens.show_starless(false)}>
+      "Your pool"
+    </button>
+    <button aria-pressed={lens.is_starless} on.click={lens.show_starless(true)}>
+      "Without the star"
+    </button>
+  </div>
 }
 
 view Buttons() {

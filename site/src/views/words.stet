@@ -76,3 +76,8 @@ pub fn holding(pool: Pool, stone: Stone, place: Spot?) -> Text {
 
   "A stone keeps three patches damp. Two side by side make a nook where the star can rest."
 }
+
+pub fn listed(items: [Str]) -> Text {
+  last = items.last() else return ""
+  if items.size == 1 { last } else { "{items[..items.size - 1].join(", ")} and {last}" }
+}

@@ -1,0 +1,78 @@
+// The species count and the field guide, read back against the pool that's behind them.
+import test_tabs { BrowserTab, css }
+import ./art/layout { middle }
+import ./helpers { color_at, drag_stone, is_orange, open_pool, pass_season, point_at, text_of }
+import ./rules/patch { Patch }
+import ./rules/pool { Pool }
+import ./rules/species { Species }
+
+with test_tabs
+
+fn expect_census(tab: BrowserTab, bed: [Patch], has_star: Bool) {
+  var names = List<Text>(), tallies = List<Text>()
+  for species in Species.all {
+    patches = bed.count(patch => patch.owner?.species == species)
+    if patches == 0 { continue }
+    names.push(species.label)
+    tallies.push("{patches}")
+  }
+
+  if has_star {
+    names.push("Ochre star")
+    tallies.push("1")
+  }
+
+  expect tab.texts(css(".entry:not(.absent) .name")) == names
+    and tab.texts(css(".tally")) == tallies
+  expect text_of(tab, ".census h2") == "{names.size} species"
+}
+
+test "the first pool has five species on its rock, and the star" {
+  tab = open_pool()
+  expect text_of(tab, ".census h2") == "6 species"
+  expect text_of(tab, ".other-count") == "5 without the star"
+  expect tab.texts(css(".tally")) == ["8", "12", "3", "3", "90", "1"]
+}
+
+test "the count follows what's living, with the star and without it" {
+  tab = open_pool()
+  var pool = Pool(2)
+  for _ in 0..3 {
+    for _ in 0..3 { pass_season(tab) }
+    for _ in 0..18 {
+      _ = pool.forage()
+      pool.flood()
+    }
+
+    expect_census(tab, pool.bed, true)
+    tab.click("Without the star")
+    expect_census(tab, pool.starless, false)
+    expect text_of(tab, ".other-count") == "{pool.species_count()} with the star"
+    tab.click("Your pool")
+  }
+}
+
+test "the twin has no star, and its stones can't be lifted" {
+  tab = open_pool()
+  tab.click("Without the star")
+  expect not is_orange(color_at(tab, middle(71)))
+  drag_stone(tab, 4, 48)
+  expect tab.is_disabled("Undo")
+  point_at(tab, middle(44))
+  expect text_of(tab, ".caption") == "Grown mussels on the low shore."
+  tab.click("Your pool")
+  expect is_orange(color_at(tab, middle(71)))
+}
+
+test "choosing a species says what it needs, and dims the rest of the rock" {
+  tab = open_pool()
+  (lettuce, barnacles) = (color_at(tab, middle(47)), color_at(tab, middle(80)))
+  tab.click(css(".entry", showing: "Sea lettuce"))
+  expect text_of(tab, ".lore")
+    .starts_with("Sea lettuce. Pool, low shore and middle shore. Settles on bare rock.")
+  expect color_at(tab, middle(47)).g > lettuce.g - 30
+  expect color_at(tab, middle(80)).g < barnacles.g - 30
+
+  tab.click(css(".entry", showing: "Sea lettuce"))
+  expect color_at(tab, middle(80)) == barnacles
+}

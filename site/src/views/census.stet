@@ -1,0 +1,102 @@
+// Who lives in the pool, as a field guide that counts them.
+import browser
+import ../art/clumps { clump_size, draw_clump }
+import ../art/figures
+import ../rules/growth { cover }
+import ../rules/species { Species }
+import ../state/lens
+import ../state/visit
+import ./lore
+
+pub view Census() {
+  live with_star = visit.shown.species_count()
+  live without_star = visit.shown.starless_count()
+
+  <section class="panel census">
+    <header>
+      <h2>
+        <b>
+          {if lens.is_starless { @without_star } else { @with_star }}
+        </b>
+        " species"
+      </h2>
+      <p class="other-count muted">
+        if lens.is_starless {
+          "{@with_star} with the star"
+        } else {
+          "{@without_star} without the star"
+        }
+      </p>
+    </header>
+    <ul>
+      for species in Species.all { <li><Entry species={species}/></li> }
+      <li><StarEntry/></li>
+    </ul>
+    <Lore/>
+  </section>
+}
+
+view Entry(species: Species) {
+  live patches = cover(lens.bed, species)
+
+  <button
+    class="plain entry"
+    class.absent={@patches == 0}
+    aria-pressed={lens.species == species}
+    on.click={lens.toggle_species(species)}
+  >
+    <canvas
+      width="112"
+      height="112"
+      aria-hidden="true"
+      on.mount={draw_portrait(element, species)}
+    ></canvas>
+    <span class="name">{species.label}</span>
+    if @patches > 0 {
+      <span class="tally" aria-label={@patches.with_noun("patch", "patches")}>{@patches}</span>
+    } else {
+      <span class="sr-only">"none"</span>
+    }
+  </button>
+}
+
+view StarEntry() {
+  <div class="entry" class.absent={lens.is_starless}>
+    <canvas
+      width="112"
+      height="112"
+      aria-hidden="true"
+      on.mount={draw_portrait(element, none)}
+    ></canvas>
+    <span class="name">"Ochre star"</span>
+    if lens.is_starless {
+      <span class="sr-only">"none"</span>
+    } else {
+      <span class="tally">"1"</span>
+    }
+  </div>
+}
+
+// With no species, it's the star's portrait.
+fn draw_portrait(canvas: HTMLCanvasElement, species: Species?) {
+  pen = canvas.get_context("2d") else return
+  pen.translate(clump_size / 2.0, clump_size / 2.0)
+  match species {
+    some(attached) => draw_clump(pen, attached, :old, 1)
+    none => figures.draw_star(pen, 0.0)
+  }
+}
+
+view Lore() {
+  <p class="lore" aria-live="polite">
+    if lens.species is some(species) {
+      <strong>"{species.label}. "</strong>
+      "{lore.range(species)} {lore.foothold(species)} "
+      <span class="muted">{lore.note(species)}</span>
+    } else {
+      <span class="muted">
+        "Each number is the patches that a species holds. Choose one to find it on the rock, and to see what it needs."
+      </span>
+    }
+  </p>
+}

@@ -1,0 +1,37 @@
+// What the field guide says about each species. The facts come from the rules' own tables.
+import ../rules/species { Height, Species, overgrows }
+import ./words
+
+pub table note(species: Species) -> Str {
+  :sea_lettuce    => "Two cells thick, and quickest in spring and summer."
+  :nori           => "Dries crisp at low tide, and comes with the cold."
+  :acorn_barnacle => "The footing for much that follows. The star eats them at a pinch."
+  :coralline      => "A pink weed in chalk armor."
+  :sea_sac        => "Each one holds its own seawater."
+  :rockweed       => "Hangs in wet curtains until the sea lifts it."
+  :goose_barnacle => "Fond of winter surf. The star eats them at a pinch."
+  :sponge         => "Lives only in the damp of a stone, and dies if that's moved."
+  :pink_anemone   => "Clones itself into a carpet."
+  :green_anemone  => "Farms algae inside its own tentacles."
+  :mussel         => "The older they are, the more the star wants them."
+}
+
+pub fn range(species: Species) -> Text {
+  heights = Height.all.filter(height => species.can_bear(height)).map(height => height.label)
+  if heights.size == Height.all.size { return "Bears any height." }
+  "{words.capitalized(words.listed(heights))}{if heights.size == 1 { " only" } else { "" }}."
+}
+
+pub fn foothold(species: Species) -> Text {
+  if species == :mussel { return "Overgrows everything." }
+  victims = Species.all.filter(owner => overgrows(species, owner)).map(owner => owner.label)
+  if victims.is_empty() { return "Settles on bare rock." }
+  start = if species.is_pioneer() { "Settles on bare rock, and overgrows" } else { "Overgrows" }
+  "{start} {words.listed(victims).lower_ascii()}."
+}
+
+expect range(:sea_lettuce) == "Pool, low shore and middle shore."
+expect range(:green_anemone) == "Pool only."
+expect foothold(:nori) == "Settles on bare rock."
+expect foothold(:acorn_barnacle) == "Settles on bare rock, and overgrows sea lettuce and nori."
+expect foothold(:sponge) == "Overgrows acorn barnacles, coralline weed and sea sacs."
