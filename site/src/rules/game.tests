@@ -1,0 +1,66 @@
+import ./grid { Spot }
+import ./growth { Bed }
+import ./journal { Arrival, Gap, tides_kept }
+import ./stones { Stone }
+
+// Works out a gap's story afterward, by comparing the bed at each tide with the one before.
+fn story(tide: Size, spot: Spot, beds: [Bed], meals: [Spot?]) -> Gap {
+  var gap = Gap { tide, spot }
+  for later in tide + 1..beds.size {
+    before = if later == tide + 1 { none } else { beds[later - 1][spot].species() }
+    if beds[later][spot].species() is some(species) and before != species {
+      gap.arrivals.push(Arrival { species, tide: later })
+      if species == :mussel { break }
+    }
+
+    if meals.get(later) is some(meal) and meal == spot {
+      return Gap { ..gap, is_cleared_again: true }
+    }
+  }
+
+  gap
+}
+
+fn expect_true_journal(seed: Int, shifts: [(Stone, Spot)], tides: Int) {
+  var game = Game("Test", seed), meals = List<Spot?>()
+  var beds: List<Bed> = [game.pool.bed]
+  for tide in 0..tides {
+    if shifts.get(tide) is some((stone, place)) { _ = game.pool.shift_stone(stone, place) }
+    meals.push(game.forage()?.meal)
+    game.flood()
+    beds.push(game.pool.bed)
+  }
+
+  var stories = List<Gap>()
+  for tide, meal in meals {
+    if meal is some(spot) { stories.push(story(tide, spot, beds, meals)) }
+  }
+
+  expect game.journal.gaps == stories
+  expect game.journal.counts.map(count => count.with_star)
+    == beds.map(bed => 1 + Set.of(bed.filter_map(patch => patch.species())).size)
+}
+
+test "the journal tells what happened in each gap" (seed: u8, shifts: List<(Stone, Spot)>) {
+  expect_true_journal(seed, shifts, 12)
+}
+
+test "the journal stays true for years" {
+  for seed in 0..6 { expect_true_journal(seed, [], 150) }
+}
+
+test "a gap is given up when the star eats the barnacles in it" {
+  var game = Game("Test", 1)
+  game.journal.note_meal(0, 5)
+  game.journal.note_meal(1, 6)
+  game.journal.note_meal(2, 5)
+  expect game.journal.gaps.map(gap => gap.is_open()) == [false, true, true]
+}
+
+test "the journal keeps ten years, and the game can still be saved" {
+  var game = Game("Test", 1)
+  game.pass_tides(tides_kept + 30)
+  expect game.journal.counts[0].tide == 30 and game.journal.gaps.all(gap => gap.tide >= 30)
+  saved = json.encode(game)
+  expect saved.size < 100_000 and json.try_decode<Game>(saved) == game
+}
