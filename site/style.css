@@ -32,6 +32,9 @@ h1, h2, h3 { font-family: var(--font-heading); letter-spacing: 0; }
 }
 
 .masthead h1 { margin: 0; font-size: 1.5rem; }
+.masthead nav { display: flex; margin-inline-start: auto; }
+.pool-name { margin: 0; color: var(--star); font: italic 1.15rem var(--font-heading); }
+.page > .alert { margin-bottom: 1rem; }
 .date { margin: 0; display: flex; gap: 0.6rem; }
 .date span { color: var(--muted-foreground); }
 

@@ -1,8 +1,10 @@
+import icons { Icon }
 import widgets/shortcuts
 import widgets/toasts
 import widgets/tooltips
 import ./state/commands
 import ./state/visit
+import ./views/adoption { Adoption }
 import ./views/census { Census }
 import ./views/forecast { Forecast }
 import ./views/stage { Stage }
@@ -16,6 +18,11 @@ view Page() {
     on.keydown={if @listener.press(event, commands.all) is some(command) { commands.run(command) }}
   >
     <Masthead/>
+    if visit.is_save_unreadable {
+      <p class="alert warning" role="alert">
+        "Your saved pool couldn't be read, so here is a new one."
+      </p>
+    }
     <main>
       <Stage/>
       <aside>
@@ -29,11 +36,20 @@ view Page() {
 }
 
 view Masthead() {
+  var is_adopting = false
+
   <header class="masthead">
     <h1>"One Star in the Pool"</h1>
+    <p class="pool-name">{visit.game.name}</p>
     <p class="date">
       <strong>{words.season_and_year(visit.shown.tide)}</strong>
       <span>{words.tide_number(visit.shown.tide)}</span>
     </p>
+    <nav aria-label="Help and pools">
+      <button class="ghost" on.click={@is_adopting = true}>
+        <Icon name={icons.shell}/>"New pool"
+      </button>
+    </nav>
+    if @is_adopting { <Adoption on.close={@is_adopting = false}/> }
   </header>
 }

@@ -12,7 +12,12 @@ pub data Arrival { species: Species, tide: Size }
 
 // The star eats once a tide at most, so the tide names the gap. It's followed until mussels close
 // it, or until the star clears that patch again and starts another.
-pub data Gap { key tide: Size, spot: Spot, arrivals: List<Arrival> = [], is_cleared_again: Bool = false }
+pub data Gap {
+  key tide: Size,
+  spot: Spot,
+  arrivals: List<Arrival> = [],
+  is_cleared_again: Bool = false,
+}
 
 pub fn Gap.is_closed(self) -> Bool { @arrivals.last()?.species == :mussel }
 
@@ -41,7 +46,12 @@ pub fn Journal.note_low_tide(edit self, pool: Pool) {
     }
   }
 
-  @counts.push(Count { tide: pool.tide, with_star: pool.species_count(), starless: pool.starless_count() })
+  @counts.push(Count {
+    tide: pool.tide,
+    with_star: pool.species_count(),
+    starless: pool.starless_count(),
+  })
+
   @gaps.retain(gap => gap.tide >= pool.tide - tides_kept)
   @counts.retain(count => count.tide >= pool.tide - tides_kept)
 }

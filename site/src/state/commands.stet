@@ -25,3 +25,9 @@ pub fn run(command: Command) {
     :put_back => lens.clear_species()
   }
 }
+
+pub fn adopt(name: Str) {
+  lens.show_starless(false)
+  lens.clear_species()
+  visit.adopt(name)
+}

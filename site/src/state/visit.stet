@@ -1,50 +1,65 @@
 // The player's pool, and the playback of its tides.
+import storage
 import extra/undo
 import ../art/motion { Motion, Phase }
+import ../rules/game { Game }
 import ../rules/grid { Spot }
 import ../rules/pool { Pool }
 import ../rules/season { tide_in_season, tides_a_season }
 import ../rules/star { Trip }
 import ../rules/stones { Stone }
 
-const first_seed = 2
+// Everyone's first pool is the same one, which was picked as a good one to learn on.
+live saved = storage.slot("pool", Game("Otter Hollow", 2), on.outside_change: forget_moves())
 
-pub var pool = Pool(first_seed)
+pub live game = @saved.value
+pub live pool = @game.pool
+pub live is_save_unreadable = @saved.is_unreadable
 
-// Tides take effect at once, and are then played back on a copy of the pool as it was. So a
+// Tides take effect at once, and are then played back on a copy of the game as it was. So a
 // playback can be cut short at any moment, and nothing is lost.
-var past: Pool? = none
+var past: Game? = none
 pub var moving: Motion? = none
 
-// Everything on the page reads this, so the figures keep in step with the picture.
-pub live shown = @past else @pool
+// Everything on the page reads these, so the figures keep in step with the picture.
+pub live shown_game = @past else @game
+pub live shown = @shown_game.pool
 pub live is_playing = @past is not none
 
 // Stones can be put back, but only until the tide comes in.
 var history = undo.History<Pool>.new(max_steps: 50)
 pub live can_undo = @history.can_undo()
 
+fn forget_moves() {
+  @history.clear()
+  skip_playback()
+}
+
+pub fn adopt(name: Str) {
+  forget_moves()
+  @saved.set(Game(name, Random.below(1_000_000_000)))
+}
+
 // Returns false if another stone is there.
 pub fn shift_stone(stone: Stone, place: Spot) -> Bool {
   before = copy @pool
-  has_moved = @pool.shift_stone(stone, place)
+  has_moved = @saved.change(it => it.pool.shift_stone(stone, place))
   if has_moved { @history.record(before) }
   has_moved
 }
 
-pub fn undo_shift() { @history.undo(edit @pool) }
+pub fn undo_shift() {
+  var restored = copy @pool
+  if @history.undo(edit restored) { @saved.change(it => it.pool = copy restored) }
+}
 
 pub fn pass_tide() { pass_tides(1) }
 
 pub fn pass_season() { pass_tides(tides_a_season + 1 - tide_in_season(@pool.tide)) }
 
 fn pass_tides(count: Int) {
-  before = copy @pool
-  for _ in 0..count {
-    _ = @pool.forage()
-    @pool.flood()
-  }
-
+  before = copy @game
+  @saved.change(it => it.pass_tides(count))
   @history.clear()
   if not Window.matches_media("(prefers-reduced-motion: reduce)") { play_back(before, count) }
 }
@@ -55,7 +70,7 @@ pub fn skip_playback() {
   @moving = none
 }
 
-action play_back(before: Pool, count: Int) {
+action play_back(before: Game, count: Int) {
   restart if running
 
   // A run of tides is a time-lapse, in which the sea only comes in once so that it doesn't flash.
@@ -74,7 +89,7 @@ action play_back(before: Pool, count: Int) {
   @moving = none
 }
 
-fn play_trip(trip: Trip, fed: Pool, pace: F64) {
+fn play_trip(trip: Trip, fed: Game, pace: F64) {
   await play(:crawling(trip.out), pace * 0.22 * F64(trip.out.size))
   await play(:feeding(trip.meal), pace * 0.6)
   @past = fed

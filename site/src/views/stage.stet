@@ -53,7 +53,7 @@ fn animate(canvas: HTMLCanvasElement) {
 
 pub view Stage() {
   <section class="stage" aria-label="The pool">
-    <Rock/>
+    <Rock key={visit.shown.seed}/>
     <TwinSwitch/>
     <div class="controls">
       <p class="caption" aria-live="polite">{@caption}</p>

@@ -1,0 +1,70 @@
+// Keeping a pool between visits, and adopting another.
+import test_tabs { css, wait }
+import ./art/layout { middle }
+import ./helpers {
+  color_at, date, drag_stone, is_orange, open_pool, pass_season, pass_tide, text_of,
+}
+
+with test_tabs
+
+test "a reload in the middle of a playback keeps the tide, the stones and the star" {
+  tab = open_pool()
+  drag_stone(tab, 4, 48)
+  drag_stone(tab, 8, 35)
+  tab.click("Next low tide")
+  tab.reload()
+  expect date(tab) == "Spring, year 1. Low tide 2 of 6"
+  expect is_orange(color_at(tab, middle(48)))
+}
+
+test "a tide in another tab reaches this one, and Undo can't take it back" {
+  tab = open_pool()
+  drag_stone(tab, 4, 48)
+  pass_tide(open_pool())
+  wait(200ms)
+  expect date(tab) == "Spring, year 1. Low tide 2 of 6" and tab.is_disabled("Undo")
+}
+
+test "a save that can't be read is owned up to, and the first pool stands in" {
+  tab = open_pool()
+  expect tab.count(css(".alert")) == 0
+  tab.store(:local, "pool", `{"name":"Mine"}`)
+  tab.reload()
+  expect text_of(tab, ".alert").starts_with("Your saved pool couldn't be read")
+  pass_tide(tab)
+  expect date(tab) == "Spring, year 1. Low tide 2 of 6" and tab.count(css(".alert")) == 0
+}
+
+test "the pool can still be tended when the browser's storage is full" {
+  tab = open_pool()
+  tab.set_storage_full(true)
+  pass_tide(tab)
+  pass_tide(tab)
+  expect date(tab) == "Spring, year 1. Low tide 3 of 6"
+}
+
+test "adopting a pool starts afresh under a new name, even during a playback" {
+  tab = open_pool()
+  expect text_of(tab, ".pool-name") == "Otter Hollow"
+  tab.click("Next season")
+  tab.click("New pool")
+  tab.type("Its name", "  Nan's Sink ")
+  tab.click("Adopt it")
+  expect text_of(tab, ".pool-name") == "Nan's Sink"
+    and date(tab) == "Spring, year 1. Low tide 1 of 6"
+  tab.reload()
+  expect text_of(tab, ".pool-name") == "Nan's Sink"
+}
+
+test "a new pool needs a name, and thinking better of it changes nothing" {
+  tab = open_pool()
+  pass_season(tab)
+  tab.click("New pool")
+  tab.type("Its name", "  ")
+  expect tab.is_disabled("Adopt it")
+  tab.press("enter")
+  tab.press("n")
+  tab.click("Keep my pool")
+  expect text_of(tab, ".pool-name") == "Otter Hollow"
+    and date(tab) == "Summer, year 1. Low tide 1 of 6"
+}
