@@ -159,6 +159,46 @@ button.entry[aria-pressed="true"] { background: var(--paper); box-shadow: inset 
 
 .lore { min-height: 4.6rem; margin: 0; font-size: 0.85rem; line-height: 1.35; }
 
+/* The panorama */
+
+.seasons { grid-column: 1 / -1; min-width: 0; }
+.seasons header, .seasons footer { display: flex; flex-wrap: wrap; align-items: center; gap: 0.4rem; }
+.seasons hgroup { flex: 1 1 20rem; }
+.seasons p { margin: 0; font-size: 0.9rem; }
+.scroller { margin: 0.7rem 0; overflow-x: auto; border-radius: var(--radius); }
+.panorama { position: relative; min-width: 56rem; }
+.panorama canvas { display: block; width: 100%; }
+.season-names, .gaps { position: absolute; inset: 0; display: grid; grid-auto-columns: 1fr; grid-auto-flow: column; }
+
+.season-names span {
+  place-self: start;
+  margin: 0.5rem;
+  padding: 0.1rem 0.6rem;
+  border-radius: 1rem;
+  background: rgb(255 252 245 / 0.85);
+  color: #1c2a33;
+  font: 600 0.85rem var(--font-heading);
+}
+
+.gaps { inset: 10% 0 20%; }
+.gap { width: 100%; min-width: 0; height: 100%; padding: 0; border-radius: 2rem; outline-offset: -2px; }
+.gap:hover { background: rgb(255 255 255 / 0.14); }
+.gap[aria-pressed="true"] { background: rgb(255 255 255 / 0.14); box-shadow: inset 0 0 0 2px #ffb13d; }
+.seasons footer { align-items: start; column-gap: 2rem; }
+.story { flex: 1 1 20rem; min-height: 2.7rem; }
+.key { display: flex; gap: 1rem; }
+
+.key span::before {
+  content: "";
+  display: inline-block;
+  width: 1.1rem;
+  margin-inline-end: 0.35rem;
+  border-top: 3px solid #93a5c4;
+  vertical-align: middle;
+}
+
+.key .with-star::before { border-color: #ffb13d; }
+
 @media (max-width: 56rem) {
   .page { padding-inline: 0.5rem; }
   main { grid-template-columns: minmax(0, 1fr); }

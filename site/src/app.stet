@@ -7,6 +7,7 @@ import ./state/visit
 import ./views/adoption { Adoption }
 import ./views/census { Census }
 import ./views/forecast { Forecast }
+import ./views/seasons { Seasons }
 import ./views/stage { Stage }
 import ./views/words
 
@@ -29,6 +30,7 @@ view Page() {
         <Forecast/>
         <Census/>
       </aside>
+      <Seasons key={visit.shown.seed}/>
     </main>
     <toasts.ToastList/>
     <tooltips.Tooltips/>
@@ -45,7 +47,8 @@ view Masthead() {
       <strong>{words.season_and_year(visit.shown.tide)}</strong>
       <span>{words.tide_number(visit.shown.tide)}</span>
     </p>
-    <nav aria-label="Help and pools">
+    <nav aria-label="More">
+      <a class="button ghost" href="#seasons"><Icon name={icons.sun_snow}/>"Seasons"</a>
       <button class="ghost" on.click={@is_adopting = true}>
         <Icon name={icons.shell}/>"New pool"
       </button>

@@ -22,12 +22,12 @@ pub fn run(command: Command) {
     :next_tide => if visit.is_playing { visit.skip_playback() } else { visit.pass_tide() }
     :next_season => if not visit.is_playing { visit.pass_season() }
     :undo => if not was_holding { visit.undo_shift() }
-    :put_back => lens.clear_species()
+    :put_back => lens.clear_pick()
   }
 }
 
 pub fn adopt(name: Str) {
   lens.show_starless(false)
-  lens.clear_species()
+  lens.clear_pick()
   visit.adopt(name)
 }

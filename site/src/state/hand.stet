@@ -46,6 +46,7 @@ fn nearest_stone_place(point: Point) -> Spot? {
 
 pub fn press_at(point: Point, pointer: Int, reach: F64) {
   if @press is not none { return }
+  lens.clear_pick()
   stone = if @hold is none { stone_near(point, reach) } else { none }
   if stone is some(found) { lift(found) }
   @press = Press { pointer, start: point, is_lifting: stone is not none }
@@ -88,7 +89,7 @@ pub fn lift_or_set_down() {
 
 fn lift(stone: Stone) {
   visit.skip_playback()
-  lens.clear_species()
+  lens.clear_pick()
   @hold = Hold { stone, place: visit.pool.stones.places[stone] }
 }
 

@@ -43,7 +43,7 @@ view Entry(species: Species) {
     class="plain entry"
     class.absent={@patches == 0}
     aria-pressed={lens.species == species}
-    on.click={lens.toggle_species(species)}
+    on.click={lens.toggle(:species(species))}
   >
     <canvas
       width="112"

@@ -5,7 +5,6 @@ import ../art/brush { fitted_pen }
 import ../art/layout { Point, height, width }
 import ../art/painter { Painter }
 import ../art/scene { Pointing, scene_of, starless_scene_of }
-import ../rules/grid { spots }
 import ../state/commands
 import ../state/hand
 import ../state/lens
@@ -18,12 +17,7 @@ live picture = if lens.is_starless {
   scene_of(hand.preview)
 }
 
-live picked_out = match lens.species {
-  some(species) => spots.filter(spot => lens.bed[spot].species() == species)
-  none => []
-}
-
-live pointing = Pointing { spot: hand.pointed_at, stone: hand.hold?.stone, picked_out: @picked_out }
+live pointing = Pointing { spot: hand.pointed_at, stone: hand.hold?.stone, picked_out: lens.lit }
 
 live caption = match (lens.is_starless, hand.hold, hand.pointed_at) {
   (true, _, some(spot)) => "{words.describe(lens.bed[spot])}."

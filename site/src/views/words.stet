@@ -1,5 +1,6 @@
 // The sentences that describe a pool.
 import ../rules/grid { Spot }
+import ../rules/journal { Gap }
 import ../rules/patch { Patch }
 import ../rules/pool { Pool }
 import ../rules/season { season_of, tide_in_season, tides_a_season, year_of }
@@ -80,4 +81,39 @@ pub fn holding(pool: Pool, stone: Stone, place: Spot?) -> Text {
 pub fn listed(items: [Str]) -> Text {
   last = items.last() else return ""
   if items.size == 1 { last } else { "{items[..items.size - 1].join(", ")} and {last}" }
+}
+
+pub fn date(tide: Size) -> Text {
+  "{season_and_year(tide).lower_ascii()}, tide {tide_in_season(tide)}"
+}
+
+pub fn story(gap: Gap, height: Height) -> Text {
+  var text = "Opened {whereabouts(height)} in {date(gap.tide)}."
+  var previous = gap.tide
+  for i, arrival in gap.arrivals {
+    wait = (arrival.tide - previous).with_noun("tide", "tides")
+    text.add(
+      " {arrival.species.label} came {if i == 0 { "after {wait}" } else { "{wait} later" }}."
+    )
+    previous = arrival.tide
+  }
+
+  "{text} {ending(gap)}"
+}
+
+fn ending(gap: Gap) -> Str {
+  if gap.is_closed() { return "That closed it." }
+  if gap.is_cleared_again { return "Then the star cleared it again." }
+  if gap.arrivals.is_empty() { "Nobody has come yet." } else { "It's still open." }
+}
+
+test "a gap's story gives each wait from the arrival before" {
+  arrivals = [
+    journal.Arrival { species: :nori, tide: 8 },
+    journal.Arrival { species: :mussel, tide: 13 },
+  ]
+  expect story(Gap { tide: 7, spot: 0, arrivals }, :high)
+    == "Opened on the high shore in summer, year 1, tide 2. Nori came after 1 tide. Mussels came 5 tides later. That closed it."
+  expect story(Gap { tide: 0, spot: 0 }, :pool)
+    == "Opened in the pool in spring, year 1, tide 1. Nobody has come yet."
 }

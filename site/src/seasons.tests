@@ -1,0 +1,73 @@
+// The panorama, read back against the journal that's behind it.
+import test_tabs { BrowserTab, TestColor, css, wait }
+import ./art/layout { Point, middle }
+import ./art/panorama { bead_point, count_point }
+import ./helpers { color_at, open_pool, pass_season, pass_tide, text_of }
+import ./rules/game { Game }
+import ./views/words
+
+with test_tabs
+
+fn panorama_color(tab: BrowserTab, point: Point) -> TestColor {
+  scale = tab.bounding_box(css("#panorama")).width / panorama.width
+  tab.color_at(css("#panorama"), point.x * scale, point.y * scale)
+}
+
+fn season_names(tab: BrowserTab) -> List<Text> { tab.texts(css(".season-names span")) }
+
+test "the first meal opens the first gap, whose patch can be lit up" {
+  tab = open_pool()
+  expect text_of(tab, ".story") == "No gaps yet. The star's first meal will open one."
+  expect tab.count(css(".gap")) == 0 and tab.is_disabled("Earlier") and tab.is_disabled("Later")
+
+  pass_tide(tab)
+  elsewhere = color_at(tab, Point { x: 10.0, y: 200.0 })
+  gap = color_at(tab, middle(44))
+  tab.click("Gap of spring, year 1, tide 1")
+  expect text_of(tab, ".story").starts_with("Opened on the low shore in spring, year 1, tide 1.")
+  expect color_at(tab, Point { x: 10.0, y: 200.0 }).r < elsewhere.r - 60
+  expect color_at(tab, middle(44)).g > gap.g - 30
+}
+
+test "the panorama keeps up with the present, and turns back a year at a time" {
+  tab = open_pool()
+  for _ in 0..9 { pass_season(tab) }
+  expect season_names(tab)
+    == ["Autumn, year 2", "Winter, year 2", "Spring, year 3", "Summer, year 3"]
+  tab.click("Earlier")
+  expect season_names(tab)[0] == "Autumn, year 1"
+  tab.click("Earlier")
+  expect season_names(tab)[0] == "Spring, year 1" and tab.is_disabled("Earlier")
+  for _ in 0..2 { tab.click("Later") }
+  pass_season(tab)
+  expect season_names(tab)[3] == "Autumn, year 3" and tab.is_disabled("Later")
+}
+
+test "each gap has its story and a bead for each newcomer, above the counts of its tide" {
+  tab = open_pool()
+  for _ in 0..5 { pass_season(tab) }
+  wait(200ms)
+  var game = Game("", 2)
+  game.pass_tides(30)
+
+  shown = game.journal.gaps.filter(gap => gap.tide >= 12)
+  expect tab.count(css(".gap")) == shown.size and shown.any(gap => gap.is_closed())
+  for gap in shown {
+    for index, arrival in gap.arrivals {
+      // The side of a bead is dark for mussels, and pale for anyone else.
+      bead = bead_point(gap.tide - 12, index, gap.arrivals.size)
+      rim = panorama_color(tab, Point { x: bead.x - 15.0, y: bead.y + 15.0 })
+      expect (rim.r > 165) == (arrival.species != :mussel)
+    }
+
+    tab.click("Gap of {words.date(gap.tide)}")
+    expect text_of(tab, ".story") == words.story(gap, game.pool.bed[gap.spot].height)
+  }
+
+  for count in game.journal.counts[12..] {
+    with_star = panorama_color(tab, count_point(count.tide - 12, count.with_star))
+    starless = panorama_color(tab, count_point(count.tide - 12, count.starless))
+    expect with_star.r > with_star.b + 80
+    if count.starless != count.with_star { expect starless.b > 140 and starless.b > starless.r }
+  }
+}
