@@ -10,22 +10,22 @@ pub type Bed = List<Patch> where it.size == patch_count
 
 // The chance, in thousandths, that the tide brings a species to a patch that has room for it.
 table drift(species: Species, season: Season) -> Int {
-  :sea_lettuce    | :spring or :summer => 600
-  :sea_lettuce    | _                  => 300
-  :nori           | :autumn or :winter => 600
-  :nori           | _                  => 300
-  :acorn_barnacle | :spring            => 220
-  :acorn_barnacle | _                  => 120
-  :coralline      | _                  => 100
-  :sea_sac        | :winter            => 50
-  :sea_sac        | _                  => 130
-  :rockweed       | _                  => 90
-  :goose_barnacle | :winter            => 260
-  :goose_barnacle | _                  => 160
-  :sponge         | _                  => 140
-  :pink_anemone   | :summer            => 160
-  :pink_anemone   | _                  => 90
-  :green_anemone  | _                  => 160
+  :sea_lettuce    | :spring or :summer => 650
+  :sea_lettuce    | _                  => 400
+  :nori           | :autumn or :winter => 650
+  :nori           | _                  => 400
+  :acorn_barnacle | :spring            => 300
+  :acorn_barnacle | _                  => 200
+  :coralline      | _                  => 180
+  :sea_sac        | :winter            => 100
+  :sea_sac        | _                  => 220
+  :rockweed       | _                  => 180
+  :goose_barnacle | :winter            => 320
+  :goose_barnacle | _                  => 200
+  :sponge         | _                  => 220
+  :pink_anemone   | :summer            => 240
+  :pink_anemone   | _                  => 140
+  :green_anemone  | _                  => 200
   :mussel         | _                  => 8
 }
 
