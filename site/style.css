@@ -159,6 +159,17 @@ button.entry[aria-pressed="true"] { background: var(--paper); box-shadow: inset 
 
 .lore { min-height: 4.6rem; margin: 0; font-size: 0.85rem; line-height: 1.35; }
 
+/* The goals */
+
+.notebook { min-height: 6.6rem; }
+.notebook > header { display: flex; align-items: baseline; justify-content: space-between; }
+.notebook > p { margin: 0.25rem 0 0; font-size: 0.9rem; }
+.goals { display: grid; gap: 0.7rem; margin: 1rem 0; padding: 0; list-style: none; }
+.goals li { display: flex; gap: 0.7rem; margin: 0; }
+.goals svg { flex: none; width: 1.3rem; height: 1.3rem; color: var(--muted-foreground); }
+.goals .met svg { color: var(--star); }
+.goals p { margin: 0; font-size: 0.9rem; }
+
 /* The panorama */
 
 .seasons { grid-column: 1 / -1; min-width: 0; }

@@ -7,6 +7,7 @@ import ./state/visit
 import ./views/adoption { Adoption }
 import ./views/census { Census }
 import ./views/forecast { Forecast }
+import ./views/notebook { Notebook }
 import ./views/seasons { Seasons }
 import ./views/stage { Stage }
 import ./views/words
@@ -29,6 +30,7 @@ view Page() {
       <aside>
         <Forecast/>
         <Census/>
+        <Notebook/>
       </aside>
       <Seasons key={visit.shown.seed}/>
     </main>

@@ -1,10 +1,11 @@
 // An adopted pool, with all that its keeper has written down about it.
 import json { Json }
+import ./goals { Goal }
 import ./journal { Journal }
 import ./pool { Pool }
 import ./star { Trip }
 
-pub data Game { name: Text, pool: Pool, journal: Journal }
+pub data Game { name: Text, pool: Pool, journal: Journal, goals: List<Goal> = [] }
 pub Game is Json
 
 pub fn Game.new(name: Str, seed: Int) -> Game {
@@ -22,6 +23,9 @@ pub fn Game.forage(edit self) -> Trip? {
 pub fn Game.flood(edit self) {
   @pool.flood()
   @journal.note_low_tide(@pool)
+  for goal in Goal.all {
+    if not @goals.has(goal) and goal.is_met(@pool, @journal) { @goals.push(goal) }
+  }
 }
 
 pub fn Game.pass_tides(edit self, count: Int) {

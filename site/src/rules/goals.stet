@@ -1,0 +1,48 @@
+// Things for a keeper to try, which teach the pool in order.
+import json { Json }
+import ./growth { cover }
+import ./journal { Gap, Journal }
+import ./pool { Pool }
+import ./season { tides_a_year }
+import ./species { Height, Species }
+
+pub table Goal | title: Str                       | hint: Str {
+  first_gap    | "Open a gap"                     | "Press Next low tide, and watch the star feed."
+  middle_gap   | "Open a gap on the middle shore" | "Drag a stone between the water and some big old mussels."
+  nook         | "Rest the star in a nook"        | "Set two stones side by side, right by its meal."
+  high_gap     | "Open a gap on the high shore"   | "Lay a damp trail outward, or lead the star from nook to nook."
+  sponge       | "Shelter a red sponge"           | "Leave a stone by barnacles on the low or middle shore."
+  succession   | "See four species in one gap"    | "Mussels don't count. A gap lasts longer among other gaps."
+  everyone     | "Have all twelve at once"        | "Some live only in the pool, and some only on the high shore."
+  good_year    | "Keep ten species for a year"    | "Open gaps at every height, or the pioneers will run out."
+}
+
+pub Goal is Json
+
+pub fn Goal.is_met(self, pool: Pool, journal: Journal) -> Bool {
+  match self {
+    :first_gap => not journal.gaps.is_empty()
+    :middle_gap => has_gap(pool, journal, :middle)
+    :nook => pool.ground(pool.star) == :nook
+    :high_gap => has_gap(pool, journal, :high)
+    :sponge => cover(pool.bed, :sponge) > 0
+    :succession => journal.gaps.any(gap => variety(gap) >= 4)
+    :everyone => pool.species_count() == Species.all.size + 1
+    :good_year => is_good_year(journal)
+  }
+}
+
+fn has_gap(pool: Pool, journal: Journal, height: Height) -> Bool {
+  journal.gaps.any(gap => pool.bed[gap.spot].height == height)
+}
+
+fn variety(gap: Gap) -> Size {
+  Species.all.count(
+    species => species != :mussel and gap.arrivals.any(arrival => arrival.species == species)
+  )
+}
+
+fn is_good_year(journal: Journal) -> Bool {
+  start = journal.counts.size - tides_a_year
+  start >= 0 and journal.counts[start..].all(count => count.with_star >= 10)
+}
