@@ -210,7 +210,27 @@ button.entry[aria-pressed="true"] { background: var(--paper); box-shadow: inset 
 
 .key .with-star::before { border-color: #ffb13d; }
 
+/* The help */
+
+.help { width: min(38rem, 100vw - 2rem); max-width: none; }
+.help h2 { outline: none; }
+.help h3 { margin: 1rem 0 0.2rem; }
+.help p { margin: 0.4rem 0; }
+.help > button { margin-top: 1rem; }
+
+/* Narrow screens */
+
 @media (max-width: 56rem) {
+  main { grid-template-columns: minmax(0, 1fr); gap: 0.75rem; }
+}
+
+@media (max-width: 40rem) {
   .page { padding-inline: 0.5rem; }
-  main { grid-template-columns: minmax(0, 1fr); }
+  .masthead { gap: 0 0.7rem; padding: 0.4rem 0.25rem 0.6rem; }
+  .masthead h1 { flex: 1 0 60%; font-size: 1.25rem; }
+  .pool-name, .date { order: 1; font-size: 0.9rem; }
+  .twin-switch { position: static; display: flex; margin: 0.5rem 0.5rem 0; translate: none; }
+  .controls { flex-wrap: wrap; padding-inline: 0.5rem; }
+  .caption { flex-basis: 100%; min-height: 2.6em; }
+  .controls .tide { flex: 1; min-width: 0; }
 }

@@ -7,6 +7,7 @@ import ./state/visit
 import ./views/adoption { Adoption }
 import ./views/census { Census }
 import ./views/forecast { Forecast }
+import ./views/help { Help }
 import ./views/notebook { Notebook }
 import ./views/seasons { Seasons }
 import ./views/stage { Stage }
@@ -41,6 +42,7 @@ view Page() {
 
 view Masthead() {
   var is_adopting = false
+  var is_helping = false
 
   <header class="masthead">
     <h1>"One Star in the Pool"</h1>
@@ -50,11 +52,17 @@ view Masthead() {
       <span>{words.tide_number(visit.shown.tide)}</span>
     </p>
     <nav aria-label="More">
-      <a class="button ghost" href="#seasons"><Icon name={icons.sun_snow}/>"Seasons"</a>
-      <button class="ghost" on.click={@is_adopting = true}>
-        <Icon name={icons.shell}/>"New pool"
+      <a class="button ghost wide-only" href="#seasons"><Icon name={icons.sun_snow}/>"Seasons"</a>
+      <button class="ghost" aria-label="How it works" on.click={@is_helping = true}>
+        <Icon name={icons.book_open}/>
+        <span class="wide-only">"How it works"</span>
+      </button>
+      <button class="ghost" aria-label="New pool" on.click={@is_adopting = true}>
+        <Icon name={icons.shell}/>
+        <span class="wide-only">"New pool"</span>
       </button>
     </nav>
+    if @is_helping { <Help on.close={@is_helping = false}/> }
     if @is_adopting { <Adoption on.close={@is_adopting = false}/> }
   </header>
 }

@@ -2,6 +2,9 @@
 import test_tabs { css, wait }
 import ./art/layout { Point, middle }
 import ./helpers { color_at, date, is_orange, open_pool, pass_season, pass_tide }
+import ./rules/game { Game }
+import ./rules/grid { Spot }
+import ./rules/season { Season }
 
 with test_tabs
 
@@ -62,4 +65,39 @@ test "someone who asks for less motion gets the next tide at once" {
   tab.set_reduced_motion(true)
   tab.click("Next low tide")
   expect date(tab) == "Spring, year 1. Low tide 2 of 6" and not tab.is_visible("Skip ahead")
+}
+
+test "the help gives the star's figures" {
+  tab = open_pool()
+  tab.click("How it works")
+  expect tab.has_text(
+    css(".costs"),
+    "12 drops of moisture in spring and autumn, 10 in summer and 13 in winter",
+  )
+  expect tab.has_text(
+    css(".costs"),
+    "2 on the low shore, 5 on the middle shore and 6 on the high shore",
+  )
+  expect Season.autumn.moisture == Season.spring.moisture
+  tab.click("Back to the pool")
+  expect tab.count(css("dialog[open]")) == 0
+}
+
+test "the page fits a phone" {
+  tab = open_pool()
+  tab.resize(360, 740)
+  pass_season(tab)
+  expect not tab.overflows_horizontally(css("html"))
+  expect is_orange(color_at(tab, middle(star_after(6))))
+}
+
+fn star_after(tides: Int) -> Spot {
+  var game = Game("", 2)
+  game.pass_tides(tides)
+  game.pool.star
+}
+
+test "nothing breaks under random clicks, keys and reloads" {
+  set_time_limit(120s)
+  open_pool().run_random_steps(60)
 }
