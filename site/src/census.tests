@@ -31,7 +31,7 @@ test "the first pool has five species on its rock, and the star" {
   tab = open_pool()
   expect text_of(tab, ".census h2") == "6 species"
   expect text_of(tab, ".other-count") == "5 without the star"
-  expect tab.texts(css(".tally")) == ["8", "12", "3", "3", "90", "1"]
+  expect tab.texts(css(".tally")) == ["4", "3", "9", "10", "90", "1"]
 }
 
 test "the count follows what's living, with the star and without it" {
@@ -66,13 +66,13 @@ test "the twin has no star, and its stones can't be lifted" {
 
 test "choosing a species says what it needs, and dims the rest of the rock" {
   tab = open_pool()
-  (lettuce, barnacles) = (color_at(tab, middle(47)), color_at(tab, middle(80)))
+  (lettuce, sacs) = (color_at(tab, middle(47)), color_at(tab, middle(80)))
   tab.click(css(".entry", showing: "Sea lettuce"))
   expect text_of(tab, ".lore")
     .starts_with("Sea lettuce. Pool, low shore and middle shore. Settles on bare rock.")
   expect color_at(tab, middle(47)).g > lettuce.g - 30
-  expect color_at(tab, middle(80)).g < barnacles.g - 30
+  expect color_at(tab, middle(80)).g < sacs.g - 30
 
   tab.click(css(".entry", showing: "Sea lettuce"))
-  expect color_at(tab, middle(80)) == barnacles
+  expect color_at(tab, middle(80)) == sacs
 }

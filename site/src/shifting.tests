@@ -1,4 +1,4 @@
-// Shifting stones on the page. In the first pool they start on 14, 4, 8, 23, 39 and 50, and there
+// Shifting stones on the page. In the first pool they start on 14, 4, 8, 23, 39 and 51, and there
 // are old mussels on 48, two steps from the water.
 import test_tabs { BrowserTab, css, wait }
 import ./art/layout { Point, middle, stone_point }
@@ -57,7 +57,7 @@ test "a finger can drag a stone" {
 test "the keys can move a stone" {
   tab = open_pool()
   tab.focus(css("#pool"))
-  for key in ["right", "right", "right", "right", "up", "enter", "left", "left", "enter"] {
+  for key in "right right right right right up enter left left left enter".words() {
     tab.press(key)
   }
 
@@ -126,8 +126,8 @@ test "pointing at a patch says why the star will or won't go there" {
     (32, "Grown mussels on the low shore. It's in reach for 8 drops, but as good a meal takes 4."),
     (47, "Sea lettuce on the low shore. The star doesn't eat this."),
     (
-      63,
-      "Acorn barnacles on the middle shore, in the damp. It's in reach, but so is a richer meal.",
+      27,
+      "Old mussels on the high shore, in the damp. Too dry: the trip takes 28 drops, and the star has 12.",
     ),
     (71, "Bare rock in the pool. It's waiting for a newcomer."),
   ] {

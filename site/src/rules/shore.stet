@@ -28,7 +28,7 @@ fn distance_from_deep_end(spot: Spot, lobes: Lobes) -> F64 {
     * (1.0 + 0.16 * (2.0 * angle + lobes.first).sin() + 0.16 * (3.0 * angle + lobes.second).sin())
 }
 
-// Mussels have most of the rock already, and only the commonest of the others are holding on. The
+// Mussels have most of the rock already, and only a few of the others are holding on. The
 // star has been cropping those near the water, so the old ones are the player's to lead it to.
 table first_mussels(height: Height) -> (F64, Age) {
   :pool => (0.25, 0)
@@ -47,11 +47,13 @@ fn first_patch(height: Height, edit dice: Rng) -> Patch {
   Patch.held(height, Owner { species: holdout(height, dice.chance(0.5)), age: dice.below(8) })
 }
 
-table holdout(height: Height, is_weed: Bool) -> Species {
-  :pool                    | false => :coralline
-  :pool or :low or :middle | true  => :sea_lettuce
-  :high                    | true  => :rockweed
-  _                        | false => :acorn_barnacle
+// None of these leads to nori or goose barnacles, which need a gap far from the water.
+table holdout(height: Height, is_heads: Bool) -> Species {
+  :pool            | false => :coralline
+  :pool or :low    | true  => :sea_lettuce
+  :low             | false => :acorn_barnacle
+  :middle          | false => :sea_sac
+  :middle or :high | _     => :rockweed
 }
 
 pub fn first_bed(seed: Int) -> Bed {

@@ -19,7 +19,7 @@ pub type Stones { pub readonly places: List<Spot> }
 pub Stones is Json
 
 // The stones start far apart, and well above the water.
-pub fn Stones.new() -> Stones { Stones { places: [14, 4, 8, 23, 39, 50] } }
+pub fn Stones.new() -> Stones { Stones { places: [14, 4, 8, 23, 39, 51] } }
 
 pub fn Stones.at(self, place: Spot) -> Stone? { @places.find(place) }
 
