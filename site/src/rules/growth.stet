@@ -80,18 +80,14 @@ pub fn cover(bed: [Patch], species: Species) -> Size {
   bed.count(patch => patch.species() == species)
 }
 
-// The species that are attached to the rock, each listed once.
+pub spec fn is_living(species: Species, bed: [Patch]) -> Bool {
+  any patch in bed { patch.species() == species }
+}
+
+// The species that are attached to the rock, in the order of succession.
 pub fn residents(bed: [Patch]) -> List<Species> {
-  claim every species: Species {
-    result.has(species) == (any patch in bed { patch.species() == species })
-  }
+  claim result == Species.all.filter(species => is_living(species, bed))
 
-  claim every later in 0..result.size { not result[..later].has(result[later]) }
-
-  var found = List<Species>()
-  for patch in bed {
-    if patch.species() is some(species) and not found.has(species) { found.push(species) }
-  }
-
-  found
+  prove every species: Species { (cover(bed, species) > 0) == is_living(species, bed) }
+  Species.all.filter(species => cover(bed, species) > 0)
 }

@@ -3,10 +3,11 @@
 import json { Json }
 import random
 import ./grid { Spot }
-import ./growth { Bed, grow, may_follow, residents }
+import ./growth { Bed, grow, is_living, may_follow, residents }
 import ./patch { Patch }
 import ./season { Season, season_of }
 import ./shore { deep_end, first_bed }
+import ./species { Species }
 import ./star { Outlook, Trip, best_trip, cheapest_trips, is_as_good, is_safe, outlook, worth }
 import ./stones { Ground, Stone, Stones, ground_at }
 
@@ -50,9 +51,17 @@ pub fn Pool.cost_to(self, spot: Spot) -> Int? {
 }
 
 // The star is alive in the pool too, so it counts.
-pub fn Pool.species_count(self) -> Int { residents(@bed).size + 1 }
+pub fn Pool.species_count(self) -> Int {
+  claim result == 1 + Species.all.count(species => is_living(species, @bed))
 
-pub fn Pool.starless_count(self) -> Int { residents(@starless).size }
+  residents(@bed).size + 1
+}
+
+pub fn Pool.starless_count(self) -> Int {
+  claim result == Species.all.count(species => is_living(species, @starless))
+
+  residents(@starless).size
+}
 
 // Returns false if another stone is there. If the star's nook is opened, it drops into the water.
 pub fn Pool.shift_stone(edit self, stone: Stone, place: Spot) -> Bool {
@@ -80,6 +89,16 @@ pub fn Pool.forage(edit self) -> Trip? {
   }
 
   claim if result is none { identical(self, before) }
+  claim identical(self, Pool { ..before, bed: @bed, star: @star })
+
+  // The star is never sent where it would dry out.
+  claim if result is some(trip) {
+    trip.out[0] == before.star
+      and trip.out.sum(spot => before.ground(spot).dryness())
+          + trip.back.sum(spot => before.ground(spot).dryness())
+        <= before.season().moisture
+  }
+
   claim every spot: Spot {
     @bed[spot]
       == if result?.meal == spot { Patch.bare(before.bed[spot].height) } else { before.bed[spot] }
@@ -96,6 +115,11 @@ pub fn Pool.flood(edit self) {
   claim @tide == old @tide + 1 and @star == old @star and @stones == old @stones
   claim every spot: Spot {
     may_follow((old @bed)[spot], @bed[spot]) and may_follow((old @starless)[spot], @starless[spot])
+  }
+
+  // Only the star can make room: no tide takes a patch from the mussels.
+  claim every spot: Spot {
+    if (old @bed)[spot].species() == :mussel { @bed[spot].species() == :mussel }
   }
 
   // Both beds get the same luck, so that the star is the only difference between them.
