@@ -106,14 +106,16 @@ aside { display: flex; flex-direction: column; gap: 0.75rem; }
 
 /* The field guide */
 
-.census { flex: 1; }
+.census { display: flex; flex: 1; flex-direction: column; }
 .census header { display: flex; align-items: baseline; justify-content: space-between; }
 .census h2 b { color: var(--star); font-size: 2rem; line-height: 1; }
 .census header p { margin: 0; font-size: 0.9rem; }
 
 .census ul {
   display: grid;
+  flex: 1;
   grid-template-columns: repeat(4, minmax(0, 1fr));
+  align-content: space-evenly;
   gap: 0.1rem;
   margin: 0.5rem -0.4rem;
   padding: 0;
@@ -176,7 +178,7 @@ button.entry[aria-pressed="true"] { background: var(--paper); box-shadow: inset 
 .seasons header, .seasons footer { display: flex; flex-wrap: wrap; align-items: center; gap: 0.4rem; }
 .seasons hgroup { flex: 1 1 20rem; }
 .seasons p { margin: 0; font-size: 0.9rem; }
-.scroller { margin: 0.7rem 0; overflow-x: auto; border-radius: var(--radius); }
+.scroller { margin: 0.7rem 0; overflow-x: auto; border: 1px solid var(--rule); border-radius: var(--radius); }
 .panorama { position: relative; min-width: 56rem; }
 .panorama canvas { display: block; width: 100%; }
 .season-names, .gaps { position: absolute; inset: 0; display: grid; grid-auto-columns: 1fr; grid-auto-flow: column; }
@@ -218,7 +220,11 @@ button.entry[aria-pressed="true"] { background: var(--paper); box-shadow: inset 
 .help p { margin: 0.4rem 0; }
 .help > button { margin-top: 1rem; }
 
-/* Narrow screens */
+/* Tall and narrow screens */
+
+@media (min-height: 56rem) and (min-width: 56.01rem) {
+  .entry canvas { width: 4.2rem; height: 4.2rem; }
+}
 
 @media (max-width: 56rem) {
   main { grid-template-columns: minmax(0, 1fr); gap: 0.75rem; }

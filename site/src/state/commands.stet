@@ -18,7 +18,7 @@ pub fn run(command: Command) {
   was_holding = hand.hold is not none
   hand.put_back()
   match command {
-    // This skips a playback, so that a double click can't spend two tides.
+    // This skips a playback, so that a double click doesn't spend a second tide unseen.
     :next_tide => if visit.is_playing { visit.skip_playback() } else { visit.pass_tide() }
     :next_season => if not visit.is_playing { visit.pass_season() }
     :undo => if not was_holding { visit.undo_shift() }

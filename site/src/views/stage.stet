@@ -19,14 +19,24 @@ live picture = if lens.is_starless {
 
 live pointing = Pointing { spot: hand.pointed_at, stone: hand.hold?.stone, picked_out: lens.lit }
 
-live caption = match (lens.is_starless, hand.hold, hand.pointed_at) {
-  (true, _, some(spot)) => "{words.describe(lens.bed[spot])}."
-  (true, _, none) =>
-    "The same rock, the same stones and the same tides, had there never been a star."
-  (false, some(held), _) => words.holding(visit.pool, held.stone, held.place)
-  (false, none, some(spot)) => words.closer_look(visit.shown, spot)
-  (false, none, none) =>
-    "Drag a stone to give the star a damp route. It can reach anything inside the dashed line."
+live caption = choose_caption()
+
+fn choose_caption() -> Text {
+  if hand.hold is some(held) { return words.holding(visit.pool, held.stone, held.place) }
+  if hand.pointed_at is some(spot) {
+    has_choice = not lens.is_starless and not visit.is_playing
+    return if has_choice {
+      words.closer_look(visit.shown, spot)
+    } else {
+      "{words.describe(lens.bed[spot])}."
+    }
+  }
+
+  if lens.is_starless {
+    return "The same rock, the same stones and the same tides, had there never been a star."
+  }
+
+  "Drag a stone to give the star a damp route. It can reach anything inside the dashed line."
 }
 
 fn animate(canvas: HTMLCanvasElement) {

@@ -1,0 +1,64 @@
+// The picture of the pool, read back against the pool that's behind it.
+import test_tabs { BrowserTab, css }
+import ./art/layout { Point, middle, outline }
+import ./art/scene { scene_of, starless_scene_of }
+import ./helpers { color_at, drag_stone, is_orange, on_screen, open_pool, pass_season }
+import ./rules/game { Game }
+import ./rules/grid { Spot, spots }
+import ./rules/pool { Pool }
+
+test "with no help from a stone, the star reaches the pool and the low shore" {
+  pool = Pool(2)
+  near = spots.filter(spot => pool.bed[spot].height is :pool | :low)
+  expect pool.reach() == near and scene_of(pool).reach == outline(near)
+}
+
+test "the scene marks the damp and the nooks, and the twin's has no star" {
+  var pool = Pool(2)
+  for stone, place in [35, 48, 113, 114, 115, 116] { _ = pool.shift_stone(stone, place) }
+  expect scene_of(pool).nooks == [48]
+  expect scene_of(pool).damp == outline([35, 47, 48, 61, 62, 113, 114, 115, 116])
+
+  _ = pool.forage()
+  twin = starless_scene_of(pool)
+  expect twin.bed == Pool(2).bed and twin.star is none and twin.trip is none
+}
+
+fn is_ringed(tab: BrowserTab, spot: Spot) -> Bool {
+  is_orange(color_at(tab, Point { x: middle(spot).x, y: middle(spot).y - 39.0 }))
+}
+
+test "the orange ring is round the star's next meal" with test_tabs {
+  tab = open_pool()
+  tab.set_reduced_motion(true)
+  expect is_ringed(tab, 44) and not is_ringed(tab, 48)
+  drag_stone(tab, 4, 48)
+  expect is_ringed(tab, 48) and not is_ringed(tab, 44)
+}
+
+// Only mussels are dark blue. It looks at several points, since a clump has holes.
+fn shows_mussels(tab: BrowserTab, spot: Spot) -> Bool {
+  [(0.0, 0.0), (-7.0, -5.0), (7.0, -5.0), (0.0, 7.0)].any(((x, y)) => {
+    pixel = on_screen(tab, Point { x: middle(spot).x + x, y: middle(spot).y + y })
+    color = tab.color_at(css("#pool"), pixel.x, pixel.y)
+    color.r < 90 and color.g < 100 and color.b > color.g + 12
+  })
+}
+
+test "mussels are drawn on just the patches that they hold, in both pools" with test_tabs {
+  tab = open_pool()
+  for _ in 0..3 { pass_season(tab) }
+  var game = Game("", 2)
+  game.pass_tides(18)
+
+  for (button, bed) in [("Without the star", game.pool.starless), ("Your pool", game.pool.bed)] {
+    tab.click(button)
+    test_tabs.wait(200ms)
+
+    // The star and its route would be in the way, and the water changes the colors.
+    route = game.pool.plan()?.out else []
+    in_view = spots.filter(spot => game.pool.ground(spot) is :open(_) and not route.has(spot))
+    expect in_view.filter(spot => shows_mussels(tab, spot))
+      == in_view.filter(spot => bed[spot].species() == :mussel)
+  }
+}
