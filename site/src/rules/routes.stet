@@ -74,13 +74,10 @@ pub fn cheapest_routes(starts: [Spot], dryness: Dryness) -> Routes {
   })
 
   loop {
-    invariant are_real(routes, starts, dryness) and has_starts(routes, starts, dryness)
-
     spec before = routes
 
     var has_improved = false
     for from in 0..patch_count {
-      invariant are_real(routes, starts, dryness) and has_starts(routes, starts, dryness)
       invariant has_improved or routes == before
       invariant has_improved or (every done in 0..from { has_no_shortcut(before, done, dryness) })
 
@@ -101,8 +98,6 @@ fn step_from(edit routes: Routes, from: Spot, starts: [Spot], dryness: Dryness) 
   var has_improved = false
   around = neighbors(from)
   for done, to in around {
-    invariant are_real(routes, starts, dryness) and has_starts(routes, starts, dryness)
-    invariant has_improved or routes == old routes
     invariant every other in around[..done] {
       costs_at_most(routes[other], route.cost + dryness[other])
     }

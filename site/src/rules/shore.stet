@@ -66,8 +66,6 @@ pub fn first_bed(seed: Int) -> Bed {
 
   var bed: Bed = List.filled(patch_count, Patch.bare(:pool))
   for index, spot in outward {
-    invariant bed[deep_end].height == :pool
-
     bed[spot] = first_patch(height_by_rank(index + 1), edit dice)
   }
 

@@ -76,6 +76,7 @@ pub fn cheapest_trips(outlook: Outlook) -> List<Trip> {
     }
   } by {
     if is_real(other, outlook) {
+      // Neither half of the other trip can beat the route that was found for it.
       no_walk_is_cheaper(outward, [outlook.start], outlook.dryness, other.out, other.meal)
       no_walk_is_cheaper(homeward, outlook.resting_places, outlook.dryness, other.back, other.meal)
     }
@@ -83,7 +84,6 @@ pub fn cheapest_trips(outlook: Outlook) -> List<Trip> {
 
   var trips = List<Trip>()
   for meal in 0..patch_count {
-    invariant every trip in trips { is_real(trip, outlook) }
     invariant every done in 0..meal {
       if outward[done] is some(out) and homeward[done] is some(back) {
         any trip in trips { trip.meal == done and trip.cost == out.cost + back.cost }
