@@ -35,7 +35,15 @@ pub fn Pool.season(self) -> Season { season_of(@tide) }
 
 pub fn Pool.ground(self, spot: Spot) -> Ground { ground_at(@bed, @stones, spot) }
 
-pub fn Pool.outlook(self) -> Outlook { outlook(@bed, @stones, @star, @season().moisture) }
+pub fn Pool.outlook(self) -> Outlook {
+  claim result.start == @star and result.moisture == season_of(@tide).moisture
+  claim every spot: Spot {
+    result.dryness[spot] == @ground(spot).dryness()
+      and result.resting_places.has(spot) == @ground(spot).is_resting_place()
+  }
+
+  outlook(@bed, @stones, @star, @season().moisture)
+}
 
 // The trip that the star will make at this low tide, if the stones stay as they are.
 pub fn Pool.plan(self) -> Trip? { best_trip(@bed, @outlook()) }
