@@ -1,7 +1,7 @@
 // The first pool is always the same. Its star is on spot 71, and its first meal is on spot 44.
 import test_tabs { css, wait }
 import ./art/layout { Point, middle }
-import ./helpers { color_at, date, is_orange, open_pool, pass_season, pass_tide }
+import ./helpers { color_at, date, is_orange, on_screen, open_pool, pass_season, pass_tide }
 import ./rules/game { Game }
 import ./rules/grid { Spot }
 import ./rules/season { Season }
@@ -35,6 +35,23 @@ test "the star goes to its meal and back, and then the tide turns" {
   wait(4s)
   expect is_orange(color_at(tab, middle(57))) and not is_orange(color_at(tab, middle(44)))
   expect date(tab) == "Spring, year 1. Low tide 2 of 6" and tab.is_visible("Next low tide")
+}
+
+test "the playback visits the start, the meal and the resting place in that order" {
+  tab = open_pool()
+  tab.set_frame_rate(20)
+  tab.click("Next low tide")
+  places = [71, 44, 57].map(spot => (spot, on_screen(tab, middle(spot))))
+  var visited = List<Int>()
+  for _ in 0..42 {
+    wait(50ms)
+    for (spot, pixel) in places {
+      is_here = is_orange(tab.color_at(css("#pool"), pixel.x + 3.0, pixel.y + 3.0))
+      if is_here and visited.last() != spot { visited.push(spot) }
+    }
+  }
+
+  expect visited == [71, 44, 57]
 }
 
 test "a double click passes one tide" {

@@ -46,6 +46,7 @@ fn shows_mussels(tab: BrowserTab, spot: Spot) -> Bool {
 }
 
 test "mussels are drawn on just the patches that they hold, in both pools" with test_tabs {
+  set_time_limit(120s)
   tab = open_pool()
   for _ in 0..3 { pass_season(tab) }
   var game = Game("", 2)

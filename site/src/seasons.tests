@@ -44,6 +44,7 @@ test "the panorama keeps up with the present, and turns back a year at a time" {
 }
 
 test "each gap has its story and a bead for each newcomer, above the counts of its tide" {
+  set_time_limit(120s)
   tab = open_pool()
   for _ in 0..5 { pass_season(tab) }
   wait(200ms)

@@ -60,3 +60,9 @@ test "the star keeps room for others, and without it the mussels take over" {
     expect pool.species_count() >= 5
   }
 }
+
+test "the twin has the same luck, so it only differs by what the star eats" (seed: u8) {
+  var pool = Pool(seed)
+  for _ in 0..4 { pool.flood() }
+  expect pool.bed == pool.starless and pool.bed != Pool(seed).bed
+}
