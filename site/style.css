@@ -226,6 +226,15 @@ button.entry[aria-pressed="true"] { background: var(--paper); box-shadow: inset 
   .entry canvas { width: 4.2rem; height: 4.2rem; }
 }
 
+/* When the pool is shorter than the column beside it, the goals move under the pool. */
+@media (56rem < width < 74rem), (width > 56rem) and (height < 47rem) {
+  main { grid-template-rows: auto auto 1fr; row-gap: 0.75rem; }
+  aside { display: contents; }
+  .stage { grid-area: 1 / 1 / 3; }
+  .census { grid-area: 2 / 2 / 4; }
+  .notebook { grid-area: 3 / 1; min-height: 0; }
+}
+
 @media (max-width: 56rem) {
   main { grid-template-columns: minmax(0, 1fr); gap: 0.75rem; }
 }
