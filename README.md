@@ -56,6 +56,7 @@ It's written in Stet, whose pages are experimental. It has only been tried in Ch
 - Stones lie in the cracks between patches, so they crush nothing. Any number can be shifted at one
   tide. If that opens the star's nook, it drops back into the water.
 - Undo takes back stones, but never a tide. Time only passes when the player says so.
+  A held key says so once, and so does a run of quick clicks or taps, however long.
 - The panorama keeps the last ten years. A browser keeps one pool, which a new one replaces.
 - The figures are made up for play. The species are those of the shore where Robert Paine worked.
 

@@ -2,6 +2,7 @@ import icons { Icon }
 import widgets/shortcuts
 import widgets/toasts
 import widgets/tooltips
+import ./rules/game { Game }
 import ./state/commands
 import ./state/visit
 import ./views/adoption { Adoption }
@@ -13,12 +14,19 @@ import ./views/seasons { Seasons }
 import ./views/stage { Stage }
 import ./views/words
 
+// Every control that passes tides goes through the one place that turns repeats away.
+claim never uses Game.pass_tides except [commands.run]
+
 view Page() {
   var listener = shortcuts.Listener()
 
   <div
     class="page"
-    on.keydown={if @listener.press(event, commands.all) is some(command) { commands.run(command) }}
+    on.keydown={
+      if @listener.press(event, commands.all) is some(command) {
+        commands.run(command, event.repeat)
+      }
+    }
   >
     <Masthead/>
     if visit.is_save_unreadable {

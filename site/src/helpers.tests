@@ -1,6 +1,8 @@
 // What the page tests share.
+import json
 import test_tabs { BrowserTab, TestColor, css, open_tab, wait }
 import ./art/layout { Point, stone_point, width }
+import ./rules/game { Game }
 import ./rules/grid { Spot }
 
 // Every frame has to be painted, so the tests run at a low frame rate.
@@ -10,6 +12,11 @@ pub fn open_pool() -> BrowserTab {
   tab.set_frame_rate(5)
   wait(400ms)
   tab
+}
+
+pub fn saved_game(tab: BrowserTab) -> Game {
+  saved = tab.stored(:local, "pool") else panic("nothing has been saved")
+  json.try_decode<Game>(saved) else panic("the save can't be read")
 }
 
 // Turns the picture's units into the canvas's pixels.

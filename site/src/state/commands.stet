@@ -13,17 +13,29 @@ pub const all: List<shortcuts.Command<Command>> = [
   shortcuts.Command { id: Command.put_back, label: "Put the stone back", keys: "escape" },
 ]
 
-// A stone that's still in the hand goes back first, whatever the command.
-pub fn run(command: Command) {
+// A stone that's still in the hand goes back first, whatever the command. A repeat is the rest of a
+// double click, or a key that's being held down.
+pub fn run(command: Command, is_repeat: Bool) {
   was_holding = hand.hold is not none
   hand.put_back()
   match command {
-    // This skips a playback, so that a double click doesn't spend a second tide unseen.
-    :next_tide => if visit.is_playing { visit.skip_playback() } else { visit.pass_tide() }
-    :next_season => if not visit.is_playing { visit.pass_season() }
+    :next_tide if visit.is_playing => visit.skip_playback()
+    :next_tide => if not is_repeat { visit.pass_tide() }
+    :next_season => if not is_repeat and not visit.is_playing { visit.pass_season() }
     :undo => if not was_holding { visit.undo_shift() }
     :put_back => lens.clear_pick()
   }
+}
+
+// A browser counts a mouse's clicks, but may not count taps, so those are timed here.
+const double_tap_ms = 400.0
+
+var last_tap: F64? = none
+
+pub fn click(command: Command, event: PointerEvent) {
+  is_double_tap = event.touch and @last_tap is some(last) and event.time_stamp - last < double_tap_ms
+  if event.touch { @last_tap = event.time_stamp }
+  run(command, event.click_count > 1 or is_double_tap)
 }
 
 pub fn adopt(name: Str) {

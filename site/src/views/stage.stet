@@ -131,15 +131,15 @@ view Buttons() {
     aria-label="Undo"
     data-tip="Undo a stone's move"
     disabled={not visit.can_undo}
-    on.click={commands.run(:undo)}
+    on.click={commands.click(:undo, event)}
   >
     <Icon name={icons.undo_2}/>
   </button>
-  <button disabled={visit.is_playing} on.click={commands.run(:next_season)}>
+  <button disabled={visit.is_playing} on.click={commands.click(:next_season, event)}>
     <Icon name={icons.fast_forward}/>
     "Next season"
   </button>
-  <button class="primary tide" on.click={commands.run(:next_tide)}>
+  <button class="primary tide" on.click={commands.click(:next_tide, event)}>
     <Icon name={icons.waves}/>
     if visit.is_playing { "Skip ahead" } else { "Next low tide" }
   </button>

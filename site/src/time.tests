@@ -1,0 +1,82 @@
+// Time only passes when the player says so, and once for each time that they say it.
+import test_tabs { BrowserTab, becomes_true, css, wait }
+import ./helpers { date, open_pool, saved_game }
+
+with test_tabs
+
+// A tide is saved at once, while the date on the page waits for the playback.
+fn tides_passed(tab: BrowserTab) -> Int { saved_game(tab).pool.tide }
+
+fn open_with_motion(is_reduced: Bool) -> BrowserTab {
+  tab = open_pool()
+  tab.set_reduced_motion(is_reduced)
+  tab
+}
+
+test "a double click passes one tide or one season, with or without motion" {
+  tab = open_with_motion(each(false, true))
+  (button, tides) = each(("Next low tide", 1), ("Next season", 6))
+  tab.double_click(button)
+  expect tides_passed(tab) == tides
+}
+
+test "a double click on Skip ahead only skips" {
+  tab = open_pool()
+  tab.click("Next low tide")
+  wait(1s)
+  tab.double_click("Skip ahead")
+  expect tides_passed(tab) == 1 and tab.is_visible("Next low tide")
+}
+
+test "a held key passes one tide or one season, and works again once it's let go" {
+  set_time_limit(120s)
+  tab = open_with_motion(each(false, true))
+  (key, tides) = each(("n", 1), ("s", 6))
+  tab.set_frame_rate(1)
+  tab.key_down(key)
+  for _ in 0..10 { tab.key_repeat(key) }
+  expect becomes_true(60s, () => tab.is_visible("Next low tide"))
+  for _ in 0..10 { tab.key_repeat(key) }
+  tab.key_up(key)
+  expect tides_passed(tab) == tides
+  tab.press(key)
+  expect tides_passed(tab) == 2 * tides
+}
+
+test "holding Enter on a button presses it once" {
+  tab = open_with_motion(true)
+  tab.focus("Next low tide")
+  tab.key_down("enter")
+  for _ in 0..5 { tab.key_repeat("enter") }
+  tab.key_up("enter")
+  expect tides_passed(tab) == 1
+}
+
+test "separate clicks each pass a tide" {
+  tab = open_with_motion(true)
+  for _ in 0..3 { tab.click("Next low tide") }
+  expect date(tab) == "Spring, year 1. Low tide 4 of 6"
+}
+
+test "a double tap passes one tide, and a later tap passes another" {
+  tab = open_with_motion(true)
+  tab.tap("Next low tide")
+  wait(200ms)
+  tab.tap("Next low tide")
+  expect tides_passed(tab) == 1
+  wait(500ms)
+  tab.tap("Next low tide")
+  expect tides_passed(tab) == 2
+}
+
+test "no tide passes while the page is left open, hidden or closed" {
+  tab = open_pool()
+  tab.click("Next low tide")
+  wait(10s)
+  tab.hide()
+  wait(48h)
+  tab.show()
+  tab.close()
+  wait(48h)
+  expect date(open_pool()) == "Spring, year 1. Low tide 2 of 6"
+}
