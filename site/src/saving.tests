@@ -1,9 +1,11 @@
 // Keeping a pool between visits, and adopting another.
-import test_tabs { css, wait }
+import json
+import test_tabs { BrowserTab, css, wait }
 import ./art/layout { middle }
 import ./helpers {
-  color_at, date, drag_stone, is_orange, open_pool, pass_season, pass_tide, text_of,
+  color_at, date, drag_stone, is_orange, open_pool, pass_season, pass_tide, saved_game, text_of,
 }
+import ./rules/game { Game }
 
 with test_tabs
 
@@ -67,4 +69,42 @@ test "a new pool needs a name, and thinking better of it changes nothing" {
   tab.click("Keep my pool")
   expect text_of(tab, ".pool-name") == "Otter Hollow"
     and date(tab) == "Summer, year 1. Low tide 1 of 6"
+}
+
+// A tab that's frozen, or kept for the Back button, doesn't hear what another tab saves.
+fn pass_tides_unheard(tab: BrowserTab, count: Size) -> Game {
+  var game = saved_game(tab)
+  game.pass_tides(count)
+  tab.store(:local, "pool", json.encode(game), is_heard: false)
+  game
+}
+
+test "Undo can't take back a tide that this tab didn't hear of" {
+  tab = open_pool()
+  drag_stone(tab, 4, 48)
+  later = pass_tides_unheard(tab, 2)
+  tab.click("Undo")
+  expect saved_game(tab).pool.tide == 2 and saved_game(tab) == later
+  expect date(tab) == "Spring, year 1. Low tide 3 of 6" and tab.is_disabled("Undo")
+}
+
+test "a stone that's shifted in an out-of-date tab is all that Undo takes back" {
+  tab = open_pool()
+  pass_tide(tab)
+  later = pass_tides_unheard(tab, 2)
+  drag_stone(tab, 4, 48)
+  expect saved_game(tab).pool.stones.places.has(48)
+  tab.click("Undo")
+  expect saved_game(tab) == later
+}
+
+test "a tab whose forecast is out of date catches up, and passes no tide on it" {
+  tab = open_pool()
+  pass_tide(tab)
+  later = pass_tides_unheard(tab, 2)
+  tab.click(each("Next season", "Next low tide"))
+  expect saved_game(tab).pool.tide == 3 and saved_game(tab) == later
+  expect date(tab) == "Spring, year 1. Low tide 4 of 6"
+  pass_season(tab)
+  expect date(tab) == "Summer, year 1. Low tide 1 of 6"
 }

@@ -1,17 +1,43 @@
 // An adopted pool, with all that its keeper has written down about it.
 import json { Json }
 import ./goals { Goal }
+import ./grid { Spot }
 import ./journal { Journal }
 import ./pool { Pool }
 import ./star { Trip }
+import ./stones { Stone }
 
-pub data Game { name: Text, pool: Pool, journal: Journal, goals: List<Goal> = [] }
+// The page can only change a game by the methods here, so their claims cover all that it does.
+pub type Game {
+  pub readonly name: Text,
+  pub readonly pool: Pool,
+  pub readonly journal: Journal,
+  pub readonly goals: List<Goal> = [],
+}
+
 pub Game is Json
 
 pub fn Game.new(name: Str, seed: Int) -> Game {
   var game = Game { name, pool: Pool(seed), journal: Journal {} }
   game.journal.note_low_tide(game.pool)
   game
+}
+
+// Returns the pool as it was, for `take_back`, or none if a stone is there already.
+pub fn Game.shift_stone(edit self, stone: Stone, place: Spot) -> Pool? {
+  before = copy @pool
+  if @pool.shift_stone(stone, place) { before } else { none }
+}
+
+// Puts the stones and the star back as they were, unless a tide has come in since.
+pub fn Game.take_back(edit self, earlier: Pool) {
+  claim @pool == if earlier.is_same_low_tide(old @pool) { earlier } else { old @pool }
+  claim identical(self, Game { ..old self, pool: @pool })
+
+  // Whatever it's given, no tide and no meal is undone.
+  claim @pool.tide == (old @pool).tide and @pool.bed == (old @pool).bed
+
+  if earlier.is_same_low_tide(@pool) { @pool = earlier }
 }
 
 pub fn Game.forage(edit self) -> Trip? {

@@ -43,9 +43,9 @@ test "a keeper who tries a few moves at each tide can meet every goal" {
   var game = Game("Test", 2), dice = random.new(1)
   while game.goals.size < Goal.all.size and game.pool.tide < 10 * tides_a_year {
     for _ in 0..25 {
-      var tried = copy game.pool
+      var tried = copy game
       _ = tried.shift_stone(dice.below(6), dice.below(117))
-      if appeal(tried) >= appeal(game.pool) { game.pool = tried }
+      if appeal(tried.pool) >= appeal(game.pool) { game = tried }
     }
 
     game.pass_tides(1)

@@ -33,6 +33,11 @@ pub fn Pool.new(seed: Int) -> Pool {
 
 pub fn Pool.season(self) -> Season { season_of(@tide) }
 
+// Whether two pools differ in no more than where their stones and their stars lie.
+pub fn Pool.is_same_low_tide(self, other: Pool) -> Bool {
+  @seed == other.seed and @tide == other.tide and @bed == other.bed and @starless == other.starless
+}
+
 pub fn Pool.ground(self, spot: Spot) -> Ground { ground_at(@bed, @stones, spot) }
 
 pub fn Pool.outlook(self) -> Outlook {

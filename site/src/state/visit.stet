@@ -42,15 +42,14 @@ pub fn adopt(name: Str) {
 
 // Returns false if another stone is there.
 pub fn shift_stone(stone: Stone, place: Spot) -> Bool {
-  before = copy @pool
-  has_moved = @saved.change(it => it.pool.shift_stone(stone, place))
-  if has_moved { @history.record(before) }
-  has_moved
+  before = @saved.change(it => it.shift_stone(stone, place)) else return false
+  @history.record(before)
+  true
 }
 
 pub fn undo_shift() {
   var restored = copy @pool
-  if @history.undo(edit restored) { @saved.change(it => it.pool = copy restored) }
+  if @history.undo(edit restored) { @saved.change(it => it.take_back(restored)) }
 }
 
 pub fn pass_tide() { pass_tides(1) }
@@ -59,8 +58,16 @@ pub fn pass_season() { pass_tides(tides_a_season + 1 - tide_in_season(@pool.tide
 
 fn pass_tides(count: Int) {
   before = copy @game
-  @saved.change(it => it.pass_tides(count))
+
+  // A tab can miss another's save. Its forecast was then out of date, so it only catches up.
+  has_passed = @saved.change(it => {
+    if it.pool != before.pool { return false }
+    it.pass_tides(count)
+    true
+  })
+
   @history.clear()
+  if not has_passed { return }
   if not Window.matches_media("(prefers-reduced-motion: reduce)") { play_back(before, count) }
 }
 
