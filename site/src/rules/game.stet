@@ -25,6 +25,13 @@ pub fn Game.new(name: Str, seed: Int) -> Game {
 
 // Returns the pool as it was, for `take_back`, or none if a stone is there already.
 pub fn Game.shift_stone(edit self, stone: Stone, place: Spot) -> Pool? {
+  claim result == if (old @pool).stones.places.has(place) { none } else { some(old @pool) }
+  claim @pool == (old @pool).with_stone(stone, place)
+  claim identical(self, Game { ..old self, pool: @pool })
+
+  // No time passes and no owner changes, so the move can be taken back.
+  claim (old @pool).is_same_low_tide(@pool)
+
   before = copy @pool
   if @pool.shift_stone(stone, place) { before } else { none }
 }

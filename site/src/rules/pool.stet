@@ -79,13 +79,24 @@ pub fn Pool.starless_count(self) -> Int {
 // Returns false if another stone is there. If the star's nook is opened, it drops into the water.
 pub fn Pool.shift_stone(edit self, stone: Stone, place: Spot) -> Bool {
   claim result == not (old @stones).places.has(place)
-  claim if result { @stones.places[stone] == place }
+  claim if result { @stones.places[stone] == place } else { self == old self }
+  claim every other: Stone {
+    other == stone or @stones.places[other] == (old @stones).places[other]
+  }
+
   claim identical(self, Pool { ..old self, stones: @stones, star: @star })
   claim @star == if @ground(old @star).is_resting_place() { old @star } else { deep_end }
 
   has_moved = @stones.shift(stone, place)
   if not ground_at(@bed, @stones, @star).is_resting_place() { @star = deep_end }
   has_moved
+}
+
+// The pool as it would be if a stone were set down there.
+pub fn Pool.with_stone(self, stone: Stone, place: Spot) -> Pool {
+  var shifted = copy self
+  _ = shifted.shift_stone(stone, place)
+  shifted
 }
 
 // The star eats its meal down to bare rock, and goes to rest. Returns the trip that it made.

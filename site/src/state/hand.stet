@@ -23,12 +23,10 @@ pub var pointed_at: Spot? = none
 var press: Press? = none
 
 // The pool as it would be if the stone were set down now.
-pub live preview = with_stone(visit.shown, @hold)
-
-fn with_stone(pool: Pool, held: Hold?) -> Pool {
-  var changed = copy pool
-  if held is some(Hold { stone, place: some(place) }) { _ = changed.shift_stone(stone, place) }
-  changed
+pub live preview = if @hold is some(Hold { stone, place: some(place) }) {
+  visit.shown.with_stone(stone, place)
+} else {
+  visit.shown
 }
 
 // `reach` is how near the point a stone has to be.
