@@ -1,7 +1,7 @@
 // How life spreads over the rock between one low tide and the next.
 import random { Rng }
 import ./grid { Spot, neighbors, patch_count }
-import ./patch { Owner, Patch }
+import ./patch { Owner, Patch, oldest }
 import ./season { Season }
 import ./species { Species, overgrows }
 
@@ -37,13 +37,27 @@ fn chance(species: Species, season: Season, around: [Species]) -> F64 {
   F64(drift(species, season) + creep * around.count(other => other == species)) / 1000.0
 }
 
-// The ways in which a patch may change in one tide, if the star leaves it alone.
-pub spec fn may_follow(before: Patch, after: Patch) -> Bool {
-  after.height == before.height and match (before.species(), after.species()) {
+spec fn may_settle(newcomer: Owner, is_shaded: Bool) -> Bool {
+  newcomer.age == 0 and (newcomer.species != :sponge or is_shaded)
+}
+
+spec fn is_dying(owner: Owner, is_shaded: Bool) -> Bool {
+  (owner.species.lifespan is some(lifespan) and owner.age >= lifespan)
+    or (owner.species == :sponge and not is_shaded)
+}
+
+// The ways in which a patch may change in one tide, if the star leaves it alone. This doesn't call
+// `stage`, `aged` or `has_room_for`, so that it can't share their mistakes.
+pub spec fn may_follow(before: Patch, after: Patch, is_shaded: Bool) -> Bool {
+  after.height == before.height and match (before.owner, after.owner) {
     (none, none) => true
-    (none, some(newcomer)) => newcomer.is_pioneer()
-    (some(owner), none) => owner != :mussel
-    (some(owner), some(next)) => next == owner or overgrows(next, owner)
+    (none, some(newcomer)) => newcomer.species.is_pioneer() and may_settle(newcomer, is_shaded)
+    (some(owner), none) => owner.species != :mussel and is_dying(owner, is_shaded)
+    (some(owner), some(next)) if next.species == owner.species =>
+      not is_dying(owner, is_shaded) and next.age == min(owner.age + 1, oldest)
+    (some(owner), some(newcomer)) => owner.age >= 3
+      and overgrows(newcomer.species, owner.species)
+      and may_settle(newcomer, is_shaded)
   }
 }
 
@@ -55,7 +69,7 @@ fn next_patch(
   season: Season,
   edit dice: Rng,
 ) -> Patch {
-  claim may_follow(patch, result)
+  claim may_follow(patch, result, is_shaded)
 
   arrivals = Species.all.filter(species => dice.chance(chance(species, season, around)))
   winner = arrivals.last_where(species => patch.has_room_for(species, is_shaded))
@@ -64,7 +78,7 @@ fn next_patch(
 
 // The bed after one high tide. `shade` lists the patches that stones keep damp.
 pub fn grow(bed: Bed, shade: [Spot], season: Season, edit dice: Rng) -> Bed {
-  claim every spot: Spot { may_follow(bed[spot], result[spot]) }
+  claim every spot: Spot { may_follow(bed[spot], result[spot], shade.has(spot)) }
 
   var next = List<Patch>()
   for spot in 0..patch_count {

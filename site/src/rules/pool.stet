@@ -137,13 +137,25 @@ pub fn Pool.forage(edit self) -> Trip? {
 // The sea covers the rock, and brings its newcomers.
 pub fn Pool.flood(edit self) {
   claim @tide == old @tide + 1 and @star == old @star and @stones == old @stones
+  claim @seed == old @seed
   claim every spot: Spot {
-    may_follow((old @bed)[spot], @bed[spot]) and may_follow((old @starless)[spot], @starless[spot])
+    may_follow((old @bed)[spot], @bed[spot], @stones.are_shading(spot))
+      and may_follow((old @starless)[spot], @starless[spot], @stones.are_shading(spot))
   }
 
   // Only the star can make room: no tide takes a patch from the mussels.
   claim every spot: Spot {
     if (old @bed)[spot].species() == :mussel { @bed[spot].species() == :mussel }
+  }
+
+  // Mussels never become a poorer meal for waiting.
+  claim every spot: Spot {
+    if (old @bed)[spot].species() == :mussel { worth(@bed[spot]) >= worth((old @bed)[spot]) }
+  }
+
+  // The sea never leaves a sponge in the open.
+  claim every spot: Spot {
+    if @bed[spot].species() == :sponge { @stones.are_shading(spot) }
   }
 
   // Both beds get the same luck, so that the star is the only difference between them.

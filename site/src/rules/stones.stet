@@ -40,9 +40,23 @@ pub fn shades(place: Spot, spot: Spot) -> Bool {
   spot == place or (row_of(spot) == row_of(place) + 1 and (across(spot) - across(place)).abs() == 1)
 }
 
-pub fn Stones.count_beside(self, spot: Spot) -> Size { @places.count(place => shades(place, spot)) }
+pub spec fn Stones.are_shading(self, spot: Spot) -> Bool {
+  any place in @places { shades(place, spot) }
+}
 
-pub fn Stones.shade(self) -> List<Spot> { spots.filter(spot => @count_beside(spot) > 0) }
+pub fn Stones.count_beside(self, spot: Spot) -> Size {
+  claim (result > 0) == @are_shading(spot)
+
+  @places.count(place => shades(place, spot))
+}
+
+pub fn Stones.shade(self) -> List<Spot> {
+  claim every spot: Spot { result.has(spot) == @are_shading(spot) }
+
+  prove every spot: Spot { spots[spot] == spot and spots.has(spot) }
+  prove every spot: Spot { (@count_beside(spot) > 0) == @are_shading(spot) }
+  spots.filter(spot => @count_beside(spot) > 0)
+}
 
 // What a patch is like for the star at low tide.
 pub type Ground = water | nook | damp | open(Height)
