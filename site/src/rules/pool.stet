@@ -8,7 +8,9 @@ import ./patch { Patch }
 import ./season { Season, season_of }
 import ./shore { deep_end, first_bed }
 import ./species { Species }
-import ./star { Outlook, Trip, best_trip, cheapest_trips, is_as_good, is_safe, outlook, worth }
+import ./star {
+  Outlook, Trip, best_trip, cheapest_trips, is_as_good, is_real, is_safe, outlook, worth,
+}
 import ./stones { Ground, Stone, Stones, ground_at }
 
 pub type Pool {
@@ -55,12 +57,37 @@ pub fn Pool.plan(self) -> Trip? { best_trip(@bed, @outlook()) }
 
 // The patches that the star could get to and return from.
 pub fn Pool.reach(self) -> List<Spot> {
+  claim every trip: Trip {
+    if is_safe(trip, @outlook()) { result.has(trip.meal) }
+  }
+
+  claim every spot in result {
+    any trip: Trip { trip.meal == spot and is_safe(trip, @outlook()) }
+  }
+
   cheapest_trips(@outlook()).filter(trip => trip.cost <= @season().moisture).map(trip => trip.meal)
 }
 
 // The moisture that the cheapest trip to a patch and back would take.
 pub fn Pool.cost_to(self, spot: Spot) -> Int? {
+  claim any trip: Trip {
+    trip.meal == spot and is_real(trip, @outlook()) and result == trip.cost
+  }
+
+  claim every trip: Trip {
+    if trip.meal == spot and is_real(trip, @outlook()) {
+      result is some(cost) and cost <= trip.cost
+    }
+  }
+
+  prove @outlook().resting_places.has(@star)
   cheapest_trips(@outlook()).first_where(trip => trip.meal == spot)?.cost
+}
+
+// The patches that are too dry are just those outside the dashed line.
+pub proof fn reach_agrees_with_cost(pool: Pool, spot: Spot) {
+  claim pool.reach().has(spot)
+    == (pool.cost_to(spot) is some(cost) and cost <= pool.season().moisture)
 }
 
 // The star is alive in the pool too, so it counts.

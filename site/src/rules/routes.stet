@@ -1,5 +1,5 @@
 // Finds the dampest way across the rock to every patch.
-import ./grid { Spot, neighbors, patch_count, touches }
+import ./grid { Spot, columns, neighbors, patch_count, touches }
 
 // What the star loses on each patch, in the order of the spots.
 pub type Dryness = List<Size> where it.size == patch_count
@@ -63,6 +63,33 @@ pub proof fn no_walk_is_cheaper(
   if steps.size > 1 {
     no_walk_is_cheaper(routes, starts, dryness, steps[..steps.size - 1], steps[steps.size - 2])
   }
+}
+
+// The rock is all of one piece: each patch is joined to the first by those above or before it.
+proof fn is_joined_to_first(routes: Routes, starts: [Spot], dryness: Dryness, spot: Spot) {
+  require are_settled(routes, starts, dryness)
+  claim (routes[spot] is none) == (routes[0] is none)
+
+  if spot > 0 {
+    nearer: Spot = if spot >= columns { spot - columns } else { spot - 1 }
+    prove touches(spot, nearer) and touches(nearer, spot)
+    prove has_no_shortcut(routes, spot, dryness) and has_no_shortcut(routes, nearer, dryness)
+    is_joined_to_first(routes, starts, dryness, nearer)
+  }
+}
+
+pub proof fn reaches_everywhere(
+  routes: Routes,
+  starts: [Spot],
+  dryness: Dryness,
+  start: Spot,
+  spot: Spot,
+) {
+  require are_settled(routes, starts, dryness) and starts.has(start)
+  claim routes[spot] is not none
+
+  is_joined_to_first(routes, starts, dryness, start)
+  is_joined_to_first(routes, starts, dryness, spot)
 }
 
 // Sweeps the rock until no route gets any better, as in the Bellman-Ford algorithm.

@@ -67,6 +67,18 @@ pub fn cheapest_trips(outlook: Outlook) -> List<Trip> {
     }
   }
 
+  claim every trip in result {
+    every other: Trip {
+      if other.meal == trip.meal and is_real(other, outlook) { trip.cost <= other.cost }
+    }
+  }
+
+  claim if outlook.resting_places.has(outlook.start) {
+    every spot: Spot {
+      any trip in result { trip.meal == spot }
+    }
+  }
+
   outward = cheapest_routes([outlook.start], outlook.dryness)
   homeward = cheapest_routes(outlook.resting_places, outlook.dryness)
   prove every other: Trip {
@@ -82,8 +94,25 @@ pub fn cheapest_trips(outlook: Outlook) -> List<Trip> {
     }
   }
 
+  prove every spot: Spot {
+    if outlook.resting_places.has(outlook.start) {
+      outward[spot] is not none and homeward[spot] is not none
+    }
+  } by {
+    routes.reaches_everywhere(outward, [outlook.start], outlook.dryness, outlook.start, spot)
+    routes.reaches_everywhere(
+      homeward, outlook.resting_places, outlook.dryness, outlook.start, spot,
+    )
+  }
+
   var trips = List<Trip>()
   for meal in 0..patch_count {
+    invariant every trip in trips {
+      outward[trip.meal] is some(out)
+        and homeward[trip.meal] is some(back)
+        and trip.cost == out.cost + back.cost
+    }
+
     invariant every done in 0..meal {
       if outward[done] is some(out) and homeward[done] is some(back) {
         any trip in trips { trip.meal == done and trip.cost == out.cost + back.cost }

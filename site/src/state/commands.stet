@@ -33,7 +33,8 @@ const double_tap_ms = 400.0
 var last_tap: F64? = none
 
 pub fn click(command: Command, event: PointerEvent) {
-  is_double_tap = event.touch and @last_tap is some(last) and event.time_stamp - last < double_tap_ms
+  is_double_tap =
+    event.touch and @last_tap is some(last) and event.time_stamp - last < double_tap_ms
   if event.touch { @last_tap = event.time_stamp }
   run(command, event.click_count > 1 or is_double_tap)
 }
