@@ -49,7 +49,8 @@ It's written in Stet, whose pages are experimental. It has only been tried in Ch
 
 ## Where the brief was silent
 
-- The best meal is old mussels, then grown ones, then young ones, then barnacles.
+- The best meal is old mussels, then grown ones, then young ones, then barnacles. A tie goes to the
+  trip that takes less moisture, then to the shorter way out, then to the first patch along the rows.
 - The star may return to any resting place, and not just the one that it left. Passing through one
   costs nothing, but gives no moisture back.
 - The star counts as a species, so there are twelve. The pool with no star can have eleven.

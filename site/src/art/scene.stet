@@ -23,6 +23,8 @@ pub data Scene {
 pub data Pointing { spot: Spot?, stone: Int?, picked_out: List<Spot> }
 
 pub fn scene_of(pool: Pool) -> Scene {
+  claim result.trip == pool.plan() and result.star == pool.star and result.bed == pool.bed
+
   Scene {
     season: pool.season(),
     bed: pool.bed,

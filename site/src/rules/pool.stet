@@ -53,7 +53,11 @@ pub fn Pool.outlook(self) -> Outlook {
 }
 
 // The trip that the star will make at this low tide, if the stones stay as they are.
-pub fn Pool.plan(self) -> Trip? { best_trip(@bed, @outlook()) }
+pub fn Pool.plan(self) -> Trip? {
+  claim if result is some(trip) { is_safe(trip, @outlook()) and worth(@bed[trip.meal]) > 0 }
+
+  best_trip(@bed, @outlook())
+}
 
 // The patches that the star could get to and return from.
 pub fn Pool.reach(self) -> List<Spot> {
@@ -88,6 +92,13 @@ pub fn Pool.cost_to(self, spot: Spot) -> Int? {
 pub proof fn reach_agrees_with_cost(pool: Pool, spot: Spot) {
   claim pool.reach().has(spot)
     == (pool.cost_to(spot) is some(cost) and cost <= pool.season().moisture)
+}
+
+// The star's meal is inside the dashed line, and the forecast gives the least that it could cost.
+pub proof fn plan_agrees_with_reach(pool: Pool) {
+  claim if pool.plan() is some(trip) {
+    pool.reach().has(trip.meal) and pool.cost_to(trip.meal) == trip.cost
+  }
 }
 
 // The star is alive in the pool too, so it counts.
@@ -129,6 +140,9 @@ pub fn Pool.with_stone(self, stone: Stone, place: Spot) -> Pool {
 // The star eats its meal down to bare rock, and goes to rest. Returns the trip that it made.
 pub fn Pool.forage(edit self) -> Trip? {
   spec before = old self
+
+  // Meals often tie, so being the best isn't enough: it's the very trip that was forecast.
+  claim result == before.plan()
   claim if result is some(trip) {
     is_safe(trip, before.outlook()) and worth(before.bed[trip.meal]) > 0 and @star == trip.back[0]
   }

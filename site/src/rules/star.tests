@@ -35,6 +35,16 @@ test "of two equal meals, it takes the one that dries it less" {
   expect trip_for([(41, :mussel, 50), (65, :mussel, 20)], 12)?.meal == 65
 }
 
+test "of two meals that tie in worth and cost, it takes the one that's first along the rows" {
+  expect trip_for([(65, :mussel, 50), (39, :mussel, 20), (53, :mussel, 99)], 12)?.meal == 39
+}
+
+test "a shorter way out breaks a tie before that does" {
+  expect trip_for([(40, :mussel, 20)], 12, places: [27])?.cost == 4
+  expect trip_for([(40, :mussel, 20), (65, :mussel, 20)], 12, places: [27])
+    == Trip { meal: 65, out: [52, 65], back: [52, 65], cost: 4 }
+}
+
 test "it won't go to a meal that it could reach but not return from" {
   expect trip_for([(55, :mussel, 20)], 11) is none
   expect trip_for([(55, :mussel, 20)], 12)?.cost == 12
