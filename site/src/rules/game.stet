@@ -2,8 +2,8 @@
 import json { Json }
 import ./goals { Goal }
 import ./grid { Spot }
-import ./journal { Journal }
-import ./pool { Pool }
+import ./journal { Gap, Journal }
+import ./pool { Pool, after_tides }
 import ./star { Trip }
 import ./stones { Stone }
 
@@ -18,6 +18,8 @@ pub type Game {
 pub Game is Json
 
 pub fn Game.new(name: Str, seed: Int) -> Game {
+  claim result.pool.tide == 0 and result.journal.is_up_to_date(result.pool)
+
   var game = Game { name, pool: Pool(seed), journal: Journal {} }
   game.journal.note_low_tide(game.pool)
   game
@@ -48,12 +50,24 @@ pub fn Game.take_back(edit self, earlier: Pool) {
 }
 
 pub fn Game.forage(edit self) -> Trip? {
+  claim result == (old @pool).plan() and @pool == (old @pool).after_meal()
+  claim identical(self, Game { ..old self, pool: @pool, journal: @journal })
+  claim @journal.counts == (old @journal).counts
+  claim match result {
+    some(trip) => @journal.gaps.last() == Gap { tide: @pool.tide, spot: trip.meal }
+    none => @journal == old @journal
+  }
+
   trip = try @pool.forage()
   @journal.note_meal(@pool.tide, trip.meal)
   trip
 }
 
 pub fn Game.flood(edit self) {
+  claim @pool == (old @pool).after_flood() and @name == old @name
+  claim @journal.is_up_to_date(@pool)
+  claim every goal in old @goals { @goals.has(goal) }
+
   @pool.flood()
   @journal.note_low_tide(@pool)
   for goal in Goal.all {
@@ -61,8 +75,19 @@ pub fn Game.flood(edit self) {
   }
 }
 
-pub fn Game.pass_tides(edit self, count: Int) {
-  for _ in 0..count {
+pub fn Game.pass_tides(edit self, count: Size) {
+  claim @pool == after_tides(old @pool, count) and @name == old @name
+  claim if count > 0 { @journal.is_up_to_date(@pool) }
+  claim every goal in old @goals { @goals.has(goal) }
+
+  // Just that many tides pass, and the player's stones stay where they were put.
+  claim @pool.tide == (old @pool).tide + count and @pool.stones == (old @pool).stones
+
+  for passed in 0..count {
+    invariant @pool == after_tides(old @pool, passed)
+    invariant @pool.tide == (old @pool).tide + passed and @pool.stones == (old @pool).stones
+    invariant if passed > 0 { @journal.is_up_to_date(@pool) }
+
     _ = @forage()
     @flood()
   }

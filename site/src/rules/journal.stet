@@ -1,6 +1,7 @@
 // The record of each gap that the star has opened, and of the species count at each tide.
 import json { Json }
 import ./grid { Spot }
+import ./growth { is_living }
 import ./pool { Pool }
 import ./season { tides_a_year }
 import ./species { Species }
@@ -38,8 +39,18 @@ pub fn Journal.note_meal(edit self, tide: Size, spot: Spot) {
   @gaps.push(Gap { tide, spot })
 }
 
+// The last count is of this tide, and is what's living in each of the two beds.
+pub spec fn Journal.is_up_to_date(self, pool: Pool) -> Bool {
+  @counts.last() is some(count)
+    and count.tide == pool.tide
+    and count.with_star == 1 + Species.all.count(species => is_living(species, pool.bed))
+    and count.starless == Species.all.count(species => is_living(species, pool.starless))
+}
+
 // Writes down what a low tide uncovers.
 pub fn Journal.note_low_tide(edit self, pool: Pool) {
+  claim @is_up_to_date(pool)
+
   for edit gap in @gaps {
     if gap.is_open() and pool.bed[gap.spot].owner is some(owner) and owner.age == 0 {
       gap.arrivals.push(Arrival { species: owner.species, tide: pool.tide })

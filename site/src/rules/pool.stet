@@ -206,3 +206,21 @@ pub fn Pool.flood(edit self) {
   @starless = grow(@starless, @stones.shade(), season, edit same_dice)
   @tide += 1
 }
+
+// These let a claim speak of what `forage` and `flood` would do.
+pub fn Pool.after_meal(self) -> Pool {
+  var fed = copy self
+  _ = fed.forage()
+  fed
+}
+
+pub fn Pool.after_flood(self) -> Pool {
+  var flooded = copy self
+  flooded.flood()
+  flooded
+}
+
+// In each tide the star forages once, and then the sea comes in.
+pub spec fn after_tides(pool: Pool, count: Int) -> Pool {
+  if count <= 0 { pool } else { after_tides(pool, count - 1).after_meal().after_flood() }
+}
