@@ -1,6 +1,6 @@
 // What the page tests share.
 import json
-import test_tabs { BrowserTab, TestColor, css, open_tab, wait }
+import test_tabs { BrowserTab, TestColor, css, open_blank_tab, open_tab, wait }
 import ./art/layout { Point, stone_point, width }
 import ./rules/game { Game }
 import ./rules/grid { Spot }
@@ -11,6 +11,18 @@ pub fn open_pool() -> BrowserTab {
   tab.resize(1280, 800)
   tab.set_frame_rate(5)
   wait(400ms)
+  tab
+}
+
+// Opens a saved game on a sharp screen where nothing moves, so that thin lines can be read.
+pub fn open_still(saved: Str) -> BrowserTab {
+  tab = open_blank_tab()
+  tab.store(:local, "pool", saved)
+  tab.resize(1280, 800, pixel_ratio: 2.0)
+  tab.set_reduced_motion(true)
+  tab.set_frame_rate(5)
+  tab.visit("/")
+  expect tab.count(css(".alert")) == 0
   tab
 }
 
@@ -30,6 +42,23 @@ pub fn color_at(tab: BrowserTab, point: Point) -> TestColor {
   wait(200ms)
   pixel = on_screen(tab, point)
   tab.color_at(css("#pool"), pixel.x, pixel.y)
+}
+
+// A canvas, to be read at many points in its drawing's own units.
+pub type Picture { tab: BrowserTab, target: Text, scale: F64 }
+
+pub fn Picture.new(tab: BrowserTab, target: Str, units_wide: F64) -> Picture {
+  Picture { tab, target, scale: tab.bounding_box(target).width / units_wide }
+}
+
+pub fn Picture.color_at(self, point: Point) -> TestColor {
+  @tab.color_at(@target, point.x * @scale, point.y * @scale)
+}
+
+// The pool's next frame.
+pub fn pool_picture(tab: BrowserTab) -> Picture {
+  wait(200ms)
+  Picture(tab, css("#pool"), width)
 }
 
 pub fn is_orange(color: TestColor) -> Bool {
