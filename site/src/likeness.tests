@@ -1,0 +1,204 @@
+// Each species is drawn as itself: on the rock, in a gap's succession and in the field guide. These
+// tests know a species by its colors, which are written out here and not taken from art/.
+import json
+import test_tabs { BrowserTab, TestColor, css, wait }
+import ./art/layout { Point, middle }
+import ./art/panorama { bead_point }
+import ./helpers { Picture, open_still, pool_picture, saved_game }
+import ./rules/game { Game }
+import ./rules/grid { Spot }
+import ./rules/journal { Arrival, Gap, Journal }
+import ./rules/patch { Age, Owner, Patch }
+import ./rules/species { Species }
+
+with test_tabs
+
+// A color's hue in degrees, and its saturation and lightness in percent.
+fn hsl(color: TestColor) -> (Int, Int, Int) {
+  TestColor { r, g, b, .. } = color
+  (most, least) = (max(r, max(g, b)), min(r, min(g, b)))
+  (spread, lightness) = (most - least, (most + least) * 100 / 510)
+  if spread == 0 { return (0, 0, lightness) }
+  (base, lean) = if most == r {
+    (360, g - b)
+  } else if most == g {
+    (120, b - r)
+  } else {
+    (240, r - g)
+  }
+
+  ((base + 60 * lean / spread) % 360, spread * 100 / (255 - (most + least - 255).abs()), lightness)
+}
+
+// A color that each species has, and that the others and the rock don't.
+table whose_color(hue: Int, saturation: Int, lightness: Int) -> Species? {
+  85..=115  | 48..=70  | 42..=62 => :sea_lettuce
+  305..=342 | 28..=39  | 32..=49 => :nori
+  34..=42   | 44..=100 | 92..=98 => :acorn_barnacle
+  331..=351 | 76..=84  | 75..=77 => :coralline
+  40..=55   | 60..=80  | 44..=63 => :sea_sac
+  50..=72   | 44..=56  | 28..=51 => :rockweed
+  43..=47   | 36..=44  | 93..=94 => :goose_barnacle
+  0..=10    | 68..=80  | 46..=54 => :sponge
+  82..=98   | 16..=33  | 50..=78 => :pink_anemone
+  148..=156 | 60..=76  | 34..=62 => :green_anemone
+  212..=246 | 33..=42  | 11..=42 => :mussel
+  _         | _        | _       => none
+}
+
+fn untinted(seen: Int, tint: F64, share: F64) -> Int {
+  ((F64(seen) - share * tint) / (1.0 - share)).round().to_int_clamped(0, 255)
+}
+
+// Takes off the tint that the water lays over whatever lives in it, which pales down the picture.
+fn without_water(color: TestColor, y: F64) -> TestColor {
+  down = ((y - 400.0) / 280.0).clamp(0.0, 1.0)
+  share = 0.3 - 0.06 * down
+  TestColor {
+    r: untinted(color.r, 30.0 + 80.0 * down, share),
+    g: untinted(color.g, 170.0 + 60.0 * down, share),
+    b: untinted(color.b, 190.0 + 30.0 * down, share),
+  }
+}
+
+// Spirals out from the middle of a clump until one species is well ahead, since a blend at an edge
+// can look like anyone. It's none for bare rock.
+fn species_at(
+  picture: Picture,
+  center: Point,
+  radius: F64,
+  is_underwater: Bool = false,
+) -> Species? {
+  var seen = List<Species>()
+  for i in 0..400 {
+    (distance, angle) = (radius * (F64(i) / 400.0).sqrt(), F64(i) * 2.4)
+    point = Point { x: center.x + distance * angle.cos(), y: center.y + distance * angle.sin() }
+    color = picture.color_at(point)
+    (hue, saturation, lightness) =
+      hsl(if is_underwater { without_water(color, point.y) } else { color })
+    species = whose_color(hue, saturation, lightness) else continue
+    seen.push(species)
+    if seen.count(other => other == species) >= 3 + seen.count(other => other != species) {
+      return species
+    }
+  }
+
+  none
+}
+
+// Deals out bare rock, and each species at each stage, over the patches that it can bear. `start`
+// is how far along each height's deal it begins.
+fn sampler(rock: [Patch], start: Size) -> List<Patch> {
+  ages: List<Age> = [0, 5, 10]
+  var bed = List<Patch>()
+  for patch in rock {
+    var choices: List<Patch> = [Patch.bare(patch.height)]
+    for age in ages {
+      for species in Species.all {
+        if species.can_bear(patch.height) {
+          choices.push(Patch.held(patch.height, Owner { species, age }))
+        }
+      }
+    }
+
+    dealt = bed.count(other => other.height == patch.height)
+    bed.push(choices[(start + dealt) % choices.size])
+  }
+
+  bed
+}
+
+// A save with the value of one field swapped for another.
+fn swapped(saved: Str, field: Str, from: Str, to: Str) -> Text {
+  expect saved.contains("\"{field}\":{from}")
+  saved.replace("\"{field}\":{from}", "\"{field}\":{to}")
+}
+
+test "every patch shows its own species, or bare rock, in both pools" {
+  set_time_limit(120s)
+  var game = Game("Test", 2)
+
+  // Along the bottom row, the stones are out of the way.
+  for stone in 0..6 { _ = game.shift_stone(stone, 111 + stone) }
+  (bed, starless) = (sampler(game.pool.bed, 0), sampler(game.pool.bed, 3))
+  first = json.encode(game.pool.bed)
+  saved = swapped(
+    swapped(json.encode(game), "bed", first, json.encode(bed)),
+    "starless",
+    first,
+    json.encode(starless),
+  )
+  tab = open_still(saved)
+  trip = saved_game(tab).pool.plan() else panic("there are mussels in reach")
+
+  var looked_at = Set<Owner>()
+  for (button, shown, hidden) in [
+    ("Without the star", starless, List<Spot>()),
+    ("Your pool", bed, trip.out + trip.back),
+  ] {
+    tab.click(button)
+    picture = pool_picture(tab)
+    for spot, patch in shown[..111] {
+      if hidden.has(spot) { continue }
+      drawn = species_at(picture, middle(spot), 24.0, is_underwater: patch.height == :pool)
+      expect (spot, drawn) == (spot, patch.species())
+      if patch.owner is some(owner) { looked_at.add(owner) }
+    }
+  }
+
+  expect looked_at.size == 3 * Species.all.size
+}
+
+fn expect_beads(tab: BrowserTab, gaps: [Gap], first_tide: Int) {
+  wait(200ms)
+  picture = Picture(tab, css("#panorama"), panorama.width)
+  for gap in gaps {
+    count = gap.arrivals.size
+    beads = List.filled_by(
+      count,
+      i => species_at(picture, bead_point(gap.tide - first_tide, i, count), 16.0),
+    )
+    expect beads == gap.arrivals.map(arrival => some(arrival.species))
+  }
+}
+
+test "every species has a bead of its own" {
+  set_time_limit(120s)
+  var game = Game("Test", 2)
+  game.pass_tides(12)
+  gaps = List.filled_by(9, tide => {
+    Gap {
+      tide,
+      spot: tide,
+      arrivals: Species.all[tide..tide + 3].map(species => Arrival { species, tide: 12 }),
+    }
+  })
+
+  tab = open_still(
+    swapped(json.encode(game), "journal", json.encode(game.journal), json.encode(Journal { gaps }))
+  )
+  expect_beads(tab, gaps, 0)
+}
+
+test "each gap's beads are its newcomers in order, after a season passes and a year back" {
+  set_time_limit(120s)
+  var game = Game("Test", 2)
+  game.pass_tides(36)
+  tab = open_still(json.encode(game))
+  tab.click("Next season")
+  gaps = saved_game(tab).journal.gaps
+  expect gaps.size == 42 and gaps.any(gap => gap.arrivals.size >= 4)
+  expect_beads(tab, gaps[24..], 24)
+  tab.click("Earlier")
+  expect_beads(tab, gaps[..24], 0)
+}
+
+test "the field guide has each species' picture over its name" {
+  tab = open_still(json.encode(Game("Test", 2)))
+  for i, species in Species.all {
+    entry = ".census li:nth-child({i + 1})"
+    expect tab.texts(css("{entry} .name")) == [species.label]
+    expect species_at(Picture(tab, css("{entry} canvas"), 112.0), Point { x: 56.0, y: 56.0 }, 24.0)
+      == species
+  }
+}
