@@ -77,6 +77,17 @@ test "a season plays to its end by itself" {
   expect date(tab) == "Summer, year 1. Low tide 1 of 6"
 }
 
+test "a playback ends on the pool that was saved" {
+  set_time_limit(120s)
+  tab = open_pool()
+  tab.click("Next season")
+  expect test_tabs.becomes_true(20s, () => date(tab).starts_with("Summer"))
+  expect tab.is_visible("Skip ahead")
+  played = tab.texts(css(".entry"))
+  tab.reload()
+  expect tab.texts(css(".entry")) == played
+}
+
 test "someone who asks for less motion gets the next tide at once" {
   tab = open_pool()
   tab.set_reduced_motion(true)

@@ -1,11 +1,16 @@
 // The picture of the pool, read back against the pool that's behind it.
+import json
 import test_tabs { BrowserTab, css }
 import ./art/layout { Point, middle, outline }
 import ./art/scene { scene_of, starless_scene_of }
-import ./helpers { color_at, drag_stone, is_orange, on_screen, open_pool, pass_season }
+import ./helpers {
+  color_at, drag_stone, is_orange, on_screen, open_pool, open_still, pass_season, pool_picture,
+  saved_game,
+}
 import ./rules/game { Game }
 import ./rules/grid { Spot, spots }
 import ./rules/pool { Pool }
+import ./rules/star { worth }
 
 test "with no help from a stone, the star reaches the pool and the low shore" {
   pool = Pool(2)
@@ -34,6 +39,28 @@ test "the orange ring is round the star's next meal" with test_tabs {
   expect is_ringed(tab, 44) and not is_ringed(tab, 48)
   drag_stone(tab, 4, 48)
   expect is_ringed(tab, 48) and not is_ringed(tab, 44)
+}
+
+test "the star eats the patch that was ringed, even when another meal ties with it" with test_tabs {
+  tab = open_still(json.encode(Game("Test", 2)))
+  var ties = 0
+  for _ in 0..12 {
+    before = saved_game(tab).pool
+    picture = pool_picture(tab)
+    ringed = spots.filter(spot => {
+      [(0.0, -39.0), (0.0, 39.0), (-39.0, 0.0), (39.0, 0.0)].count(((x, y)) => {
+        is_orange(picture.color_at(Point { x: middle(spot).x + x, y: middle(spot).y + y }))
+      }) >= 3
+    })
+
+    tab.click("Next low tide")
+    eaten = saved_game(tab).journal.gap_at(before.tide)?.spot else panic("the star went hungry")
+    expect ringed == [eaten]
+    rivals = before.reach().filter(spot => worth(before.bed[spot]) == worth(before.bed[eaten]))
+    if rivals.count(spot => before.cost_to(spot) == before.cost_to(eaten)) > 1 { ties += 1 }
+  }
+
+  expect ties >= 4
 }
 
 // Only mussels are dark blue. It looks at several points, since a clump has holes.
