@@ -200,6 +200,8 @@ pub fn Pool.flood(edit self) {
   }
 
   // Both beds get the same luck, so that the star is the only difference between them.
+  claim if old @bed == old @starless { @bed == @starless }
+
   var dice = random.stream(@seed, @tide), same_dice = random.stream(@seed, @tide)
   season = season_of(@tide)
   @bed = grow(@bed, @stones.shade(), season, edit dice)

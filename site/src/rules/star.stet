@@ -1,7 +1,7 @@
 // How the star chooses its meal.
 import ./grid { Spot, patch_count, spots }
 import ./growth { Bed }
-import ./patch { Patch, Stage }
+import ./patch { Owner, Patch, Stage }
 import ./routes {
   Dryness, are_real, are_settled, cheapest_routes, drying, is_walk, no_walk_is_cheaper,
 }
@@ -11,6 +11,13 @@ import ./stones { Stones, ground_at }
 // How good a meal a patch is. It's 0 if the star won't eat what's there.
 pub fn worth(patch: Patch) -> Size {
   claim (result > 0) == (patch.species() is some(:mussel | :acorn_barnacle | :goose_barnacle))
+
+  // Mussels are grown at 3 tides and old at 10. Even young ones beat barnacles.
+  claim match patch.owner {
+    some(Owner { species: :mussel, age }) => result
+      == if age >= 10 { 4 } else if age >= 3 { 3 } else { 2 }
+    else => result <= 1
+  }
 
   owner = patch.owner else return 0
   meal_worth(owner.species, owner.stage())
