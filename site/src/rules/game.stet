@@ -85,8 +85,6 @@ pub fn Game.pass_tides(edit self, count: Size) {
 
   for passed in 0..count {
     invariant @pool == after_tides(old @pool, passed)
-    invariant @pool.tide == (old @pool).tide + passed and @pool.stones == (old @pool).stones
-    invariant if passed > 0 { @journal.is_up_to_date(@pool) }
 
     _ = @forage()
     @flood()

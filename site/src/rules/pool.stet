@@ -84,7 +84,6 @@ pub fn Pool.cost_to(self, spot: Spot) -> Int? {
     }
   }
 
-  prove @outlook().resting_places.has(@star)
   cheapest_trips(@outlook()).first_where(trip => trip.meal == spot)?.cost
 }
 

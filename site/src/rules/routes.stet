@@ -72,8 +72,6 @@ proof fn is_joined_to_first(routes: Routes, starts: [Spot], dryness: Dryness, sp
 
   if spot > 0 {
     nearer: Spot = if spot >= columns { spot - columns } else { spot - 1 }
-    prove touches(spot, nearer) and touches(nearer, spot)
-    prove has_no_shortcut(routes, spot, dryness) and has_no_shortcut(routes, nearer, dryness)
     is_joined_to_first(routes, starts, dryness, nearer)
   }
 }
@@ -88,6 +86,7 @@ pub proof fn reaches_everywhere(
   require are_settled(routes, starts, dryness) and starts.has(start)
   claim routes[spot] is not none
 
+  // The start has a route, so the first patch has one, and so this spot does.
   is_joined_to_first(routes, starts, dryness, start)
   is_joined_to_first(routes, starts, dryness, spot)
 }

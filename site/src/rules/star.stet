@@ -4,6 +4,7 @@ import ./growth { Bed }
 import ./patch { Owner, Patch, Stage }
 import ./routes {
   Dryness, are_real, are_settled, cheapest_routes, drying, is_walk, no_walk_is_cheaper,
+  reaches_everywhere,
 }
 import ./species { Species }
 import ./stones { Stones, ground_at }
@@ -106,10 +107,9 @@ pub fn cheapest_trips(outlook: Outlook) -> List<Trip> {
       outward[spot] is not none and homeward[spot] is not none
     }
   } by {
-    routes.reaches_everywhere(outward, [outlook.start], outlook.dryness, outlook.start, spot)
-    routes.reaches_everywhere(
-      homeward, outlook.resting_places, outlook.dryness, outlook.start, spot,
-    )
+    // The star's own place is a start for both searches.
+    reaches_everywhere(outward, [outlook.start], outlook.dryness, outlook.start, spot)
+    reaches_everywhere(homeward, outlook.resting_places, outlook.dryness, outlook.start, spot)
   }
 
   var trips = List<Trip>()

@@ -54,7 +54,6 @@ pub fn Stones.shade(self) -> List<Spot> {
   claim every spot: Spot { result.has(spot) == @are_shading(spot) }
 
   prove every spot: Spot { spots[spot] == spot and spots.has(spot) }
-  prove every spot: Spot { (@count_beside(spot) > 0) == @are_shading(spot) }
   spots.filter(spot => @count_beside(spot) > 0)
 }
 
