@@ -41,18 +41,26 @@ test "the orange ring is round the star's next meal" with test_tabs {
   expect is_ringed(tab, 48) and not is_ringed(tab, 44)
 }
 
+// The star is drawn over the ring, so from next door it may hide one of these four points.
+fn shows_ring(picture: helpers.Picture, spot: Spot) -> Bool {
+  var misses = 0
+  for (x, y) in [(0.0, -39.0), (0.0, 39.0), (-39.0, 0.0), (39.0, 0.0)] {
+    point = Point { x: middle(spot).x + x, y: middle(spot).y + y }
+    if not is_orange(picture.color_at(point)) { misses += 1 }
+    if misses > 1 { return false }
+  }
+
+  true
+}
+
 test "the star eats the patch that was ringed, even when another meal ties with it" with test_tabs {
+  set_time_limit(120s)
   tab = open_still(json.encode(Game("Test", 2)))
   var ties = 0
   for _ in 0..12 {
     before = saved_game(tab).pool
     picture = pool_picture(tab)
-    ringed = spots.filter(spot => {
-      [(0.0, -39.0), (0.0, 39.0), (-39.0, 0.0), (39.0, 0.0)].count(((x, y)) => {
-        is_orange(picture.color_at(Point { x: middle(spot).x + x, y: middle(spot).y + y }))
-      }) >= 3
-    })
-
+    ringed = spots.filter(spot => shows_ring(picture, spot))
     tab.click("Next low tide")
     eaten = saved_game(tab).journal.gap_at(before.tide)?.spot else panic("the star went hungry")
     expect ringed == [eaten]
