@@ -29,23 +29,48 @@ It's written in Stet, whose pages are experimental. It has only been tried in Ch
   touching patch, ends in the water or a nook, and takes no more moisture than it has. No such trip,
   by any route, leads to a richer meal, or to an equal one for less moisture. It only goes hungry if
   there's none. It clears that one patch and no other.
+- **It makes the very trip that was forecast,** by the same route, even when meals tie.
+- **Its reach is just the patches that it could get to and return from.** Every patch has a cost,
+  which is that of its cheapest trip. A patch is out of reach just when that's more than the star has.
 - **The star always rests in the water or a nook,** however the stones are shifted.
-- **The species count is what's living:** each species that holds a patch, once, and the star.
-- **A tide only changes a patch in the ways allowed.** A pioneer settles bare rock, a newcomer
-  overgrows an owner that it's able to, or an owner dies. No tide takes a patch from the mussels,
-  and shifting a stone changes no patch's owner.
-- **No two stones share a place.**
+- **The species count is what's living:** each species that holds a patch, once, and the star. So is
+  the count that the journal takes at each tide.
+- **A tide only changes a patch in the ways allowed.** A pioneer settles bare rock, or a newcomer
+  overgrows an owner that it's able to and that's no longer young. Otherwise an owner dies if it has
+  reached its lifespan or is a sponge out of the shade, and if not it gets one tide older, up to 99.
+  No tide leaves a sponge in the open, takes a patch from the mussels or makes them a poorer meal.
+- **Each tide that's passed is one turn for the star and then one flood,** and moves no stone.
+  A goal that's been met stays met. If the twin's rock is the same as yours, a flood keeps it so.
+- **A shift moves that one stone, and a refused one moves nothing.** No two stones share a place.
+- **Neither a shift nor Undo changes the tide or any patch's owner.**
+
+These proofs go as far as `Game`, whose fields the page can read but not write. They don't say when
+the page calls it, or what's drawn and written. The compiler does check that no control calls
+`Game.pass_tides` except by way of `commands.run`, which turns repeats away.
+
+### Checked as it runs
+
+A save is refused if an owner can't bear its height, two stones share a place or the star is in the
+open. Its journal and its goals are taken on trust.
 
 ### Only tested
 
 - What those proofs take as given: which patches touch, which ones a stone shades, how much each
-  dries the star, and how meals rank. Also that the search for routes ends.
-- That newcomers do arrive, that owners age and die on time, and that sponges need shade.
-- That mussels take all of a pool with no star, and that a keeper can meet every goal.
-- The journal behind the panorama, which is compared with a plain reading of each tide's rock.
-- All of the page: dragging, touch, the keys, Undo, saving, two tabs, and the figures and sentences
-  that it shows. Tests read the canvases for the star, its meal, the mussels, the panorama's beads
-  and its counts. The drawings of the other species have only been looked at.
+  dries the star, and its moisture in each season. They're compared with a plain model that shares
+  none of their code. Also that the search for routes ends.
+- That the dashed line goes round the star's reach, and that "Too dry" gives the right figures. That
+  model checks both, with stones moved, among nooks and in every season.
+- That newcomers do arrive, that mussels take all of a pool with no star, and that a keeper can meet
+  every goal. The tables of heights, lifespans, chances and who overgrows whom are the rules' own
+  figures, and tests only sample them.
+- The gaps in the journal, which are compared with a plain reading of each tide's rock.
+- That time only passes when the player says so: a double click, a double tap or a held key passes
+  it once, and waiting passes none.
+- The rest of the page: dragging, touch, the keys, Undo, the playback, saving, two tabs, and the
+  figures and sentences that it shows.
+- The canvases. Tests read back the star, the ring round its meal, the dashed line and the panorama's
+  counts. They tell all eleven attached species apart by color, on the rock, in the panorama and in
+  the field guide. Their shapes and sizes have only been looked at.
 
 ## Where the brief was silent
 
@@ -58,6 +83,7 @@ It's written in Stet, whose pages are experimental. It has only been tried in Ch
   tide. If that opens the star's nook, it drops back into the water.
 - Undo takes back stones, but never a tide. Time only passes when the player says so.
   A held key says so once, and so does a run of quick clicks or taps, however long.
+- A tab that has missed another's save catches up when it's asked for a tide, and passes none.
 - The panorama keeps the last ten years. A browser keeps one pool, which a new one replaces.
 - The figures are made up for play. The species are those of the shore where Robert Paine worked.
 
@@ -65,7 +91,7 @@ It's written in Stet, whose pages are experimental. It has only been tried in Ch
 
 | In site/src | What's there |
 |-|-|
-| rules/ | The pool as plain values, with the claims. Begin with pool.stet and star.stet. |
+| rules/ | The pool as plain values, with the claims. Begin with game.stet, pool.stet and star.stet. |
 | art/ | The canvas drawings. There are no image files but the tab's icon. |
 | state/ | The saved game and its playback, the stone in the hand, and what's picked out. |
 | views/ | The markup and the sentences. |
