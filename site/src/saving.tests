@@ -71,6 +71,15 @@ test "a new pool needs a name, and thinking better of it changes nothing" {
     and date(tab) == "Summer, year 1. Low tide 1 of 6"
 }
 
+test "pressing Enter twice on New pool doesn't give up the old one" {
+  tab = open_pool()
+  pass_season(tab)
+  tended = saved_game(tab)
+  tab.press_in("New pool", "enter")
+  tab.press("enter")
+  expect saved_game(tab).name == "Otter Hollow" and saved_game(tab) == tended
+}
+
 // A tab that's frozen, or kept for the Back button, doesn't hear what another tab saves.
 fn pass_tides_unheard(tab: BrowserTab, count: Size) -> Game {
   var game = saved_game(tab)
