@@ -80,6 +80,27 @@ test "pressing Enter twice on New pool doesn't give up the old one" {
   expect saved_game(tab).name == "Otter Hollow" and saved_game(tab) == tended
 }
 
+type Way = enter | space | mouse
+
+// Each press lands on whatever the one before has put in its way.
+fn press_repeatedly(tab: BrowserTab, target: Str, way: Way) {
+  if way == :mouse { return tab.double_click(target) }
+  tab.focus(target)
+  for _ in 0..3 { tab.press(way.name) }
+}
+
+test "giving up a pool takes a second choice, however often one control is pressed" {
+  set_time_limit(120s)
+  way = each(Way.all)
+  tab = open_pool()
+  pass_tide(tab)
+  for target in ["New pool", "How it works", css(".notebook .link"), css(".tide"), css("#pool")] {
+    press_repeatedly(tab, target, way)
+    tab.press("escape")
+    expect (target, saved_game(tab).name, saved_game(tab).pool.seed) == (target, "Otter Hollow", 2)
+  }
+}
+
 // A tab that's frozen, or kept for the Back button, doesn't hear what another tab saves.
 fn pass_tides_unheard(tab: BrowserTab, count: Size) -> Game {
   var game = saved_game(tab)
