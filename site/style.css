@@ -15,6 +15,7 @@
 body { background: var(--paper); }
 
 h1, h2, h3 { font-family: var(--font-heading); letter-spacing: 0; }
+dialog h2 { outline: none; }
 
 /* The page is as wide as it can be while the whole pool and its buttons fit in the window. */
 .page {
@@ -215,7 +216,6 @@ button.entry[aria-pressed="true"] { background: var(--paper); box-shadow: inset 
 /* The help */
 
 .help { width: min(38rem, 100vw - 2rem); max-width: none; }
-.help h2 { outline: none; }
 .help h3 { margin: 1rem 0 0.2rem; }
 .help p { margin: 0.4rem 0; }
 .help > button { margin-top: 1rem; }

@@ -71,6 +71,16 @@ test "a new pool needs a name, and thinking better of it changes nothing" {
     and date(tab) == "Summer, year 1. Low tide 1 of 6"
 }
 
+test "a pool can be adopted by the keys alone" {
+  tab = open_pool()
+  tab.press_in("New pool", "enter")
+  tab.press("tab")
+  expect tab.is_focused("Its name")
+  name = tab.value("Its name")
+  tab.press("enter")
+  expect saved_game(tab).name == name and name != "Otter Hollow"
+}
+
 test "pressing Enter twice on New pool doesn't give up the old one" {
   tab = open_pool()
   pass_season(tab)

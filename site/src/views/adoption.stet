@@ -20,11 +20,12 @@ pub view Adoption(on.close) {
 
   <dialog.Dialog aria-label="Adopt a new pool" on.close={on.close()}>
     <form on.submit={adopt()}>
-      <h2>"Adopt a new pool"</h2>
+      // The focus starts here, since in the name's field a stray Enter would give up the pool.
+      <h2 tabindex="-1" autofocus>"Adopt a new pool"</h2>
       <p>
         "Every pool has a shape of its own. You'll leave {visit.game.name} and its journal behind for good."
       </p>
-      <label>"Its name" <input maxlength="24" autofocus value={edit @name}/></label>
+      <label>"Its name" <input maxlength="24" value={edit @name}/></label>
       <footer>
         <button type="button" on.click={on.close()}>"Keep my pool"</button>
         <button class="primary" disabled={@trimmed.is_empty()}>"Adopt it"</button>
