@@ -112,10 +112,14 @@ test "giving up a pool takes a second choice, however often one control is press
 }
 
 // A tab that's frozen, or kept for the Back button, doesn't hear what another tab saves.
+fn save_unheard(tab: BrowserTab, game: Game) {
+  tab.store(:local, "pool", json.encode(game), is_heard: false)
+}
+
 fn pass_tides_unheard(tab: BrowserTab, count: Size) -> Game {
   var game = saved_game(tab)
   game.pass_tides(count)
-  tab.store(:local, "pool", json.encode(game), is_heard: false)
+  save_unheard(tab, game)
   game
 }
 
@@ -147,4 +151,31 @@ test "a tab whose forecast is out of date catches up, and passes no tide on it" 
   expect date(tab) == "Spring, year 1. Low tide 4 of 6"
   pass_season(tab)
   expect date(tab) == "Summer, year 1. Low tide 1 of 6"
+}
+
+test "Undo doesn't take back a stone that another tab shifted" {
+  tab = open_pool()
+  drag_stone(tab, 4, 48)
+  var later = saved_game(tab)
+  _ = later.shift_stone(0, 100)
+  save_unheard(tab, later)
+  tab.click("Undo")
+  expect saved_game(tab).pool.stones == later.pool.stones
+}
+
+test "adopting doesn't give up a pool other than the one that the dialog named" {
+  tab = open_pool()
+  save_unheard(tab, Game("Nan's Sink", 7))
+  tab.click("New pool")
+  expect text_of(tab, "dialog p").contains("You'll leave Otter Hollow")
+  tab.click("Adopt it")
+  expect saved_game(tab).name == "Nan's Sink" and text_of(tab, ".pool-name") == "Nan's Sink"
+}
+
+test "a shift isn't blamed for a star that moved in another tab" {
+  tab = open_pool()
+  pass_tide(tab)
+  save_unheard(tab, Game("Nan's Sink", 7))
+  drag_stone(tab, 4, 48)
+  expect not text_of(tab, ".toast").contains("You opened the star's nook")
 }
