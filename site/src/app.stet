@@ -17,6 +17,9 @@ import ./views/words
 // Every control that passes tides goes through the one place that turns repeats away.
 claim never uses Game.pass_tides except [commands.run]
 
+// Nothing is saved except by the one function that first checks that this tab is up to date.
+claim never uses Storage.set except [visit.pass_tides]
+
 view Page() {
   var listener = shortcuts.Listener()
 

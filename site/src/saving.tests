@@ -179,3 +179,37 @@ test "a shift isn't blamed for a star that moved in another tab" {
   drag_stone(tab, 4, 48)
   expect not text_of(tab, ".toast").contains("You opened the star's nook")
 }
+
+type Change = shift | undo | tide | season | adoption
+
+fn ask_for(tab: BrowserTab, change: Change) {
+  match change {
+    :shift => drag_stone(tab, 8, 35)
+    :undo => tab.click("Undo")
+    :tide => tab.click("Next low tide")
+    :season => tab.click("Next season")
+    :adoption => {
+      tab.click("New pool")
+      tab.click("Adopt it")
+    }
+  }
+}
+
+test "whatever a tab has missed, and whatever it's asked for, it only catches up" {
+  set_time_limit(120s)
+  (missed, asked) = (each(Change.shift, Change.tide, Change.adoption), each(Change.all))
+  tab = open_pool()
+  drag_stone(tab, 4, 48)
+  var later = saved_game(tab)
+  match missed {
+    :shift | :undo => _ = later.shift_stone(0, 100)
+    :tide | :season => later.pass_tides(1)
+    :adoption => later = Game("Nan's Sink", 7)
+  }
+
+  save_unheard(tab, later)
+  ask_for(tab, asked)
+  expect saved_game(tab) == later
+  expect text_of(tab, ".pool-name") == later.name and tab.is_disabled("Undo")
+  expect date(tab).ends_with("Low tide {later.pool.tide + 1} of 6")
+}
