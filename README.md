@@ -83,7 +83,7 @@ open. Its journal and its goals are taken on trust.
   tide. If that opens the star's nook, it drops back into the water.
 - Undo takes back stones, but never a tide. Time only passes when the player says so.
   A held key says so once, and so does a run of quick clicks or taps, however long.
-- A tab that has missed another's save catches up when it's asked for a tide, and passes none.
+- A tab that has missed another's save only catches up, whatever it's asked to change, and says so.
 - The panorama keeps the last ten years. A browser keeps one pool, which a new one replaces.
 - The figures are made up for play. The species are those of the shore where Robert Paine worked.
 

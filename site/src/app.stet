@@ -18,7 +18,7 @@ import ./views/words
 claim never uses Game.pass_tides except [commands.run]
 
 // Nothing is saved except by the one function that first checks that this tab is up to date.
-claim never uses Storage.set except [visit.pass_tides]
+claim never uses Storage.set except [visit.save]
 
 view Page() {
   var listener = shortcuts.Listener()

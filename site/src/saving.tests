@@ -43,6 +43,9 @@ test "the pool can still be tended when the browser's storage is full" {
   pass_tide(tab)
   pass_tide(tab)
   expect date(tab) == "Spring, year 1. Low tide 3 of 6"
+  tab.click("New pool")
+  tab.click("Adopt it")
+  expect date(tab) == "Spring, year 1. Low tide 1 of 6"
 }
 
 test "adopting a pool starts afresh under a new name, even during a playback" {
@@ -132,10 +135,12 @@ test "Undo can't take back a tide that this tab didn't hear of" {
   expect date(tab) == "Spring, year 1. Low tide 3 of 6" and tab.is_disabled("Undo")
 }
 
-test "a stone that's shifted in an out-of-date tab is all that Undo takes back" {
+test "a stone that's shifted once a tab has caught up is all that Undo takes back" {
   tab = open_pool()
   pass_tide(tab)
   later = pass_tides_unheard(tab, 2)
+  drag_stone(tab, 4, 48)
+  expect saved_game(tab) == later and text_of(tab, ".toast").contains("has only caught up")
   drag_stone(tab, 4, 48)
   expect saved_game(tab).pool.stones.places.has(48)
   tab.click("Undo")

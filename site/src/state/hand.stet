@@ -100,12 +100,13 @@ fn set_down() {
   held = copy @hold else return
   put_back()
   place = held.place else return
-  if visit.pool.stones.at(place) == held.stone { return }
+  if visit.pool.stones.at(place) is some(other) {
+    if other != held.stone { toasts.show("There's a stone there already.") }
+    return
+  }
 
   resting_place = copy visit.pool.star
-  if not visit.shift_stone(held.stone, place) {
-    toasts.show("There's a stone there already.")
-  } else if visit.pool.star != resting_place {
+  if visit.shift_stone(held.stone, place) and visit.pool.star != resting_place {
     toasts.show("You opened the star's nook, so it dropped back into the water.")
   }
 }

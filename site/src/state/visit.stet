@@ -1,6 +1,7 @@
 // The player's pool, and the playback of its tides.
 import storage
 import extra/undo
+import widgets/toasts
 import ../art/motion { Motion, Phase }
 import ../rules/game { Game }
 import ../rules/grid { Spot }
@@ -35,21 +36,42 @@ fn forget_moves() {
   skip_playback()
 }
 
-pub fn adopt(name: Str) {
-  forget_moves()
-  @saved.set(Game(name, Random.below(1_000_000_000)))
+// A tab can miss another's save, and then the player has chosen by a pool that's no longer there.
+// Such a tab only catches up, and this returns false.
+fn save(changed: Game) -> Bool {
+  seen = copy @game
+  is_saved = @saved.change(it => {
+    if it != seen { return false }
+    it = changed
+    true
+  })
+
+  if not is_saved {
+    forget_moves()
+    toasts.show("Your pool had changed in another tab, so this one has only caught up.")
+  }
+
+  is_saved
 }
 
-// Returns false if another stone is there.
+pub fn adopt(name: Str) {
+  if save(Game(name, Random.below(1_000_000_000))) { forget_moves() }
+}
+
+// Returns whether the stone has moved.
 pub fn shift_stone(stone: Stone, place: Spot) -> Bool {
-  before = @saved.change(it => it.shift_stone(stone, place)) else return false
+  var shifted = copy @game
+  before = shifted.shift_stone(stone, place) else return false
+  if not save(shifted) { return false }
   @history.record(before)
   true
 }
 
 pub fn undo_shift() {
-  var restored = copy @pool
-  if @history.undo(edit restored) { @saved.change(it => it.take_back(restored)) }
+  var earlier = copy @pool, restored = copy @game
+  if not @history.undo(edit earlier) { return }
+  restored.take_back(earlier)
+  _ = save(restored)
 }
 
 pub fn pass_tide() { pass_tides(1) }
@@ -58,16 +80,10 @@ pub fn pass_season() { pass_tides(tides_a_season + 1 - tide_in_season(@pool.tide
 
 fn pass_tides(count: Int) {
   before = copy @game
-
-  // A tab can miss another's save. Its forecast was then out of date, so it only catches up.
-  has_passed = @saved.change(it => {
-    if it.pool != before.pool { return false }
-    it.pass_tides(count)
-    true
-  })
-
+  var later = copy before
+  later.pass_tides(count)
+  if not save(later) { return }
   @history.clear()
-  if not has_passed { return }
   if not Window.matches_media("(prefers-reduced-motion: reduce)") { play_back(before, count) }
 }
 
