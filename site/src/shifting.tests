@@ -92,6 +92,24 @@ test "a tide that's started in the middle of a drag leaves the stone where it wa
   expect tab.is_disabled("Undo") and is_orange(color_at(tab, middle(57)))
 }
 
+test "the star doesn't eat one meal while the forecast promises another" {
+  tab = open_pool()
+  carry_stone(tab, 4, stone_point(48))
+  expect plan(tab) == damp_plan
+  tab.press("n")
+  tab.pointer_up()
+  expect tab.stored(:local, "pool") is none
+  expect_nothing_moved(tab)
+}
+
+test "with a stone in the hand, the Undo button leaves the move before alone" {
+  tab = open_pool()
+  drag_stone(tab, 4, 48)
+  click_at(tab, stone_point(8))
+  tab.click("Undo")
+  expect plan(tab) == damp_plan and tab.count(css(".holding")) == 0
+}
+
 test "lifting a stone ends a playback, and a tide can't be undone" {
   tab = open_pool()
   drag_stone(tab, 4, 48)
