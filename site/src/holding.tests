@@ -1,0 +1,65 @@
+// While a stone is held, the page shows a pool that isn't yet the player's. So no command may act
+// on the real one, however the stone was lifted and however the command is given.
+import test_tabs { BrowserTab, css, wait }
+import ./art/layout { middle, stone_point }
+import ./helpers { carry_stone, click_at, drag_stone, open_pool, point_at, saved_game, text_of }
+
+with test_tabs
+
+type Grip = dragged | clicked | keyed
+
+// Holds the stone from 4 over 48, where it would change the star's meal.
+fn hold_stone(tab: BrowserTab, grip: Grip) {
+  match grip {
+    :dragged => carry_stone(tab, 4, stone_point(48))
+    :clicked => {
+      click_at(tab, stone_point(4))
+      point_at(tab, stone_point(48))
+    }
+    :keyed => {
+      point_at(tab, middle(4))
+      tab.focus(css("#pool"))
+      for key in "enter down down down right right right right right".words() { tab.press(key) }
+    }
+  }
+}
+
+type Way = key | click | tap
+
+fn give(tab: BrowserTab, button: Str, key: Str, way: Way) {
+  match way {
+    :key => tab.press(key)
+    :click => tab.click(button)
+    :tap => tab.tap(button)
+  }
+}
+
+test "with a stone in the hand, a command only puts it back, and works when it's given again" {
+  set_time_limit(120s)
+
+  // A mouse that's dragging can't click as well.
+  (grip, way) = each(
+    (Grip.dragged, Way.key),
+    (Grip.clicked, Way.key),
+    (Grip.clicked, Way.click),
+    (Grip.keyed, Way.key),
+    (Grip.keyed, Way.click),
+    (Grip.keyed, Way.tap),
+  )
+  tab = open_pool()
+  drag_stone(tab, 51, 116)
+  before = saved_game(tab)
+  forecast = text_of(tab, ".plan")
+  for (button, key) in [("Undo", "ctrl+z"), ("Next season", "s"), ("Next low tide", "n")] {
+    hold_stone(tab, grip)
+    expect text_of(tab, ".plan") != forecast
+    give(tab, button, key, way)
+    if grip == :dragged { tab.pointer_up() }
+    expect (button, saved_game(tab).pool.tide, saved_game(tab) == before) == (button, 0, true)
+    expect text_of(tab, ".plan") == forecast and tab.count(css(".holding")) == 0
+  }
+
+  wait(1s)
+  give(tab, "Next low tide", "n", way)
+  expect saved_game(tab).journal.gaps.map(gap => some(gap.spot)) == [before.pool.plan()?.meal]
+}
