@@ -83,6 +83,7 @@ open. Its journal and its goals are taken on trust.
   tide. If that opens the star's nook, it drops back into the water.
 - Undo takes back stones, but never a tide. Time only passes when the player says so.
   A held key says so once, and so does a run of quick clicks or taps, however long.
+- While a stone is in the hand, asking for a tide, a season or Undo only puts that stone back.
 - A tab that has missed another's save only catches up, whatever it's asked to change, and says so.
 - The panorama keeps the last ten years. A browser keeps one pool, which a new one replaces.
 - The figures are made up for play. The species are those of the shore where Robert Paine worked.

@@ -83,12 +83,13 @@ test "a stone goes back if it's dropped in the sky or on another, or if Escape i
   expect_nothing_moved(tab)
 }
 
-test "a tide that's started in the middle of a drag leaves the stone where it was" {
+test "a tide that's asked for in the middle of a drag leaves the stone where it was" {
   tab = open_pool()
   carry_stone(tab, 4, stone_point(48))
   tab.press("n")
   tab.pointer_up()
-  tab.press("n")
+  expect text_of(tab, ".toast").contains("no tide has passed")
+  pass_tide(tab)
   expect tab.is_disabled("Undo") and is_orange(color_at(tab, middle(57)))
 }
 

@@ -1,5 +1,6 @@
 // What the buttons and their shortcuts do.
 import widgets/shortcuts
+import widgets/toasts
 import ./hand
 import ./lens
 import ./visit
@@ -13,16 +14,25 @@ pub const all: List<shortcuts.Command<Command>> = [
   shortcuts.Command { id: Command.put_back, label: "Put the stone back", keys: "escape" },
 ]
 
-// A stone that's still in the hand goes back first, whatever the command. A repeat is the rest of a
-// double click, or a key that's being held down.
+// A repeat is the rest of a double click, or a key that's being held down.
 pub fn run(command: Command, is_repeat: Bool) {
   was_holding = hand.hold is not none
   hand.put_back()
+
+  // The page was showing the pool as if that stone were set down, so nothing more is done.
+  if was_holding {
+    if command is :next_tide | :next_season {
+      toasts.show("You were holding a stone. It went back, and no tide has passed.")
+    }
+
+    return
+  }
+
   match command {
     :next_tide if visit.is_playing => visit.skip_playback()
     :next_tide => if not is_repeat { visit.pass_tide() }
     :next_season => if not is_repeat and not visit.is_playing { visit.pass_season() }
-    :undo => if not was_holding { visit.undo_shift() }
+    :undo => visit.undo_shift()
     :put_back => lens.clear_pick()
   }
 }

@@ -59,7 +59,8 @@ pub view Stage() {
   <section class="stage" aria-label="The pool">
     <Rock key={visit.shown.seed}/>
     <TwinSwitch/>
-    <div class="controls">
+    // If a button took the focus, a held stone would go back before its command knew of it.
+    <div class="controls" on.mousedown={if hand.hold is not none { event.prevent_default() }}>
       <p class="caption" aria-live="polite">{@caption}</p>
       <Buttons/>
     </div>
