@@ -143,6 +143,8 @@ test "pointing at a patch says why the star will or won't go there" {
     (48, "Old mussels on the middle shore. Too dry: the trip takes 14 drops, and the star has 12."),
     (45, "Young mussels on the low shore. It's in reach, but so is a richer meal."),
     (32, "Grown mussels on the low shore. It's in reach for 8 drops, but as good a meal takes 4."),
+    (56, "Grown mussels on the low shore. It ties with a meal that's fewer steps away."),
+    (69, "Grown mussels on the low shore. It ties with a meal that comes first along the rows."),
     (47, "Sea lettuce on the low shore. The star doesn't eat this."),
     (
       27,
