@@ -1,5 +1,6 @@
-// The dashed line and "Too dry", against a plain model that's written from How it works. It shares
-// no figure and no helper with the rules, so it also tests what their proofs take as given.
+// The dashed line and the reasons that are given for a patch, against a plain model that's written
+// from How it works and the README. It shares no figure and no helper with the rules, so it also
+// tests what their proofs take as given.
 import json
 import test_tabs { BrowserTab, TestColor }
 import ./art/layout { Outline, Point, corners, middle, stone_point }
@@ -42,7 +43,7 @@ fn drops_on(pool: Pool, spot: Int) -> Int {
 }
 
 fn least_drops(drops: [Int], is_start: fn(Int) -> Bool) -> List<Int> {
-  var least = spots.map(spot => if is_start(spot) { drops[spot] } else { 9999 })
+  var least = spots.map(spot => if is_start(spot) { drops[spot] } else { 9_999_999 })
   pairs = sides()
   loop {
     before = least.sum()
@@ -60,6 +61,24 @@ fn trip_costs(pool: Pool) -> List<Int> {
   out = least_drops(drops, spot => spot == pool.star)
   back = least_drops(drops, spot => drops[spot] == 0)
   spots.map(spot => out[spot] + back[spot])
+}
+
+// How many patches are on the way out, by the shortest of the dampest routes.
+fn steps_out(pool: Pool) -> List<Int> {
+  weights = spots.map(spot => 1000 * drops_on(pool, spot) + 1)
+  least_drops(weights, spot => spot == pool.star).map(weight => weight % 1000)
+}
+
+// The star likes 0 best, and it's none for what it won't eat.
+fn rank(pool: Pool, spot: Spot) -> Int? {
+  owner = try pool.bed[spot].owner
+  match (owner.species, owner.age) {
+    (:mussel, 10..=99) => 0
+    (:mussel, 3..=9) => 1
+    (:mussel, _) => 2
+    (:acorn_barnacle | :goose_barnacle, _) => 3
+    else => none
+  }
 }
 
 fn moisture(pool: Pool) -> Int { [12, 10, 12, 13][pool.tide / 6 % 4] }
@@ -95,6 +114,36 @@ fn expect_as_modeled(pool: Pool, pointed_at: [Spot]) {
     } else {
       expect not said.contains("Too dry")
     }
+  }
+
+  expect_reasons(pool, pointed_at)
+}
+
+// A meal that's in reach is told the first thing that sets it behind the star's choice.
+fn expect_reasons(pool: Pool, pointed_at: [Spot]) {
+  (costs, steps) = (trip_costs(pool), steps_out(pool))
+  meals = spots.filter(spot => rank(pool, spot) is not none and costs[spot] <= moisture(pool))
+  choice = meals.min_by(spot => (rank(pool, spot) else 0, costs[spot], steps[spot], spot))
+  expect pool.plan()?.meal == choice
+  chosen = choice else return
+
+  // The nearest rivals are looked at too, since a drawn patch is seldom one.
+  rivals =
+    meals.filter(spot => rank(pool, spot) == rank(pool, chosen)).sorted_by(spot => costs[spot])
+  for spot in pointed_at.filter(spot => meals.has(spot)) + rivals[..min(rivals.size, 4)] {
+    reason: Text = if spot == chosen {
+      "This is the star's next meal."
+    } else if rank(pool, spot) != rank(pool, chosen) {
+      "but so is a richer meal."
+    } else if costs[spot] != costs[chosen] {
+      "but as good a meal takes {costs[chosen]}."
+    } else if steps[spot] != steps[chosen] {
+      "that's fewer steps away."
+    } else {
+      "that comes first along the rows."
+    }
+
+    expect words.closer_look(pool, spot).ends_with(reason)
   }
 }
 
