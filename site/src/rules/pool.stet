@@ -84,7 +84,12 @@ pub fn Pool.cost_to(self, spot: Spot) -> Int? {
     }
   }
 
-  cheapest_trips(@outlook()).first_where(trip => trip.meal == spot)?.cost
+  @trip_to(spot)?.cost
+}
+
+// The trip that the star would make to a patch, if it had the moisture.
+pub fn Pool.trip_to(self, spot: Spot) -> Trip? {
+  cheapest_trips(@outlook()).first_where(trip => trip.meal == spot)
 }
 
 // The patches that are too dry are just those outside the dashed line.

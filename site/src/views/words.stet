@@ -54,7 +54,7 @@ fn verdict(pool: Pool, spot: Spot) -> Text {
   if patch.owner is none { return "It's waiting for a newcomer." }
   if worth(patch) == 0 { return "The star doesn't eat this." }
 
-  cost = pool.cost_to(spot) else panic("every patch is joined to every other")
+  Trip { cost, out, .. } = pool.trip_to(spot) else panic("every patch is joined to every other")
   moisture = pool.season().moisture
   if cost > moisture {
     return "Too dry: the trip takes {cost} drops, and the star has {moisture}."
@@ -66,7 +66,12 @@ fn verdict(pool: Pool, spot: Spot) -> Text {
     return "It's in reach, but so is a richer meal."
   }
 
-  "It's in reach for {cost.with_noun("drop", "drops")}, but as good a meal takes {chosen.cost}."
+  if chosen.cost < cost {
+    return "It's in reach for {cost.with_noun("drop", "drops")}, but as good a meal takes {chosen.cost}."
+  }
+
+  if chosen.out.size < out.size { return "It ties with a meal that's fewer steps away." }
+  "It ties with a meal that comes first along the rows."
 }
 
 pub fn holding(pool: Pool, stone: Stone, place: Spot?) -> Text {
