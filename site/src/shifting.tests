@@ -4,7 +4,7 @@ import test_tabs { BrowserTab, css, wait }
 import ./art/layout { Point, middle, stone_point }
 import ./helpers {
   carry_stone, click_at, color_at, date, drag_stone, is_orange, on_screen, open_pool, pass_tide,
-  point_at, text_of,
+  point_at, saved_game, text_of,
 }
 
 with test_tabs
@@ -64,6 +64,15 @@ test "the keys can move a stone" {
   expect plan(tab) == damp_plan and not tab.is_disabled("Undo")
   tab.press("ctrl+z")
   expect_nothing_moved(tab)
+}
+
+test "the keys can lift a stone in the corner, though another lies beside it" {
+  tab = open_pool()
+  drag_stone(tab, 4, 102)
+  drag_stone(tab, 8, 116)
+  point_at(tab, middle(116))
+  for key in "enter left left enter".words() { tab.press_in(css("#pool"), key) }
+  expect saved_game(tab).pool.stones.places == [14, 102, 114, 23, 39, 51]
 }
 
 test "a stone goes back if it's dropped in the sky or on another, or if Escape is pressed" {
