@@ -1,5 +1,6 @@
 // Where things are in the picture of the pool, which is scaled to fit the screen.
 import ../rules/grid { Spot, across, row_of, spots }
+import ../rules/stones { Stone, Stones }
 
 pub const width = 1120.0
 pub const height = 810.0
@@ -51,6 +52,22 @@ pub fn patch_at(point: Point) -> Spot? {
 pub fn stone_place_at(point: Point) -> Spot? {
   if not is_on_rock(point) { return none }
   spots.min_by(place => stone_point(place).distance_to(point))
+}
+
+pub fn nearest_stone(stones: Stones, point: Point) -> Stone {
+  place = stones.places.min_by(place => stone_point(place).distance_to(point))
+    else panic("there are six stones")
+  stones.at(place) else panic("that's the place of a stone")
+}
+
+// The stone that Enter lifts when the keys are pointing at a patch.
+pub fn stone_for_keys(stones: Stones, spot: Spot) -> Stone { nearest_stone(stones, middle(spot)) }
+
+// However the stones lie, the keys can lift each of them.
+pub proof fn every_stone_can_be_lifted(stones: Stones, stone: Stone) {
+  claim any spot: Spot { stone_for_keys(stones, spot) == stone }
+
+  prove stone_for_keys(stones, stones.places[stone]) == stone
 }
 
 fn is_on_rock(point: Point) -> Bool { 0.0 <= point.x <= width and skyline <= point.y <= height }

@@ -3,7 +3,7 @@
 // A stone can be dragged, or lifted with one click and set down with another, or moved by the keys.
 // The pool doesn't change until the stone is set down.
 import widgets/toasts
-import ../art/layout { Point, middle, patch_at, stone_place_at, stone_point }
+import ../art/layout { Point, nearest_stone, patch_at, stone_for_keys, stone_place_at, stone_point }
 import ../rules/grid { Spot, column_of, row_of, spot_at }
 import ../rules/pool { Pool }
 import ../rules/stones { Stone }
@@ -29,17 +29,13 @@ pub live preview = if @hold is some(Hold { stone, place: some(place) }) {
   visit.shown
 }
 
-// `reach` is how near the point a stone has to be.
+// `reach` is how near the point a stone has to be. The twin is only for looking at, so it has no
+// stones to lift.
 pub fn stone_near(point: Point, reach: F64) -> Stone? {
-  place = try nearest_stone_place(point)
-  if stone_point(place).distance_to(point) > reach { return none }
-  visit.pool.stones.at(place)
-}
-
-// The twin is only for looking at, so it has no stones to lift.
-fn nearest_stone_place(point: Point) -> Spot? {
   if lens.is_starless { return none }
-  visit.pool.stones.places.min_by(place => stone_point(place).distance_to(point))
+  stone = nearest_stone(visit.pool.stones, point)
+  if stone_point(visit.pool.stones.places[stone]).distance_to(point) > reach { return none }
+  stone
 }
 
 pub fn press_at(point: Point, pointer: Int, reach: F64) {
@@ -81,8 +77,8 @@ pub fn step(right: Int, down: Int) {
 
 pub fn lift_or_set_down() {
   if @hold is not none { return set_down() }
-  place = nearest_stone_place(middle(@pointed_at else visit.pool.star)) else return
-  lift(visit.pool.stones.at(place) else return)
+  if lens.is_starless { return }
+  lift(stone_for_keys(visit.pool.stones, @pointed_at else visit.pool.star))
 }
 
 fn lift(stone: Stone) {
