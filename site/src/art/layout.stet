@@ -60,8 +60,11 @@ pub fn nearest_stone(stones: Stones, point: Point) -> Stone {
   stones.at(place) else panic("that's the place of a stone")
 }
 
-// The stone that Enter lifts when the keys are pointing at a patch.
-pub fn stone_for_keys(stones: Stones, spot: Spot) -> Stone { nearest_stone(stones, middle(spot)) }
+// The stone that Enter lifts when the keys are pointing at a patch. Three cracks touch a patch,
+// and its own comes first.
+pub fn stone_for_keys(stones: Stones, spot: Spot) -> Stone {
+  stones.at(spot) else nearest_stone(stones, middle(spot))
+}
 
 // However the stones lie, the keys can lift each of them.
 pub proof fn every_stone_can_be_lifted(stones: Stones, stone: Stone) {
