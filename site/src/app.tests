@@ -1,5 +1,5 @@
 // The first pool is always the same. Its star is on spot 71, and its first meal is on spot 44.
-import test_tabs { css, wait }
+import test_tabs { BrowserTab, css, open_blank_tab, wait }
 import ./art/layout { Point, middle }
 import ./helpers { color_at, date, is_orange, on_screen, open_pool, pass_season, pass_tide }
 import ./rules/game { Game }
@@ -117,6 +117,22 @@ test "the page fits a phone" {
   pass_season(tab)
   expect not tab.overflows_horizontally(css("html"))
   expect is_orange(color_at(tab, middle(star_after(6))))
+}
+
+fn open_in_window(width: Int, pixel_ratio: F64 = 1.0) -> BrowserTab {
+  tab = open_blank_tab()
+  tab.resize(width, 740, pixel_ratio: pixel_ratio)
+  tab.set_frame_rate(5)
+  tab.visit("/")
+  wait(400ms)
+  tab
+}
+
+// That's the width that a canvas has until it's given one.
+test "the star is where it should be in a picture that's just 300 pixels wide" {
+  tab = open_in_window(318)
+  expect tab.bounding_box(css("#pool")).width == 300.0
+  expect is_orange(color_at(tab, middle(71)))
 }
 
 fn star_after(tides: Int) -> Spot {
