@@ -135,6 +135,17 @@ test "the star is where it should be in a picture that's just 300 pixels wide" {
   expect is_orange(color_at(tab, middle(71)))
 }
 
+test "the picture has a pixel for each of the screen's, whatever window it opens in" {
+  set_time_limit(120s)
+  (window, ratio) = each((317, 1.0), (318, 1.0), (218, 1.5), (390, 2.0), (900, 1.25))
+  tab = open_in_window(window, pixel_ratio: ratio)
+  box = tab.bounding_box(css("#pool"))
+  for (side, length) in [("width", box.width), ("height", box.height)] {
+    pixels = tab.attribute(css("#pool"), side)?.to_float() else 0.0
+    expect (pixels - length * ratio).abs() <= 1.0
+  }
+}
+
 fn star_after(tides: Int) -> Spot {
   var game = Game("", 2)
   game.pass_tides(tides)
