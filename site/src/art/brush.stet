@@ -100,9 +100,10 @@ pub fn sheet(wide: F64, tall: F64, scale: F64, draw: fn(Pen)) -> HTMLCanvasEleme
 // picture's own units.
 pub fn fitted_pen(canvas: HTMLCanvasElement, wide: F64, tall: F64) -> Pen? {
   pixels = max(F64(canvas.client_width) * min(window.device_pixel_ratio, 2.0), 1.0).round()
-  if F64(canvas.width) != pixels {
+  rows = (pixels * tall / wide).round()
+  if F64(canvas.width) != pixels or F64(canvas.height) != rows {
     canvas.width = pixels
-    canvas.height = (pixels * tall / wide).round()
+    canvas.height = rows
   }
 
   pen = try canvas.get_context("2d")
