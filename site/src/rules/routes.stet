@@ -91,20 +91,36 @@ pub proof fn reaches_everywhere(
   is_joined_to_first(routes, starts, dryness, spot)
 }
 
+spec fn unreached(routes: Routes) -> Int { routes.count(route => route is none) }
+
+spec fn total_cost(routes: Routes) -> Int { routes.sum(route => max(route?.cost else 0, 0)) }
+
+spec fn total_steps(routes: Routes) -> Int { routes.sum(route => route?.steps.size else 0) }
+
+// More patches have a route, or else the routes are damper, or else they're shorter. None of these
+// can go on for ever.
+spec fn is_progress(before: Routes, after: Routes) -> Bool {
+  (unreached(after), total_cost(after), total_steps(after))
+    < (unreached(before), total_cost(before), total_steps(before))
+}
+
 // Sweeps the rock until no route gets any better, as in the Bellman-Ford algorithm.
 pub fn cheapest_routes(starts: [Spot], dryness: Dryness) -> Routes {
   claim are_real(result, starts, dryness) and are_settled(result, starts, dryness)
+  claim terminates
 
   var routes: Routes = List.filled_by(patch_count, spot => {
     if starts.has(spot) { some(Route { steps: [spot], cost: dryness[spot] }) } else { none }
   })
 
   loop {
+    decreases (unreached(routes), total_cost(routes), total_steps(routes))
+
     spec before = routes
 
     var has_improved = false
     for from in 0..patch_count {
-      invariant has_improved or routes == before
+      invariant if has_improved { is_progress(before, routes) } else { routes == before }
       invariant has_improved or (every done in 0..from { has_no_shortcut(before, done, dryness) })
 
       if step_from(edit routes, from, starts, dryness) { has_improved = true }
@@ -118,12 +134,14 @@ pub fn cheapest_routes(starts: [Spot], dryness: Dryness) -> Routes {
 fn step_from(edit routes: Routes, from: Spot, starts: [Spot], dryness: Dryness) -> Bool {
   proved require are_real(routes, starts, dryness) and has_starts(routes, starts, dryness)
   claim are_real(routes, starts, dryness) and has_starts(routes, starts, dryness)
+  claim if result { is_progress(old routes, routes) }
   claim result or (routes == old routes and has_no_shortcut(routes, from, dryness))
 
   route = copy routes[from] else return false
   var has_improved = false
   around = neighbors(from)
   for done, to in around {
+    invariant if has_improved { is_progress(old routes, routes) } else { routes == old routes }
     invariant every other in around[..done] {
       costs_at_most(routes[other], route.cost + dryness[other])
     }
