@@ -17,6 +17,10 @@ import ./views/words
 // Every control that passes tides goes through the one place that turns repeats away.
 claim never uses Game.pass_tides except [commands.run]
 
+// Nor can a control pass half a tide. The playback only repeats one, on a copy.
+claim never uses Game.forage except [commands.run, visit.play_back]
+claim never uses Game.flood except [commands.run, visit.play_back]
+
 // Nothing is saved except by the one function that first checks that this tab is up to date.
 claim never uses Storage.set except [visit.save]
 
