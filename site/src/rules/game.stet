@@ -68,6 +68,11 @@ pub fn Game.flood(edit self) {
   claim @journal.is_up_to_date(@pool)
   claim every goal in old @goals { @goals.has(goal) }
 
+  // A goal is ticked off when it's met, and not before.
+  claim every goal: Goal {
+    @goals.has(goal) == ((old @goals).has(goal) or goal.is_met(@pool, @journal))
+  }
+
   @pool.flood()
   @journal.note_low_tide(@pool)
   for goal in Goal.all {
