@@ -2,6 +2,7 @@
 import json { Json }
 import ./grid { Spot }
 import ./growth { is_living }
+import ./patch { Owner }
 import ./pool { Pool }
 import ./season { tides_a_year }
 import ./species { Species }
@@ -32,6 +33,17 @@ pub Journal is Json
 pub fn Journal.gap_at(self, tide: Size) -> Gap? { @gaps.first_where(gap => gap.tide == tide) }
 
 pub fn Journal.note_meal(edit self, tide: Size, spot: Spot) {
+  // The stories so far are kept, and the only one that ends is that of the same patch.
+  claim @gaps.size == (old @gaps).size + 1
+  claim every i, gap in old @gaps {
+    @gaps[i]
+      == if gap.spot == spot and gap.is_open() {
+        Gap { ..gap, is_cleared_again: true }
+      } else {
+        gap
+      }
+  }
+
   for edit gap in @gaps {
     if gap.spot == spot and gap.is_open() { gap.is_cleared_again = true }
   }
@@ -47,9 +59,27 @@ pub spec fn Journal.is_up_to_date(self, pool: Pool) -> Bool {
     and count.starless == Species.all.count(species => is_living(species, pool.starless))
 }
 
+// A story gains a line just when its gap is open and someone has newly settled there.
+spec fn is_continued(gap: Gap, later: Gap, pool: Pool) -> Bool {
+  later == Gap { ..gap, arrivals: later.arrivals } and match pool.bed[gap.spot].owner {
+    some(Owner { species, age: 0 }) if gap.is_open() =>
+      later.arrivals == gap.arrivals + [Arrival { species, tide: pool.tide }]
+    else => later.arrivals == gap.arrivals
+  }
+}
+
 // Writes down what a low tide uncovers.
 pub fn Journal.note_low_tide(edit self, pool: Pool) {
   claim @is_up_to_date(pool)
+
+  // No gap of the last ten years is lost, and none is made up.
+  claim every gap in old @gaps {
+    gap.tide < pool.tide - tides_kept or (any later in @gaps { is_continued(gap, later, pool) })
+  }
+
+  claim every later in @gaps {
+    any gap in old @gaps { is_continued(gap, later, pool) }
+  }
 
   for edit gap in @gaps {
     if gap.is_open() and pool.bed[gap.spot].owner is some(owner) and owner.age == 0 {
