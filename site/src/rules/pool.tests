@@ -1,4 +1,4 @@
-import ./grid { patch_count, spots }
+import ./grid { neighbors, patch_count, spots }
 import ./growth { cover }
 import ./species { Height, Species }
 
@@ -40,6 +40,19 @@ test "a saved pool whose star is out in the open isn't read" {
   expect json.try_decode<Pool>(saved.replace(`"star":71`, `"star":0`)) is none
 }
 
+test "a saved pool isn't read if two stones share a place, or an owner can't bear its height" {
+  saved = json.encode(Pool(2))
+  (sound, damaged) = each(
+    (`"places":[14,4,`, `"places":[14,14,`),
+    (
+      `"height":"high","owner":{"species":"rockweed"`,
+      `"height":"high","owner":{"species":"sponge"`,
+    ),
+  )
+  expect saved.contains(sound)
+  expect json.try_decode<Pool>(saved.replace(sound, damaged)) is none
+}
+
 test "opening the star's nook drops it into the water" {
   var pool = Pool(1)
   _ = pool.shift_stone(1, 15)
@@ -65,4 +78,22 @@ test "the twin has the same luck, so it only differs by what the star eats" (see
   var pool = Pool(seed)
   for _ in 0..4 { pool.flood() }
   expect pool.bed == pool.starless and pool.bed != Pool(seed).bed
+}
+
+test "once the star has fed, a patch still has the twin's luck unless it's near a difference" (
+  seed: u8,
+) {
+  var pool = Pool(seed), compared = 0
+  for _ in 0..8 {
+    _ = pool.forage()
+    alike = spots.filter(spot => {
+      (neighbors(spot) + [spot]).all(near => pool.bed[near] == pool.starless[near])
+    })
+
+    pool.flood()
+    expect alike.all(spot => pool.bed[spot] == pool.starless[spot])
+    compared += alike.count(spot => pool.bed[spot].species() != :mussel)
+  }
+
+  expect pool.bed != pool.starless and compared > 0
 }
