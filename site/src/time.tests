@@ -28,6 +28,17 @@ test "a double click on Skip ahead only skips" {
   expect tides_passed(tab) == 1 and tab.is_visible("Next low tide")
 }
 
+test "a click on Skip ahead passes no tide if the playback ends before it's let go" {
+  tab = open_pool()
+  tab.click("Next low tide")
+  wait(1s)
+  tab.hover("Skip ahead")
+  tab.pointer_down()
+  expect becomes_true(10s, () => tab.is_visible("Next low tide"))
+  tab.pointer_up()
+  expect tides_passed(tab) == 1
+}
+
 test "a held key passes one tide or one season, and works again once it's let go" {
   set_time_limit(120s)
   tab = open_with_motion(each(false, true))
