@@ -39,6 +39,52 @@ test "a click on Skip ahead passes no tide if the playback ends before it's let 
   expect tides_passed(tab) == 1
 }
 
+type Way = mouse | finger | space
+
+// Holds the tide's button down for a while, and then lets it go.
+fn press_slowly(tab: BrowserTab, way: Way, time: Duration) {
+  match way {
+    :mouse => {
+      tab.hover(css(".tide"))
+      tab.pointer_down()
+      wait(time)
+      tab.pointer_up()
+    }
+    :finger => {
+      tab.finger_down(css(".tide"), 40.0, 15.0)
+      wait(time)
+      tab.finger_up()
+    }
+    :space => {
+      tab.focus(css(".tide"))
+      tab.key_down("space")
+      wait(time)
+      tab.key_up("space")
+    }
+  }
+}
+
+test "a slow press does what the button said when the press began" {
+  set_time_limit(120s)
+  way = each(Way.all)
+  tab = open_pool()
+  tab.set_frame_rate(2)
+  tab.press("n")
+  var tides = 1
+  for (label, time) in [
+    ("Skip ahead", 10s),
+    ("Next low tide", 1s),
+    ("Skip ahead", 1s),
+    ("Next low tide", 1s),
+  ] {
+    expect tab.texts(css(".tide")) == [label]
+    press_slowly(tab, way, time)
+    if label == "Next low tide" { tides += 1 }
+    expect tides_passed(tab) == tides
+    wait(1s)
+  }
+}
+
 test "a held key passes one tide or one season, and works again once it's let go" {
   set_time_limit(120s)
   tab = open_with_motion(each(false, true))
