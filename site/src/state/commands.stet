@@ -5,7 +5,7 @@ import ./hand
 import ./lens
 import ./visit
 
-pub type Command = next_tide | next_season | undo | put_back
+pub type Command = next_tide | next_season | skip | undo | put_back
 
 pub const all: List<shortcuts.Command<Command>> = [
   shortcuts.Command { id: Command.next_tide, label: "Next low tide", keys: "n" },
@@ -32,6 +32,7 @@ pub fn run(command: Command, is_repeat: Bool) {
     :next_tide if visit.is_playing => visit.skip_playback()
     :next_tide => if not is_repeat { visit.pass_tide() }
     :next_season => if not is_repeat and not visit.is_playing { visit.pass_season() }
+    :skip => visit.skip_playback()
     :undo => visit.undo_shift()
     :put_back => lens.clear_pick()
   }

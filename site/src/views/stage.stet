@@ -127,6 +127,9 @@ view TwinSwitch() {
 }
 
 view Buttons() {
+  // A playback can end while Skip ahead is held down, which makes it Next low tide again.
+  var was_skip_pressed = false
+
   <button
     class="ghost icon"
     aria-label="Undo"
@@ -140,7 +143,15 @@ view Buttons() {
     <Icon name={icons.fast_forward}/>
     "Next season"
   </button>
-  <button class="primary tide" on.click={commands.click(:next_tide, event)}>
+  <button
+    class="primary tide"
+    on.pointerdown={@was_skip_pressed = visit.is_playing}
+    on.keydown={if not event.repeat { @was_skip_pressed = visit.is_playing }}
+    on.click={
+      commands.click(if @was_skip_pressed { :skip } else { :next_tide }, event)
+      @was_skip_pressed = false
+    }
+  >
     <Icon name={icons.waves}/>
     if visit.is_playing { "Skip ahead" } else { "Next low tide" }
   </button>
