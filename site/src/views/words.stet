@@ -54,7 +54,7 @@ fn verdict(pool: Pool, spot: Spot) -> Text {
   if patch.owner is none { return "It's waiting for a newcomer." }
   if worth(patch) == 0 { return "The star doesn't eat this." }
 
-  Trip { cost, out, .. } = pool.trip_to(spot) else panic("every patch is joined to every other")
+  cost = pool.cost_to(spot) else panic("every patch is joined to every other")
   moisture = pool.season().moisture
   if cost > moisture {
     return "Too dry: the trip takes {cost} drops, and the star has {moisture}."
@@ -70,7 +70,8 @@ fn verdict(pool: Pool, spot: Spot) -> Text {
     return "It's in reach for {cost.with_noun("drop", "drops")}, but as good a meal takes {chosen.cost}."
   }
 
-  if chosen.out.size < out.size { return "It ties with a meal that's fewer steps away." }
+  trip = pool.trip_to(spot) else panic("a patch that has a cost has a trip")
+  if chosen.out.size < trip.out.size { return "It ties with a meal that's fewer steps away." }
   "It ties with a meal that comes first along the rows."
 }
 
