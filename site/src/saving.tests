@@ -48,6 +48,21 @@ test "the pool can still be tended when the browser's storage is full" {
   expect date(tab) == "Spring, year 1. Low tide 1 of 6"
 }
 
+test "a save that failed isn't taken for another tab's, and is made good by the next" {
+  tab = open_pool()
+  pass_tide(tab)
+  tab.set_storage_full(true)
+  drag_stone(tab, 4, 48)
+  drag_stone(tab, 8, 35)
+  tab.click("Undo")
+  pass_tide(tab)
+  expect saved_game(tab).pool.tide == 1
+  tab.set_storage_full(false)
+  pass_tide(tab)
+  expect saved_game(tab).pool.tide == 3
+  expect saved_game(tab).pool.stones.places == [14, 48, 8, 23, 39, 51]
+}
+
 test "adopting a pool starts afresh under a new name, even during a playback" {
   tab = open_pool()
   expect text_of(tab, ".pool-name") == "Otter Hollow"
