@@ -19,6 +19,19 @@ what keeps room for everyone else. You can't tell the star what to eat. You can 
 
 It's written in Stet, whose pages are experimental. It has only been tried in Chromium.
 
+## Questions for the owner
+
+- **Should quick clicks each pass a tide?** A run of them passes one, however long it is, so that a
+  double click can't spend two. A tap on a tide's button within 0.4 seconds of one on Undo or Skip
+  ahead is ignored too. Ignoring only every second click would let people hurry, at that risk.
+- **Should Skip ahead be a button of its own?** It turns back into Next low tide as a playback ends,
+  so a press that begins just too late passes a tide. Another button would crowd a phone.
+- **Should a save with an impossible journal, goals or date be refused?** Only editing by hand makes
+  one. It then shows a wrong panorama or tally of goals, and a tide near 2^56 stops the panorama
+  from drawing. Refusing it would cost the player the whole pool.
+- **Should the pool outlast a crash of the browser?** One that's killed can lose the last minute.
+  Stet's `:unsent` area would keep it, but the pools that are already saved would have to be moved.
+
 ## The rules that it keeps
 
 ### Proved
@@ -28,7 +41,7 @@ It's written in Stet, whose pages are experimental. It has only been tried in Ch
 - **The star chooses the best meal that it can reach and return from.** Its trip goes from patch to
   touching patch, ends in the water or a nook, and takes no more moisture than it has. No such trip,
   by any route, leads to a richer meal, or to an equal one for less moisture. It only goes hungry if
-  there's none. It clears that one patch and no other.
+  there's none. It clears that one patch and no other. The search for its routes always ends.
 - **It makes the very trip that was forecast,** by the same route, even when meals tie.
 - **Its reach is just the patches that it could get to and return from.** Every patch has a cost,
   which is that of its cheapest trip. A patch is out of reach just when that's more than the star has.
@@ -40,32 +53,38 @@ It's written in Stet, whose pages are experimental. It has only been tried in Ch
   reached its lifespan or is a sponge out of the shade, and if not it gets one tide older, up to 99.
   No tide leaves a sponge in the open, takes a patch from the mussels or makes them a poorer meal.
 - **Each tide that's passed is one turn for the star and then one flood,** and moves no stone.
-  A goal that's been met stays met. If the twin's rock is the same as yours, a flood keeps it so.
+  A flood ticks off just the goals that are met, and they stay so. If the twin's rock is the same
+  as yours, a flood keeps it so.
+- **Writing in the journal loses no gap of the last ten years,** and changes no earlier line of its
+  story. An open gap gains a line just when someone has newly settled there.
 - **A shift moves that one stone, and a refused one moves nothing.** No two stones share a place.
 - **Neither a shift nor Undo changes the tide or any patch's owner.**
+- **However the stones lie, each has a patch from which Enter would choose it.**
 
 These proofs go as far as `Game`, whose fields the page can read but not write. They don't say when
-the page calls it, or what's drawn and written. The compiler does check that no control calls
-`Game.pass_tides` except by way of `commands.run`, which turns repeats away.
+the page calls it, or what's drawn and written. The compiler does check that no control passes
+a tide except by way of `commands.run`, and that nothing is saved except by `visit.save`. That the
+first turns repeats away, and that the second has a tab that's behind catch up, is only tested.
 
 ### Checked as it runs
 
 A save is refused if an owner can't bear its height, two stones share a place or the star is in the
-open. Its journal and its goals are taken on trust.
+open. Its journal and its goals are taken on trust (see Questions for the owner).
 
 ### Only tested
 
 - What those proofs take as given: which patches touch, which ones a stone shades, how much each
   dries the star, and its moisture in each season. They're compared with a plain model that shares
-  none of their code. Also that the search for routes ends.
-- That the dashed line goes round the star's reach, and that "Too dry" gives the right figures. That
-  model checks both, with stones moved, among nooks and in every season.
+  none of their code.
+- That the dashed line goes round the star's reach, how ties are broken, and the reason that's given
+  for a patch. That model checks them, with stones moved, among nooks and in every season.
+- That the twin has the same luck once the star has made the two differ.
 - That newcomers do arrive, that mussels take all of a pool with no star, and that a keeper can meet
-  every goal. The tables of heights, lifespans, chances and who overgrows whom are the rules' own
-  figures, and tests only sample them.
-- The gaps in the journal, which are compared with a plain reading of each tide's rock.
+  every goal. What meets each goal, and the tables of heights, lifespans, chances and who overgrows
+  whom, are the rules' own figures, and tests only sample them.
+- That each gap's whole story is true. It's compared with a plain reading of each tide's rock.
 - That time only passes when the player says so: a double click, a double tap or a held key passes
-  it once, and waiting passes none.
+  it once. Waiting passes none, and nor does a slow press of Skip ahead, or asking with a stone held.
 - The rest of the page: dragging, touch, the keys, Undo, the playback, saving, two tabs, and the
   figures and sentences that it shows.
 - The canvases. Tests read back the star, the ring round its meal, the dashed line and the panorama's
@@ -81,6 +100,8 @@ open. Its journal and its goals are taken on trust.
 - The star counts as a species, so there are twelve. The pool with no star can have eleven.
 - Stones lie in the cracks between patches, so they crush nothing. Any number can be shifted at one
   tide. If that opens the star's nook, it drops back into the water.
+- A stone at the rock's edge has fewer patches to keep damp. On the bottom row it has just one, so
+  two side by side there make no nook.
 - Undo takes back stones, but never a tide. Time only passes when the player says so.
   A held key says so once, and so does a run of quick clicks or taps, however long.
 - While a stone is in the hand, asking for a tide, a season or Undo only puts that stone back.
