@@ -19,19 +19,6 @@ what keeps room for everyone else. You can't tell the star what to eat. You can 
 
 It's written in Stet, whose pages are experimental. It has only been tried in Chromium.
 
-## Questions for the owner
-
-- **Should quick clicks each pass a tide?** A run of them passes one, however long it is, so that a
-  double click can't spend two. A tap on a tide's button within 0.4 seconds of one on Undo or Skip
-  ahead is ignored too. Ignoring only every second click would let people hurry, at that risk.
-- **Should Skip ahead be a button of its own?** It turns back into Next low tide as a playback ends,
-  so a press that begins just too late passes a tide. Another button would crowd a phone.
-- **Should a save with an impossible journal, goals or date be refused?** Only editing by hand makes
-  one. It then shows a wrong panorama or tally of goals, and a tide near 2^56 stops the panorama
-  from drawing. Refusing it would cost the player the whole pool.
-- **Should the pool outlast a crash of the browser?** One that's killed can lose the last minute.
-  Stet's `:unsent` area would keep it, but the pools that are already saved would have to be moved.
-
 ## The rules that it keeps
 
 ### Proved
@@ -69,7 +56,7 @@ first turns repeats away, and that the second has a tab that's behind catch up, 
 ### Checked as it runs
 
 A save is refused if an owner can't bear its height, two stones share a place or the star is in the
-open. Its journal and its goals are taken on trust (see Questions for the owner).
+open. Its journal, goals and date are taken on trust (see Limits).
 
 ### Only tested
 
@@ -103,11 +90,23 @@ open. Its journal and its goals are taken on trust (see Questions for the owner)
 - A stone at the rock's edge has fewer patches to keep damp. On the bottom row it has just one, so
   two side by side there make no nook.
 - Undo takes back stones, but never a tide. Time only passes when the player says so.
-  A held key says so once, and so does a run of quick clicks or taps, however long.
+  A held key says so once, and so does a run of quick clicks or taps, however long. A tap on a tide's
+  button within 0.4 seconds of one on Undo or Skip ahead is part of such a run.
 - While a stone is in the hand, asking for a tide, a season or Undo only puts that stone back.
 - A tab that has missed another's save only catches up, whatever it's asked to change, and says so.
+- A goal is earned just as its title says, and only by your own pool. The news of it has a line for
+  each goal, and never covers the next hint, the rock or the tide's buttons.
+- The edges between the heights are solid lines, drawn over what lives there in both pools. A key
+  below the picture says which height is which.
 - The panorama keeps the last ten years. A browser keeps one pool, which a new one replaces.
 - The figures are made up for play. The species are those of the shore where Robert Paine worked.
+
+## Limits
+
+- A save that's been edited by hand can have an impossible journal, goals or date, and isn't refused
+  for that. It shows a wrong panorama or tally of goals, and a tide near 2^56 stops the panorama from
+  drawing.
+- A browser that's killed may lose the last minute of play.
 
 ## The code
 
