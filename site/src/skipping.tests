@@ -1,6 +1,7 @@
 // Asking to skip never passes time, however early or late it's asked.
 import test_tabs { BoundingBox, BrowserTab, becomes_true, css, wait }
-import ./helpers { date, open_pool, saved_game }
+import ./art/layout { middle }
+import ./helpers { date, open_pool, point_at, saved_game }
 
 with test_tabs
 
@@ -44,4 +45,96 @@ test "asking to skip a tenth of a second after the playback ends passes no tide"
   wait(100ms)
   ask_to_skip(tab, way, place)
   expect saved_game(tab).pool.tide == tides and date(tab) == shown
+}
+
+// A finger that lands on nothing is taken to mean the nearest button, so a miss isn't enough.
+fn with_margin(box: BoundingBox) -> BoundingBox {
+  BoundingBox {
+    x: box.x - 32.0,
+    y: box.y - 32.0,
+    width: box.width + 64.0,
+    height: box.height + 64.0,
+  }
+}
+
+test "Skip ahead keeps well away from wherever a button that passes time is or will be" {
+  set_time_limit(120s)
+  tab = open_pool()
+  for (wide, tall) in [(320, 640), (390, 800), (640, 360), (641, 900), (900, 700), (1280, 800)] {
+    tab.resize(wide, tall)
+    var skips = List<BoundingBox>(), passers = List<BoundingBox>()
+    tab.press("n")
+    for is_playing in [true, false] {
+      // The caption's length can move the buttons, and that of 27 is among the longest.
+      for spot in [71, 27] {
+        point_at(tab, middle(spot))
+        expect tab.is_visible("Skip ahead") == is_playing
+        if is_playing { skips.push(on_page(tab, "Skip ahead")) }
+        passers.extend([on_page(tab, css(".tide")), on_page(tab, "Next season")])
+      }
+
+      if is_playing { tab.click("Skip ahead") }
+    }
+
+    for skip in skips {
+      expect (wide, passers.filter(box => box.overlaps(with_margin(skip)))) == (wide, [])
+    }
+  }
+}
+
+// Where something is from the page's corner, however the page is scrolled.
+fn on_page(tab: BrowserTab, target: Str) -> BoundingBox {
+  (box, page) = (tab.bounding_box(target), tab.bounding_box(css("html")))
+  BoundingBox { ..box, x: box.x - page.x, y: box.y - page.y }
+}
+
+type Press = pointer | touch | enter | space | shortcut
+
+// Holds a button or its shortcut down for as long as `meanwhile` takes.
+fn hold(tab: BrowserTab, press: Press, button: Str, shortcut: Str, meanwhile: fn()) {
+  match press {
+    :pointer => {
+      tab.hover(button)
+      tab.pointer_down()
+      meanwhile()
+      tab.pointer_up()
+    }
+    :touch => {
+      tab.finger_down(button, 40.0, 15.0)
+      meanwhile()
+      tab.finger_up()
+    }
+    :enter | :space | :shortcut => {
+      key: Text = if press == :shortcut { shortcut } else { press.name }
+      if press != :shortcut { tab.focus(button) }
+      tab.key_down(key)
+      meanwhile()
+      tab.key_repeat(key)
+      tab.key_up(key)
+    }
+  }
+}
+
+test "a control that passes time has no other job, and none for a press begun in a playback" {
+  set_time_limit(120s)
+  press = each(Press.all)
+  (button, shortcut, tides) =
+    each((css(".tide"), "n", 2), (css("button", text: "Next season"), "s", 6))
+  tab = open_pool()
+  tab.set_frame_rate(2)
+  tab.press("n")
+  hold(tab, press, button, shortcut, () => wait(500ms))
+  expect tab.is_visible("Skip ahead") and saved_game(tab).pool.tide == 1
+
+  // Another key, pressed after the playback, doesn't make the press a new one.
+  hold(tab, press, button, shortcut, () => {
+    wait_out_playback(tab)
+    tab.press("escape")
+  })
+
+  expect saved_game(tab).pool.tide == 1
+
+  wait(1s)
+  hold(tab, press, button, shortcut, () => wait(500ms))
+  expect saved_game(tab).pool.tide == tides
 }
