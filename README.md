@@ -6,6 +6,7 @@ what keeps room for everyone else. You can't tell the star what to eat. You can 
 - **Drag a stone,** or click it and then click where it goes. It keeps three patches damp, and two
   side by side make a nook where the star can rest. The star's route changes as you move.
 - **Next low tide** lets the star eat one patch. Then the sea comes in, and brings newcomers.
+  **Skip ahead,** or Escape, cuts that playback short.
 - **Point at a patch** to learn why the star will or won't go there, and choose a species in the
   field guide to see what it needs. Try to have all twelve at once.
 - **Without the star** shows the same rock under the same tides, had there never been a star.
@@ -71,7 +72,9 @@ open. Its journal, goals and date are taken on trust (see Limits).
   whom, are the rules' own figures, and tests only sample them.
 - That each gap's whole story is true. It's compared with a plain reading of each tide's rock.
 - That time only passes when the player says so: a double click, a double tap or a held key passes
-  it once. Waiting passes none, and nor does a slow press of Skip ahead, or asking with a stone held.
+  it once. Waiting passes none, and nor does asking with a stone held.
+- That asking to skip never passes time, early or late, by mouse, finger or key. The buttons' places
+  are measured in six windows, from 320 to 1280 pixels wide.
 - The rest of the page: dragging, touch, the keys, Undo, the playback, saving, two tabs, and the
   figures and sentences that it shows.
 - The canvases. Tests read back the star, the ring round its meal, the dashed line and the panorama's
@@ -92,6 +95,9 @@ open. Its journal, goals and date are taken on trust (see Limits).
 - Undo takes back stones, but never a tide. Time only passes when the player says so.
   A held key says so once, and so does a run of quick clicks or taps, however long. A tap on a tide's
   button within 0.4 seconds of one on Undo or Skip ahead is part of such a run.
+- Skip ahead is a button of its own, well away from those that pass time. During a playback they and
+  their keys do nothing, and nor does a press on them that began then. They keep the focus, and
+  skipping never gives it to them. Escape skips, and lets go of a chosen species or gap as well.
 - While a stone is in the hand, asking for a tide, a season or Undo only puts that stone back.
 - A tab that has missed another's save only catches up, whatever it's asked to change, and says so.
 - A goal is earned just as its title says, and only by your own pool. The news of it has a line for

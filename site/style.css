@@ -19,7 +19,7 @@ dialog h2 { outline: none; }
 
 /* The page is as wide as it can be while the whole pool and its buttons fit in the window. */
 .page {
-  max-width: max(62rem, calc((100dvh - 9.5rem) * 1120 / 810 + 24rem));
+  max-width: max(62rem, calc((100dvh - 11.5rem) * 1120 / 810 + 24rem));
   margin: 0 auto;
   padding: 0 1rem 3rem;
 }
@@ -71,6 +71,7 @@ aside { display: flex; flex-direction: column; gap: 0.75rem; }
 #pool.over-stone { cursor: grab; }
 #pool.holding { cursor: grabbing; }
 
+.ledge { display: flex; align-items: center; height: 2.5rem; padding: 0.5rem 0.9rem 0; }
 .twin-switch { position: absolute; top: 0.6rem; left: 50%; translate: -50%; font-size: 0.85rem; }
 
 .controls {
@@ -245,6 +246,7 @@ button.entry[aria-pressed="true"] { background: var(--paper); box-shadow: inset 
   .masthead h1 { flex: 1 0 60%; font-size: 1.25rem; }
   .pool-name, .date { order: 1; font-size: 0.9rem; }
   .twin-switch { position: static; display: flex; margin: 0.5rem 0.5rem 0; translate: none; }
+  .ledge { padding-inline: 0.5rem; }
   .controls { flex-wrap: wrap; padding-inline: 0.5rem; }
   .caption { flex-basis: 100%; min-height: 2.6em; }
   .controls .tide { flex: 1; min-width: 0; }

@@ -1,7 +1,9 @@
 // The first pool is always the same. Its star is on spot 71, and its first meal is on spot 44.
 import test_tabs { BrowserTab, css, open_blank_tab, wait }
 import ./art/layout { Point, middle }
-import ./helpers { color_at, date, is_orange, on_screen, open_pool, pass_season, pass_tide }
+import ./helpers {
+  color_at, date, is_orange, on_screen, open_pool, pass_season, pass_tide, wait_out_playback,
+}
 import ./rules/game { Game }
 import ./rules/grid { Spot }
 import ./rules/season { Season }
@@ -34,7 +36,7 @@ test "the star goes to its meal and back, and then the tide turns" {
 
   wait(4s)
   expect is_orange(color_at(tab, middle(57))) and not is_orange(color_at(tab, middle(44)))
-  expect date(tab) == "Spring, year 1. Low tide 2 of 6" and tab.is_visible("Next low tide")
+  expect date(tab) == "Spring, year 1. Low tide 2 of 6" and not tab.is_visible("Skip ahead")
 }
 
 test "the playback visits the start, the meal and the resting place in that order" {
@@ -57,6 +59,7 @@ test "the playback visits the start, the meal and the resting place in that orde
 test "a double click passes one tide" {
   tab = open_pool()
   tab.double_click(css(".tide"))
+  wait_out_playback(tab)
   expect date(tab) == "Spring, year 1. Low tide 2 of 6"
 }
 
@@ -73,7 +76,7 @@ test "a season plays to its end by itself" {
   tab = open_pool()
   tab.click("Next season")
   expect tab.is_disabled("Next season")
-  expect test_tabs.becomes_true(20s, () => tab.is_visible("Next low tide"))
+  wait_out_playback(tab)
   expect date(tab) == "Summer, year 1. Low tide 1 of 6"
 }
 

@@ -1,6 +1,6 @@
 // What the page tests share.
 import json
-import test_tabs { BrowserTab, TestColor, css, open_blank_tab, open_tab, wait }
+import test_tabs { BrowserTab, TestColor, becomes_true, css, open_blank_tab, open_tab, wait }
 import ./art/layout { Point, stone_point, width }
 import ./rules/game { Game }
 import ./rules/grid { Spot }
@@ -75,6 +75,10 @@ pub fn pass_tide(tab: BrowserTab) {
 pub fn pass_season(tab: BrowserTab) {
   tab.click("Next season")
   tab.click("Skip ahead")
+}
+
+pub fn wait_out_playback(tab: BrowserTab, within: Duration = 20s) {
+  expect becomes_true(within, () => not tab.is_visible("Skip ahead"))
 }
 
 pub fn point_at(tab: BrowserTab, point: Point) {

@@ -1,13 +1,9 @@
 // Asking to skip never passes time, however early or late it's asked.
-import test_tabs { BoundingBox, BrowserTab, becomes_true, css, wait }
+import test_tabs { BoundingBox, BrowserTab, css, wait }
 import ./art/layout { middle }
-import ./helpers { date, open_pool, point_at, saved_game }
+import ./helpers { date, open_pool, point_at, saved_game, text_of, wait_out_playback }
 
 with test_tabs
-
-fn wait_out_playback(tab: BrowserTab) {
-  expect becomes_true(60s, () => not tab.is_visible("Skip ahead"))
-}
 
 type Way = mouse | finger | escape
 
@@ -41,7 +37,7 @@ test "asking to skip a tenth of a second after the playback ends passes no tide"
   tab.set_frame_rate(2)
   tab.click(button)
   place = tab.bounding_box("Skip ahead")
-  wait_out_playback(tab)
+  wait_out_playback(tab, within: 60s)
   wait(100ms)
   ask_to_skip(tab, way, place)
   expect saved_game(tab).pool.tide == tides and date(tab) == shown
@@ -137,4 +133,48 @@ test "a control that passes time has no other job, and none for a press begun in
   wait(1s)
   hold(tab, press, button, shortcut, () => wait(500ms))
   expect saved_game(tab).pool.tide == tides
+}
+
+test "N and S leave a playback alone, Escape ends it, and Enter keeps its button" {
+  tab = open_pool()
+  tab.press("n")
+  wait(1s)
+  tab.press("n")
+  tab.press("s")
+  expect tab.is_visible("Skip ahead") and date(tab) == "Spring, year 1. Low tide 1 of 6"
+  tab.press("escape")
+  expect not tab.is_visible("Skip ahead") and date(tab) == "Spring, year 1. Low tide 2 of 6"
+
+  tab.press_in("Next low tide", "enter")
+  wait_out_playback(tab)
+  expect tab.is_focused("Next low tide")
+  tab.press("enter")
+  expect saved_game(tab).pool.tide == 3
+}
+
+test "Escape leaves the focus where it was, and still lets go of a chosen species" {
+  tab = open_pool()
+  button = each("Next low tide", "Next season")
+  tab.click(css(".entry", showing: "Nori"))
+  tab.press_in(button, "enter")
+  expect text_of(tab, ".lore").starts_with("Nori.") and tab.is_visible("Skip ahead")
+  tab.press("escape")
+  expect not text_of(tab, ".lore").starts_with("Nori.") and not tab.is_visible("Skip ahead")
+  expect tab.is_focused(button)
+}
+
+test "when Skip ahead goes, its focus isn't given to a button that passes time" {
+  set_time_limit(120s)
+  is_late = each(false, true)
+  tab = open_pool()
+  tab.press_in("Next low tide", "enter")
+  tab.focus("Skip ahead")
+  if is_late { wait_out_playback(tab) }
+  for key in ["enter", "enter", "space"] {
+    tab.press(key)
+    expect not tab.is_visible("Skip ahead") and tab.count(css(".controls :focus")) == 0
+    wait(1s)
+  }
+
+  expect saved_game(tab).pool.tide == 1
 }

@@ -1,6 +1,6 @@
 // Time only passes when the player says so, and once for each time that they say it.
-import test_tabs { BrowserTab, becomes_true, css, wait }
-import ./helpers { date, open_pool, saved_game }
+import test_tabs { BrowserTab, css, wait }
+import ./helpers { date, open_pool, saved_game, wait_out_playback }
 
 with test_tabs
 
@@ -25,7 +25,7 @@ test "a double click on Skip ahead only skips" {
   tab.click("Next low tide")
   wait(1s)
   tab.double_click("Skip ahead")
-  expect tides_passed(tab) == 1 and tab.is_visible("Next low tide")
+  expect tides_passed(tab) == 1 and not tab.is_visible("Skip ahead")
 }
 
 test "a click on Skip ahead passes no tide if the playback ends before it's let go" {
@@ -34,29 +34,29 @@ test "a click on Skip ahead passes no tide if the playback ends before it's let 
   wait(1s)
   tab.hover("Skip ahead")
   tab.pointer_down()
-  expect becomes_true(10s, () => tab.is_visible("Next low tide"))
+  wait_out_playback(tab, within: 10s)
   tab.pointer_up()
   expect tides_passed(tab) == 1
 }
 
 type Way = mouse | finger | space
 
-// Holds the tide's button down for a while, and then lets it go.
-fn press_slowly(tab: BrowserTab, way: Way, time: Duration) {
+// Holds a button down for a while, and then lets it go.
+fn press_slowly(tab: BrowserTab, button: Str, way: Way, time: Duration) {
   match way {
     :mouse => {
-      tab.hover(css(".tide"))
+      tab.hover(button)
       tab.pointer_down()
       wait(time)
       tab.pointer_up()
     }
     :finger => {
-      tab.finger_down(css(".tide"), 40.0, 15.0)
+      tab.finger_down(button, 40.0, 15.0)
       wait(time)
       tab.finger_up()
     }
     :space => {
-      tab.focus(css(".tide"))
+      tab.focus(button)
       tab.key_down("space")
       wait(time)
       tab.key_up("space")
@@ -77,8 +77,8 @@ test "a slow press does what the button said when the press began" {
     ("Skip ahead", 1s),
     ("Next low tide", 1s),
   ] {
-    expect tab.texts(css(".tide")) == [label]
-    press_slowly(tab, way, time)
+    expect tab.is_visible("Skip ahead") == (label == "Skip ahead")
+    press_slowly(tab, label, way, time)
     if label == "Next low tide" { tides += 1 }
     expect tides_passed(tab) == tides
     wait(1s)
@@ -92,7 +92,7 @@ test "a held key passes one tide or one season, and works again once it's let go
   tab.set_frame_rate(1)
   tab.key_down(key)
   for _ in 0..10 { tab.key_repeat(key) }
-  expect becomes_true(60s, () => tab.is_visible("Next low tide"))
+  wait_out_playback(tab, within: 60s)
   for _ in 0..10 { tab.key_repeat(key) }
   tab.key_up(key)
   expect tides_passed(tab) == tides

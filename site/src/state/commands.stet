@@ -5,17 +5,22 @@ import ./hand
 import ./lens
 import ./visit
 
-pub type Command = next_tide | next_season | skip | undo | put_back
+pub type Command = next_tide | next_season | skip | undo | escape
 
 pub const all: List<shortcuts.Command<Command>> = [
   shortcuts.Command { id: Command.next_tide, label: "Next low tide", keys: "n" },
   shortcuts.Command { id: Command.next_season, label: "Next season", keys: "s" },
   shortcuts.Command { id: Command.undo, label: "Undo a stone's move", keys: "mod+z" },
-  shortcuts.Command { id: Command.put_back, label: "Put the stone back", keys: "escape" },
+  shortcuts.Command {
+    id: Command.escape,
+    label: "Skip ahead, or put the stone back",
+    keys: "escape",
+  },
 ]
 
-// A repeat is the rest of a double click, or a key that's being held down.
-pub fn run(command: Command, is_repeat: Bool) {
+// A stray press passes no time. It's the rest of a double click, a key that's being held down, or a
+// press that began during a playback.
+pub fn run(command: Command, is_stray: Bool) {
   was_holding = hand.hold is not none
   hand.put_back()
 
@@ -29,12 +34,15 @@ pub fn run(command: Command, is_repeat: Bool) {
   }
 
   match command {
-    :next_tide if visit.is_playing => visit.skip_playback()
-    :next_tide => if not is_repeat { visit.pass_tide() }
-    :next_season => if not is_repeat and not visit.is_playing { visit.pass_season() }
+    :next_tide | :next_season if is_stray or visit.is_playing => return
+    :next_tide => visit.pass_tide()
+    :next_season => visit.pass_season()
     :skip => visit.skip_playback()
     :undo => visit.undo_shift()
-    :put_back => lens.clear_pick()
+    :escape => {
+      visit.skip_playback()
+      lens.clear_pick()
+    }
   }
 }
 
@@ -43,11 +51,11 @@ const double_tap_ms = 400.0
 
 var last_tap: F64? = none
 
-pub fn click(command: Command, event: PointerEvent) {
+pub fn click(command: Command, event: PointerEvent, began_in_playback: Bool = false) {
   is_double_tap =
     event.touch and @last_tap is some(last) and event.time_stamp - last < double_tap_ms
   if event.touch { @last_tap = event.time_stamp }
-  run(command, event.click_count > 1 or is_double_tap)
+  run(command, event.click_count > 1 or is_double_tap or began_in_playback)
 }
 
 pub fn adopt(name: Str) {

@@ -5,7 +5,7 @@ import ../art/brush { fitted_pen }
 import ../art/layout { Point, height, width }
 import ../art/painter { Painter }
 import ../art/scene { Pointing, scene_of, starless_scene_of }
-import ../state/commands
+import ../state/commands { Command }
 import ../state/hand
 import ../state/lens
 import ../state/visit
@@ -58,6 +58,15 @@ fn animate(canvas: HTMLCanvasElement) {
 pub view Stage() {
   <section class="stage" aria-label="The pool">
     <Rock key={visit.shown.seed}/>
+    // Skip ahead has a place to itself, where a press that comes too late finds nothing.
+    <div class="ledge">
+      if visit.is_playing {
+        <button class="skip" on.click={commands.click(:skip, event)}>
+          <Icon name={icons.skip_forward}/>
+          "Skip ahead"
+        </button>
+      }
+    </div>
     <TwinSwitch/>
     // If a button took the focus, a held stone would go back before its command knew of it.
     <div class="controls" on.mousedown={if hand.hold is not none { event.prevent_default() }}>
@@ -127,9 +136,6 @@ view TwinSwitch() {
 }
 
 view Buttons() {
-  // A playback can end while Skip ahead is held down, which makes it Next low tide again.
-  var was_skip_pressed = false
-
   <button
     class="ghost icon"
     aria-label="Undo"
@@ -139,20 +145,29 @@ view Buttons() {
   >
     <Icon name={icons.undo_2}/>
   </button>
-  <button disabled={visit.is_playing} on.click={commands.click(:next_season, event)}>
-    <Icon name={icons.fast_forward}/>
-    "Next season"
-  </button>
+  <TimeButton command={:next_season}><Icon name={icons.fast_forward}/>"Next season"</TimeButton>
+  <TimeButton class="primary tide" command={:next_tide}>
+    <Icon name={icons.waves}/>
+    "Next low tide"
+  </TimeButton>
+}
+
+// It does nothing during a playback, but isn't `disabled`, which would take the focus from it.
+view TimeButton(command: Command, children: view(), ...button) {
+  var began_in_playback = false
+
   <button
-    class="primary tide"
-    on.pointerdown={@was_skip_pressed = visit.is_playing}
-    on.keydown={if not event.repeat { @was_skip_pressed = visit.is_playing }}
+    ...
+    aria-disabled={visit.is_playing}
+    on.pointerdown={@began_in_playback = visit.is_playing}
+    on.keydown={
+      if event.key is "Enter" | " " and not event.repeat { @began_in_playback = visit.is_playing }
+    }
     on.click={
-      commands.click(if @was_skip_pressed { :skip } else { :next_tide }, event)
-      @was_skip_pressed = false
+      commands.click(command, event, began_in_playback: @began_in_playback)
+      @began_in_playback = false
     }
   >
-    <Icon name={icons.waves}/>
-    if visit.is_playing { "Skip ahead" } else { "Next low tide" }
+    children()
   </button>
 }
