@@ -75,8 +75,8 @@ open. Its journal, goals and date are taken on trust (see Limits).
   it once. Waiting passes none, and nor does asking with a stone held.
 - That asking to skip never passes time, early or late, by mouse, finger or key. The buttons' places
   are measured in six windows, from 320 to 1280 pixels wide.
-- The rest of the page: dragging, touch, the keys, Undo, the playback, saving, two tabs, and the
-  figures and sentences that it shows.
+- The rest of the page: dragging, touch, the keys, Undo, the playback, saving, two tabs, the
+  panorama's scrolling, and the figures and sentences that it shows.
 - The canvases. Tests read back the star, the ring round its meal, the dashed line and the panorama's
   counts. They tell all eleven attached species apart by color, on the rock, in the panorama and in
   the field guide. Their shapes and sizes have only been looked at.
@@ -104,6 +104,9 @@ open. Its journal, goals and date are taken on trust (see Limits).
   each goal, and never covers the next hint, the rock or the tide's buttons.
 - The edges between the heights are solid lines, drawn over what lives there in both pools. A key
   below the picture says which height is which.
+- Where the panorama is too wide for its frame, it scrolls to the present tide and the one before
+  when the page opens, when time passes and when Later returns to the present. The page never moves
+  for that. One that's turned back stays put, even once its oldest tides are forgotten.
 - The panorama keeps the last ten years. A browser keeps one pool, which a new one replaces.
 - The figures are made up for play. The species are those of the shore where Robert Paine worked.
 

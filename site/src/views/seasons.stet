@@ -19,11 +19,19 @@ live latest = max(visit.shown.tide / tides_a_season - 3, 0) * tides_a_season
 pub view Seasons() {
   // It's none while the panorama keeps up with the present.
   var turned_back_to: Int? = none
-  live first_tide: Size = min(max(@turned_back_to else @latest, @earliest), @latest)
+  live first_tide: Size = min(@turned_back_to else @latest, @latest)
 
   fn turn(years: Int) {
-    wanted = @first_tide + years * tides_a_year
+    wanted = max(@first_tide + years * tides_a_year, @earliest)
     @turned_back_to = if wanted >= @latest { none } else { wanted }
+  }
+
+  task follow_present {
+    run while @turned_back_to is none
+    restart on visit.shown.tide
+
+    await next_draw()
+    scroll_to(visit.shown.tide - @first_tide)
   }
 
   <section id="seasons" class="panel seasons">
@@ -50,6 +58,14 @@ pub view Seasons() {
       </p>
     </footer>
   </section>
+}
+
+// In a frame that's too narrow for the whole year, this puts a tide's column and the one before it
+// in the middle. It moves only the frame, where `scroll_into_view` would move the page too.
+fn scroll_to(column: Int) {
+  frame = document.element("div.scroller")
+  left_edge = F64(frame.scroll_width) * F64(column) / F64(tides_a_year)
+  frame.scroll_left = left_edge - F64(frame.client_width) / 2.0
 }
 
 // The canvas has twice the pixels of the drawing, so that it's sharp at any usual size.
