@@ -101,7 +101,8 @@ open. Its journal, goals and date are taken on trust (see Limits).
 - While a stone is in the hand, asking for a tide, a season or Undo only puts that stone back.
 - A tab that has missed another's save only catches up, whatever it's asked to change, and says so.
 - A goal is earned just as its title says, and only by your own pool. The news of it has a line for
-  each goal, and never covers the next hint, the rock or the tide's buttons.
+  each goal, and never covers the next hint, the rock or the tide's buttons. It goes five seconds
+  after its last goal, unless it's being pointed at.
 - The edges between the heights are solid lines, drawn over what lives there in both pools. A key
   below the picture says which height is which.
 - Where the panorama is too wide for its frame, it scrolls to the present tide and the one before
@@ -130,3 +131,5 @@ The page uses Stet's look, icons, dialog, toasts, tooltips, shortcuts and extra/
 three parts that might have fitted. extra/zoomable pans on a drag, which here moves a stone.
 extra/data_table suits rows to sort, and the field guide is twelve pictures in a fixed order.
 widgets/tabs switches panels, and the two pools change parts of several, so they have a pair of buttons.
+The news of goals isn't a toast, since those are fixed to the window, and would cover whatever is
+scrolled beneath them.

@@ -45,7 +45,8 @@ main {
   gap: 1rem;
 }
 
-aside { display: flex; flex-direction: column; gap: 0.75rem; }
+aside, .readings { display: flex; flex-direction: column; gap: 0.75rem; }
+.readings { position: relative; flex: 1; }
 
 .panel, .stage {
   background: var(--sheet);
@@ -174,6 +175,26 @@ button.entry[aria-pressed="true"] { background: var(--paper); box-shadow: inset 
 .goals .met svg { color: var(--star); }
 .goals p { margin: 0; font-size: 0.9rem; }
 
+/* The news stays at the foot of the window, but never leaves the forecast and the field guide. So
+   however the page is scrolled, it can't cover the pool, its buttons or the next hint. */
+.news-room { position: absolute; inset: 0; display: flex; align-items: end; pointer-events: none; }
+
+.news {
+  position: sticky;
+  bottom: 0.5rem;
+  display: flex;
+  flex: 1;
+  align-items: center;
+  justify-content: space-between;
+  padding: 0.6rem 0.4rem 0.6rem 1rem;
+  border-color: var(--star);
+  box-shadow: 0 -2px 14px rgb(0 0 0 / 0.2);
+  pointer-events: auto;
+}
+
+.news ul { margin: 0; padding: 0; font-size: 0.9rem; list-style: none; }
+.news li { margin: 0; }
+
 /* The panorama */
 
 .seasons { grid-column: 1 / -1; min-width: 0; }
@@ -229,11 +250,10 @@ button.entry[aria-pressed="true"] { background: var(--paper); box-shadow: inset 
 
 /* When the pool is shorter than the column beside it, the goals move under the pool. */
 @media (56rem < width < 74rem), (width > 56rem) and (height < 47rem) {
-  main { grid-template-rows: auto auto 1fr; row-gap: 0.75rem; }
+  main { grid-template-rows: auto 1fr; row-gap: 0.75rem; }
   aside { display: contents; }
-  .stage { grid-area: 1 / 1 / 3; }
-  .census { grid-area: 2 / 2 / 4; }
-  .notebook { grid-area: 3 / 1; min-height: 0; }
+  .readings { grid-area: 1 / 2 / 3; }
+  .notebook { grid-area: 2 / 1; min-height: 0; }
 }
 
 @media (max-width: 56rem) {

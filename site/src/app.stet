@@ -9,7 +9,7 @@ import ./views/adoption { Adoption }
 import ./views/census { Census }
 import ./views/forecast { Forecast }
 import ./views/help { Help }
-import ./views/notebook { Notebook }
+import ./views/notebook { News, Notebook }
 import ./views/seasons { Seasons }
 import ./views/stage { Stage }
 import ./views/words
@@ -44,8 +44,11 @@ view Page() {
     <main>
       <Stage/>
       <aside>
-        <Forecast/>
-        <Census/>
+        <div class="readings">
+          <Forecast/>
+          <Census/>
+          <News/>
+        </div>
         <Notebook/>
       </aside>
       <Seasons key={visit.shown.seed}/>

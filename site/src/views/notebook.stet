@@ -1,20 +1,52 @@
-// The keeper's goals: the next one beside the pool, and all of them in a dialog.
+// The keeper's goals: news of those just met, the next one beside the pool, and all in a dialog.
 import icons { Icon }
 import widgets/dialog
-import widgets/toasts
 import ../rules/goals { Goal }
 import ../state/visit
 
 live met = visit.shown_game.goals
 
-task announce_goals {
-  var known = copy @met
-  loop {
-    await until @met != known
-    fresh = @met.filter(goal => not known.has(goal)).map(goal => goal.title)
-    if not fresh.is_empty() { toasts.show("Done: {fresh.join(". ")}.", kind: :success) }
-    known = @met
+// The goals that have just been met. It's like a toast, but keeps to the panels that it's drawn in.
+pub view News() {
+  var fresh: List<Goal> = []
+
+  task announce {
+    var known = copy @met
+    loop {
+      await until @met != known
+      @fresh = @met.filter(goal => @fresh.has(goal) or not known.has(goal))
+      known = @met
+    }
   }
+
+  <div class="news-room" role="status">
+    if not @fresh.is_empty() { <NewsCard goals={@fresh} on.close={@fresh = []}/> }
+  </div>
+}
+
+view NewsCard(goals: List<Goal>, on.close) {
+  var is_pointed_at = false
+
+  task fade {
+    run while not @is_pointed_at
+    restart on goals
+
+    await sleep(5s)
+    await on.close()
+  }
+
+  <div
+    class="panel news"
+    on.pointerenter={@is_pointed_at = true}
+    on.pointerleave={@is_pointed_at = false}
+  >
+    <ul>
+      for goal in goals { <li>"Done: {goal.title}."</li> }
+    </ul>
+    <button class="ghost icon small" aria-label="Dismiss" on.click={on.close()}>
+      <Icon name={icons.x}/>
+    </button>
+  </div>
 }
 
 pub view Notebook() {
