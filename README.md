@@ -77,9 +77,9 @@ open. Its journal, goals and date are taken on trust (see Limits).
   are measured in six windows, from 320 to 1280 pixels wide.
 - The rest of the page: dragging, touch, the keys, Undo, the playback, saving, two tabs, the
   panorama's scrolling, and the figures and sentences that it shows.
-- The canvases. Tests read back the star, the ring round its meal, the dashed line and the panorama's
-  counts. They tell all eleven attached species apart by color, on the rock, in the panorama and in
-  the field guide. Their shapes and sizes have only been looked at.
+- The canvases. Tests read back the star, the ring round its meal, the dashed line, the heights' rims
+  and the panorama's counts. They tell all eleven attached species apart by color, on the rock, in
+  the panorama and in the field guide. Their shapes and sizes have only been looked at.
 
 ## Where the brief was silent
 
@@ -103,8 +103,8 @@ open. Its journal, goals and date are taken on trust (see Limits).
 - A goal is earned just as its title says, and only by your own pool. The news of it has a line for
   each goal, and never covers the next hint, the rock or the tide's buttons. It goes five seconds
   after its last goal, unless it's being pointed at.
-- The edges between the heights are solid lines, drawn over what lives there in both pools. A key
-  below the picture says which height is which.
+- Each height has a solid rim of its own color, drawn over what lives there in both pools, so an edge
+  shows which height lies on each side. A key below the picture names the colors.
 - Where the panorama is too wide for its frame, it scrolls to the present tide and the one before
   when the page opens, when time passes and when Later returns to the present. The page never moves
   for that. One that's turned back stays put, even once its oldest tides are forgotten.

@@ -72,7 +72,24 @@ aside, .readings { display: flex; flex-direction: column; gap: 0.75rem; }
 #pool.over-stone { cursor: grab; }
 #pool.holding { cursor: grabbing; }
 
-.ledge { display: flex; align-items: center; height: 2.5rem; padding: 0.5rem 0.9rem 0; }
+/* This strip keeps its shape as Skip ahead comes and goes. */
+.ledge {
+  display: grid;
+  grid-template-columns: 8rem 1fr;
+  place-items: center start;
+  height: 2.5rem;
+  padding: 0.5rem 0.9rem 0;
+  font-size: 0.85rem;
+}
+
+@media (pointer: coarse) {
+  .ledge { height: 3.25rem; }
+}
+
+.heights { display: grid; grid-template-columns: repeat(4, auto); gap: 0 1rem; margin: 0; padding: 0; }
+.heights li { display: flex; align-items: center; gap: 0.35em; margin: 0; line-height: 1.2; white-space: nowrap; }
+.heights i { width: 1.1em; height: 0.7em; border-radius: 1rem; box-shadow: 0 0 0 1px rgb(0 0 0 / 0.25); }
+
 .twin-switch { position: absolute; top: 0.6rem; left: 50%; translate: -50%; font-size: 0.85rem; }
 
 .controls {
@@ -266,7 +283,8 @@ button.entry[aria-pressed="true"] { background: var(--paper); box-shadow: inset 
   .masthead h1 { flex: 1 0 60%; font-size: 1.25rem; }
   .pool-name, .date { order: 1; font-size: 0.9rem; }
   .twin-switch { position: static; display: flex; margin: 0.5rem 0.5rem 0; translate: none; }
-  .ledge { padding-inline: 0.5rem; }
+  .ledge { grid-template-columns: 7.3rem 1fr; padding-inline: 0.5rem; }
+  .heights { grid-template-columns: repeat(2, auto); column-gap: 0.6rem; font-size: min(1em, 3.6vw); }
   .controls { flex-wrap: wrap; padding-inline: 0.5rem; }
   .caption { flex-basis: 100%; min-height: 2.6em; }
   .controls .tide { flex: 1; min-width: 0; }

@@ -1,5 +1,5 @@
 // Asking to skip never passes time, however early or late it's asked.
-import test_tabs { BoundingBox, BrowserTab, css, wait }
+import test_tabs { BoundingBox, BrowserTab, css, open_blank_tab, wait }
 import ./art/layout { middle }
 import ./helpers { date, open_pool, point_at, saved_game, text_of, wait_out_playback }
 
@@ -55,7 +55,10 @@ fn with_margin(box: BoundingBox) -> BoundingBox {
 
 test "Skip ahead keeps well away from wherever a button that passes time is or will be" {
   set_time_limit(120s)
-  tab = open_pool()
+  tab = open_blank_tab()
+  if each(false, true) { tab.add_touch_screen() }
+  tab.set_frame_rate(5)
+  tab.visit("/")
   for (wide, tall) in [(320, 640), (390, 800), (640, 360), (641, 900), (900, 700), (1280, 800)] {
     tab.resize(wide, tall)
     var skips = List<BoundingBox>(), passers = List<BoundingBox>()
@@ -73,6 +76,7 @@ test "Skip ahead keeps well away from wherever a button that passes time is or w
     }
 
     for skip in skips {
+      expect not skip.overlaps(on_page(tab, css(".twin-switch")))
       expect (wide, passers.filter(box => box.overlaps(with_margin(skip)))) == (wide, [])
     }
   }

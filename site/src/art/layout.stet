@@ -104,13 +104,3 @@ pub fn outline(area: [Spot]) -> Outline {
 
   loops
 }
-
-// Irons out the zigzag of the patches' sides.
-pub fn smoothed(loops: Outline) -> Outline {
-  loops.map(points => {
-    count = points.size
-    List.filled_by(count, i => {
-      points[i].toward(points[(i + 1) % count].toward(points[(i + count - 1) % count], 0.5), 0.4)
-    })
-  })
-}

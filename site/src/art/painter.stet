@@ -13,11 +13,17 @@ import ./scene { Pointing, Scene }
 import ./sky
 
 // A painter keeps the drawings that last from frame to frame. It's made for one pool's rock.
-pub type Painter { bare_rock: HTMLCanvasElement, waterline: Outline, stamps: Stamps }
+pub type Painter {
+  bare_rock: HTMLCanvasElement,
+  rims: HTMLCanvasElement,
+  waterline: Outline,
+  stamps: Stamps,
+}
 
 pub fn Painter.new(bed: Bed) -> Painter {
   bare_rock = sheet(width, height, 2.0, pen => rock.draw_rock(pen, bed))
-  Painter { bare_rock, waterline: rock.contour(bed, :pool), stamps: Stamps() }
+  rims = sheet(width, height, 2.0, pen => rock.draw_rims(pen, bed))
+  Painter { bare_rock, rims, waterline: rock.contour(bed, :pool), stamps: Stamps() }
 }
 
 // `moving` is none while the pool waits for the player.
@@ -33,6 +39,7 @@ pub fn Painter.paint(
   pen.draw_image(@bare_rock, 0, 0, width, height)
   marks.draw_damp(pen, scene.damp)
   @paint_life(pen, scene, moving, seconds)
+  pen.draw_image(@rims, 0, 0, width, height)
   rock.draw_water(pen, @waterline, seconds)
   marks.draw_damp_edge(pen, scene.damp)
   if moving is none { marks.draw_reach(pen, scene.reach) }

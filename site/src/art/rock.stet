@@ -4,7 +4,7 @@ import random { Rng }
 import ../rules/grid { spots }
 import ../rules/growth { Bed }
 import ../rules/species { Height }
-import ./layout { Outline, Point, height, outline, skyline, smoothed, width }
+import ./layout { Outline, Point, height, outline, skyline, width }
 import ./brush { Pen, between, blob, disc, downward, fill, placed, rounded, stroke }
 
 // The colors of a ledge's floor, and of the wall that leads down to it.
@@ -15,16 +15,26 @@ table ledge_colors(level: Height) -> (Str, Str) {
   :pool   => ("#3f8288", "#1f4149")
 }
 
+// Each height is rimmed in a color of its own, which the key under the picture names.
+pub table rim_color(level: Height) -> Literal {
+  :high   => "#ecdc9a"
+  :middle => "#c9785c"
+  :low    => "#3f7d58"
+  :pool   => "#49b3c0"
+}
+
+pub const rim_width = 7.0
+
 // The edge of all the rock that's no higher than `level`. A ledge that reaches the bottom row runs
 // on out of the picture.
 pub fn contour(bed: Bed, level: Height) -> Outline {
   edge = outline(spots.filter(spot => Int(bed[spot].height) <= Int(level)))
-  smoothed(edge.map(points => points.map(run_on)))
+  edge.map(points => points.map(run_on))
 }
 
 fn run_on(point: Point) -> Point {
   if point.y < height - 62.0 { return point }
-  Point { x: point.x + (width / 2.0 - point.x) * 0.2, y: height + 50.0 }
+  Point { x: point.x, y: height + 50.0 }
 }
 
 pub fn draw_rock(pen: Pen, bed: Bed) {
@@ -94,6 +104,21 @@ fn draw_grain(pen: Pen, edit dice: Rng) {
     }
 
     stroke(pen, Path2D(crack), "rgb(40 30 20 / 0.16)", 1.2)
+  }
+}
+
+// Mussels hide the ledges, so this goes on a clear sheet that's laid over what lives there.
+pub fn draw_rims(pen: Pen, bed: Bed) {
+  var above = Height.high
+  for level in [Height.middle, Height.low, Height.pool] {
+    edge = rounded(contour(bed, level))
+    stroke(pen, edge, rim_color(above), 2.0 * rim_width)
+
+    // The rest is all drawn inside this edge, so a ledge that's missing here gets no rim.
+    pen.clip(edge)
+    pen.clear_rect(0, 0, width, height)
+    stroke(pen, edge, rim_color(level), 2.0 * rim_width)
+    above = level
   }
 }
 

@@ -10,7 +10,7 @@ pub view Help(on.close) {
   <dialog.Dialog class="help" aria-label="How it works" on.close={on.close()}>
     <h2 tabindex="-1" autofocus>"How it works"</h2>
     <p>
-      "Mussels overgrow everything, and only the star can clear them. It eats one patch at each low tide. Others then take turns in the gap, until the mussels close it. The rock rises from the water in three ledges, and each suits different species."
+      "Mussels overgrow everything, and only the star can clear them. It eats one patch at each low tide. Others then take turns in the gap, until the mussels close it. The rock rises from the water in three ledges, and each suits different species. Each is rimmed in its own color, as the key under the picture shows."
     </p>
     <h3>"The star"</h3>
     <p>

@@ -4,7 +4,9 @@ import icons { Icon }
 import ../art/brush { fitted_pen }
 import ../art/layout { Point, height, width }
 import ../art/painter { Painter }
+import ../art/rock { rim_color }
 import ../art/scene { Pointing, scene_of, starless_scene_of }
+import ../rules/species { Height }
 import ../state/commands { Command }
 import ../state/hand
 import ../state/lens
@@ -65,7 +67,10 @@ pub view Stage() {
           <Icon name={icons.skip_forward}/>
           "Skip ahead"
         </button>
+      } else {
+        <span class="muted">"Rock heights"</span>
       }
+      <HeightKey/>
     </div>
     <TwinSwitch/>
     // If a button took the focus, a held stone would go back before its command knew of it.
@@ -122,6 +127,14 @@ view Rock() {
     on.blur={hand.put_back()}
     on.keydown={press_key(event)}
   ></canvas>
+}
+
+view HeightKey() {
+  <ul class="heights" aria-label="The color of each height's rim">
+    for level in Height.all.reversed() {
+      <li><i style.background-color={rim_color(level)}></i>{words.capitalized(level.label)}</li>
+    }
+  </ul>
 }
 
 view TwinSwitch() {

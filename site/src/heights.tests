@@ -1,0 +1,93 @@
+// The rims that tell the heights apart. Their colors are written out here, and not taken from art/.
+import json
+import test_tabs { BrowserTab, TestColor, css }
+import ./art/layout { Point, middle, stone_point }
+import ./art/rock { contour, rim_width }
+import ./helpers { Picture, open_still, pool_picture }
+import ./rules/game { Game }
+import ./rules/grid { Spot, neighbors, spots }
+import ./rules/shore { first_bed }
+import ./rules/species { Height }
+
+// The pool's own rim is under water, which changes its color.
+table whose_rim(red: Int, green: Int, blue: Int) -> Height? {
+  236 | 220 | 154 => :high
+  201 | 120 | 92  => :middle
+  63  | 125 | 88  => :low
+  _   | _   | _   => none
+}
+
+// The rims that are crossed on the way from one patch to another, in order.
+fn rims_between(picture: Picture, from: Spot, to: Spot) -> List<Height> {
+  var crossed = List<Height>()
+  for step in 8..=22 {
+    TestColor { r, g, b, .. } = picture.color_at(middle(from).toward(middle(to), F64(step) / 30.0))
+    if whose_rim(r, g, b) is some(rim) and crossed.last() != rim { crossed.push(rim) }
+  }
+
+  crossed
+}
+
+fn open_game(game: Game, wide: Int) -> BrowserTab {
+  tab = open_still(json.encode(game))
+  tab.resize(wide, 800, pixel_ratio: 2.0)
+  tab
+}
+
+test "an edge parts the old mussels on 5 from those on 18, but not from those on 6" with test_tabs {
+  set_time_limit(120s)
+  tab = open_game(Game("Test", 2), each(1280, 390))
+  for button in ["Your pool", "Without the star"] {
+    tab.click(button)
+    picture = pool_picture(tab)
+    expect rims_between(picture, 5, 18) == [:high, :middle] and rims_between(picture, 5, 6) == []
+  }
+}
+
+test "the key names each rim's color, and fits a small phone" with test_tabs {
+  tab = open_game(Game("Test", 2), 320)
+  expect tab.texts(css(".heights li")) == ["High shore", "Middle shore", "Low shore", "Pool"]
+  for i, color in ["236, 220, 154", "201, 120, 92", "63, 125, 88"] {
+    expect tab.attribute(css(".heights li:nth-child({i + 1}) i"), "style")
+      == "background-color: rgb({color});"
+  }
+
+  expect not tab.overflows_horizontally(css(".ledge"))
+}
+
+// In the pool of seed 1, the high shore touches the low shore and the middle shore touches the
+// pool.
+test "touching patches have their two rims between them just when their heights differ"
+    with test_tabs {
+  set_time_limit(120s)
+  game = Game("Test", each(2, 1))
+  tab = open_game(game, 390)
+
+  // The twin has no dashed line or route to lie over the rims, but it has the stones.
+  tab.click("Without the star")
+  picture = pool_picture(tab)
+  shade = game.pool.stones.shade()
+  for from in spots {
+    for to in neighbors(from) {
+      if to < from or shade.has(from) or shade.has(to) { continue }
+      heights = [from, to].map(spot => game.pool.bed[spot].height)
+      wanted = if heights[0] == heights[1] { [] } else { heights.filter(it => it != :pool) }
+      expect (from, to, rims_between(picture, from, to)) == (from, to, wanted)
+    }
+  }
+}
+
+test "in any pool, the rims keep clear of the middle of every patch" (seed: Int) {
+  for level in [Height.middle, Height.low, Height.pool] {
+    for points in contour(first_bed(seed), level) {
+      for i, point in points {
+        // The line passes through the middle of each side, and cuts each corner.
+        before = point.toward(points[(i + points.size - 1) % points.size], 0.5)
+        after = point.toward(points[(i + 1) % points.size], 0.5)
+        for at in [after, point.toward(before.toward(after, 0.5), 0.5)] {
+          expect spots.all(spot => middle(spot).distance_to(at) - rim_width >= 18.0)
+        }
+      }
+    }
+  }
+}
