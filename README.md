@@ -43,6 +43,8 @@ It's written in Stet, whose pages are experimental. It has only been tried in Ch
 - **Each tide that's passed is one turn for the star and then one flood,** and moves no stone.
   A flood ticks off just the goals that are met, and they stay so. If the twin's rock is the same
   as yours, a flood keeps it so.
+- **The twin has no say in any goal.** The sponge's goal is met just when one lives on your own rock,
+  and all twelve just when every species does. What meets the other six is only tested.
 - **Writing in the journal loses no gap of the last ten years,** and changes no earlier line of its
   story. An open gap gains a line just when someone has newly settled there.
 - **A shift moves that one stone, and a refused one moves nothing.** No two stones share a place.
@@ -52,7 +54,8 @@ It's written in Stet, whose pages are experimental. It has only been tried in Ch
 These proofs go as far as `Game`, whose fields the page can read but not write. They don't say when
 the page calls it, or what's drawn and written. The compiler does check that no control passes
 a tide except by way of `commands.run`, and that nothing is saved except by `visit.save`. That the
-first turns repeats away, and that the second has a tab that's behind catch up, is only tested.
+first turns away repeats and presses during a playback, and that the second has a tab that's behind
+catch up, is only tested.
 
 ### Checked as it runs
 
@@ -68,15 +71,16 @@ open. Its journal, goals and date are taken on trust (see Limits).
   for a patch. That model checks them, with stones moved, among nooks and in every season.
 - That the twin has the same luck once the star has made the two differ.
 - That newcomers do arrive, that mussels take all of a pool with no star, and that a keeper can meet
-  every goal. What meets each goal, and the tables of heights, lifespans, chances and who overgrows
-  whom, are the rules' own figures, and tests only sample them.
+  every goal. The tables of heights, lifespans, chances and who overgrows whom are the rules' own
+  figures, and tests only sample them.
+- What meets each goal, on both sides of its edge.
 - That each gap's whole story is true. It's compared with a plain reading of each tide's rock.
 - That time only passes when the player says so: a double click, a double tap or a held key passes
   it once. Waiting passes none, and nor does asking with a stone held.
 - That asking to skip never passes time, early or late, by mouse, finger or key. The buttons' places
   are measured in six windows, from 320 to 1280 pixels wide.
 - The rest of the page: dragging, touch, the keys, Undo, the playback, saving, two tabs, the
-  panorama's scrolling, and the figures and sentences that it shows.
+  panorama's scrolling, where the news lies, and the figures and sentences that it shows.
 - The canvases. Tests read back the star, the ring round its meal, the dashed line, the heights' rims
   and the panorama's counts. They tell all eleven attached species apart by color, on the rock, in
   the panorama and in the field guide. Their shapes and sizes have only been looked at.

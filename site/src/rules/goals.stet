@@ -1,6 +1,6 @@
 // Things for a keeper to try, which teach the pool in order.
 import json { Json }
-import ./growth { cover }
+import ./growth { cover, is_living }
 import ./journal { Gap, Journal }
 import ./pool { Pool }
 import ./season { tides_a_year }
@@ -20,6 +20,11 @@ pub table Goal | title: Str                       | hint: Str {
 pub Goal is Json
 
 pub fn Goal.is_met(self, pool: Pool, journal: Journal) -> Bool {
+  claim if self == :sponge { result == is_living(:sponge, pool.bed) }
+  claim if self == :everyone {
+    result == (every species: Species { is_living(species, pool.bed) })
+  }
+
   match self {
     :first_gap => not journal.gaps.is_empty()
     :middle_gap => has_gap(pool, journal, :middle)
@@ -30,6 +35,14 @@ pub fn Goal.is_met(self, pool: Pool, journal: Journal) -> Bool {
     :everyone => pool.species_count() == Species.all.size + 1
     :good_year => is_good_year(journal)
   }
+}
+
+// Whatever lives in the twin, and whatever was counted there, it earns nothing and loses nothing.
+pub proof fn twin_earns_no_goal(goal: Goal, a: Pool, a_notes: Journal, b: Pool, b_notes: Journal) {
+  require a.bed == b.bed and a.stones == b.stones and a.star == b.star
+  require a_notes.gaps == b_notes.gaps and a_notes.counts.size == b_notes.counts.size
+  require every i, count in a_notes.counts { count.with_star == b_notes.counts[i].with_star }
+  claim goal.is_met(a, a_notes) == goal.is_met(b, b_notes)
 }
 
 fn has_gap(pool: Pool, journal: Journal, height: Height) -> Bool {
