@@ -73,7 +73,7 @@ aside, .readings { display: flex; flex-direction: column; gap: 0.75rem; }
 #pool.holding { cursor: grabbing; }
 
 /* This strip keeps its shape as Skip ahead comes and goes. */
-.ledge {
+.strip {
   display: grid;
   grid-template-columns: 8rem 1fr;
   place-items: center start;
@@ -83,7 +83,7 @@ aside, .readings { display: flex; flex-direction: column; gap: 0.75rem; }
 }
 
 @media (pointer: coarse) {
-  .ledge { height: 3.25rem; }
+  .strip { height: 3.25rem; }
 }
 
 .heights { display: grid; grid-template-columns: repeat(4, auto); gap: 0 1rem; margin: 0; padding: 0; }
@@ -283,7 +283,7 @@ button.entry[aria-pressed="true"] { background: var(--paper); box-shadow: inset 
   .masthead h1 { flex: 1 0 60%; font-size: 1.25rem; }
   .pool-name, .date { order: 1; font-size: 0.9rem; }
   .twin-switch { position: static; display: flex; margin: 0.5rem 0.5rem 0; translate: none; }
-  .ledge { grid-template-columns: 7.3rem 1fr; padding-inline: 0.5rem; }
+  .strip { grid-template-columns: 7.3rem 1fr; padding-inline: 0.5rem; }
   .heights { grid-template-columns: repeat(2, auto); column-gap: 0.6rem; font-size: min(1em, 3.6vw); }
   .controls { flex-wrap: wrap; padding-inline: 0.5rem; }
   .caption { flex-basis: 100%; min-height: 2.6em; }

@@ -52,7 +52,7 @@ test "the key names each rim's color, and fits a small phone" with test_tabs {
       == "background-color: rgb({color});"
   }
 
-  expect not tab.overflows_horizontally(css(".ledge"))
+  expect not tab.overflows_horizontally(css(".strip"))
 }
 
 // In the pool of seed 1, the high shore touches the low shore and the middle shore touches the

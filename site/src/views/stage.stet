@@ -61,9 +61,9 @@ pub view Stage() {
   <section class="stage" aria-label="The pool">
     <Rock key={visit.shown.seed}/>
     // Skip ahead has a place to itself, where a press that comes too late finds nothing.
-    <div class="ledge">
+    <div class="strip">
       if visit.is_playing {
-        <button class="skip" on.click={commands.click(:skip, event)}>
+        <button on.click={commands.click(:skip, event)}>
           <Icon name={icons.skip_forward}/>
           "Skip ahead"
         </button>
