@@ -1,7 +1,7 @@
 // Asking to skip never passes time, however early or late it's asked.
 import test_tabs { BoundingBox, BrowserTab, css, open_blank_tab, wait }
 import ./art/layout { middle }
-import ./helpers { date, open_pool, point_at, saved_game, text_of, wait_out_playback }
+import ./helpers { date, open_pool, pass_tide, point_at, saved_game, text_of, wait_out_playback }
 
 with test_tabs
 
@@ -109,7 +109,7 @@ fn hold(tab: BrowserTab, press: Press, button: Str, shortcut: Str, meanwhile: fn
       if press != :shortcut { tab.focus(button) }
       tab.key_down(key)
       meanwhile()
-      tab.key_repeat(key)
+      for _ in 0..3 { tab.key_repeat(key) }
       tab.key_up(key)
     }
   }
@@ -181,4 +181,14 @@ test "when Skip ahead goes, its focus isn't given to a button that passes time" 
   }
 
   expect saved_game(tab).pool.tide == 1
+}
+
+test "skipping doesn't scroll the page" {
+  tab = open_pool()
+  tab.resize(390, 800)
+  tab.scroll_by(css("html"), 0.0, 250.0)
+  wait(400ms)
+  pass_tide(tab)
+  wait(400ms)
+  expect tab.bounding_box(css("html")).y == -250.0
 }

@@ -126,6 +126,18 @@ test "a double tap passes one tide, and a later tap passes another" {
   expect tides_passed(tab) == 2
 }
 
+test "a run of quick taps passes one tide, even if it outlasts the playback" {
+  set_time_limit(120s)
+  tab = open_pool()
+  for _ in 0..30 {
+    tab.finger_down("Next low tide", 40.0, 15.0)
+    tab.finger_up()
+    wait(250ms)
+  }
+
+  expect tides_passed(tab) == 1 and not tab.is_visible("Skip ahead")
+}
+
 test "no tide passes while the page is left open, hidden or closed" {
   tab = open_pool()
   tab.click("Next low tide")
