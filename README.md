@@ -20,6 +20,28 @@ what keeps room for everyone else. You can't tell the star what to eat. You can 
 
 It's written in Stet, whose pages are experimental. It has only been tried in Chromium.
 
+## The animals
+
+Four animals live here besides the star, which ignores them. They own no patch. They come, move and
+go only at a high tide, once the rock has changed, and no luck is involved. A new pool has none, and
+the twin has its own. Each kind counts once as a species, so there can be sixteen.
+
+- **A shore crab** lives in each crack that a stone, any stone, has covered at the last six high
+  tides, while that stone shades a low-shore patch that mussels don't hold. An uncovered crab stays
+  until the sea comes in, so putting a stone back saves it.
+- **A sculpin** arrives when at least ten of the pool's twelve patches are free of mussels, and stays
+  while at least eight are.
+- **A sea slug** arrives when red sponge holds at least three patches, and stays while any lives.
+- **A limpet** eats sea lettuce or nori that's no longer young, on the middle or high shore. It
+  arrives on the first food along the rows. At each later high tide it walks to the nearest food
+  within three steps, never entering the pool or crossing mussels, and ties go to the first along the
+  rows. It grazes that patch bare and stays there. It's lost when mussels take its patch, or at its
+  sixth high tide running without a meal, and another can't arrive at that tide.
+- **Grazing opens no gap,** but an open gap's story tells of it. The limpet isn't one of a gap's four
+  species. The goals for ten, thirteen and sixteen species count animals, and that for eleven doesn't.
+- **A pool that was saved before the animals came** opens with none, and with every crack's six tides
+  still to come.
+
 ## The rules that it keeps
 
 ### Proved
@@ -91,7 +113,12 @@ open. Its journal, goals and date are taken on trust (see Limits).
   trip that takes less moisture, then to the shorter way out, then to the first patch along the rows.
 - The star may return to any resting place, and not just the one that it left. Passing through one
   costs nothing, but gives no moisture back.
-- The star counts as a species, so there are twelve. The pool with no star can have eleven.
+- The star counts as a species, so the pool with no star can have fifteen.
+- A crack's six tides count even while mussels hold its low shore. The sculpin keeps to the pool's
+  deepest patch, whoever holds that. The slug comes to the first sponge along the rows, and if its
+  own dies, moves to the first that's left.
+- The species gained and lost are always your own pool's, even while the twin is shown. They aren't
+  saved, so a reload clears them, as does a new pool or a tide in another tab.
 - Stones lie in the cracks between patches, so they crush nothing. Any number can be shifted at one
   tide. If that opens the star's nook, it drops back into the water.
 - A stone at the rock's edge has fewer patches to keep damp. On the bottom row it has just one, so
