@@ -31,7 +31,7 @@ pub fn Game.shift_stone(edit self, stone: Stone, place: Spot) -> Pool? {
   claim @pool == (old @pool).with_stone(stone, place)
   claim identical(self, Game { ..old self, pool: @pool })
 
-  // No time passes and no owner changes, so the move can be taken back.
+  // No time passes, and no owner or animal changes, so the move can be taken back.
   claim (old @pool).is_same_low_tide(@pool)
 
   before = copy @pool
@@ -45,6 +45,10 @@ pub fn Game.take_back(edit self, earlier: Pool) {
 
   // Whatever it's given, no tide and no meal is undone.
   claim @pool.tide == (old @pool).tide and @pool.bed == (old @pool).bed
+
+  // Nor does any animal come, move or go.
+  claim @pool.animals == (old @pool).animals
+  claim @pool.starless_animals == (old @pool).starless_animals
 
   if earlier.is_same_low_tide(@pool) { @pool = earlier }
 }

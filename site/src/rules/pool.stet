@@ -2,6 +2,7 @@
 // the tide comes in.
 import json { Json }
 import random
+import ./animals { Animals }
 import ./grid { Spot }
 import ./growth { Bed, grow, is_living, may_follow, residents }
 import ./patch { Patch }
@@ -21,6 +22,8 @@ pub type Pool {
   pub readonly starless: Bed,
   pub readonly stones: Stones,
   pub readonly star: Spot,
+  pub readonly animals: Animals = Animals {},
+  pub readonly starless_animals: Animals = Animals {},
 }
   // The star is never left out in the open.
   claim ground_at(@bed, @stones, @star).is_resting_place()
@@ -37,7 +40,12 @@ pub fn Pool.season(self) -> Season { season_of(@tide) }
 
 // Whether two pools differ in no more than where their stones and their stars lie.
 pub fn Pool.is_same_low_tide(self, other: Pool) -> Bool {
-  @seed == other.seed and @tide == other.tide and @bed == other.bed and @starless == other.starless
+  @seed == other.seed
+    and @tide == other.tide
+    and @bed == other.bed
+    and @starless == other.starless
+    and @animals == other.animals
+    and @starless_animals == other.starless_animals
 }
 
 pub fn Pool.ground(self, spot: Spot) -> Ground { ground_at(@bed, @stones, spot) }
@@ -179,7 +187,13 @@ pub fn Pool.forage(edit self) -> Trip? {
   trip
 }
 
-// The sea covers the rock, and brings its newcomers.
+// A bed as the coming tide will change it, before the animals have their turn.
+pub fn Pool.grown(self, bed: Bed) -> Bed {
+  var dice = random.stream(@seed, @tide)
+  grow(bed, @stones.shade(), season_of(@tide), edit dice)
+}
+
+// The sea covers the rock, and brings its newcomers. Then the animals come, move and go.
 pub fn Pool.flood(edit self) {
   claim @tide == old @tide + 1 and @star == old @star and @stones == old @stones
   claim @seed == old @seed
@@ -187,6 +201,10 @@ pub fn Pool.flood(edit self) {
     may_follow((old @bed)[spot], @bed[spot], @stones.are_shading(spot))
       and may_follow((old @starless)[spot], @starless[spot], @stones.are_shading(spot))
   }
+
+  // Each pool's animals follow its own rock, by the same rules.
+  claim @animals == (old @animals).after_tide((old self).grown(old @bed))
+  claim @starless_animals == (old @starless_animals).after_tide((old self).grown(old @starless))
 
   // Only the star can make room: no tide takes a patch from the mussels.
   claim every spot: Spot {
@@ -206,10 +224,11 @@ pub fn Pool.flood(edit self) {
   // Both beds get the same luck, so that the star is the only difference between them.
   claim if old @bed == old @starless { @bed == @starless }
 
-  var dice = random.stream(@seed, @tide), same_dice = random.stream(@seed, @tide)
-  season = season_of(@tide)
-  @bed = grow(@bed, @stones.shade(), season, edit dice)
-  @starless = grow(@starless, @stones.shade(), season, edit same_dice)
+  (bed, starless) = (@grown(@bed), @grown(@starless))
+  @animals = @animals.after_tide(bed)
+  @starless_animals = @starless_animals.after_tide(starless)
+  @bed = bed
+  @starless = starless
   @tide += 1
 }
 

@@ -1,0 +1,60 @@
+import ./game { Game }
+import ./grid { spots }
+import ./pool { Pool }
+import ./samples { after_two_moves, bare_rock, planted, shift, untouched }
+
+test "a new pool has no animals" (seed: Int) {
+  expect Pool(seed).animals == Animals {} and Pool(seed).starless_animals == Animals {}
+}
+
+test "left alone, the first pool gains a sculpin at the 14th tide, which stays with less room" {
+  (tides, room, has_sculpin) = each((13, 9, false), (14, 10, true), (20, 9, true))
+  pool = untouched(tides).pool
+  expect open_water(pool.bed) == room and pool.animals.has_sculpin == has_sculpin
+  expect not pool.starless_animals.has_sculpin
+}
+
+test "a sculpin comes to ten free patches and stays with eight, whether they're bare or weedy" {
+  water = spots.filter(spot => bare_rock()[spot].height == :pool)
+  rock = each(bare_rock(), planted(bare_rock(), :coralline, water))
+  for free in 0..=12 {
+    bed = planted(rock, :mussel, water[free..])
+    expect Animals {}.after_tide(bed).has_sculpin == (free >= 10)
+    expect Animals { has_sculpin: true }.after_tide(bed).has_sculpin == (free >= 8)
+  }
+}
+
+fn slug_after(slug: Spot?, sponges: [Spot]) -> Spot? {
+  Animals { slug }.after_tide(planted(bare_rock(), :sponge, sponges)).slug
+}
+
+test "a slug comes to three sponges, keeps to its own, and stays while any lives" {
+  expect slug_after(none, [47, 48]) is none and slug_after(none, [35, 47, 48]) == 35
+  expect slug_after(48, [35, 47, 48]) == 48 and slug_after(35, [47, 48]) == 47
+  expect slug_after(35, [48]) == 48 and slug_after(35, []) is none
+}
+
+test "after the two moves, the slug comes with the third sponge and goes with the last" {
+  expect after_two_moves(8).pool.animals.slug is none
+  var game = after_two_moves(9)
+  expect spots.filter(spot => game.pool.bed[spot].species() == :sponge) == [35, 47, 48]
+  expect game.pool.animals.slug == 35
+
+  is_all_dry = each(false, true)
+  shift(edit game, 35, 8)
+  if is_all_dry { shift(edit game, 48, 4) }
+  expect game.pool.animals.slug == 35
+  game.pass_tides(1)
+  expect game.pool.animals.slug == if is_all_dry { none } else { some(48) }
+}
+
+// The last version without animals wrote this, after the two moves and nine tides.
+const old_save: Str = embed "../samples/before_animals.json"
+
+test "a pool that was saved before the animals came has none until the sea comes in" {
+  var game = json.try_decode<Game>(old_save) else panic("the save can't be read")
+  expect game.pool.animals == Animals {} and game.pool.starless_animals == Animals {}
+  expect game.pool.species_count() == 9
+  game.pass_tides(1)
+  expect game.pool.animals.slug == 35
+}
