@@ -1,7 +1,11 @@
 // The animals that own no patch, and how they come, move and go at a high tide.
 import json { Json }
-import ./grid { Spot }
+import ./grid { Spot, patch_count, spots }
 import ./growth { Bed, cover }
+import ./stones { Stones, shades }
+
+// How many high tides running a stone has to cover a crack for a crab to move in.
+pub const crab_comes_at = 6
 
 // How many of the pool's patches have to be free of mussels for a sculpin to come, and to stay.
 pub const sculpin_comes_at = 10
@@ -10,11 +14,35 @@ pub const sculpin_stays_at = 8
 // How many patches of sponge bring a sea slug.
 pub const slug_comes_at = 3
 
-pub data Animals { has_sculpin: Bool = false, slug: Spot? = none }
+// Nothing changes once a crab could come, so the count stops there.
+pub type TidesCovered = Int where 0 <= it <= crab_comes_at
+
+// For each crack, how many of the last high tides running a stone has covered it.
+pub type Cracks = List<TidesCovered> where it.size == patch_count
+
+pub data Animals {
+  cracks: Cracks = List.filled(patch_count, 0),
+  crabs: List<Spot> = [],
+  has_sculpin: Bool = false,
+  slug: Spot? = none,
+}
+
 pub Animals is Json
 
 // The animals after a high tide. `bed` is the rock as that tide has changed it.
-pub fn Animals.after_tide(self, bed: Bed) -> Animals {
+pub fn Animals.after_tide(self, bed: Bed, stones: Stones) -> Animals {
+  claim every place: Spot {
+    result.cracks[place] == if stones.places.has(place) { min(@cracks[place] + 1, 6) } else { 0 }
+  }
+
+  claim every place: Spot {
+    result.crabs.has(place)
+      == (result.cracks[place] == 6
+        and (any spot: Spot {
+          shades(place, spot) and bed[spot].height == :low and bed[spot].species() != :mussel
+        }))
+  }
+
   spec room = bed.count(patch => patch.height == :pool and patch.species() != :mussel)
   claim result.has_sculpin == (room >= 10 or (@has_sculpin and room >= 8))
 
@@ -23,10 +51,25 @@ pub fn Animals.after_tide(self, bed: Bed) -> Animals {
   claim if result.slug is some(spot) { bed[spot].species() == :sponge }
   claim if @slug is some(spot) and bed[spot].species() == :sponge { result.slug == spot }
 
+  cracks: Cracks = List.filled_by(patch_count, place => {
+    if stones.places.has(place) { min(@cracks[place] + 1, crab_comes_at) } else { 0 }
+  })
+
   Animals {
+    cracks,
+    crabs: spots.filter(place => cracks[place] == crab_comes_at and suits_crab(bed, place)),
     has_sculpin: open_water(bed) >= if @has_sculpin { sculpin_stays_at } else { sculpin_comes_at },
     slug: next_slug(@slug, bed),
   }
+}
+
+// The patches of low shore that a stone in this crack would shade.
+pub fn low_shore_by(bed: Bed, place: Spot) -> List<Spot> {
+  spots.filter(spot => shades(place, spot) and bed[spot].height == :low)
+}
+
+pub fn suits_crab(bed: Bed, place: Spot) -> Bool {
+  low_shore_by(bed, place).any(spot => bed[spot].species() != :mussel)
 }
 
 fn open_water(bed: Bed) -> Size {

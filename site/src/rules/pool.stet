@@ -203,8 +203,9 @@ pub fn Pool.flood(edit self) {
   }
 
   // Each pool's animals follow its own rock, by the same rules.
-  claim @animals == (old @animals).after_tide((old self).grown(old @bed))
-  claim @starless_animals == (old @starless_animals).after_tide((old self).grown(old @starless))
+  claim @animals == (old @animals).after_tide((old self).grown(old @bed), @stones)
+  claim @starless_animals
+    == (old @starless_animals).after_tide((old self).grown(old @starless), @stones)
 
   // Only the star can make room: no tide takes a patch from the mussels.
   claim every spot: Spot {
@@ -225,8 +226,8 @@ pub fn Pool.flood(edit self) {
   claim if old @bed == old @starless { @bed == @starless }
 
   (bed, starless) = (@grown(@bed), @grown(@starless))
-  @animals = @animals.after_tide(bed)
-  @starless_animals = @starless_animals.after_tide(starless)
+  @animals = @animals.after_tide(bed, @stones)
+  @starless_animals = @starless_animals.after_tide(starless, @stones)
   @bed = bed
   @starless = starless
   @tide += 1
