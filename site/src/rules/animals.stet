@@ -2,6 +2,8 @@
 import json { Json }
 import ./grid { Spot, patch_count, spots }
 import ./growth { Bed, cover }
+import ./limpet { Limpet, next_limpet }
+import ./patch { Patch }
 import ./stones { Stones, shades }
 
 // How many high tides running a stone has to cover a crack for a crab to move in.
@@ -25,6 +27,7 @@ pub data Animals {
   crabs: List<Spot> = [],
   has_sculpin: Bool = false,
   slug: Spot? = none,
+  limpet: Limpet? = none,
 }
 
 pub Animals is Json
@@ -51,6 +54,8 @@ pub fn Animals.after_tide(self, bed: Bed, stones: Stones) -> Animals {
   claim if result.slug is some(spot) { bed[spot].species() == :sponge }
   claim if @slug is some(spot) and bed[spot].species() == :sponge { result.slug == spot }
 
+  claim result.limpet == next_limpet(@limpet, bed)
+
   cracks: Cracks = List.filled_by(patch_count, place => {
     if stones.places.has(place) { min(@cracks[place] + 1, crab_comes_at) } else { 0 }
   })
@@ -60,7 +65,20 @@ pub fn Animals.after_tide(self, bed: Bed, stones: Stones) -> Animals {
     crabs: spots.filter(place => cracks[place] == crab_comes_at and suits_crab(bed, place)),
     has_sculpin: open_water(bed) >= if @has_sculpin { sculpin_stays_at } else { sculpin_comes_at },
     slug: next_slug(@slug, bed),
+    limpet: next_limpet(@limpet, bed),
   }
+}
+
+// The patch that the limpet grazed at the last high tide.
+pub fn Animals.grazed(self) -> Spot? {
+  if @limpet is some(Limpet { spot, tides_unfed: 0 }) { spot } else { none }
+}
+
+// The rock once the limpet has had its meal.
+pub fn Animals.graze(self, take bed: Bed) -> Bed {
+  var grazed: Bed = bed
+  if @grazed() is some(spot) { grazed[spot] = Patch.bare(grazed[spot].height) }
+  grazed
 }
 
 // The patches of low shore that a stone in this crack would shade.

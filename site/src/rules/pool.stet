@@ -5,6 +5,7 @@ import random
 import ./animals { Animals }
 import ./grid { Spot }
 import ./growth { Bed, grow, is_living, may_follow, residents }
+import ./limpet { Limpet, is_food }
 import ./patch { Patch }
 import ./season { Season, season_of }
 import ./shore { deep_end, first_bed }
@@ -193,13 +194,23 @@ pub fn Pool.grown(self, bed: Bed) -> Bed {
   grow(bed, @stones.shade(), season_of(@tide), edit dice)
 }
 
+// A patch changes as the sea allows, except for the one where the limpet has just fed. That one is
+// bare, and would have been its food.
+spec fn may_become(spot: Spot, before: Bed, after: Bed, stones: Stones, animals: Animals) -> Bool {
+  if animals.limpet == Limpet { spot, tides_unfed: 0 } {
+    after[spot] == Patch.bare(before[spot].height) and is_food(before[spot].aged(true))
+  } else {
+    may_follow(before[spot], after[spot], stones.are_shading(spot))
+  }
+}
+
 // The sea covers the rock, and brings its newcomers. Then the animals come, move and go.
 pub fn Pool.flood(edit self) {
   claim @tide == old @tide + 1 and @star == old @star and @stones == old @stones
   claim @seed == old @seed
   claim every spot: Spot {
-    may_follow((old @bed)[spot], @bed[spot], @stones.are_shading(spot))
-      and may_follow((old @starless)[spot], @starless[spot], @stones.are_shading(spot))
+    may_become(spot, old @bed, @bed, @stones, @animals)
+      and may_become(spot, old @starless, @starless, @stones, @starless_animals)
   }
 
   // Each pool's animals follow its own rock, by the same rules.
@@ -223,13 +234,15 @@ pub fn Pool.flood(edit self) {
   }
 
   // Both beds get the same luck, so that the star is the only difference between them.
-  claim if old @bed == old @starless { @bed == @starless }
+  claim if old @bed == old @starless and old @animals == old @starless_animals {
+    @bed == @starless and @animals == @starless_animals
+  }
 
   (bed, starless) = (@grown(@bed), @grown(@starless))
   @animals = @animals.after_tide(bed, @stones)
   @starless_animals = @starless_animals.after_tide(starless, @stones)
-  @bed = bed
-  @starless = starless
+  @bed = @animals.graze(bed)
+  @starless = @starless_animals.graze(starless)
   @tide += 1
 }
 
