@@ -1,9 +1,11 @@
 // The panorama, read back against the journal that's behind it.
+import json
 import test_tabs { BrowserTab, TestColor, css, wait }
 import ./art/layout { Point, middle }
 import ./art/panorama { bead_point, count_point }
-import ./helpers { color_at, open_pool, pass_season, pass_tide, text_of }
+import ./helpers { color_at, open_pool, open_still, pass_season, pass_tide, text_of }
 import ./rules/game { Game }
+import ./rules/samples { after_two_moves }
 import ./views/words
 
 with test_tabs
@@ -27,6 +29,15 @@ test "the first meal opens the first gap, whose patch can be lit up" {
   expect text_of(tab, ".story").starts_with("Opened on the low shore in spring, year 1, tide 1.")
   expect color_at(tab, Point { x: 10.0, y: 200.0 }).r < elsewhere.r - 60
   expect color_at(tab, middle(44)).g > gap.g - 30
+}
+
+test "a gap's story tells of the limpet's grazing, and goes on with the next newcomer" {
+  tab = open_still(json.encode(after_two_moves(6)))
+  tab.click("Gap of spring, year 1, tide 3")
+  so_far = "Opened on the middle shore in spring, year 1, tide 3. Nori came after 1 tide. A limpet grazed it bare 3 tides later."
+  expect text_of(tab, ".story") == "{so_far} It's still open."
+  tab.click("Next low tide")
+  expect text_of(tab, ".story") == "{so_far} Acorn barnacles came 1 tide later. It's still open."
 }
 
 test "the panorama keeps up with the present, and turns back a year at a time" {

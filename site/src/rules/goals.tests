@@ -100,6 +100,12 @@ test "a succession counts each species once, and never the mussels" {
   expect not is_varied([:sea_lettuce, :sea_sac, :sea_lettuce, :coralline])
 }
 
+test "the limpet isn't one of a gap's four species" {
+  arrivals = Species.all[..3].map(species => Arrival { species, tide: 1 })
+  grazed = Gap { tide: 0, spot: 36, arrivals, grazings: [5, 9] }
+  expect not Goal.succession.is_met(Pool(2), Journal { gaps: [grazed] })
+}
+
 test "four species have to come to one gap, which may be any, and more will do" {
   gaps = List.filled_by(4, tide => {
     Gap {

@@ -18,6 +18,8 @@ pub data Gap {
   key tide: Size,
   spot: Spot,
   arrivals: List<Arrival> = [],
+  // The tides at which the limpet grazed it bare.
+  grazings: List<Size> = [],
   is_cleared_again: Bool = false,
 }
 
@@ -59,9 +61,12 @@ pub spec fn Journal.is_up_to_date(self, pool: Pool) -> Bool {
     and count.starless == Species.all.count(species => is_living(species, pool.starless))
 }
 
-// A story gains a line just when its gap is open and someone has newly settled there.
+// A story gains a line just when its gap is open and someone has newly settled or grazed there.
 spec fn is_continued(gap: Gap, later: Gap, pool: Pool) -> Bool {
-  later == Gap { ..gap, arrivals: later.arrivals } and match pool.bed[gap.spot].owner {
+  is_grazed = gap.is_open() and pool.animals.grazed() == gap.spot
+  later == Gap { ..gap, arrivals: later.arrivals, grazings: later.grazings }
+    and (if is_grazed { later.grazings == gap.grazings + [pool.tide] } else { later.grazings == gap.grazings })
+    and match pool.bed[gap.spot].owner {
     some(Owner { species, age: 0 }) if gap.is_open() =>
       later.arrivals == gap.arrivals + [Arrival { species, tide: pool.tide }]
     else => later.arrivals == gap.arrivals
@@ -82,6 +87,7 @@ pub fn Journal.note_low_tide(edit self, pool: Pool) {
   }
 
   for edit gap in @gaps {
+    if gap.is_open() and pool.animals.grazed() == gap.spot { gap.grazings.push(pool.tide) }
     if gap.is_open() and pool.bed[gap.spot].owner is some(owner) and owner.age == 0 {
       gap.arrivals.push(Arrival { species: owner.species, tide: pool.tide })
     }

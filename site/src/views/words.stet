@@ -96,12 +96,12 @@ pub fn date(tide: Size) -> Text {
 pub fn story(gap: Gap, height: Height) -> Text {
   var text = "Opened {whereabouts(height)} in {date(gap.tide)}."
   var previous = gap.tide
-  for i, arrival in gap.arrivals {
-    wait = (arrival.tide - previous).with_noun("tide", "tides")
-    text.add(
-      " {arrival.species.label} came {if i == 0 { "after {wait}" } else { "{wait} later" }}."
-    )
-    previous = arrival.tide
+  arrivals = gap.arrivals.map(arrival => (arrival.tide, "{arrival.species.label} came"))
+  grazings = gap.grazings.map(tide => (tide, Text("A limpet grazed it bare")))
+  for i, (tide, event) in (arrivals + grazings).sorted_by(line => line.0) {
+    wait = (tide - previous).with_noun("tide", "tides")
+    text.add(" {event} {if i == 0 { "after {wait}" } else { "{wait} later" }}.")
+    previous = tide
   }
 
   "{text} {ending(gap)}"
