@@ -1,4 +1,5 @@
 // Where things are in the picture of the pool, which is scaled to fit the screen.
+import ../rules/animals { Animal }
 import ../rules/grid { Spot, across, row_of, spots }
 import ../rules/stones { Stone, Stones }
 
@@ -42,6 +43,20 @@ pub fn middle(spot: Spot) -> Point {
 }
 
 pub fn stone_point(place: Spot) -> Point { corners(place)[3].point() }
+
+// A crab sits in front of its stone. The others each keep to one side of their patch, which they
+// may have to share.
+pub fn animal_point(animal: Animal, home: Spot) -> Point {
+  (at, down) = match animal {
+    :crab => (stone_point(home), 30.0)
+    :sculpin => (middle(home), 22.0)
+    :slug => (middle(home), -14.0)
+    :limpet => (middle(home), 10.0)
+  }
+
+  // A crab under the bottom row would be partly out of the picture.
+  Point { x: at.x, y: min(at.y + down, height - 24.0) }
+}
 
 // It's none in the sky, and outside the picture.
 pub fn patch_at(point: Point) -> Spot? {

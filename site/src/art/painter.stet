@@ -1,11 +1,13 @@
-// Paints one frame of the pool, from the sky to the star.
+// Paints one frame of the pool, from the sky to the animals.
 import browser
 import math { pi }
+import ../rules/animals { Animal }
 import ../rules/growth { Bed }
 import ./brush { Pen, placed, sheet }
 import ./clumps { Stamps }
+import ./creatures
 import ./figures
-import ./layout { Outline, height, middle, stone_point, width }
+import ./layout { Outline, animal_point, height, middle, stone_point, width }
 import ./marks
 import ./motion { Motion }
 import ./rock
@@ -51,6 +53,7 @@ pub fn Painter.paint(
   for nook in scene.nooks { marks.draw_nook(pen, nook) }
   if moving is none and scene.trip is some(trip) { marks.draw_trip(pen, trip, seconds) }
   paint_star(pen, scene, moving, seconds)
+  paint_animals(pen, scene)
   if not pointing.picked_out.is_empty() { marks.draw_spotlight(pen, pointing.picked_out) }
   if moving is some(tide) and tide.sea_level() > 0.0 {
     rock.draw_flood(pen, tide.sea_level(), seconds)
@@ -105,4 +108,13 @@ fn paint_star(pen: Pen, scene: Scene, moving: Motion?, seconds: F64) {
     () => figures.draw_star(pen, seconds * 0.8 + travel / 14.0, hunch: hunch),
     angle: travel / 260.0,
   )
+}
+
+// These go over the stones and the star, so that none is ever hidden.
+fn paint_animals(pen: Pen, scene: Scene) {
+  for animal in Animal.all {
+    for home in scene.animals.homes(animal) {
+      placed(pen, animal_point(animal, home), () => creatures.draw_animal(pen, animal))
+    }
+  }
 }

@@ -1,5 +1,6 @@
 // What the picture of the pool has in it. This only changes when the pool does, unlike the frames
 // that are painted from it.
+import ../rules/animals { Animals }
 import ../rules/grid { Spot, spots }
 import ../rules/growth { Bed }
 import ../rules/pool { Pool }
@@ -10,6 +11,7 @@ import ./layout { Outline, outline }
 pub data Scene {
   season: Season,
   bed: Bed,
+  animals: Animals,
   stones: List<Spot>,
   damp: Outline,
   nooks: List<Spot> = [],
@@ -24,10 +26,12 @@ pub data Pointing { spot: Spot?, stone: Int?, picked_out: List<Spot> }
 
 pub fn scene_of(pool: Pool) -> Scene {
   claim result.trip == pool.plan() and result.star == pool.star and result.bed == pool.bed
+  claim result.animals == pool.animals
 
   Scene {
     season: pool.season(),
     bed: pool.bed,
+    animals: pool.animals,
     stones: pool.stones.places,
     damp: damp_outline(pool),
     nooks: spots.filter(spot => pool.ground(spot) == :nook),
@@ -41,6 +45,7 @@ pub fn starless_scene_of(pool: Pool) -> Scene {
   Scene {
     season: pool.season(),
     bed: pool.starless,
+    animals: pool.starless_animals,
     stones: pool.stones.places,
     damp: damp_outline(pool),
   }

@@ -4,7 +4,15 @@ import ./grid { Spot, patch_count, spots }
 import ./growth { Bed, cover }
 import ./limpet { Limpet, next_limpet }
 import ./patch { Patch }
+import ./shore { deep_end }
 import ./stones { Stones, shades }
+
+pub table Animal | label: Str {
+  crab           | "Shore crab"
+  sculpin        | "Sculpin"
+  slug           | "Sea slug"
+  limpet         | "Limpet"
+}
 
 // How many high tides running a stone has to cover a crack for a crab to move in.
 pub const crab_comes_at = 6
@@ -31,6 +39,16 @@ pub data Animals {
 }
 
 pub Animals is Json
+
+// Where each animal of a kind lives. For a crab that's a crack, and for the others a patch.
+pub fn Animals.homes(self, animal: Animal) -> List<Spot> {
+  match animal {
+    :crab => @crabs
+    :sculpin => if @has_sculpin { [deep_end] } else { [] }
+    :slug => if @slug is some(spot) { [spot] } else { [] }
+    :limpet => if @limpet is some(limpet) { [limpet.spot] } else { [] }
+  }
+}
 
 // The animals after a high tide. `bed` is the rock as that tide has changed it.
 pub fn Animals.after_tide(self, bed: Bed, stones: Stones) -> Animals {

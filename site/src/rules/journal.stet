@@ -65,12 +65,16 @@ pub spec fn Journal.is_up_to_date(self, pool: Pool) -> Bool {
 spec fn is_continued(gap: Gap, later: Gap, pool: Pool) -> Bool {
   is_grazed = gap.is_open() and pool.animals.grazed() == gap.spot
   later == Gap { ..gap, arrivals: later.arrivals, grazings: later.grazings }
-    and (if is_grazed { later.grazings == gap.grazings + [pool.tide] } else { later.grazings == gap.grazings })
+    and (if is_grazed {
+      later.grazings == gap.grazings + [pool.tide]
+    } else {
+      later.grazings == gap.grazings
+    })
     and match pool.bed[gap.spot].owner {
-    some(Owner { species, age: 0 }) if gap.is_open() =>
-      later.arrivals == gap.arrivals + [Arrival { species, tide: pool.tide }]
-    else => later.arrivals == gap.arrivals
-  }
+      some(Owner { species, age: 0 }) if gap.is_open() =>
+        later.arrivals == gap.arrivals + [Arrival { species, tide: pool.tide }]
+      else => later.arrivals == gap.arrivals
+    }
 }
 
 // Writes down what a low tide uncovers.
