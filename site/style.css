@@ -261,7 +261,11 @@ button.entry[aria-pressed="true"] { background: var(--paper); box-shadow: inset 
 
 /* Tall and narrow screens */
 
-@media (min-height: 56rem) and (min-width: 56.01rem) {
+@media (height < 56rem) and (width > 56rem) {
+  .entry canvas { width: 2.5rem; height: 2.5rem; }
+}
+
+@media (min-height: 60rem) and (min-width: 56.01rem) {
   .entry canvas { width: 4.2rem; height: 4.2rem; }
 }
 

@@ -1,14 +1,19 @@
 // The species count and the field guide, read back against the pool that's behind them.
+import json
 import test_tabs { BrowserTab, css }
 import ./art/layout { middle }
-import ./helpers { color_at, drag_stone, is_orange, open_pool, pass_season, point_at, text_of }
+import ./helpers {
+  color_at, drag_stone, is_orange, open_pool, open_still, pass_season, point_at, text_of,
+}
+import ./rules/animals { Animals }
 import ./rules/patch { Patch }
 import ./rules/pool { Pool }
+import ./rules/samples { after_two_moves }
 import ./rules/species { Species }
 
 with test_tabs
 
-fn expect_census(tab: BrowserTab, bed: [Patch], has_star: Bool) {
+fn expect_census(tab: BrowserTab, bed: [Patch], animals: Animals, has_star: Bool) {
   var names = List<Text>(), tallies = List<Text>()
   for species in Species.all {
     patches = bed.count(patch => patch.owner?.species == species)
@@ -20,6 +25,17 @@ fn expect_census(tab: BrowserTab, bed: [Patch], has_star: Bool) {
   if has_star {
     names.push("Ochre star")
     tallies.push("1")
+  }
+
+  for (name, count) in [
+    ("Shore crab", animals.crabs.size),
+    ("Sculpin", if animals.has_sculpin { 1 } else { 0 }),
+    ("Sea slug", if animals.slug is none { 0 } else { 1 }),
+    ("Limpet", if animals.limpet is none { 0 } else { 1 }),
+  ] {
+    if count == 0 { continue }
+    names.push(name)
+    tallies.push("{count}")
   }
 
   expect tab.texts(css(".entry:not(.absent) .name")) == names
@@ -44,12 +60,22 @@ test "the count follows what's living, with the star and without it" {
       pool.flood()
     }
 
-    expect_census(tab, pool.bed, true)
+    expect_census(tab, pool.bed, pool.animals, true)
     tab.click("Without the star")
-    expect_census(tab, pool.starless, false)
+    expect_census(tab, pool.starless, pool.starless_animals, false)
     expect text_of(tab, ".other-count") == "{pool.species_count()} with the star"
     tab.click("Your pool")
   }
+}
+
+test "two crabs have a tally of two, and count as one species" {
+  game = after_two_moves(7)
+  tab = open_still(json.encode(game))
+  expect text_of(tab, ".census h2") == "11 species"
+  expect text_of(tab, ".census li:nth-child(13) .tally") == "2"
+  expect_census(tab, game.pool.bed, game.pool.animals, true)
+  tab.click("Without the star")
+  expect_census(tab, game.pool.starless, game.pool.starless_animals, false)
 }
 
 test "the twin has no star, and its stones can't be lifted" {

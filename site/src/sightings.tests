@@ -1,9 +1,9 @@
 // The animals on the rock. These tests know each by a color, which is written out here and not
 // taken from art/.
 import json
-import test_tabs { BrowserTab, TestColor }
+import test_tabs { BrowserTab, TestColor, css }
 import ./art/layout { Point, middle, stone_point }
-import ./helpers { Picture, drag_stone, open_still, pool_picture }
+import ./helpers { Picture, drag_stone, open_still, pool_picture, text_of }
 import ./rules/animals { Animal }
 import ./rules/grid { Spot }
 import ./rules/samples { after_two_moves, untouched }
@@ -72,4 +72,32 @@ test "an uncovered crab is still drawn, until the sea comes in" {
   tab.click("Next low tide")
   expect sightings(tab) == ["", "crab", "", "limpet", ""]
   expect animals_by(pool_picture(tab), middle(48)) == [:slug]
+}
+
+test "the field guide has each animal's picture over its name" {
+  tab = open_still(json.encode(after_two_moves(9)))
+  for i, name in ["Shore crab", "Sculpin", "Sea slug", "Limpet"] {
+    entry = ".census li:nth-child({i + 13})"
+    expect text_of(tab, "{entry} .name") == name
+    portrait = Picture(tab, css("{entry} canvas"), 112.0)
+    expect animals_by(portrait, Point { x: 56.0, y: 56.0 }) == [Animal.all[i]]
+  }
+}
+
+// A color that's dimmed is no longer the animal's own.
+test "choosing an animal says what it needs, and dims all of the rock but its home" {
+  set_time_limit(120s)
+  saved = json.encode(after_two_moves(9))
+  tab = open_still(saved.replace(`"has_sculpin":false`, `"has_sculpin":true`))
+  for (name, needs, lit) in [
+    ("Sculpin", "Comes when 10 of the pool's 12 patches", ["", "", "", "", "sculpin"]),
+    ("Sea slug", "Comes when red sponge holds 3 patches", ["", "", "slug", "", ""]),
+    ("Limpet", "Grazes sea lettuce or nori", ["", "", "", "limpet", ""]),
+    // The slug is on one of the patches round a crab's crack.
+    ("Shore crab", "Lives in a crack that a stone has covered", ["crab", "crab", "slug", "", ""]),
+  ] {
+    tab.click(css(".entry", showing: name))
+    expect text_of(tab, ".lore").starts_with("{name}. {needs}")
+    expect sightings(tab).join(",") == lit.join(",")
+  }
 }

@@ -4,6 +4,7 @@ import browser
 import math { tau }
 import random
 import ../rules/journal { Count, Gap, Journal }
+import ../rules/pool { most_species }
 import ../rules/season { Season, season_of, tides_a_season, tides_a_year }
 import ../rules/species { Species }
 import ./brush { Pen, between, disc, downward, fill, gradient, oval, placed, stroke }
@@ -20,9 +21,6 @@ const season_width = width / 4.0
 const sea_level = 96.0
 const seabed = 326.0
 const bead_radius = 22.0
-
-// The star counts too.
-const most_species = Species.all.size + 1
 
 // The panorama shows a year's tides, from `first_tide`, which is the first of a season.
 pub fn draw_panorama(pen: Pen, journal: Journal, first_tide: Size, now: Size) {

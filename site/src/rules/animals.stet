@@ -50,6 +50,25 @@ pub fn Animals.homes(self, animal: Animal) -> List<Spot> {
   }
 }
 
+// The kinds that are living here.
+pub fn Animals.kinds(self) -> List<Animal> {
+  claim result.size == @kind_count()
+
+  Animal.all.filter(animal => not @homes(animal).is_empty())
+}
+
+// Each kind counts once, however many of it there are.
+pub spec fn Animals.kind_count(self) -> Int {
+  one_if(@crabs.size > 0)
+    + one_if(@has_sculpin)
+    + one_if(@slug is not none)
+    + one_if(@limpet is not none)
+}
+
+spec fn one_if(is_true: Bool) -> Int {
+  if is_true { 1 } else { 0 }
+}
+
 // The animals after a high tide. `bed` is the rock as that tide has changed it.
 pub fn Animals.after_tide(self, bed: Bed, stones: Stones) -> Animals {
   claim every place: Spot {

@@ -1,4 +1,5 @@
 import ./game { Game }
+import ./journal
 import ./pool { Pool }
 import ./samples { after_two_moves, bare_rock, planted, shift, untouched }
 
@@ -101,6 +102,14 @@ test "a crack that's open at one high tide loses its crab, and needs all six aga
   expect not game.pool.animals.crabs.has(35)
   game.pass_tides(1)
   expect game.pool.animals.crabs.has(35)
+}
+
+test "each kind counts once, in its own pool and in the journal" {
+  (game, with_star, starless) = each((untouched(14), 10, 6), (after_two_moves(6), 11, 8))
+  expect (game.pool.species_count(), game.pool.starless_count()) == (with_star, starless)
+  expect game.journal.counts.last() == journal.Count { tide: game.pool.tide, with_star, starless }
+  expect [7, 9].map(tides => after_two_moves(tides).pool.species_count()) == [11, 12]
+  expect untouched(13).pool.animals.kinds() == []
 }
 
 // The last version without animals wrote this, after the two moves and nine tides.

@@ -1,7 +1,7 @@
 import ./grid { Spot }
 import ./growth { Bed }
 import ./journal { Arrival, Gap, tides_kept }
-import ./samples { after_two_moves }
+import ./samples { after_two_moves, kinds_of }
 import ./stones { Stone }
 
 // Works out a gap's story afterward, by comparing the bed at each tide with the one before.
@@ -32,11 +32,13 @@ fn story(tide: Size, spot: Spot, beds: [Bed], meals: [Spot?], limpets: [Spot?]) 
 fn expect_true_journal(seed: Int, shifts: [(Stone, Spot)], tides: Int) {
   var game = Game("Test", seed), meals = List<Spot?>()
   var beds: List<Bed> = [game.pool.bed], limpets: List<Spot?> = [none]
+  var kinds: List<Int> = [0]
   for tide in 0..tides {
     if shifts.get(tide) is some((stone, place)) { _ = game.pool.shift_stone(stone, place) }
     meals.push(game.forage()?.meal)
     game.flood()
     beds.push(game.pool.bed)
+    kinds.push(kinds_of(game.pool.animals))
     limpets.push(game.pool.animals.limpet?.spot)
   }
 
@@ -46,8 +48,10 @@ fn expect_true_journal(seed: Int, shifts: [(Stone, Spot)], tides: Int) {
   }
 
   expect game.journal.gaps == stories
-  expect game.journal.counts.map(count => count.with_star)
-    == beds.map(bed => 1 + Set.of(bed.filter_map(patch => patch.species())).size)
+  expect game.journal.counts.map(count => count.with_star) == List.filled_by(
+    beds.size,
+    tide => 1 + kinds[tide] + Set.of(beds[tide].filter_map(patch => patch.species())).size,
+  )
 }
 
 test "the journal tells what happened in each gap" (seed: u8, shifts: List<(Stone, Spot)>) {

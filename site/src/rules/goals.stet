@@ -1,20 +1,20 @@
 // Things for a keeper to try, which teach the pool in order.
 import json { Json }
-import ./growth { cover, is_living }
+import ./growth { cover, is_living, residents }
 import ./journal { Gap, Journal }
 import ./pool { Pool }
 import ./season { tides_a_year }
 import ./species { Height, Species }
 
-pub table Goal | title: Str                       | hint: Str {
-  first_gap    | "Open a gap"                     | "Press Next low tide, and watch the star feed."
-  middle_gap   | "Open a gap on the middle shore" | "Drag a stone between the water and some big old mussels."
-  nook         | "Rest the star in a nook"        | "Set two stones side by side, right by its meal."
-  high_gap     | "Open a gap on the high shore"   | "Lay a damp trail outward, or lead the star from nook to nook."
-  sponge       | "Shelter a red sponge"           | "Leave a stone by barnacles on the low or middle shore."
-  succession   | "See four species in one gap"    | "Mussels don't count. A gap lasts longer among other gaps."
-  everyone     | "Have all twelve at once"        | "Some live only in the pool, and some only on the high shore."
-  good_year    | "Keep ten species for a year"    | "Open gaps at every height, or the pioneers will run out."
+pub table Goal | title: Str                                 | hint: Str {
+  first_gap    | "Open a gap"                               | "Press Next low tide, and watch the star feed."
+  middle_gap   | "Open a gap on the middle shore"           | "Drag a stone between the water and some big old mussels."
+  nook         | "Rest the star in a nook"                  | "Set two stones side by side, right by its meal."
+  high_gap     | "Open a gap on the high shore"             | "Lay a damp trail outward, or lead the star from nook to nook."
+  sponge       | "Shelter a red sponge"                     | "Leave a stone by barnacles on the low or middle shore."
+  succession   | "See four species in one gap"              | "Mussels don't count. A gap lasts longer among other gaps."
+  everyone     | "Have all eleven attached species at once" | "Some live only in the pool, and some only on the high shore."
+  good_year    | "Keep ten species for a year"              | "Open gaps at every height, or the pioneers will run out."
 }
 
 pub Goal is Json
@@ -32,7 +32,7 @@ pub fn Goal.is_met(self, pool: Pool, journal: Journal) -> Bool {
     :high_gap => has_gap(pool, journal, :high)
     :sponge => cover(pool.bed, :sponge) > 0
     :succession => journal.gaps.any(gap => variety(gap) >= 4)
-    :everyone => pool.species_count() == Species.all.size + 1
+    :everyone => residents(pool.bed).size == Species.all.size
     :good_year => is_good_year(journal)
   }
 }

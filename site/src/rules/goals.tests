@@ -4,6 +4,7 @@ import ./grid { Spot, neighbors, spots }
 import ./growth { Bed }
 import ./journal { Arrival, Count }
 import ./patch { Owner, Patch }
+import ./samples { after_two_moves }
 
 // The first pool's rock, with one patch for each of these species and the rest bare.
 fn rock_with(living: [Species]) -> Bed {
@@ -30,15 +31,18 @@ fn goals_met(pool: Pool, journal: Journal = Journal {}) -> List<Goal> {
   Goal.all.filter(goal => goal.is_met(pool, journal))
 }
 
-test "eleven species aren't all twelve" {
+test "animals can't make up for a missing attached species" {
   var game = Game("Test", 0)
   _ = game.shift_stone(1, 48)
   _ = game.shift_stone(2, 35)
   game.pass_tides(5)
-  expect game.pool.species_count() == 11 and not game.goals.has(:everyone)
+  expect residents(game.pool.bed).size == 10 and game.pool.animals.kinds() == [:limpet]
+  expect game.pool.species_count() == 12 and not game.goals.has(:everyone)
+  twelve = after_two_moves(9)
+  expect twelve.pool.species_count() == 12 and not twelve.goals.has(:everyone)
 }
 
-test "all twelve means every one of them, on the keeper's own rock" {
+test "all eleven means every one of them, on the keeper's own rock" {
   expect goals_met(pool_with(Species.all, [])).has(:everyone)
   for missing in Species.all {
     others = Species.all.filter(species => species != missing)

@@ -2,7 +2,7 @@
 // the tide comes in.
 import json { Json }
 import random
-import ./animals { Animals }
+import ./animals { Animal, Animals }
 import ./grid { Spot }
 import ./growth { Bed, grow, is_living, may_follow, residents }
 import ./limpet { Limpet, is_food }
@@ -14,6 +14,9 @@ import ./star {
   Outlook, Trip, best_trip, cheapest_trips, is_as_good, is_real, is_safe, outlook, worth,
 }
 import ./stones { Ground, Stone, Stones, ground_at }
+
+// The attached species, the star and the other animals.
+pub const most_species = Species.all.size + 1 + Animal.all.size
 
 pub type Pool {
   pub readonly seed: Int,
@@ -116,15 +119,16 @@ pub proof fn plan_agrees_with_reach(pool: Pool) {
 
 // The star is alive in the pool too, so it counts.
 pub fn Pool.species_count(self) -> Int {
-  claim result == 1 + Species.all.count(species => is_living(species, @bed))
+  claim result == 1 + Species.all.count(species => is_living(species, @bed)) + @animals.kind_count()
 
-  residents(@bed).size + 1
+  residents(@bed).size + 1 + @animals.kinds().size
 }
 
 pub fn Pool.starless_count(self) -> Int {
-  claim result == Species.all.count(species => is_living(species, @starless))
+  claim result
+    == Species.all.count(species => is_living(species, @starless)) + @starless_animals.kind_count()
 
-  residents(@starless).size
+  residents(@starless).size + @starless_animals.kinds().size
 }
 
 // Returns false if another stone is there. If the star's nook is opened, it drops into the water.

@@ -1,5 +1,6 @@
 import ./grid { neighbors, patch_count, spots }
 import ./growth { cover }
+import ./samples { kinds_of }
 import ./species { Height, Species }
 
 type Step = shift(Stone, Spot) | pass_tide
@@ -16,7 +17,10 @@ test "every pool has the same amount of rock at each height" (seed: Int) {
   expect Height.all.map(height => bed.count(patch => patch.height == height)) == [12, 24, 38, 43]
 }
 
-test "the count is the star, and each species that holds a patch" (seed: u8, steps: List<Step>) {
+test "the count is the star, each kind of animal, and each species that holds a patch" (
+  seed: u8,
+  steps: List<Step>,
+) {
   var pool = Pool(seed)
   for step in steps {
     match step {
@@ -24,7 +28,8 @@ test "the count is the star, and each species that holds a patch" (seed: u8, ste
       :pass_tide => pass_tides(edit pool, 1)
     }
 
-    expect pool.species_count() == 1 + Species.all.count(species => cover(pool.bed, species) > 0)
+    attached = Species.all.count(species => cover(pool.bed, species) > 0)
+    expect pool.species_count() == 1 + attached + kinds_of(pool.animals)
   }
 }
 

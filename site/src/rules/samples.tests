@@ -1,4 +1,5 @@
 // Pools and rocks that many tests start from.
+import ./animals { Animals }
 import ./game { Game }
 import ./grid { Spot }
 import ./growth { Bed }
@@ -42,4 +43,10 @@ pub fn planted(bed: Bed, species: Species, held: [Spot], age: Age = 3) -> Bed {
   }
 
   next
+}
+
+// How many kinds of animal there are, counted with no help from the rules.
+pub fn kinds_of(animals: Animals) -> Int {
+  Animals { crabs, has_sculpin, slug, limpet, .. } = animals
+  [crabs != [], has_sculpin, slug != none, limpet != none].count(is_here => is_here)
 }

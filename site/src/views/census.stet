@@ -1,7 +1,9 @@
 // Who lives in the pool, as a field guide that counts them.
 import browser
 import ../art/clumps { clump_size, draw_clump }
+import ../art/creatures
 import ../art/figures
+import ../rules/animals { Animal }
 import ../rules/growth { cover }
 import ../rules/species { Species }
 import ../state/lens
@@ -31,6 +33,7 @@ pub view Census() {
     <ul>
       for species in Species.all { <li><Entry species={species}/></li> }
       <li><StarEntry/></li>
+      for animal in Animal.all { <li><AnimalEntry animal={animal}/></li> }
     </ul>
     <Lore/>
   </section>
@@ -77,6 +80,38 @@ view StarEntry() {
   </div>
 }
 
+view AnimalEntry(animal: Animal) {
+  live count = lens.animals.homes(animal).size
+
+  <button
+    class="plain entry"
+    class.absent={@count == 0}
+    aria-pressed={lens.animal == animal}
+    on.click={lens.toggle(:animal(animal))}
+  >
+    <canvas
+      width="112"
+      height="112"
+      aria-hidden="true"
+      on.mount={draw_animal_portrait(element, animal)}
+    ></canvas>
+    <span class="name">{animal.label}</span>
+    if @count > 0 {
+      <span class="tally">{@count}</span>
+    } else {
+      <span class="sr-only">"none"</span>
+    }
+  </button>
+}
+
+fn draw_animal_portrait(canvas: HTMLCanvasElement, animal: Animal) {
+  pen = canvas.get_context("2d") else return
+  pen.translate(clump_size / 2.0, clump_size / 2.0 + 3.0)
+  zoom = if animal == :sculpin { 1.1 } else { 1.35 }
+  pen.scale(zoom, zoom)
+  creatures.draw_animal(pen, animal)
+}
+
 // With no species, it's the star's portrait.
 fn draw_portrait(canvas: HTMLCanvasElement, species: Species?) {
   pen = canvas.get_context("2d") else return
@@ -93,9 +128,12 @@ view Lore() {
       <strong>"{species.label}. "</strong>
       "{lore.range(species)} {lore.foothold(species)} "
       <span class="muted">{lore.note(species)}</span>
+    } else if lens.animal is some(animal) {
+      <strong>"{animal.label}. "</strong>
+      {lore.needs(animal)}
     } else {
       <span class="muted">
-        "Each number is the patches that a species holds. Choose one to find it on the rock, and to see what it needs."
+        "Each number is the patches that a species holds, or how many there are of an animal. Choose one to find it on the rock, and to see what it needs."
       </span>
     }
   </p>

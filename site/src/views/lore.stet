@@ -1,4 +1,6 @@
 // What the field guide says about each species. The facts come from the rules' own tables.
+import ../rules/animals { Animal, crab_comes_at, sculpin_comes_at, sculpin_stays_at, slug_comes_at }
+import ../rules/limpet { limpet_starves_at, limpet_steps }
 import ../rules/species { Height, Species, overgrows }
 import ./words
 
@@ -28,6 +30,15 @@ pub fn foothold(species: Species) -> Text {
   if victims.is_empty() { return "Settles on bare rock." }
   start = if species.is_pioneer() { "Settles on bare rock, and overgrows" } else { "Overgrows" }
   "{start} {words.listed(victims).lower_ascii()}."
+}
+
+pub fn needs(animal: Animal) -> Text {
+  match animal {
+    :crab => "Lives in a crack that a stone has covered at the last {crab_comes_at} high tides, while that stone shades low shore that's free of mussels."
+    :sculpin => "Comes when {sculpin_comes_at} of the pool's 12 patches are free of mussels, and stays while {sculpin_stays_at} are."
+    :slug => "Comes when red sponge holds {slug_comes_at} patches, and stays while any lives."
+    :limpet => "Grazes sea lettuce or nori that's no longer young, on the middle or high shore. It walks up to {limpet_steps} steps a tide, and is lost to mussels or after {limpet_starves_at} tides without a meal."
+  }
 }
 
 expect range(:sea_lettuce) == "Pool, low shore and middle shore."
