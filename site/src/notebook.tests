@@ -8,7 +8,7 @@ fn news(tab: BrowserTab) -> List<Text> { tab.texts(css(".news li")) }
 
 test "a goal is ticked off when it's met, stays so, and is announced once" {
   tab = open_pool()
-  expect text_of(tab, ".notebook p").starts_with("Open a gap.") and tab.is_visible("0 of 8 done")
+  expect text_of(tab, ".notebook p").starts_with("Open a gap.") and tab.is_visible("0 of 10 done")
   pass_tide(tab)
   expect news(tab) == ["Done: Open a gap."]
   expect text_of(tab, ".notebook p").starts_with("Open a gap on the middle shore.")
@@ -19,7 +19,7 @@ test "a goal is ticked off when it's met, stays so, and is announced once" {
   drag_stone(tab, 35, 8)
   tab.reload()
   expect news(tab) == []
-  tab.click("3 of 8 done")
+  tab.click("3 of 10 done")
   expect tab.texts(css(".met strong"))
     == ["Open a gap", "Open a gap on the middle shore", "Rest the star in a nook"]
 }
@@ -70,7 +70,7 @@ test "over three seasons each goal is announced on its own line, with the next h
     }
   }
 
-  tab.click("5 of 8 done")
+  tab.click("5 of 10 done")
   expect announced == Set.of(tab.texts(css(".met strong")).map(title => "Done: {title}."))
 }
 

@@ -1,8 +1,10 @@
 import random
+import ./animals { Animals, suits_crab }
 import ./game { Game }
 import ./grid { Spot, neighbors, spots }
 import ./growth { Bed }
 import ./journal { Arrival, Count }
+import ./limpet { Limpet }
 import ./patch { Owner, Patch }
 import ./samples { after_two_moves }
 
@@ -19,11 +21,18 @@ fn rock_with(living: [Species]) -> Bed {
 }
 
 // No tide would make just these rocks, so the pool is read from a save.
-fn pool_with(own: [Species], twin: [Species]) -> Pool {
-  first = json.encode(Pool(2).bed)
+fn pool_with(
+  own: [Species],
+  twin: [Species],
+  animals: Animals = Animals {},
+  twin_animals: Animals = Animals {},
+) -> Pool {
+  (first, none_yet) = (json.encode(Pool(2).bed), json.encode(Animals {}))
   saved = json.encode(Pool(2))
     .replace("\"bed\":{first}", "\"bed\":{json.encode(rock_with(own))}")
     .replace("\"starless\":{first}", "\"starless\":{json.encode(rock_with(twin))}")
+    .replace("\"animals\":{none_yet}", "\"animals\":{json.encode(animals)}")
+    .replace("\"starless_animals\":{none_yet}", "\"starless_animals\":{json.encode(twin_animals)}")
   json.try_decode<Pool>(saved) else panic("the save can't be read")
 }
 
@@ -47,6 +56,26 @@ test "all eleven means every one of them, on the keeper's own rock" {
   for missing in Species.all {
     others = Species.all.filter(species => species != missing)
     expect not goals_met(pool_with(others, Species.all)).has(:everyone)
+  }
+}
+
+test "all sixteen means every attached species and every animal, in the keeper's own pool" {
+  all = Animals { crabs: [35, 48], has_sculpin: true, slug: 35, limpet: Limpet { spot: 36 } }
+  expect goals_met(pool_with(Species.all, [], animals: all)) == [:sponge, :everyone, :sixteen]
+  for missing in Species.all {
+    others = Species.all.filter(species => species != missing)
+    met = goals_met(pool_with(others, Species.all, animals: all, twin_animals: all))
+    expect not met.has(:sixteen) and not met.has(:everyone)
+  }
+
+  for animals in [
+    Animals { ..all, crabs: [] },
+    Animals { ..all, has_sculpin: false },
+    Animals { ..all, slug: none },
+    Animals { ..all, limpet: none },
+  ] {
+    pool = pool_with(Species.all, Species.all, animals: animals, twin_animals: all)
+    expect goals_met(pool) == [:sponge, :everyone]
   }
 }
 
@@ -126,8 +155,8 @@ test "four species have to come to one gap, which may be any, and more will do" 
   expect is_varied(Species.all[..5]) and is_varied(Species.all[..4] + [Species.mussel])
 }
 
-fn is_good(counts: [Int], starless: Int = 1) -> Bool {
-  Goal.good_year.is_met(Pool(2), Journal {
+fn is_good(counts: [Int], starless: Int = 1, goal: Goal = :good_year) -> Bool {
+  goal.is_met(Pool(2), Journal {
     counts: counts.map(with_star => Count { tide: 0, with_star, starless }),
   })
 }
@@ -144,6 +173,16 @@ test "a good year has ten species or more at each of its tides, whatever the twi
   }
 }
 
+test "the last goal takes thirteen species or more at each of 24 low tides in a row" {
+  expect is_good([12] + List.filled(24, 13), goal: :great_year)
+  expect is_good(List.filled(24, 16), goal: :great_year)
+  expect not is_good(List.filled(23, 16), goal: :great_year)
+  for lapse in 0..24 {
+    counts = List.filled_by(24, tide => if tide == lapse { 12 } else { 16 })
+    expect not is_good(counts, starless: 15, goal: :great_year)
+  }
+}
+
 // This keeper wants mussels eaten, at whichever height has the fewest gaps, and beside other gaps.
 // They also like to keep something in the shade.
 fn appeal(pool: Pool) -> Int {
@@ -154,7 +193,18 @@ fn appeal(pool: Pool) -> Int {
   beside = neighbors(trip.meal).count(spot => pool.bed[spot].species() != :mussel)
   shaded = pool.stones.shade().filter_map(spot => pool.bed[spot].species())
   sheltered = shaded.count(species => species is :acorn_barnacle | :sea_sac | :sponge)
-  min(sheltered, 2) * 4 + beside * 2 - gaps * if meal.height == :pool { 6 } else { 3 }
+  animal_appeal(pool)
+    + min(sheltered, 2) * 4
+    + beside * 2
+    - gaps * if meal.height == :pool { 6 } else { 3 }
+}
+
+// And they're slow to take a stone from a crab's crack, or from the slug's sponges.
+fn animal_appeal(pool: Pool) -> Int {
+  homely = pool.stones.places.filter(place => suits_crab(pool.bed, place))
+  longest_stay = homely.map(place => pool.animals.cracks[place] + 1).max() else 0
+  sponges = pool.stones.shade().count(spot => pool.bed[spot].species() == :sponge)
+  longest_stay * 3 + min(sponges, 3) * 5
 }
 
 test "a keeper who tries a few moves at each tide can meet every goal" {
