@@ -69,6 +69,12 @@ pub fn stone_place_at(point: Point) -> Spot? {
   spots.min_by(place => stone_point(place).distance_to(point))
 }
 
+// The crack of the stone or the crab that's drawn at a point.
+pub fn crack_at(point: Point, stones: Stones, crabs: [Spot]) -> Spot? {
+  crabs.first_where(place => animal_point(:crab, place).distance_to(point) <= 24.0)
+    else stones.places.first_where(place => stone_point(place).distance_to(point) <= 30.0)
+}
+
 pub fn nearest_stone(stones: Stones, point: Point) -> Stone {
   place = stones.places.min_by(place => stone_point(place).distance_to(point))
     else panic("there are six stones")

@@ -3,7 +3,7 @@
 // A stone can be dragged, or lifted with one click and set down with another, or moved by the keys.
 // The pool doesn't change until the stone is set down.
 import widgets/toasts
-import ../art/layout { Point, nearest_stone, patch_at, stone_for_keys, stone_place_at, stone_point }
+import ../art/layout { Point, crack_at, nearest_stone, patch_at, stone_for_keys, stone_place_at, stone_point }
 import ../rules/grid { Spot, column_of, row_of, spot_at }
 import ../rules/pool { Pool }
 import ../rules/stones { Stone }
@@ -21,6 +21,11 @@ const drag_distance = 16.0
 pub var hold: Hold? = none
 pub var pointed_at: Spot? = none
 var press: Press? = none
+
+// Just where the mouse or the finger is. The keys only point at a whole patch.
+var tip: Point? = none
+pub live is_by_keys = @tip is none
+pub live pointed_crack: Spot? = if @tip is some(point) { crack_at(point, visit.shown.stones, lens.animals.crabs) } else { none }
 
 // The pool as it would be if the stone were set down now.
 pub live preview = if @hold is some(Hold { stone, place: some(place) }) {
@@ -44,6 +49,7 @@ pub fn press_at(point: Point, pointer: Int, reach: F64) {
   stone = if @hold is none { stone_near(point, reach) } else { none }
   if stone is some(found) { lift(found) }
   @press = Press { pointer, start: point, is_lifting: stone is not none }
+  aim(point)
   move_to(point, pointer)
 }
 
@@ -54,8 +60,13 @@ pub fn move_to(point: Point, pointer: Int) {
     pressing.is_lifting = false
   }
 
-  @pointed_at = patch_at(point)
+  aim(point)
   if edit @hold is some(held) { held.place = stone_place_at(point) }
+}
+
+fn aim(point: Point) {
+  @pointed_at = patch_at(point)
+  @tip = point
 }
 
 pub fn release(pointer: Int) {
@@ -65,13 +76,17 @@ pub fn release(pointer: Int) {
   if not pressing.is_lifting { set_down() }
 }
 
-pub fn leave() { @pointed_at = none }
+pub fn leave() {
+  @pointed_at = none
+  @tip = none
+}
 
 // Moves the held stone by whole patches, or the place that's pointed at if there isn't one.
 pub fn step(right: Int, down: Int) {
   from = @hold?.place else @pointed_at else visit.pool.star
   to = spot_at(column_of(from) + right, row_of(from) + down) else from
   @pointed_at = to
+  @tip = none
   if edit @hold is some(held) { held.place = to }
 }
 

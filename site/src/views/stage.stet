@@ -6,6 +6,7 @@ import ../art/layout { Point, height, width }
 import ../art/painter { Painter }
 import ../art/rock { rim_color }
 import ../art/scene { Pointing, scene_of, starless_scene_of }
+import ../rules/grid { Spot }
 import ../rules/species { Height }
 import ../state/commands { Command }
 import ../state/hand
@@ -24,21 +25,42 @@ live pointing = Pointing { spot: hand.pointed_at, stone: hand.hold?.stone, picke
 live caption = choose_caption()
 
 fn choose_caption() -> Text {
-  if hand.hold is some(held) { return words.holding(visit.pool, held.stone, held.place) }
-  if hand.pointed_at is some(spot) {
-    has_choice = not lens.is_starless and not visit.is_playing
-    return if has_choice {
-      words.closer_look(visit.shown, spot)
-    } else {
-      "{words.describe(lens.bed[spot])}."
-    }
-  }
-
+  if hand.hold is some(held) { return holding_caption(held) }
+  if hand.pointed_crack is some(place) { return crack_caption(place) }
+  if hand.pointed_at is some(spot) { return patch_caption(spot) }
   if lens.is_starless {
     return "The same rock, the same stones and the same tides, had there never been a star."
   }
 
   "Drag a stone to give the star a damp route. It can reach anything inside the dashed line."
+}
+
+// A finger can't touch a patch that's beside a stone without lifting that stone, so its animals are
+// named until the stone is moved.
+fn holding_caption(held: hand.Hold) -> Text {
+  text = words.holding(visit.pool, held.stone, held.place)
+  if held.place != visit.pool.stones.places[held.stone] { return text }
+  text + words.visitors(visit.pool.animals, hand.pointed_at else return text)
+}
+
+fn crack_caption(place: Spot) -> Text {
+  words.crack(lens.bed, lens.animals, place, visit.shown.stones.places.has(place))
+}
+
+fn patch_caption(spot: Spot) -> Text {
+  has_choice = not lens.is_starless and not visit.is_playing
+  var text = if has_choice {
+    words.closer_look(visit.shown, spot)
+  } else {
+    "{words.describe(lens.bed[spot])}."
+  }
+
+  text.add(words.visitors(lens.animals, spot))
+
+  // The keys point at a stone by way of its patch.
+  is_at_stone = hand.is_by_keys and visit.shown.stones.places.has(spot)
+  if is_at_stone or lens.animals.crabs.has(spot) { text.add(" {crack_caption(spot)}") }
+  text
 }
 
 fn animate(canvas: HTMLCanvasElement) {

@@ -1,5 +1,7 @@
 // The sentences that describe a pool.
+import ../rules/animals { Animal, Animals, crab_comes_at, low_shore_by, suits_crab }
 import ../rules/grid { Spot }
+import ../rules/growth { Bed }
 import ../rules/journal { Gap }
 import ../rules/patch { Patch }
 import ../rules/pool { Pool }
@@ -81,7 +83,34 @@ pub fn holding(pool: Pool, stone: Stone, place: Spot?) -> Text {
     return "There's a stone there already."
   }
 
-  "A stone keeps three patches damp. Two side by side make a nook where the star can rest."
+  crab = crack(pool.bed, pool.animals, target, true)
+  "A stone keeps three patches damp. Two side by side make a nook where the star can rest. {crab}"
+}
+
+// Tells of the crab in a crack, or of what one would need under a stone there.
+pub fn crack(bed: Bed, animals: Animals, place: Spot, is_covered: Bool) -> Text {
+  if animals.crabs.has(place) {
+    if is_covered { return "A shore crab lives under the stone here." }
+    return "A shore crab is uncovered here, and will go with the tide unless a stone is put back."
+  }
+
+  if low_shore_by(bed, place).is_empty() {
+    return "This place won't do for a crab: it has no low shore."
+  }
+
+  if not suits_crab(bed, place) {
+    return "This place won't do for a crab: mussels hold its low shore."
+  }
+
+  // In a playback, the star may have just made room by a stone that has lain long enough.
+  wait = max(crab_comes_at - animals.cracks[place], 1)
+  "A crab needs the stone here for {wait.with_noun("more tide", "more tides")}."
+}
+
+// A sentence for each animal on a patch, with a space before it. Crabs are told of by `crack`.
+pub fn visitors(animals: Animals, spot: Spot) -> Text {
+  here = Animal.all.filter(animal => animal != :crab and animals.homes(animal).has(spot))
+  here.map(animal => " A {animal.label.lower_ascii()} lives here.").join("")
 }
 
 pub fn listed(items: [Str]) -> Text {

@@ -1,0 +1,83 @@
+// What the caption says of the animals, and of the stones that a crab could live under.
+import json
+import test_tabs { BrowserTab, css }
+import ./art/layout { Point, animal_point, middle, stone_point }
+import ./helpers { carry_stone, drag_stone, on_screen, open_still, point_at, text_of }
+import ./rules/samples { after_two_moves, untouched }
+
+with test_tabs
+
+const has_crab = "A shore crab lives under the stone here."
+const no_low_shore = "This place won't do for a crab: it has no low shore."
+const all_mussels = "This place won't do for a crab: mussels hold its low shore."
+
+fn caption_at(tab: BrowserTab, point: Point) -> Text {
+  point_at(tab, point)
+  text_of(tab, ".caption")
+}
+
+test "pointing at an animal's patch names it, in the pool that's shown" {
+  tab = open_still(json.encode(after_two_moves(9)))
+  expect caption_at(tab, middle(35))
+    == "Red sponge on the middle shore, in the damp. The star doesn't eat this. A sea slug lives here. {has_crab}"
+  expect caption_at(tab, middle(36)).ends_with(". A limpet lives here.")
+  expect not caption_at(tab, middle(47)).contains(" lives ")
+  tab.click("Without the star")
+  expect caption_at(tab, middle(35)) == "Old mussels on the middle shore. {has_crab}"
+  expect caption_at(tab, middle(36)) == "Old mussels on the middle shore."
+}
+
+test "pointing at the pool's deepest patch names the sculpin, once it has come" {
+  tab = open_still(json.encode(untouched(13)))
+  expect not caption_at(tab, middle(71)).contains("sculpin")
+  tab.click("Next low tide")
+  expect caption_at(tab, middle(71)).ends_with(". A sculpin lives here.")
+}
+
+test "a stone tells of its crab, or how many more tides one needs, or why the place won't do" {
+  set_time_limit(120s)
+  tab = open_still(json.encode(after_two_moves(0)))
+  expect caption_at(tab, stone_point(35)) == "A crab needs the stone here for 6 more tides."
+  expect caption_at(tab, stone_point(14)) == no_low_shore
+  for _ in 0..5 { tab.press("n") }
+  expect caption_at(tab, stone_point(35)) == "A crab needs the stone here for 1 more tide."
+  tab.press("n")
+  expect caption_at(tab, stone_point(35)) == has_crab
+  expect caption_at(tab, stone_point(48)) == all_mussels
+  tab.press("n")
+  expect caption_at(tab, stone_point(48)) == has_crab
+  tab.click("Without the star")
+  expect caption_at(tab, stone_point(48)) == all_mussels
+}
+
+test "an uncovered crab is named, and a stone that's held says what it would do for one" {
+  tab = open_still(json.encode(after_two_moves(9)))
+  drag_stone(tab, 35, 8)
+  for point in [animal_point(:crab, 35), middle(35)] {
+    expect caption_at(tab, point).contains("A shore crab is uncovered here")
+  }
+
+  carry_stone(tab, 14, stone_point(35))
+  expect text_of(tab, ".caption").ends_with("where the star can rest. {has_crab}")
+  expect caption_at(tab, stone_point(34)).ends_with("for 6 more tides.")
+  expect caption_at(tab, stone_point(2)).ends_with(no_low_shore)
+}
+
+test "the keys point at a stone by way of its patch" {
+  tab = open_still(json.encode(after_two_moves(4)))
+  expect not caption_at(tab, middle(35)).contains("crab")
+  tab.press_in(css("#pool"), "left")
+  expect not text_of(tab, ".caption").contains("crab")
+  tab.press("right")
+  expect text_of(tab, ".caption").ends_with(". A crab needs the stone here for 2 more tides.")
+}
+
+test "a tap on the slug names it and the crab, though it lifts the stone beside it" {
+  tab = open_still(json.encode(after_two_moves(9)))
+  tab.resize(390, 800)
+  slug = on_screen(tab, middle(35))
+  tab.finger_down(css("#pool"), slug.x, slug.y)
+  tab.finger_up()
+  expect tab.count(css(".holding")) == 1
+  expect text_of(tab, ".caption").ends_with("{has_crab} A sea slug lives here.")
+}
