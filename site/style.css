@@ -107,10 +107,11 @@ aside, .readings { display: flex; flex-direction: column; gap: 0.75rem; }
 
 /* The forecast keeps its height while its words change, so that nothing jumps. */
 
-.forecast { min-height: 8.9rem; }
-.plan { margin: 0.25rem 0 0.5rem; }
+.forecast { min-height: 10rem; padding-bottom: 0.5rem; }
+.plan { margin: 0.25rem 0 0.4rem; }
 .cost { font-size: 0.85rem; }
-.drops { display: flex; gap: 0.4rem; margin: 0 0.1rem 0.4rem; }
+.uncovered { color: var(--star); font-size: 0.85rem; font-weight: 600; line-height: 1.2; }
+.drops { display: flex; gap: 0.4rem; margin: 0 0.1rem 0.2rem; }
 
 .drops i {
   width: 0.8rem;

@@ -3,7 +3,7 @@
 import json { Json }
 import random
 import ./animals { Animal, Animals }
-import ./grid { Spot }
+import ./grid { Spot, spots }
 import ./growth { Bed, grow, is_living, may_follow, residents }
 import ./limpet { Limpet, is_food }
 import ./patch { Patch }
@@ -129,6 +129,19 @@ pub fn Pool.starless_count(self) -> Int {
     == Species.all.count(species => is_living(species, @starless)) + @starless_animals.kind_count()
 
   residents(@starless).size + @starless_animals.kinds().size
+}
+
+// The crabs and the sponges that will be lost at the next high tide, if the stones stay as they are.
+pub fn Pool.uncovered_crabs(self) -> List<Spot> {
+  claim every place: Spot { result.has(place) == (@animals.crabs.has(place) and not @stones.places.has(place)) }
+
+  @animals.crabs.filter(place => @stones.at(place) is none)
+}
+
+pub fn Pool.uncovered_sponges(self) -> List<Spot> {
+  claim every spot: Spot { result.has(spot) == (@bed[spot].species() == :sponge and not @stones.are_shading(spot)) }
+
+  spots.filter(spot => @bed[spot].species() == :sponge and @stones.count_beside(spot) == 0)
 }
 
 // Returns false if another stone is there. If the star's nook is opened, it drops into the water.

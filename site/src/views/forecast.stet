@@ -1,4 +1,4 @@
-// What the star means to do at this low tide.
+// What the star means to do at this low tide, and who the stones leave uncovered.
 import ../rules/pool { Pool }
 import ../state/hand
 import ../state/lens
@@ -36,4 +36,5 @@ view Plan(pool: Pool) {
     <p class="plan">"It can't reach a meal and get back, so it will go hungry."</p>
     <p class="cost muted">"Lay stones toward the mussels to give it a damp route."</p>
   }
+  <div class="uncovered" aria-live="polite">{words.uncovered(pool)}</div>
 }

@@ -34,6 +34,16 @@ pub fn plan(pool: Pool, trip: Trip) -> Text {
   "It will eat {occupant(meal)} {whereabouts(meal.height)}, and rest in {shelter}."
 }
 
+// It's empty if the stones cover them all.
+pub fn uncovered(pool: Pool) -> Text {
+  (crabs, sponges) = (pool.uncovered_crabs().size, pool.uncovered_sponges().size)
+  var groups = List<Text>()
+  if crabs > 0 { groups.push(crabs.with_noun("crab", "crabs")) }
+  if sponges > 0 { groups.push(sponges.with_noun("sponge", "sponges")) }
+  if groups.is_empty() { return "" }
+  "{groups.join(" and ")} {if crabs + sponges == 1 { "is" } else { "are" }} left uncovered."
+}
+
 pub fn capitalized(text: Str) -> Text { text[..1].upper_ascii() + text[1..] }
 
 table shelter_note(ground: Ground) -> Str {
