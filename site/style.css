@@ -19,7 +19,7 @@ dialog h2 { outline: none; }
 
 /* The page is as wide as it can be while the whole pool and its buttons fit in the window. */
 .page {
-  max-width: max(62rem, calc((100dvh - 11.5rem) * 1120 / 810 + 24rem));
+  max-width: max(62rem, calc((100dvh - 12.75rem) * 1120 / 810 + 24rem));
   margin: 0 auto;
   padding: 0 1rem 3rem;
 }
@@ -105,11 +105,20 @@ aside, .readings { display: flex; flex-direction: column; gap: 0.75rem; }
 .controls button { flex: none; }
 .tide { min-width: 9.2rem; }
 
+.changes {
+  min-height: 1.5rem;
+  margin: -0.25rem 0 0;
+  padding: 0 0.9rem 0.4rem;
+  font-size: 0.85rem;
+  font-weight: 600;
+  line-height: 1.1rem;
+}
+
 /* The forecast keeps its height while its words change, so that nothing jumps. */
 
-.forecast { min-height: 10rem; padding-bottom: 0.5rem; }
+.forecast { min-height: 9.6rem; padding-bottom: 0.5rem; }
 .plan { margin: 0.25rem 0 0.4rem; }
-.cost { font-size: 0.85rem; }
+.cost { margin-bottom: 0.1rem; font-size: 0.85rem; }
 .uncovered { color: var(--star); font-size: 0.85rem; font-weight: 600; line-height: 1.2; }
 .drops { display: flex; gap: 0.4rem; margin: 0 0.1rem 0.2rem; }
 
@@ -138,7 +147,7 @@ aside, .readings { display: flex; flex-direction: column; gap: 0.75rem; }
   grid-template-columns: repeat(4, minmax(0, 1fr));
   align-content: space-evenly;
   gap: 0.1rem;
-  margin: 0.5rem -0.4rem;
+  margin: 0.25rem -0.4rem;
   padding: 0;
   list-style: none;
 }
@@ -291,6 +300,7 @@ button.entry[aria-pressed="true"] { background: var(--paper); box-shadow: inset 
   .strip { grid-template-columns: 7.3rem 1fr; padding-inline: 0.5rem; }
   .heights { grid-template-columns: repeat(2, auto); column-gap: 0.6rem; font-size: min(1em, 3.6vw); }
   .controls { flex-wrap: wrap; padding-inline: 0.5rem; }
+  .changes { margin: 0; padding-inline: 0.5rem; }
   .caption { flex-basis: 100%; min-height: 2.6em; }
   .controls .tide { flex: 1; min-width: 0; }
 }

@@ -131,6 +131,20 @@ pub fn Pool.starless_count(self) -> Int {
   residents(@starless).size + @starless_animals.kinds().size
 }
 
+// The species that live in this pool and not in the other. The star is in both.
+pub fn Pool.species_not_in(self, other: Pool) -> (List<Species>, List<Animal>) {
+  claim every species: Species {
+    result.0.has(species) == (is_living(species, @bed) and not is_living(species, other.bed))
+  }
+
+  claim every animal: Animal {
+    result.1.has(animal) == (@animals.homes(animal).size > 0 and other.animals.homes(animal).size == 0)
+  }
+
+  (attached, animals) = (residents(other.bed), other.animals.kinds())
+  (residents(@bed).filter(it => not attached.has(it)), @animals.kinds().filter(it => not animals.has(it)))
+}
+
 // The crabs and the sponges that will be lost at the next high tide, if the stones stay as they are.
 pub fn Pool.uncovered_crabs(self) -> List<Spot> {
   claim every place: Spot { result.has(place) == (@animals.crabs.has(place) and not @stones.places.has(place)) }

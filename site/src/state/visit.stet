@@ -27,6 +27,11 @@ pub live shown_game = @past else @game
 pub live shown = @shown_game.pool
 pub live is_playing = @past is not none
 
+// The pool before and after the player last passed time. It isn't saved, and is only given out while
+// the page shows the low tide that they came to.
+var passage: (Pool, Pool)? = none
+pub live last_passage = if @passage is some((_, after)) and after.is_same_low_tide(@shown) { @passage } else { none }
+
 // Stones can be put back, but only until the tide comes in.
 var history = undo.History<Pool>.new(max_steps: 50)
 pub live can_undo = @history.can_undo()
@@ -84,6 +89,7 @@ fn pass_tides(count: Int) {
   later.pass_tides(count)
   if not save(later) { return }
   @history.clear()
+  @passage = (before.pool, later.pool)
   if not Window.matches_media("(prefers-reduced-motion: reduce)") { play_back(before, count) }
 }
 

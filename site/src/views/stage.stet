@@ -100,6 +100,7 @@ pub view Stage() {
       <p class="caption" aria-live="polite">{@caption}</p>
       <Buttons/>
     </div>
+    <Changes/>
   </section>
 }
 
@@ -168,6 +169,15 @@ view TwinSwitch() {
       "Without the star"
     </button>
   </div>
+}
+
+view Changes() {
+  <p class="changes" role="status">
+    if visit.last_passage is some((before, after)) {
+      if lens.is_starless { <span class="muted">"In your pool. "</span> }
+      {words.changes(before, after)}
+    }
+  </p>
 }
 
 view Buttons() {

@@ -128,6 +128,16 @@ pub fn listed(items: [Str]) -> Text {
   if items.size == 1 { last } else { "{items[..items.size - 1].join(", ")} and {last}" }
 }
 
+pub fn changes(before: Pool, after: Pool) -> Text {
+  var sentences = List<Text>()
+  for (heading, (attached, animals)) in [("Gained", after.species_not_in(before)), ("Lost", before.species_not_in(after))] {
+    names = attached.map(species => species.label) + animals.map(animal => animal.label)
+    if not names.is_empty() { sentences.push("{heading}: {listed(names).lower_ascii()}.") }
+  }
+
+  if sentences.is_empty() { "No species changed." } else { sentences.join(" ") }
+}
+
 pub fn date(tide: Size) -> Text {
   "{season_and_year(tide).lower_ascii()}, tide {tide_in_season(tide)}"
 }
