@@ -5,8 +5,9 @@ import test_tabs { BrowserTab, TestColor, css }
 import ./art/layout { Point, middle, stone_point }
 import ./helpers { Picture, drag_stone, open_still, pool_picture, text_of }
 import ./rules/animals { Animal }
+import ./rules/game { Game }
 import ./rules/grid { Spot }
-import ./rules/samples { after_two_moves, untouched }
+import ./rules/samples { after_moves, after_two_moves, untouched }
 
 with test_tabs
 
@@ -100,4 +101,48 @@ test "choosing an animal says what it needs, and dims all of the rock but its ho
     expect text_of(tab, ".lore").starts_with("{name}. {needs}")
     expect sightings(tab).join(",") == lit.join(",")
   }
+}
+
+// Which of some patches the limpet is seen on during a playback, in order.
+fn limpet_trail(tab: BrowserTab, watched: [Spot]) -> List<Spot> {
+  tab.resize(640, 800, pixel_ratio: 2.0)
+  tab.set_reduced_motion(false)
+  tab.click("Next low tide")
+  var trail = List<Spot>()
+  while tab.is_visible("Skip ahead") {
+    picture = pool_picture(tab)
+    for spot in watched {
+      if trail.last() != spot and shows_limpet(picture, spot) { trail.push(spot) }
+    }
+  }
+
+  trail
+}
+
+// This looks along a line across its ribs, which is quicker.
+fn shows_limpet(picture: Picture, spot: Spot) -> Bool {
+  [-10.0, -6.0, -2.0, 2.0, 6.0].any(right => {
+    point = Point { x: middle(spot).x + right, y: middle(spot).y + 20.0 }
+    TestColor { r, g, b, .. } = picture.color_at(point)
+    whose_color(r, g, b) == :limpet
+  })
+}
+
+test "the playback shows the limpet's walk, a patch at a time" {
+  set_time_limit(120s)
+  tab = open_still(json.encode(after_moves(20, 19, 5)))
+  expect limpet_trail(tab, [18, 19, 20]) == [20, 19, 18]
+}
+
+test "the twin's playback shows its own limpet's walk, and not the keeper's" {
+  set_time_limit(120s)
+  tab = open_still(json.encode(after_moves(20, 19, 5)))
+  tab.click("Without the star")
+  expect limpet_trail(tab, [18, 19, 20]) == []
+
+  var game = Game("Test", 15)
+  game.pass_tides(36)
+  grazed = open_still(json.encode(game))
+  grazed.click("Without the star")
+  expect limpet_trail(grazed, [12, 25, 38]) == [12, 25, 38]
 }

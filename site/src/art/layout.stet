@@ -46,16 +46,18 @@ pub fn stone_point(place: Spot) -> Point { corners(place)[3].point() }
 
 // A crab sits in front of its stone. The others each keep to one side of their patch, which they
 // may have to share.
+pub table animal_drop(animal: Animal) -> F64 {
+  :crab    => 30.0
+  :sculpin => 22.0
+  :slug    => -14.0
+  :limpet  => 10.0
+}
+
 pub fn animal_point(animal: Animal, home: Spot) -> Point {
-  (at, down) = match animal {
-    :crab => (stone_point(home), 30.0)
-    :sculpin => (middle(home), 22.0)
-    :slug => (middle(home), -14.0)
-    :limpet => (middle(home), 10.0)
-  }
+  at = if animal == :crab { stone_point(home) } else { middle(home) }
 
   // A crab under the bottom row would be partly out of the picture.
-  Point { x: at.x, y: min(at.y + down, height - 24.0) }
+  Point { x: at.x, y: min(at.y + animal_drop(animal), height - 24.0) }
 }
 
 // It's none in the sky, and outside the picture.

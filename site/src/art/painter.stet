@@ -2,14 +2,15 @@
 import browser
 import math { pi }
 import ../rules/animals { Animal }
+import ../rules/grid { Spot }
 import ../rules/growth { Bed }
 import ./brush { Pen, placed, sheet }
 import ./clumps { Stamps }
 import ./creatures
 import ./figures
-import ./layout { Outline, animal_point, height, middle, stone_point, width }
+import ./layout { Outline, Point, animal_drop, animal_point, height, middle, stone_point, width }
 import ./marks
-import ./motion { Motion }
+import ./motion { Grazer, Motion }
 import ./rock
 import ./scene { Pointing, Scene }
 import ./sky
@@ -37,10 +38,11 @@ pub fn Painter.paint(
   moving: Motion?,
   seconds: F64,
 ) {
+  grazer = moving?.grazer(scene.star is none)
   sky.draw_sky(pen, scene.season, seconds)
   pen.draw_image(@bare_rock, 0, 0, width, height)
   marks.draw_damp(pen, scene.damp)
-  @paint_life(pen, scene, moving, seconds)
+  @paint_life(pen, scene, moving, grazer?.meal, seconds)
   pen.draw_image(@rims, 0, 0, width, height)
   rock.draw_water(pen, @waterline, seconds)
   marks.draw_damp_edge(pen, scene.damp)
@@ -53,15 +55,25 @@ pub fn Painter.paint(
   for nook in scene.nooks { marks.draw_nook(pen, nook) }
   if moving is none and scene.trip is some(trip) { marks.draw_trip(pen, trip, seconds) }
   paint_star(pen, scene, moving, seconds)
-  paint_animals(pen, scene)
+  paint_animals(pen, scene, grazer is not none)
   if not pointing.picked_out.is_empty() { marks.draw_spotlight(pen, pointing.picked_out) }
   if moving is some(tide) and tide.sea_level() > 0.0 {
     rock.draw_flood(pen, tide.sea_level(), seconds)
   }
+
+  if grazer is some(limpet) { @paint_grazer(pen, scene, limpet) }
 }
 
-fn Painter.paint_life(edit self, pen: Pen, scene: Scene, moving: Motion?, seconds: F64) {
+fn Painter.paint_life(
+  edit self,
+  pen: Pen,
+  scene: Scene,
+  moving: Motion?,
+  grazed: Spot?,
+  seconds: F64,
+) {
   for spot, patch in scene.bed {
+    if spot == grazed { continue }
     owner = patch.owner else continue
     current = (seconds * 1.2 + F64(spot)).sin() * if patch.height == :pool { 2.0 } else { 0.6 }
 
@@ -73,14 +85,31 @@ fn Painter.paint_life(edit self, pen: Pen, scene: Scene, moving: Motion?, second
       else => 1.0
     }
 
-    variety = spot * 7 / 3
     placed(
       pen,
       middle(spot),
-      () => @stamps.stamp(pen, owner.species, owner.stage(), variety, current),
+      () => @stamps.stamp(pen, owner.species, owner.stage(), variety(spot), current),
       size: size,
     )
   }
+}
+
+fn variety(spot: Spot) -> Int { spot * 7 / 3 }
+
+// The limpet walks at high tide, so it and its meal are drawn over the sea.
+fn Painter.paint_grazer(edit self, pen: Pen, scene: Scene, grazer: Grazer) {
+  Grazer { point, meal, left } = grazer
+  if scene.bed[meal].owner is some(weed) {
+    placed(
+      pen,
+      middle(meal),
+      () => @stamps.stamp(pen, weed.species, weed.stage(), variety(meal), 0.0),
+      size: left,
+    )
+  }
+
+  at = Point { x: point.x, y: point.y + animal_drop(:limpet) }
+  placed(pen, at, () => creatures.draw_animal(pen, :limpet))
 }
 
 fn paint_stones(pen: Pen, scene: Scene, pointing: Pointing) {
@@ -111,8 +140,9 @@ fn paint_star(pen: Pen, scene: Scene, moving: Motion?, seconds: F64) {
 }
 
 // These go over the stones and the star, so that none is ever hidden.
-fn paint_animals(pen: Pen, scene: Scene) {
+fn paint_animals(pen: Pen, scene: Scene, is_limpet_walking: Bool) {
   for animal in Animal.all {
+    if animal == :limpet and is_limpet_walking { continue }
     for home in scene.animals.homes(animal) {
       placed(pen, animal_point(animal, home), () => creatures.draw_animal(pen, animal))
     }

@@ -2,7 +2,7 @@
 import json { Json }
 import ./grid { Spot, patch_count, spots }
 import ./growth { Bed, cover }
-import ./limpet { Limpet, next_limpet }
+import ./limpet { Limpet, next_limpet, way_to }
 import ./patch { Patch }
 import ./shore { deep_end }
 import ./stones { Stones, shades }
@@ -109,6 +109,13 @@ pub fn Animals.after_tide(self, bed: Bed, stones: Stones) -> Animals {
 // The patch that the limpet grazed at the last high tide.
 pub fn Animals.grazed(self) -> Spot? {
   if @limpet is some(Limpet { spot, tides_unfed: 0 }) { spot } else { none }
+}
+
+// The limpet's steps to that meal, given the animals of the tide before. One that has just arrived
+// begins on its meal.
+pub fn Animals.limpet_walk(self, earlier: Animals, bed: Bed) -> List<Spot>? {
+  meal = try @grazed()
+  way_to(bed, earlier.limpet?.spot else meal, meal)?.steps
 }
 
 // The rock once the limpet has had its meal.

@@ -57,8 +57,11 @@ pub fn Journal.note_meal(edit self, tide: Size, spot: Spot) {
 pub spec fn Journal.is_up_to_date(self, pool: Pool) -> Bool {
   @counts.last() is some(count)
     and count.tide == pool.tide
-    and count.with_star == 1 + Species.all.count(species => is_living(species, pool.bed)) + pool.animals.kind_count()
-    and count.starless == Species.all.count(species => is_living(species, pool.starless)) + pool.starless_animals.kind_count()
+    and count.with_star
+      == 1 + Species.all.count(species => is_living(species, pool.bed)) + pool.animals.kind_count()
+    and count.starless
+      == Species.all.count(species => is_living(species, pool.starless))
+        + pool.starless_animals.kind_count()
 }
 
 // A story gains a line just when its gap is open and someone has newly settled or grazed there.

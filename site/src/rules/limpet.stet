@@ -77,6 +77,13 @@ spec fn is_nearest(crawl: Crawl, bed: Bed, from: Spot) -> Bool {
     })
 }
 
+// The shortest way to a patch that's in range.
+pub fn way_to(bed: Bed, from: Spot, to: Spot) -> Crawl? {
+  claim if result is some(crawl) { crawl.end == to and is_crawl(crawl, bed, from, 3) }
+
+  crawls(bed, from, limpet_steps).filter(crawl => crawl.end == to).min_by(crawl => crawl.steps.size)
+}
+
 // The limpet after a high tide. `bed` is the rock as that tide has changed it.
 pub fn next_limpet(limpet: Limpet?, bed: Bed) -> Limpet? {
   claim if limpet is none {

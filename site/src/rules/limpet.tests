@@ -24,6 +24,19 @@ test "it goes round mussels, for three steps and no more" {
   expect next_limpet(Limpet { spot: 18 }, walled) == Limpet { spot: 18, tides_unfed: 1 }
 }
 
+test "its walk is the shortest way round the mussels, and begins on its meal if it has just come" {
+  bed = planted(planted(bare_rock(), :nori, [16]), :mussel, [4, 17])
+  for (earlier, steps) in [
+    (Animals { limpet: Limpet { spot: 18 } }, "18 31 30 16"),
+    (Animals {}, "16"),
+  ] {
+    later = earlier.after_tide(bed, Stones())
+    grazed = later.graze(bed)
+    expect later.limpet_walk(earlier, grazed)?.map(step => "{step}").join(" ") == steps
+    expect later.after_tide(grazed, Stones()).limpet_walk(later, grazed) is none
+  }
+}
+
 test "it crosses the low shore but not the pool, and eats on neither" {
   expect bare_rock()[60].height == :pool and bare_rock()[47].height == :low
   expect crawls(bare_rock(), 34, 3).any(crawl => crawl.steps == [34, 47, 61, 74])

@@ -138,22 +138,31 @@ pub fn Pool.species_not_in(self, other: Pool) -> (List<Species>, List<Animal>) {
   }
 
   claim every animal: Animal {
-    result.1.has(animal) == (@animals.homes(animal).size > 0 and other.animals.homes(animal).size == 0)
+    result.1.has(animal)
+      == (@animals.homes(animal).size > 0 and other.animals.homes(animal).size == 0)
   }
 
   (attached, animals) = (residents(other.bed), other.animals.kinds())
-  (residents(@bed).filter(it => not attached.has(it)), @animals.kinds().filter(it => not animals.has(it)))
+  (
+    residents(@bed).filter(it => not attached.has(it)),
+    @animals.kinds().filter(it => not animals.has(it)),
+  )
 }
 
-// The crabs and the sponges that will be lost at the next high tide, if the stones stay as they are.
+// The crabs and the sponges that will be lost at the next high tide, if the stones stay as they
+// are.
 pub fn Pool.uncovered_crabs(self) -> List<Spot> {
-  claim every place: Spot { result.has(place) == (@animals.crabs.has(place) and not @stones.places.has(place)) }
+  claim every place: Spot {
+    result.has(place) == (@animals.crabs.has(place) and not @stones.places.has(place))
+  }
 
   @animals.crabs.filter(place => @stones.at(place) is none)
 }
 
 pub fn Pool.uncovered_sponges(self) -> List<Spot> {
-  claim every spot: Spot { result.has(spot) == (@bed[spot].species() == :sponge and not @stones.are_shading(spot)) }
+  claim every spot: Spot {
+    result.has(spot) == (@bed[spot].species() == :sponge and not @stones.are_shading(spot))
+  }
 
   spots.filter(spot => @bed[spot].species() == :sponge and @stones.count_beside(spot) == 0)
 }

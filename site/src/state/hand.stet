@@ -3,7 +3,9 @@
 // A stone can be dragged, or lifted with one click and set down with another, or moved by the keys.
 // The pool doesn't change until the stone is set down.
 import widgets/toasts
-import ../art/layout { Point, crack_at, nearest_stone, patch_at, stone_for_keys, stone_place_at, stone_point }
+import ../art/layout {
+  Point, crack_at, nearest_stone, patch_at, stone_for_keys, stone_place_at, stone_point,
+}
 import ../rules/grid { Spot, column_of, row_of, spot_at }
 import ../rules/pool { Pool }
 import ../rules/stones { Stone }
@@ -25,7 +27,12 @@ var press: Press? = none
 // Just where the mouse or the finger is. The keys only point at a whole patch.
 var tip: Point? = none
 pub live is_by_keys = @tip is none
-pub live pointed_crack: Spot? = if @tip is some(point) { crack_at(point, visit.shown.stones, lens.animals.crabs) } else { none }
+
+pub live pointed_crack: Spot? = if @tip is some(point) {
+  crack_at(point, visit.shown.stones, lens.animals.crabs)
+} else {
+  none
+}
 
 // The pool as it would be if the stone were set down now.
 pub live preview = if @hold is some(Hold { stone, place: some(place) }) {

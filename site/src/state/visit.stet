@@ -2,13 +2,14 @@
 import storage
 import extra/undo
 import widgets/toasts
-import ../art/motion { Motion, Phase }
+import ../art/motion { Grazing, Motion, Phase }
 import ../rules/game { Game }
 import ../rules/grid { Spot }
 import ../rules/pool { Pool }
 import ../rules/season { tide_in_season, tides_a_season }
 import ../rules/star { Trip }
 import ../rules/stones { Stone }
+import ./lens
 
 // Everyone's first pool is the same one, which was picked as a good one to learn on.
 live saved = storage.slot("pool", Game("Otter Hollow", 2), on.outside_change: forget_moves())
@@ -27,10 +28,15 @@ pub live shown_game = @past else @game
 pub live shown = @shown_game.pool
 pub live is_playing = @past is not none
 
-// The pool before and after the player last passed time. It isn't saved, and is only given out while
-// the page shows the low tide that they came to.
+// The pool before and after the player last passed time. It isn't saved, and is only given out
+// while the page shows the low tide that they came to.
 var passage: (Pool, Pool)? = none
-pub live last_passage = if @passage is some((_, after)) and after.is_same_low_tide(@shown) { @passage } else { none }
+
+pub live last_passage = if @passage is some((_, after)) and after.is_same_low_tide(@shown) {
+  @passage
+} else {
+  none
+}
 
 // Stones can be put back, but only until the tide comes in.
 var history = undo.History<Pool>.new(max_steps: 50)
@@ -109,7 +115,9 @@ action play_back(before: Game, count: Int) {
     @past = replayed
     if replayed.forage() is some(trip) { await play_trip(trip, replayed, pace) }
     if tide == count { await play(:flooding, 0.7) }
+    at_low_tide = copy replayed.pool
     replayed.flood()
+    await play_grazing(at_low_tide, replayed.pool, tide == count, pace)
   }
 
   @past = replayed
@@ -123,6 +131,19 @@ fn play_trip(trip: Trip, fed: Game, pace: F64) {
   await play(:feeding(trip.meal), pace * 0.6)
   @past = fed
   await play(:crawling(trip.back.reversed()), pace * 0.18 * F64(trip.back.size))
+}
+
+// Only the limpet of the pool that's being shown is waited for.
+fn play_grazing(before: Pool, after: Pool, is_under_sea: Bool, pace: F64) {
+  walk = if lens.is_starless {
+    after.starless_animals.limpet_walk(before.starless_animals, after.starless)
+  } else {
+    after.animals.limpet_walk(before.animals, after.bed)
+  }
+
+  steps = walk else return
+  seconds = pace * 0.45 * F64(steps.size)
+  await play(:grazing(Grazing { steps, is_starless: lens.is_starless, is_under_sea }), seconds)
 }
 
 fn play(phase: Phase, seconds: F64) {

@@ -130,7 +130,10 @@ pub fn listed(items: [Str]) -> Text {
 
 pub fn changes(before: Pool, after: Pool) -> Text {
   var sentences = List<Text>()
-  for (heading, (attached, animals)) in [("Gained", after.species_not_in(before)), ("Lost", before.species_not_in(after))] {
+  for (heading, (attached, animals)) in [
+    ("Gained", after.species_not_in(before)),
+    ("Lost", before.species_not_in(after)),
+  ] {
     names = attached.map(species => species.label) + animals.map(animal => animal.label)
     if not names.is_empty() { sentences.push("{heading}: {listed(names).lower_ascii()}.") }
   }
