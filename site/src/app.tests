@@ -114,6 +114,22 @@ test "the help gives the star's figures" {
   expect tab.count(css("dialog[open]")) == 0
 }
 
+test "the help gives the animals' figures" {
+  tab = open_pool()
+  tab.click("How it works")
+  for figure in [
+    "there can be 16",
+    "covered at the last 6 high tides",
+    "when 10 of the pool's 12 patches are free of mussels, and stays while 8 are",
+    "when red sponge holds 3 patches",
+    "up to 3 steps a tide",
+    "after 6 tides without a meal",
+    "young for its first 3 tides",
+  ] {
+    expect tab.has_text(css(".help .animals"), figure)
+  }
+}
+
 test "the page fits a phone" {
   tab = open_pool()
   tab.resize(360, 740)

@@ -12,8 +12,11 @@ pub Owner is Json
 
 pub type Stage = young | grown | old
 
+// An owner is young until it reaches this age.
+pub const grown_at = 3
+
 pub fn Owner.stage(self) -> Stage {
-  if @age < 3 { :young } else if @age < 10 { :grown } else { :old }
+  if @age < grown_at { :young } else if @age < 10 { :grown } else { :old }
 }
 
 // A patch has room for one owner and no more, and that owner can always bear the patch's height.

@@ -1,10 +1,13 @@
 // The page's instructions.
 import widgets/dialog
 import widgets/shortcuts
+import ../rules/animals { Animal }
+import ../rules/pool { most_species }
 import ../rules/season { Season }
 import ../rules/species { Height }
 import ../rules/stones { Ground }
 import ../state/commands
+import ./lore
 
 pub view Help(on.close) {
   <dialog.Dialog class="help" aria-label="How it works" on.close={on.close()}>
@@ -24,6 +27,15 @@ pub view Help(on.close) {
     <p>
       "Shift as many as you like. A stone keeps three patches damp, and those take only {Ground.damp.dryness()} drop. Two side by side make a nook, marked with a moon. The star can rest there, and needn't go back to the water."
     </p>
+    <h3>"The animals"</h3>
+    <div class="animals">
+      <p>
+        "They own no patch, and the star ignores them. They come, move and go only at a high tide, with no luck involved. Each kind counts once as a species, so there can be {most_species}."
+      </p>
+      for animal in Animal.all {
+        <p><strong>"{animal.label}. "</strong>"{lore.needs(animal)}{lore.fine_print(animal)}"</p>
+      }
+    </div>
     <h3>"The keys"</h3>
     <p>"On the rock, the arrows look around, and Enter lifts the nearest stone or sets it down."</p>
     <shortcuts.Sheet commands={commands.all}/>

@@ -1,6 +1,7 @@
 // What the field guide says about each species. The facts come from the rules' own tables.
 import ../rules/animals { Animal, crab_comes_at, sculpin_comes_at, sculpin_stays_at, slug_comes_at }
 import ../rules/limpet { limpet_starves_at, limpet_steps }
+import ../rules/patch { grown_at }
 import ../rules/species { Height, Species, overgrows }
 import ./words
 
@@ -38,6 +39,15 @@ pub fn needs(animal: Animal) -> Text {
     :sculpin => "Comes when {sculpin_comes_at} of the pool's 12 patches are free of mussels, and stays while {sculpin_stays_at} are."
     :slug => "Comes when red sponge holds {slug_comes_at} patches, and stays while any lives."
     :limpet => "Grazes sea lettuce or nori that's no longer young, on the middle or high shore. It walks up to {limpet_steps} steps a tide, and is lost to mussels or after {limpet_starves_at} tides without a meal."
+  }
+}
+
+// What How it works adds to that.
+pub fn fine_print(animal: Animal) -> Text {
+  match animal {
+    :crab => " Any stone will do. An uncovered crab stays until the sea comes in, so putting a stone back saves it."
+    :sculpin | :slug => ""
+    :limpet => " Weed is young for its first {grown_at} tides. The limpet arrives on the first food along the rows. Then it goes to the nearest, never entering the pool or crossing mussels, and grazes that one patch bare."
   }
 }
 
