@@ -1,7 +1,7 @@
 // The rims that tell the heights apart. Their colors are written out here, and not taken from art/.
 import json
 import test_tabs { BrowserTab, TestColor, css }
-import ./art/layout { Point, middle, stone_point }
+import ./art/layout { Point, corners, middle, stone_point }
 import ./art/rock { contour, rim_width }
 import ./helpers { Picture, open_still, pool_picture }
 import ./rules/game { Game }
@@ -90,4 +90,33 @@ test "in any pool, the rims keep clear of the middle of every patch" (seed: Int)
       }
     }
   }
+}
+
+fn brightness(color: TestColor) -> Int { (3 * color.r + 6 * color.g + color.b) / 10 }
+
+// Reads across the middle of the side between two patches, a unit at a time.
+fn colors_across(picture: Picture, from: Spot, to: Spot) -> List<TestColor> {
+  ends = corners(from).filter(corner => corners(to).has(corner)).map(corner => corner.point())
+  (center, length) = (ends[0].toward(ends[1], 0.5), ends[0].distance_to(ends[1]))
+  (right, down) = ((ends[1].y - ends[0].y) / length, (ends[0].x - ends[1].x) / length)
+  List.filled_by(21, i => {
+    picture.color_at(Point { x: center.x + F64(i - 10) * right, y: center.y + F64(i - 10) * down })
+  })
+}
+
+test "the dashed line is wider and brighter than the palest rim, with a dark edge" with test_tabs {
+  set_time_limit(120s)
+  picture = pool_picture(open_game(Game("Test", 2), each(1280, 320)))
+  rims = colors_across(picture, 5, 18)
+  palest = brightness(TestColor { r: 236, g: 220, b: 154, a: 255 })
+  expect rims.map(brightness).max() == palest
+
+  // Each of these sides is on the line, though some fall between two dashes.
+  sides = [(30, 43), (42, 43), (54, 55), (67, 68), (33, 46), (34, 47)]
+  dashes = sides.map(((from, to)) => colors_across(picture, from, to).map(brightness))
+  expect dashes.any(across => {
+    across.count(it => it > palest + 20) > rims.count(it => brightness(it) > palest - 20)
+      and across[..10].any(it => it < 60)
+      and across[11..].any(it => it < 60)
+  })
 }

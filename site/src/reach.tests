@@ -183,8 +183,9 @@ test "the reach is as modeled in every season, from the water and from a nook" {
 
 // The dashed line runs through the middle of a side. A point there or just beside it is on a dash.
 fn shows_dashes(picture: Picture, ends: [Point]) -> Bool {
-  [0.5, 0.42, 0.58, 0.37, 0.63].any(share => {
-    picture.color_at(ends[0].toward(ends[1], share)) == TestColor { r: 255, g: 244, b: 214, a: 255 }
+  [0.0, -5.0, 5.0, -10.0, 10.0].any(along => {
+    share = 0.5 + along / ends[0].distance_to(ends[1])
+    picture.color_at(ends[0].toward(ends[1], share)) == TestColor { r: 255, g: 253, b: 245, a: 255 }
   })
 }
 

@@ -23,8 +23,21 @@ pub fn draw_nook(pen: Pen, spot: Spot) {
   fill(pen, moon, "#d9f6ff")
 }
 
+// This is the plainest line in the picture: wider than a height's rim, and white on black. It often
+// runs along an edge, whose rims show between the dashes.
 pub fn draw_reach(pen: Pen, edge: Outline) {
-  draw_dashes(pen, rounded(edge), "#fff4d6", 2.5, [9.0, 9.0], 0.0)
+  path = rounded(edge)
+  pen.save()
+  pen.line_cap = :butt
+  for (color, border) in [("#0c121e", 2.5), ("#fffdf5", 0.0)] {
+    pen.set_line_dash([22.0 + 2.0 * border, 16.0 - 2.0 * border])
+    pen.line_dash_offset = border
+    pen.stroke_style = color
+    pen.line_width = 10.0 + 2.0 * border
+    pen.stroke(path)
+  }
+
+  pen.restore()
 }
 
 // The dots march the way that the star will go. The way back is only drawn if it's different.
