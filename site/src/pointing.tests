@@ -21,6 +21,8 @@ test "pointing at an animal's patch names it, in the pool that's shown" {
   expect caption_at(tab, middle(35))
     == "Red sponge on the middle shore, in the damp. The star doesn't eat this. A sea slug lives here. {has_crab}"
   expect caption_at(tab, middle(36)).ends_with(". A limpet lives here.")
+  on_the_stone = stone_point(35).toward(middle(35), 0.5)
+  expect caption_at(tab, on_the_stone) == "{has_crab} A sea slug lives here."
   expect not caption_at(tab, middle(47)).contains(" lives ")
   tab.click("Without the star")
   expect caption_at(tab, middle(35)) == "Old mussels on the middle shore. {has_crab}"

@@ -1,9 +1,9 @@
 // The animals on the rock. These tests know each by a color, which is written out here and not
 // taken from art/.
 import json
-import test_tabs { BrowserTab, TestColor, css }
-import ./art/layout { Point, middle, stone_point }
-import ./helpers { Picture, drag_stone, open_still, pool_picture, text_of }
+import test_tabs { BrowserTab, TestColor, css, wait }
+import ./art/layout { Point, middle, stone_point, width }
+import ./helpers { Picture, drag_stone, open_still, is_orange, pool_picture, text_of }
 import ./rules/animals { Animal }
 import ./rules/game { Game }
 import ./rules/grid { Spot }
@@ -20,7 +20,7 @@ table whose_color(red: Int, green: Int, blue: Int) -> Animal? {
 }
 
 // The animals that show near a point.
-fn animals_by(picture: Picture, center: Point, radius: F64 = 20.0) -> List<Animal> {
+fn animals_by(picture: Picture, center: Point, radius: F64 = 32.0) -> List<Animal> {
   var seen = Set<Animal>()
   for i in 0..40 {
     (distance, angle) = (radius * (F64(i) / 40.0).sqrt(), F64(i) * 2.4)
@@ -75,6 +75,17 @@ test "an uncovered crab is still drawn, until the sea comes in" {
   expect animals_by(pool_picture(tab), middle(48)) == [:slug]
 }
 
+test "a limpet on the star's patch leaves the star's body in sight" {
+  var game = Game("Test", 2)
+  for stone, place in [48, 35, 11, 24] { _ = game.shift_stone(stone, place) }
+  game.pass_tides(6)
+  expect game.pool.star == 24 and game.pool.animals.limpet?.spot == 24
+  picture = pool_picture(open_still(json.encode(game)))
+  expect animals_by(picture, middle(24)) == [:limpet]
+  body = [-4.0, 0.0, 4.0].map(right => Point { x: middle(24).x + right, y: middle(24).y - 10.0 })
+  expect body.any(point => is_orange(picture.color_at(point)))
+}
+
 test "the field guide has each animal's picture over its name" {
   tab = open_still(json.encode(after_two_moves(9)))
   for i, name in ["Shore crab", "Sculpin", "Sea slug", "Limpet"] {
@@ -107,10 +118,12 @@ test "choosing an animal says what it needs, and dims all of the rock but its ho
 fn limpet_trail(tab: BrowserTab, watched: [Spot]) -> List<Spot> {
   tab.resize(640, 800, pixel_ratio: 2.0)
   tab.set_reduced_motion(false)
+  tab.set_frame_rate(10)
   tab.click("Next low tide")
   var trail = List<Spot>()
-  while tab.is_visible("Skip ahead") {
-    picture = pool_picture(tab)
+  picture = Picture(tab, css("#pool"), width)
+  while tab.is_visible("Skip ahead") and trail.size < watched.size {
+    wait(100ms)
     for spot in watched {
       if trail.last() != spot and shows_limpet(picture, spot) { trail.push(spot) }
     }
@@ -122,7 +135,7 @@ fn limpet_trail(tab: BrowserTab, watched: [Spot]) -> List<Spot> {
 // This looks along a line across its ribs, which is quicker.
 fn shows_limpet(picture: Picture, spot: Spot) -> Bool {
   [-10.0, -6.0, -2.0, 2.0, 6.0].any(right => {
-    point = Point { x: middle(spot).x + right, y: middle(spot).y + 20.0 }
+    point = Point { x: middle(spot).x + right, y: middle(spot).y + 30.0 }
     TestColor { r, g, b, .. } = picture.color_at(point)
     whose_color(r, g, b) == :limpet
   })

@@ -49,8 +49,8 @@ pub fn stone_point(place: Spot) -> Point { corners(place)[3].point() }
 pub table animal_drop(animal: Animal) -> F64 {
   :crab    => 30.0
   :sculpin => 22.0
-  :slug    => -14.0
-  :limpet  => 10.0
+  :slug    => -18.0
+  :limpet  => 18.0
 }
 
 pub fn animal_point(animal: Animal, home: Spot) -> Point {

@@ -26,7 +26,6 @@ live caption = choose_caption()
 
 fn choose_caption() -> Text {
   if hand.hold is some(held) { return holding_caption(held) }
-  if hand.pointed_crack is some(place) { return crack_caption(place) }
   if hand.pointed_at is some(spot) { return patch_caption(spot) }
   if lens.is_starless {
     return "The same rock, the same stones and the same tides, had there never been a star."
@@ -48,6 +47,9 @@ fn crack_caption(place: Spot) -> Text {
 }
 
 fn patch_caption(spot: Spot) -> Text {
+  visitors = words.visitors(lens.animals, spot)
+  if hand.pointed_crack is some(place) { return crack_caption(place) + visitors }
+
   has_choice = not lens.is_starless and not visit.is_playing
   var text = if has_choice {
     words.closer_look(visit.shown, spot)
@@ -55,7 +57,7 @@ fn patch_caption(spot: Spot) -> Text {
     "{words.describe(lens.bed[spot])}."
   }
 
-  text.add(words.visitors(lens.animals, spot))
+  text.add(visitors)
 
   // The keys point at a stone by way of its patch.
   is_at_stone = hand.is_by_keys and visit.shown.stones.places.has(spot)
