@@ -304,3 +304,9 @@ button.entry[aria-pressed="true"] { background: var(--paper); box-shadow: inset 
   .caption { flex-basis: 100%; min-height: 2.6em; }
   .controls .tide { flex: 1; min-width: 0; }
 }
+
+/* Here the tide's buttons have room for their words, but not for their icons too. */
+@media (max-width: 24rem) {
+  .controls button:not(.icon) { padding-inline: 0.5rem; white-space: normal; }
+  .controls button:not(.icon) svg { display: none; }
+}

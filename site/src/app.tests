@@ -138,6 +138,21 @@ test "the page fits a phone" {
   expect is_orange(color_at(tab, middle(star_after(6))))
 }
 
+test "the tide's buttons hold their words on a narrow touch screen" {
+  tab = open_blank_tab()
+  tab.add_touch_screen()
+  tab.set_frame_rate(5)
+  tab.visit("/")
+  for wide in [320, 344, 360, 375, 385, 390] {
+    tab.resize(wide, 640)
+    (season, tide) = (tab.bounding_box("Next season"), tab.bounding_box(css(".tide")))
+    expect season.y == tide.y and season.height == tide.height and tide.height >= 44.0
+    for target in ["Next season", css(".tide"), css(".controls"), css("html")] {
+      expect (wide, target, tab.overflows_horizontally(target)) == (wide, target, false)
+    }
+  }
+}
+
 fn open_in_window(width: Int, pixel_ratio: F64 = 1.0) -> BrowserTab {
   tab = open_blank_tab()
   tab.resize(width, 740, pixel_ratio: pixel_ratio)
