@@ -3,9 +3,11 @@ import json
 import test_tabs { BrowserTab, css, wait }
 import ./art/layout { middle }
 import ./helpers {
-  color_at, date, drag_stone, is_orange, open_pool, pass_season, pass_tide, saved_game, text_of,
+  color_at, date, drag_stone, is_orange, open_pool, open_still, pass_season, pass_tide, saved_game,
+  text_of,
 }
 import ./rules/game { Game }
+import ./rules/samples { old_save }
 
 with test_tabs
 
@@ -25,6 +27,32 @@ test "a tide in another tab reaches this one, and Undo can't take it back" {
   pass_tide(open_pool())
   wait(200ms)
   expect date(tab) == "Spring, year 1. Low tide 2 of 6" and tab.is_disabled("Undo")
+}
+
+test "a pool from before the animals opens as it was, and they come in their own time" {
+  tab = open_still(old_save)
+  expect date(tab) == "Summer, year 1. Low tide 4 of 6"
+    and text_of(tab, ".census h2") == "9 species"
+  expect tab.texts(css(".tally")) == ["2", "4", "2", "4", "3", "4", "1", "96", "1"]
+  expect tab.count(css(".gap")) == 9 and tab.is_visible("5 of 10 done")
+  tab.click("Gap of spring, year 1, tide 3")
+  expect text_of(tab, ".story")
+    .contains("Nori came after 1 tide. Acorn barnacles came 4 tides later.")
+  tab.press("n")
+  expect text_of(tab, ".changes").contains("sea slug")
+  for _ in 0..4 { tab.press("n") }
+  tab.reload()
+  expect saved_game(tab).pool.animals.crabs == []
+  tab.press("n")
+  expect text_of(tab, ".census li:nth-child(13) .tally") == "2"
+}
+
+test "a save that earned all twelve has earned all eleven attached, and not all sixteen" {
+  tab = open_still(old_save.replace(`"goals":[`, `"goals":["everyone",`))
+  tab.click("6 of 10 done")
+  expect tab.texts(css(".met strong")).last() == "Have all eleven attached species at once"
+  expect tab.texts(css(".goals strong"))[8..]
+    == ["Have all sixteen at once", "Keep thirteen species for a year"]
 }
 
 test "a save that can't be read is owned up to, and the first pool stands in" {

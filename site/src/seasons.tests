@@ -83,3 +83,12 @@ test "each gap has its story and a bead for each newcomer, above the counts of i
     if count.starless != count.with_star { expect starless.b > 140 and starless.b > starless.r }
   }
 }
+
+test "the panorama has room for sixteen species, below the feet of the stalks" {
+  journal = json.encode(Game("Test", 2).journal)
+  saved = json.encode(Game("Test", 2))
+  tab = open_still(saved.replace(journal, journal.replace(`"with_star":6`, `"with_star":16`)))
+  wait(200ms)
+  top = panorama_color(tab, count_point(0, 16))
+  expect top.r > top.b + 80 and count_point(0, 16).y > bead_point(0, 0, 1).y + 80.0
+}

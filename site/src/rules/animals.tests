@@ -1,7 +1,7 @@
 import ./game { Game }
 import ./journal
 import ./pool { Pool }
-import ./samples { after_two_moves, bare_rock, planted, shift, untouched }
+import ./samples { after_two_moves, bare_rock, old_save, planted, shift, untouched }
 
 test "a new pool has no animals" (seed: Int) {
   expect Pool(seed).animals == Animals {} and Pool(seed).starless_animals == Animals {}
@@ -111,9 +111,6 @@ test "each kind counts once, in its own pool and in the journal" {
   expect [7, 9].map(tides => after_two_moves(tides).pool.species_count()) == [11, 12]
   expect untouched(13).pool.animals.kinds() == []
 }
-
-// The last version without animals wrote this, after the two moves and nine tides.
-const old_save: Str = embed "../samples/before_animals.json"
 
 test "a pool that was saved before the animals came has none until the sea comes in" {
   var game = json.try_decode<Game>(old_save) else panic("the save can't be read")

@@ -25,6 +25,9 @@ pub fn after_moves(first: Spot, second: Spot, tides: Size) -> Game {
 // The two moves make a nook on 48, which soon brings crabs, sponges, a limpet and a slug.
 pub fn after_two_moves(tides: Size) -> Game { after_moves(48, 35, tides) }
 
+// The last version without animals wrote this, after the two moves and nine tides.
+pub const old_save: Str = embed "../samples/before_animals.json"
+
 pub fn untouched(tides: Size) -> Game {
   var game = Game("Otter Hollow", 2)
   game.pass_tides(tides)
