@@ -93,6 +93,7 @@ pub fn Animals.after_tide(self, bed: Bed, stones: Stones) -> Animals {
 
   claim result.limpet == next_limpet(@limpet, bed)
 
+  prove every spot: Spot { spots[spot] == spot and spots.has(spot) }
   cracks: Cracks = List.filled_by(patch_count, place => {
     if stones.places.has(place) { min(@cracks[place] + 1, crab_comes_at) } else { 0 }
   })
@@ -127,6 +128,11 @@ pub fn Animals.graze(self, take bed: Bed) -> Bed {
 
 // The patches of low shore that a stone in this crack would shade.
 pub fn low_shore_by(bed: Bed, place: Spot) -> List<Spot> {
+  claim every spot: Spot {
+    result.has(spot) == (shades(place, spot) and bed[spot].height == :low)
+  }
+
+  prove every spot: Spot { spots[spot] == spot and spots.has(spot) }
   spots.filter(spot => shades(place, spot) and bed[spot].height == :low)
 }
 

@@ -1,5 +1,5 @@
 // How the limpet finds its food.
-import ./grid { Spot, neighbors }
+import ./grid { Spot, neighbors, touches }
 import ./growth { Bed }
 import ./patch { Owner, Patch }
 import ./routes { is_walk }
@@ -41,17 +41,43 @@ pub spec fn is_crawl(crawl: Crawl, bed: Bed, from: Spot, most_steps: Int) -> Boo
 fn crawls(bed: Bed, from: Spot, most_steps: Size) -> List<Crawl> {
   claim every crawl: Crawl { result.has(crawl) == is_crawl(crawl, bed, from, most_steps) }
 
-  var found: List<Crawl> = [Crawl { steps: [from], end: from }]
-  if most_steps == 0 { return found }
-  for crawl in crawls(bed, from, most_steps - 1) {
-    for end in neighbors(crawl.end) {
-      if bed[end].height != :pool and bed[end].species() != :mussel {
-        found.push(Crawl { steps: crawl.steps + [end], end })
-      }
+  staying: List<Crawl> = [Crawl { steps: [from], end: from }]
+  if most_steps == 0 { return staying }
+  shorter = crawls(bed, from, most_steps - 1)
+  longer = shorter.flat_map(crawl => steps_on(crawl, bed))
+  prove every crawl: Crawl {
+    if is_crawl(crawl, bed, from, most_steps) and crawl.steps.size > 1 { longer.has(crawl) }
+  } by {
+    if is_crawl(crawl, bed, from, most_steps) and crawl.steps.size > 1 {
+      // It's one step on from a shorter crawl.
+      last = crawl.steps.size - 1
+      start = Crawl { steps: crawl.steps[..last], end: crawl.steps[last - 1] }
+      prove is_crawl(start, bed, from, most_steps - 1)
+      prove crawl.steps == start.steps + [crawl.end]
+      prove shorter.has(start) and steps_on(start, bed).has(crawl)
     }
   }
 
-  found
+  prove every crawl in longer { is_crawl(crawl, bed, from, most_steps) }
+  prove every crawl: Crawl {
+    if is_crawl(crawl, bed, from, most_steps) and crawl.steps.size <= 1 { crawl == staying[0] }
+  }
+
+  staying + longer
+}
+
+fn steps_on(crawl: Crawl, bed: Bed) -> List<Crawl> {
+  claim every next: Crawl {
+    result.has(next)
+      == (next.steps == crawl.steps + [next.end]
+        and touches(crawl.end, next.end)
+        and bed[next.end].height != :pool
+        and bed[next.end].species() != :mussel)
+  }
+
+  neighbors(crawl.end)
+    .filter(end => bed[end].height != :pool and bed[end].species() != :mussel)
+    .map(end => Crawl { steps: crawl.steps + [end], end })
 }
 
 // The nearest food in range, or the first along the rows of those that are equally near.

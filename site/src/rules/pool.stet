@@ -190,6 +190,18 @@ pub fn Pool.with_stone(self, stone: Stone, place: Spot) -> Pool {
   shifted
 }
 
+// Only the star can tell that a stone was shifted and put back, since its nook may have been
+// opened.
+pub proof fn putting_back_loses_nobody(pool: Pool, stone: Stone, place: Spot) {
+  spec restored = pool.with_stone(stone, place).with_stone(stone, pool.stones.places[stone])
+  claim restored == Pool { ..pool, star: restored.star }
+}
+
+pub proof fn star_ignores_animals(a: Pool, b: Pool) {
+  require a.tide == b.tide and a.bed == b.bed and a.stones == b.stones and a.star == b.star
+  claim a.plan() == b.plan()
+}
+
 // The star eats its meal down to bare rock, and goes to rest. Returns the trip that it made.
 pub fn Pool.forage(edit self) -> Trip? {
   spec before = old self
@@ -257,6 +269,14 @@ pub fn Pool.flood(edit self) {
   claim @animals == (old @animals).after_tide((old self).grown(old @bed), @stones)
   claim @starless_animals
     == (old @starless_animals).after_tide((old self).grown(old @starless), @stones)
+
+  claim @bed == @animals.graze((old self).grown(old @bed))
+  claim @starless == @starless_animals.graze((old self).grown(old @starless))
+
+  // No animal is left where it can't live.
+  claim every place in @animals.crabs { @stones.places.has(place) }
+  claim if @animals.slug is some(spot) { @bed[spot].species() == :sponge }
+  claim if @animals.limpet is some(limpet) { @bed[limpet.spot].species() != :mussel }
 
   // Only the star can make room: no tide takes a patch from the mussels.
   claim every spot: Spot {
