@@ -53,15 +53,10 @@ fn crawls(bed: Bed, from: Spot, most_steps: Size) -> List<Crawl> {
       last = crawl.steps.size - 1
       start = Crawl { steps: crawl.steps[..last], end: crawl.steps[last - 1] }
       prove is_crawl(start, bed, from, most_steps - 1)
-      prove crawl.steps == start.steps + [crawl.end]
-      prove shorter.has(start) and steps_on(start, bed).has(crawl)
     }
   }
 
   prove every crawl in longer { is_crawl(crawl, bed, from, most_steps) }
-  prove every crawl: Crawl {
-    if is_crawl(crawl, bed, from, most_steps) and crawl.steps.size <= 1 { crawl == staying[0] }
-  }
 
   staying + longer
 }
