@@ -83,3 +83,10 @@ test "a tap on the slug names it and the crab, though it lifts the stone beside 
   expect tab.count(css(".holding")) == 1
   expect text_of(tab, ".caption").ends_with("{has_crab} A sea slug lives here.")
 }
+
+test "a stone that Enter lifts from further off doesn't name the animal that was pointed at" {
+  tab = open_still(json.encode(untouched(14)))
+  expect caption_at(tab, middle(71)).contains("sculpin")
+  tab.press_in(css("#pool"), "enter")
+  expect text_of(tab, ".caption").ends_with(no_low_shore)
+}

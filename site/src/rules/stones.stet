@@ -9,7 +9,7 @@ pub const stone_count = 6
 pub type Stone = Int where 0 <= it < stone_count
 
 // A stone lies in the crack at the bottom corner of a spot, where three patches meet. So it takes
-// no patch from its owner, and only the star can clear the rock.
+// no patch from its owner.
 pub type Stones { pub readonly places: List<Spot> }
   claim @places.size == stone_count
   claim every later in 0..stone_count {

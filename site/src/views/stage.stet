@@ -8,6 +8,7 @@ import ../art/rock { rim_color }
 import ../art/scene { Pointing, scene_of, starless_scene_of }
 import ../rules/grid { Spot }
 import ../rules/species { Height }
+import ../rules/stones { shades }
 import ../state/commands { Command }
 import ../state/hand
 import ../state/lens
@@ -38,8 +39,9 @@ fn choose_caption() -> Text {
 // named until the stone is moved.
 fn holding_caption(held: hand.Hold) -> Text {
   text = words.holding(visit.pool, held.stone, held.place)
-  if held.place != visit.pool.stones.places[held.stone] { return text }
-  text + words.visitors(visit.pool.animals, hand.pointed_at else return text)
+  (home, spot) = (visit.pool.stones.places[held.stone], hand.pointed_at else return text)
+  if held.place != home or not shades(home, spot) { return text }
+  text + words.visitors(visit.pool.animals, spot)
 }
 
 fn crack_caption(place: Spot) -> Text {
