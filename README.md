@@ -6,9 +6,11 @@ what keeps room for everyone else. You can't tell the star what to eat. You can 
 - **Drag a stone,** or click it and then click where it goes. It keeps three patches damp, and two
   side by side make a nook where the star can rest. The star's route changes as you move.
 - **Next low tide** lets the star eat one patch. Then the sea comes in, and brings newcomers.
-  **Skip ahead,** or Escape, cuts that playback short.
+  **Skip ahead,** or Escape, cuts that playback short. A line under the buttons then names the
+  species that were gained and lost.
 - **Point at a patch** to learn why the star will or won't go there, and choose a species in the
-  field guide to see what it needs. Try to have all twelve at once.
+  field guide to see what it needs. Try to have all sixteen at once.
+- **Point at a stone** to learn of its crab. The forecast warns of crabs and sponges left uncovered.
 - **Without the star** shows the same rock under the same tides, had there never been a star.
 - **The seasons,** below the pool, shows each gap and the succession of species that filled it.
 
@@ -56,19 +58,29 @@ the twin has its own. Each kind counts once as a species, so there can be sixtee
 - **Its reach is just the patches that it could get to and return from.** Every patch has a cost,
   which is that of its cheapest trip. A patch is out of reach just when that's more than the star has.
 - **The star always rests in the water or a nook,** however the stones are shifted.
-- **The species count is what's living:** each species that holds a patch, once, and the star. So is
-  the count that the journal takes at each tide.
-- **A tide only changes a patch in the ways allowed.** A pioneer settles bare rock, or a newcomer
-  overgrows an owner that it's able to and that's no longer young. Otherwise an owner dies if it has
-  reached its lifespan or is a sponge out of the shade, and if not it gets one tide older, up to 99.
+- **The species count is what's living:** each species that holds a patch, once, each kind of animal,
+  once, and the star. So is the twin's, without the star, and so are the journal's at each tide.
+- **Animals come, move and go only at a high tide,** and each pool's by its own rock, as the sea has
+  changed it. No shift, Undo or meal of the star's changes them, and they don't sway its choice.
+  A stone that's shifted and put back changes nothing but, at most, where the star rests.
+- **A crab, the sculpin, the slug and the limpet are there just when their rules say.** The slug is on
+  a sponge, and keeps to its own while that lives. The limpet's meal is the nearest food by any route
+  that it may take, and the first along the rows among equals. Which sponge the slug goes to, and
+  where the sculpin is shown, are only tested.
+- **The limpet clears only its food,** on the one patch where it has just fed.
+- **A tide only changes any other patch in the ways allowed.** A pioneer settles bare rock, or a
+  newcomer overgrows an owner that it's able to and that's no longer young. Otherwise an owner dies if
+  it has reached its lifespan or is a sponge out of the shade, and if not it gets one tide older, up to 99.
   No tide leaves a sponge in the open, takes a patch from the mussels or makes them a poorer meal.
 - **Each tide that's passed is one turn for the star and then one flood,** and moves no stone.
-  A flood ticks off just the goals that are met, and they stay so. If the twin's rock is the same
-  as yours, a flood keeps it so.
+  A flood ticks off just the goals that are met, and they stay so. If the twin's rock and animals
+  are the same as yours, a flood keeps them so.
 - **The twin has no say in any goal.** The sponge's goal is met just when one lives on your own rock,
-  and all twelve just when every species does. What meets the other six is only tested.
+  all eleven just when every attached species does, and all sixteen just when every kind of animal is
+  there too. What meets the other seven is only tested.
 - **Writing in the journal loses no gap of the last ten years,** and changes no earlier line of its
-  story. An open gap gains a line just when someone has newly settled there.
+  story. It makes up no gap, and an open one gains a line just when someone has newly settled there
+  or the limpet has grazed it.
 - **A shift moves that one stone, and a refused one moves nothing.** No two stones share a place.
 - **Neither a shift nor Undo changes the tide or any patch's owner.**
 - **However the stones lie, each has a patch from which Enter would choose it.**
@@ -82,7 +94,7 @@ catch up, is only tested.
 ### Checked as it runs
 
 A save is refused if an owner can't bear its height, two stones share a place or the star is in the
-open. Its journal, goals and date are taken on trust (see Limits).
+open. Its animals, journal, goals and date are taken on trust (see Limits).
 
 ### Only tested
 
@@ -91,6 +103,9 @@ open. Its journal, goals and date are taken on trust (see Limits).
   none of their code.
 - That the dashed line goes round the star's reach, how ties are broken, and the reason that's given
   for a patch. That model checks them, with stones moved, among nooks and in every season.
+- The animals of both pools, over years of shifts and tides, against another plain model. It also
+  checks which patches touch and which a stone shades, which their proofs take as given.
+- That a pool saved before the animals came opens as it was.
 - That the twin has the same luck once the star has made the two differ.
 - That newcomers do arrive, that mussels take all of a pool with no star, and that a keeper can meet
   every goal. The tables of heights, lifespans, chances and who overgrows whom are the rules' own
@@ -102,10 +117,12 @@ open. Its journal, goals and date are taken on trust (see Limits).
 - That asking to skip never passes time, early or late, by mouse, finger or key. The buttons' places
   are measured in six windows, from 320 to 1280 pixels wide.
 - The rest of the page: dragging, touch, the keys, Undo, the playback, saving, two tabs, the
-  panorama's scrolling, where the news lies, and the figures and sentences that it shows.
+  panorama's scrolling, where the news lies, and the figures and sentences that it shows. Those
+  include the animals' tallies, a stone's word on its crab, the warning, and the gains and losses.
 - The canvases. Tests read back the star, the ring round its meal, the dashed line, the heights' rims
   and the panorama's counts. They tell all eleven attached species apart by color, on the rock, in
-  the panorama and in the field guide. Their shapes and sizes have only been looked at.
+  the panorama and in the field guide, and the four animals on the rock and in the guide. They follow
+  the limpet's walk, and measure the dashed line against the palest rim. Shapes have only been looked at.
 
 ## Where the brief was silent
 
@@ -117,6 +134,11 @@ open. Its journal, goals and date are taken on trust (see Limits).
 - A crack's six tides count even while mussels hold its low shore. The sculpin keeps to the pool's
   deepest patch, whoever holds that. The slug comes to the first sponge along the rows, and if its
   own dies, moves to the first that's left.
+- Animals are drawn over the stones and the star, and a crab in front of its stone. The limpet's walk
+  is played back while the sea is in, for the pool that's being shown. In a season's time-lapse the
+  sea is only drawn at the last tide.
+- A stone tells of its crab when it's pointed at or held, which is how a finger asks. The keys point at
+  it by way of its patch. The forecast's warning is of your own pool, and isn't shown with the twin.
 - The species gained and lost are always your own pool's, even while the twin is shown. They aren't
   saved, so a reload clears them, as does a new pool or a tide in another tab.
 - Stones lie in the cracks between patches, so they crush nothing. Any number can be shifted at one
@@ -135,7 +157,8 @@ open. Its journal, goals and date are taken on trust (see Limits).
   each goal, and never covers the next hint, the rock or the tide's buttons. It goes five seconds
   after its last goal, unless it's being pointed at.
 - Each height has a solid rim of its own color, drawn over what lives there in both pools, so an edge
-  shows which height lies on each side. A key below the picture names the colors.
+  shows which height lies on each side. A key below the picture names the colors. Where the dashed
+  line runs along an edge, the rims show between its dashes.
 - Where the panorama is too wide for its frame, it scrolls to the present tide and the one before
   when the page opens, when time passes and when Later returns to the present. The page never moves
   for that. One that's turned back stays put, even once its oldest tides are forgotten.
@@ -144,23 +167,26 @@ open. Its journal, goals and date are taken on trust (see Limits).
 
 ## Limits
 
-- A save that's been edited by hand can have an impossible journal, goals or date, and isn't refused
-  for that. It shows a wrong panorama or tally of goals, and a tide near 2^56 stops the panorama from
-  drawing.
+- A save that's been edited by hand can have impossible animals, journal, goals or date, and isn't
+  refused for that. It shows a wrong count, panorama or tally of goals, and a tide near 2^56 stops the
+  panorama from drawing.
+- A version from before the animals drops them from a save, and can't read one that has either of
+  the last two goals.
 - A browser that's killed may lose the last minute of play.
 
 ## The code
 
 | In site/src | What's there |
 |-|-|
-| rules/ | The pool as plain values, with the claims. Begin with game.stet, pool.stet and star.stet. |
+| rules/ | The pool as plain values, with the claims. Begin with game.stet, pool.stet, star.stet and animals.stet. |
 | art/ | The canvas drawings. There are no image files but the tab's icon. |
 | state/ | The saved game and its playback, the stone in the hand, and what's picked out. |
 | views/ | The markup and the sentences. |
+| samples/ | A save from before the animals, for the tests. |
 
 The page uses Stet's look, icons, dialog, toasts, tooltips, shortcuts and extra/undo. It leaves
 three parts that might have fitted. extra/zoomable pans on a drag, which here moves a stone.
-extra/data_table suits rows to sort, and the field guide is twelve pictures in a fixed order.
+extra/data_table suits rows to sort, and the field guide is sixteen pictures in a fixed order.
 widgets/tabs switches panels, and the two pools change parts of several, so they have a pair of buttons.
 The news of goals isn't a toast, since those are fixed to the window, and would cover whatever is
 scrolled beneath them.
