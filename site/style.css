@@ -305,8 +305,13 @@ button.entry[aria-pressed="true"] { background: var(--paper); box-shadow: inset 
   .controls .tide { flex: 1; min-width: 0; }
 }
 
-/* Here the tide's buttons have room for their words, but not for their icons too. */
 @media (max-width: 24rem) {
+  /* These leave room in a short window for both the species that changed and the news. */
+  .pool-name, .date { font-size: 0.82rem; }
+  .news { padding-block: 0.35rem; }
+  .news li { line-height: 1.2; }
+
+  /* The tide's buttons have room for their words, but not for their icons too. */
   .controls button:not(.icon) { padding-inline: 0.5rem; white-space: normal; }
   .controls button:not(.icon) svg { display: none; }
 }
