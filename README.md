@@ -11,6 +11,7 @@ what keeps room for everyone else. You can't tell the star what to eat. You can 
 - **Point at a patch** to learn why the star will or won't go there, and choose a species in the
   field guide to see what it needs. Try to have all sixteen at once.
 - **Point at a stone** to learn of its crab. The forecast warns of crabs and sponges left uncovered.
+- **Remember stones** notes where the six lie, and **Return stones** puts them all back there.
 - **Without the star** shows the same rock under the same tides, had there never been a star.
 - **The seasons,** below the pool, shows each gap and the succession of species that filled it.
 
@@ -43,6 +44,20 @@ the twin has its own. Each kind counts once as a species, so there can be sixtee
   species. The goals for ten, thirteen and sixteen species count animals, and that for eleven doesn't.
 - **A pool that was saved before the animals came** opens with none, and with every crack's six tides
   still to come.
+
+## Remembering the stones
+
+- **Remember stones,** or K, notes where each of the six lies, and says that it has. A pool keeps one
+  arrangement, which this replaces. It isn't a move, so Undo neither takes it back nor loses a move.
+- **Return stones,** or R, puts each stone back in its own remembered place, however many tides have
+  passed. For Undo that's one move. It's disabled when nothing is remembered, or when every stone is
+  in its place already.
+- **A small mark** on your own rock shows each remembered place that no stone covers.
+- **Neither button** passes time, or changes a patch's owner, an animal, the journal or the goals.
+  They do nothing during a playback or while the twin is shown. With a stone in the hand, either only
+  puts that stone back.
+- **The arrangement is saved with the pool.** A new pool has none, and nor has one that was saved
+  before stones could be remembered.
 
 ## The rules that it keeps
 
