@@ -5,7 +5,7 @@ import ./grid { Spot }
 import ./journal { Gap, Journal }
 import ./pool { Pool, after_tides }
 import ./star { Trip }
-import ./stones { Stone }
+import ./stones { Stone, Stones }
 
 // The page can only change a game by the methods here, so their claims cover all that it does.
 pub type Game {
@@ -13,12 +13,15 @@ pub type Game {
   pub readonly pool: Pool,
   pub readonly journal: Journal,
   pub readonly goals: List<Goal> = [],
+  // Where the stones lay when the keeper last remembered them.
+  pub readonly remembered: Stones? = none,
 }
 
 pub Game is Json
 
 pub fn Game.new(name: Str, seed: Int) -> Game {
   claim result.pool.tide == 0 and result.journal.is_up_to_date(result.pool)
+  claim result.remembered is none
 
   var game = Game { name, pool: Pool(seed), journal: Journal {} }
   game.journal.note_low_tide(game.pool)
@@ -36,6 +39,41 @@ pub fn Game.shift_stone(edit self, stone: Stone, place: Spot) -> Pool? {
 
   before = copy @pool
   if @pool.shift_stone(stone, place) { before } else { none }
+}
+
+pub fn Game.remember_stones(edit self) {
+  claim identical(self, Game { ..old self, remembered: (old @pool).stones })
+
+  @remembered = @pool.stones
+}
+
+pub fn Game.can_return_stones(self) -> Bool {
+  @remembered is some(stones) and stones != @pool.stones
+}
+
+// Returns the pool as it was, for `take_back`, or none if there's no stone to return.
+pub fn Game.return_stones(edit self) -> Pool? {
+  claim result == if (old self).can_return_stones() { some(old @pool) } else { none }
+  claim if result is none { identical(self, old self) }
+  claim identical(self, Game { ..old self, pool: @pool })
+
+  // Every stone lies just where it was remembered.
+  claim if @remembered is some(stones) {
+    every stone: Stone { @pool.stones.places[stone] == stones.places[stone] }
+  }
+
+  // No time passes, and no owner or animal changes, so the move can be taken back.
+  claim (old @pool).is_same_low_tide(@pool)
+  claim @pool.tide == (old @pool).tide and @pool.bed == (old @pool).bed
+  claim @pool.animals == (old @pool).animals
+
+  // The star is only disturbed if its nook has gone.
+  claim if @pool.ground((old @pool).star).is_resting_place() { @pool.star == (old @pool).star }
+
+  if not @can_return_stones() { return none }
+  before = copy @pool
+  @pool.lay_stones(try @remembered)
+  before
 }
 
 // Puts the stones and the star back as they were, unless a tide has come in since.
@@ -69,6 +107,7 @@ pub fn Game.forage(edit self) -> Trip? {
 
 pub fn Game.flood(edit self) {
   claim @pool == (old @pool).after_flood() and @name == old @name
+  claim @remembered == old @remembered
   claim @journal.is_up_to_date(@pool)
   claim every goal in old @goals { @goals.has(goal) }
 
@@ -86,6 +125,7 @@ pub fn Game.flood(edit self) {
 
 pub fn Game.pass_tides(edit self, count: Size) {
   claim @pool == after_tides(old @pool, count) and @name == old @name
+  claim @remembered == old @remembered
   claim if count > 0 { @journal.is_up_to_date(@pool) }
   claim every goal in old @goals { @goals.has(goal) }
 

@@ -178,9 +178,20 @@ pub fn Pool.shift_stone(edit self, stone: Stone, place: Spot) -> Bool {
   claim identical(self, Pool { ..old self, stones: @stones, star: @star })
   claim @star == if @ground(old @star).is_resting_place() { old @star } else { deep_end }
 
-  has_moved = @stones.shift(stone, place)
-  if not ground_at(@bed, @stones, @star).is_resting_place() { @star = deep_end }
+  var shifted = copy @stones
+  has_moved = shifted.shift(stone, place)
+  @lay_stones(shifted)
   has_moved
+}
+
+// The stones all move at once, so they can trade places, and the star keeps a nook that's still
+// there afterward.
+pub fn Pool.lay_stones(edit self, stones: Stones) {
+  claim identical(self, Pool { ..old self, stones, star: @star })
+  claim @star == if @ground(old @star).is_resting_place() { old @star } else { deep_end }
+
+  @stones = stones
+  if not ground_at(@bed, @stones, @star).is_resting_place() { @star = deep_end }
 }
 
 // The pool as it would be if a stone were set down there.
