@@ -59,7 +59,16 @@ aside, .readings { display: flex; flex-direction: column; gap: 0.75rem; }
 
 /* The pool */
 
-.stage { position: relative; align-self: start; overflow: hidden; }
+.stage {
+  position: relative;
+  display: grid;
+  grid-template-columns: minmax(0, 1fr) auto;
+  align-self: start;
+  overflow: hidden;
+  container-type: inline-size;
+}
+
+#pool, .controls, .changes { grid-column: 1 / -1; }
 
 #pool {
   display: block;
@@ -91,6 +100,20 @@ aside, .readings { display: flex; flex-direction: column; gap: 0.75rem; }
 .heights i { width: 1.1em; height: 0.7em; border-radius: 1rem; box-shadow: 0 0 0 1px rgb(0 0 0 / 0.25); }
 
 .twin-switch { position: absolute; top: 0.6rem; left: 50%; translate: -50%; font-size: 0.85rem; }
+
+/* These share a row with the heights' key, or on a phone with the twin's switch, so that they take
+   no height from the picture or the forecast. */
+.arrangement { display: flex; gap: 0.4rem; padding: 0.5rem 0.9rem 0 0; }
+.arrangement button { padding-block: 0; padding-inline: 0.6rem; font-size: 0.85rem; }
+
+@container (width < 50rem) {
+  .arrangement button { width: min-content; font-size: 0.8rem; line-height: 1.05; white-space: normal; }
+}
+
+@container (width < 43rem) {
+  .strip { padding-inline-end: 0; }
+  .heights { grid-template-columns: repeat(2, auto); column-gap: 0.6rem; }
+}
 
 .controls {
   display: flex;
@@ -297,8 +320,10 @@ button.entry[aria-pressed="true"] { background: var(--paper); box-shadow: inset 
   .masthead h1 { flex: 1 0 60%; font-size: 1.25rem; }
   .pool-name, .date { order: 1; font-size: 0.9rem; }
   .twin-switch { position: static; display: flex; margin: 0.5rem 0.5rem 0; translate: none; }
-  .strip { grid-template-columns: 7.3rem 1fr; padding-inline: 0.5rem; }
-  .heights { grid-template-columns: repeat(2, auto); column-gap: 0.6rem; font-size: min(1em, 3.6vw); }
+  .twin-switch button { padding-block: 0; line-height: 1.05; white-space: normal; }
+  .arrangement { padding-inline-end: 0.5rem; }
+  .strip { grid-column: 1 / -1; grid-template-columns: 7.3rem 1fr; padding-inline: 0.5rem; }
+  .heights { font-size: min(1em, 3.6vw); }
   .controls { flex-wrap: wrap; padding-inline: 0.5rem; }
   .changes { margin: 0; padding-inline: 0.5rem; }
   .caption { flex-basis: 100%; min-height: 2.6em; }
@@ -310,6 +335,9 @@ button.entry[aria-pressed="true"] { background: var(--paper); box-shadow: inset 
   .pool-name, .date { font-size: 0.82rem; }
   .news { padding-block: 0.35rem; }
   .news li { line-height: 1.2; }
+
+  /* The twin's switch and the stones' buttons have to fit in one row. */
+  .twin-switch button, .arrangement button { padding-inline: 0.4rem; font-size: 0.8rem; }
 
   /* The tide's buttons have room for their words, but not for their icons too. */
   .controls button:not(.icon) { padding-inline: 0.5rem; white-space: normal; }

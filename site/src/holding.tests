@@ -47,10 +47,17 @@ test "with a stone in the hand, a command only puts it back, and works when it's
     (Grip.keyed, Way.tap),
   )
   tab = open_pool()
+  tab.press("k")
   drag_stone(tab, 51, 116)
   before = saved_game(tab)
   forecast = text_of(tab, ".plan")
-  for (button, key) in [("Undo", "ctrl+z"), ("Next season", "s"), ("Next low tide", "n")] {
+  for (button, key) in [
+    ("Remember stones", "k"),
+    ("Return stones", "r"),
+    ("Undo", "ctrl+z"),
+    ("Next season", "s"),
+    ("Next low tide", "n"),
+  ] {
     hold_stone(tab, grip)
     expect text_of(tab, ".plan") != forecast
     give(tab, button, key, way)

@@ -228,7 +228,7 @@ test "a shift isn't blamed for a star that moved in another tab" {
   expect not text_of(tab, ".toast").contains("You opened the star's nook")
 }
 
-type Change = shift | undo | tide | season | adoption
+type Change = shift | undo | tide | season | adoption | remembering | returning
 
 fn ask_for(tab: BrowserTab, change: Change) {
   match change {
@@ -236,6 +236,8 @@ fn ask_for(tab: BrowserTab, change: Change) {
     :undo => tab.click("Undo")
     :tide => tab.click("Next low tide")
     :season => tab.click("Next season")
+    :remembering => tab.click("Remember stones")
+    :returning => tab.click("Return stones")
     :adoption => {
       tab.click("New pool")
       tab.click("Adopt it")
@@ -245,12 +247,15 @@ fn ask_for(tab: BrowserTab, change: Change) {
 
 test "whatever a tab has missed, and whatever it's asked for, it only catches up" {
   set_time_limit(120s)
-  (missed, asked) = (each(Change.shift, Change.tide, Change.adoption), each(Change.all))
+  missed = each(Change.shift, Change.tide, Change.adoption, Change.remembering)
+  asked = each(Change.all)
   tab = open_pool()
+  tab.press("k")
   drag_stone(tab, 4, 48)
   var later = saved_game(tab)
   match missed {
-    :shift | :undo => _ = later.shift_stone(0, 100)
+    :shift | :undo | :returning => _ = later.shift_stone(0, 100)
+    :remembering => later.remember_stones()
     :tide | :season => later.pass_tides(1)
     :adoption => later = Game("Nan's Sink", 7)
   }

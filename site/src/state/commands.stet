@@ -5,12 +5,14 @@ import ./hand
 import ./lens
 import ./visit
 
-pub type Command = next_tide | next_season | skip | undo | escape
+pub type Command = next_tide | next_season | skip | undo | remember | return_stones | escape
 
 pub const all: List<shortcuts.Command<Command>> = [
   shortcuts.Command { id: Command.next_tide, label: "Next low tide", keys: "n" },
   shortcuts.Command { id: Command.next_season, label: "Next season", keys: "s" },
   shortcuts.Command { id: Command.undo, label: "Undo a stone's move", keys: "mod+z" },
+  shortcuts.Command { id: Command.remember, label: "Remember stones", keys: "k" },
+  shortcuts.Command { id: Command.return_stones, label: "Return stones", keys: "r" },
   shortcuts.Command {
     id: Command.escape,
     label: "Skip ahead, or put the stone back",
@@ -18,8 +20,11 @@ pub const all: List<shortcuts.Command<Command>> = [
   },
 ]
 
-// A stray press passes no time. It's the rest of a double click, a key that's being held down, or a
-// press that began during a playback.
+// The stones are neither remembered nor returned while the page shows a playback or the twin.
+pub live can_arrange = not visit.is_playing and not lens.is_starless
+
+// A stray press passes no time, and neither remembers nor returns the stones. It's the rest of a
+// double click, a key that's being held down, or a press that began during a playback.
 pub fn run(command: Command, is_stray: Bool) {
   was_holding = hand.hold is not none
   hand.put_back()
@@ -39,6 +44,9 @@ pub fn run(command: Command, is_stray: Bool) {
     :next_season => visit.pass_season()
     :skip => visit.skip_playback()
     :undo => visit.undo_shift()
+    :remember | :return_stones if is_stray or not @can_arrange => return
+    :remember => visit.remember_stones()
+    :return_stones => visit.return_stones()
     :escape => {
       visit.skip_playback()
       lens.clear_pick()
@@ -49,12 +57,15 @@ pub fn run(command: Command, is_stray: Bool) {
 // A browser counts a mouse's clicks, but may not count taps, so those are timed here.
 const double_tap_ms = 400.0
 
-var last_tap: F64? = none
+var last_tap: (Command, F64)? = none
 
 pub fn click(command: Command, event: PointerEvent, began_in_playback: Bool = false) {
-  is_double_tap =
-    event.touch and @last_tap is some(last) and event.time_stamp - last < double_tap_ms
-  if event.touch { @last_tap = event.time_stamp }
+  // A tide can't be undone, so its buttons are wary of a tap that follows one on any other.
+  is_double_tap = event.touch
+    and @last_tap is some((tapped, time))
+    and event.time_stamp - time < double_tap_ms
+    and (tapped == command or command is :next_tide | :next_season)
+  if event.touch { @last_tap = (command, event.time_stamp) }
   run(command, event.click_count > 1 or is_double_tap or began_in_playback)
 }
 

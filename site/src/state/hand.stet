@@ -123,8 +123,5 @@ fn set_down() {
     return
   }
 
-  resting_place = copy visit.pool.star
-  if visit.shift_stone(held.stone, place) and visit.pool.star != resting_place {
-    toasts.show("You opened the star's nook, so it dropped back into the water.")
-  }
+  visit.shift_stone(held.stone, place)
 }

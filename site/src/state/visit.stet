@@ -69,13 +69,29 @@ pub fn adopt(name: Str) {
   if save(Game(name, Random.below(1_000_000_000))) { forget_moves() }
 }
 
-// Returns whether the stone has moved.
-pub fn shift_stone(stone: Stone, place: Spot) -> Bool {
+pub fn shift_stone(stone: Stone, place: Spot) {
   var shifted = copy @game
-  before = shifted.shift_stone(stone, place) else return false
-  if not save(shifted) { return false }
+  if shifted.shift_stone(stone, place) is some(before) { save_move(shifted, before) }
+}
+
+pub fn remember_stones() {
+  var noted = copy @game
+  noted.remember_stones()
+  if save(noted) { toasts.show("Stones remembered.") }
+}
+
+pub fn return_stones() {
+  var returned = copy @game
+  if returned.return_stones() is some(before) { save_move(returned, before) }
+}
+
+// However many stones have moved, it's one step for Undo.
+fn save_move(moved: Game, before: Pool) {
+  if not save(moved) { return }
   @history.record(before)
-  true
+  if moved.pool.star != before.star {
+    toasts.show("You opened the star's nook, so it dropped back into the water.")
+  }
 }
 
 pub fn undo_shift() {

@@ -1,4 +1,4 @@
-// The picture of the pool, with the buttons that move time on.
+// The picture of the pool, with the buttons that arrange its stones and move time on.
 import browser
 import icons { Icon }
 import ../art/brush { fitted_pen }
@@ -99,13 +99,18 @@ pub view Stage() {
       <HeightKey/>
     </div>
     <TwinSwitch/>
-    // If a button took the focus, a held stone would go back before its command knew of it.
-    <div class="controls" on.mousedown={if hand.hold is not none { event.prevent_default() }}>
+    <Arrangement/>
+    <div class="controls" on.mousedown={keep_hold(event)}>
       <p class="caption" aria-live="polite">{@caption}</p>
       <Buttons/>
     </div>
     <Changes/>
   </section>
+}
+
+// If a button took the focus, a held stone would go back before its command knew of it.
+fn keep_hold(event: PointerEvent) {
+  if hand.hold is not none { event.prevent_default() }
 }
 
 fn point_of(event: PointerEvent) -> Point {
@@ -175,6 +180,20 @@ view TwinSwitch() {
   </div>
 }
 
+view Arrangement() {
+  <div class="arrangement" on.mousedown={keep_hold(event)}>
+    <CommandButton command={:remember} is_ready={commands.can_arrange}>
+      "Remember stones"
+    </CommandButton>
+    <CommandButton
+      command={:return_stones}
+      is_ready={commands.can_arrange and visit.game.can_return_stones()}
+    >
+      "Return stones"
+    </CommandButton>
+  </div>
+}
+
 view Changes() {
   <p class="changes" role="status">
     if visit.last_passage is some((before, after)) {
@@ -194,20 +213,23 @@ view Buttons() {
   >
     <Icon name={icons.undo_2}/>
   </button>
-  <TimeButton command={:next_season}><Icon name={icons.fast_forward}/>"Next season"</TimeButton>
-  <TimeButton class="primary tide" command={:next_tide}>
+  <CommandButton command={:next_season}>
+    <Icon name={icons.fast_forward}/>"Next season"
+  </CommandButton>
+  <CommandButton class="primary tide" command={:next_tide}>
     <Icon name={icons.waves}/>
     "Next low tide"
-  </TimeButton>
+  </CommandButton>
 }
 
-// It does nothing during a playback, but isn't `disabled`, which would take the focus from it.
-view TimeButton(command: Command, children: view(), ...button) {
+// It does nothing during a playback, or until it's ready. But it isn't `disabled`, which would take
+// the focus from it, and keep it from putting back a held stone.
+view CommandButton(command: Command, is_ready: Bool = true, children: view(), ...button) {
   var began_in_playback = false
 
   <button
     ...
-    aria-disabled={visit.is_playing}
+    aria-disabled={visit.is_playing or not is_ready}
     on.pointerdown={@began_in_playback = visit.is_playing}
     on.keydown={
       if event.key is "Enter" | " " and not event.repeat { @began_in_playback = visit.is_playing }

@@ -1,0 +1,246 @@
+// Remember stones and Return stones, on the page.
+import json
+import test_tabs { BrowserTab, css, open_blank_tab, wait }
+import ./art/layout { stone_point }
+import ./helpers {
+  click_at, date, drag_stone, open_pool, open_still, point_at, saved_game, text_of,
+  wait_out_playback,
+}
+import ./rules/grid { Spot }
+import ./rules/samples { after_two_moves, unremembered_save }
+
+with test_tabs
+
+const first_places: List<Spot> = [14, 4, 8, 23, 39, 51]
+const moved_places: List<Spot> = [14, 48, 35, 23, 39, 51]
+const buttons: List<(Text, Text)> = [("Remember stones", "k"), ("Return stones", "r")]
+
+fn places(tab: BrowserTab) -> List<Spot> { saved_game(tab).pool.stones.places }
+
+fn meal(tab: BrowserTab) -> Spot? { saved_game(tab).pool.plan()?.meal }
+
+fn make_two_moves(tab: BrowserTab) {
+  drag_stone(tab, 4, 48)
+  drag_stone(tab, 8, 35)
+}
+
+// The first places are remembered, and then the two moves are made.
+fn open_with_stones_away() -> BrowserTab {
+  tab = open_pool()
+  tab.click("Remember stones")
+  make_two_moves(tab)
+  tab
+}
+
+// The crabs' cracks are remembered, and then their stones are sent off.
+fn open_with_crabs_uncovered() -> BrowserTab {
+  tab = open_still(json.encode(after_two_moves(9)))
+  tab.click("Remember stones")
+  drag_stone(tab, 35, 8)
+  drag_stone(tab, 48, 4)
+  tab
+}
+
+// Unlike `click`, this doesn't mind if the button is disabled.
+fn press_with_mouse(tab: BrowserTab, button: Str) {
+  tab.hover(button)
+  tab.pointer_down()
+  tab.pointer_up()
+}
+
+test "returning brings back every stone and the meal, and is one move for Undo" {
+  tab = open_pool()
+  forecast = text_of(tab, ".forecast p")
+  expect tab.is_disabled("Return stones")
+  tab.click("Remember stones")
+  expect text_of(tab, ".toast").contains("Stones remembered.")
+  expect tab.is_disabled("Return stones") and tab.is_disabled("Undo")
+  make_two_moves(tab)
+  expect meal(tab) == 48 and not tab.is_disabled("Return stones")
+  tab.click("Return stones")
+  expect places(tab) == first_places and meal(tab) == 44 and tab.is_disabled("Return stones")
+  expect text_of(tab, ".forecast p") == forecast and date(tab) == "Spring, year 1. Low tide 1 of 6"
+
+  // With every stone in its place, it's no move at all.
+  tab.press("r")
+  tab.click("Undo")
+  expect places(tab) == moved_places
+  tab.click("Undo")
+  expect places(tab) == [14, 48, 8, 23, 39, 51]
+}
+
+test "returning before the tide ends the warning, and saves the crabs and the sponges" {
+  tab = open_with_crabs_uncovered()
+  expect text_of(tab, ".uncovered") == "2 crabs and 3 sponges are left uncovered."
+  expect meal(tab) == 46
+  tab.click("Return stones")
+  expect text_of(tab, ".uncovered") == "" and meal(tab) == 62
+  tab.click("Next low tide")
+  pool = saved_game(tab).pool
+  expect pool.animals.crabs == [35, 48] and text_of(tab, ".census h2") == "12 species"
+  expect [35, 47, 48].all(spot => pool.bed[spot].species() == :sponge)
+}
+
+test "returning after the tide brings nobody back, and the crabs need their six tides again" {
+  tab = open_with_crabs_uncovered()
+  tab.click("Next low tide")
+  expect text_of(tab, ".census h2") == "9 species"
+  tab.click("Return stones")
+  pool = saved_game(tab).pool
+  expect places(tab) == moved_places and text_of(tab, ".census h2") == "9 species"
+  expect pool.animals.crabs == [] and pool.bed.all(patch => patch.species() != :sponge)
+  expect text_of(tab, ".changes") == "Lost: red sponge, shore crab and sea slug."
+  for _ in 0..5 { tab.press("n") }
+  expect saved_game(tab).pool.animals.crabs == []
+  tab.press("n")
+  expect saved_game(tab).pool.animals.crabs == [35, 48]
+}
+
+test "remembering again replaces the arrangement, and Undo passes over it" {
+  tab = open_pool()
+  for (from, to) in [(4, 48), (8, 35)] {
+    drag_stone(tab, from, to)
+    tab.click("Remember stones")
+  }
+
+  for _ in 0..2 { tab.click("Undo") }
+  expect places(tab) == first_places and tab.is_disabled("Undo")
+  tab.click("Return stones")
+  expect places(tab) == moved_places
+}
+
+test "the arrangement outlasts a reload, and a new pool has none" {
+  tab = open_with_stones_away()
+  tab.reload()
+  tab.click("Return stones")
+  expect places(tab) == first_places
+  for button in ["New pool", "Adopt it"] { tab.click(button) }
+  drag_stone(tab, 4, 48)
+  expect places(tab).has(48) and tab.is_disabled("Return stones")
+}
+
+test "a pool that was saved before has no arrangement, and is otherwise as it was" {
+  tab = open_still(unremembered_save)
+  expect text_of(tab, ".census h2") == "12 species" and tab.is_visible("5 of 10 done")
+  drag_stone(tab, 14, 20)
+  expect places(tab).has(20) and tab.is_disabled("Return stones")
+  tab.click("Undo")
+  expect saved_game(tab) == after_two_moves(9)
+}
+
+test "returning says so when it opens the star's nook" {
+  tab = open_with_stones_away()
+  helpers.pass_tide(tab)
+  tab.click("Return stones")
+  expect text_of(tab, ".toast").contains("dropped back into the water")
+}
+
+test "either button only puts back a held stone, even at a double click" {
+  (button, is_double) = (each(buttons).0, each(false, true))
+  tab = open_with_stones_away()
+  before = saved_game(tab)
+  click_at(tab, stone_point(14))
+  point_at(tab, stone_point(20))
+  expect tab.count(css(".holding")) == 1
+  if is_double { tab.double_click(button) } else { tab.click(button) }
+  expect saved_game(tab) == before and tab.count(css(".holding")) == 0
+}
+
+test "Return stones puts back a held stone even while it's disabled" {
+  tab = open_pool()
+  click_at(tab, stone_point(14))
+  expect tab.count(css(".holding")) == 1 and tab.is_disabled("Return stones")
+  press_with_mouse(tab, "Return stones")
+  expect tab.count(css(".holding")) == 0
+}
+
+test "neither button does anything while the twin or a playback is shown" {
+  is_twin = each(false, true)
+  tab = open_with_stones_away()
+  tab.click(if is_twin { "Without the star" } else { "Next season" })
+  before = saved_game(tab)
+  for (button, key) in buttons {
+    expect tab.is_disabled(button)
+    press_with_mouse(tab, button)
+    tab.press(key)
+    expect saved_game(tab) == before and tab.is_visible("Skip ahead") != is_twin
+  }
+
+  tab.click(if is_twin { "Your pool" } else { "Skip ahead" })
+  tab.press("r")
+  expect places(tab) == first_places
+}
+
+test "a press that began during a playback does nothing when it's let go" {
+  set_time_limit(120s)
+  (button, _) = each(buttons)
+  tab = open_with_stones_away()
+  tab.set_frame_rate(2)
+  tab.press("n")
+  before = saved_game(tab)
+  tab.hover(button)
+  tab.pointer_down()
+  wait_out_playback(tab)
+  tab.pointer_up()
+  expect saved_game(tab) == before
+}
+
+test "the keys do nothing behind a dialog" {
+  tab = open_with_stones_away()
+  before = saved_game(tab)
+  tab.click("How it works")
+  for (_, key) in buttons { tab.press(key) }
+  expect saved_game(tab) == before
+}
+
+type Way = finger | enter | space | shortcut
+
+fn ask(tab: BrowserTab, way: Way, button: Str, key: Str) {
+  match way {
+    :finger => tab.tap(button)
+    :enter | :space => tab.press_in(button, way.name)
+    :shortcut => tab.press(key)
+  }
+}
+
+test "both work by finger and by key, and straight after a tap on Undo" {
+  way = each(Way.all)
+  tab = open_pool()
+  make_two_moves(tab)
+  ask(tab, way, "Remember stones", "k")
+  tab.tap("Undo")
+  ask(tab, way, "Return stones", "r")
+  expect places(tab) == moved_places
+  if way is :enter | :space { expect tab.is_focused("Return stones") }
+}
+
+test "both buttons hold their words, and cover nothing, in any window" {
+  set_time_limit(120s)
+  is_touch = each(false, true)
+  tab = open_blank_tab()
+  if is_touch { tab.add_touch_screen() }
+  tab.set_frame_rate(5)
+  tab.visit("/")
+  for wide in [320, 360, 385, 640, 641, 725, 840, 897, 1100, 1280] {
+    tab.resize(wide, 800)
+    rock = tab.bounding_box(css("#pool"))
+    for (button, _) in buttons {
+      box = tab.bounding_box(button)
+      expect box.x + box.width < rock.x + rock.width and box.y < rock.y + rock.height + 70.0
+      expect not is_touch or min(box.width, box.height) >= 44.0
+      for other in ["#pool", ".heights", ".twin-switch", ".controls"] {
+        expect (wide, other, box.overlaps(tab.bounding_box(css(other)))) == (wide, other, false)
+      }
+    }
+
+    for target in [
+      "Remember stones",
+      "Return stones",
+      css(".twin-switch"),
+      css(".strip"),
+      css("html"),
+    ] {
+      expect (wide, target, tab.overflows_horizontally(target)) == (wide, target, false)
+    }
+  }
+}
