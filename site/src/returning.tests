@@ -1,12 +1,12 @@
 // Remember stones and Return stones, on the page.
 import json
 import test_tabs { BrowserTab, css, open_blank_tab, wait }
-import ./art/layout { stone_point }
+import ./art/layout { Point, stone_point }
 import ./helpers {
-  click_at, date, drag_stone, open_pool, open_still, point_at, saved_game, text_of,
+  click_at, date, drag_stone, open_pool, open_still, point_at, pool_picture, saved_game, text_of,
   wait_out_playback,
 }
-import ./rules/grid { Spot }
+import ./rules/grid { Spot, spots }
 import ./rules/samples { after_two_moves, unremembered_save }
 
 with test_tabs
@@ -18,6 +18,18 @@ const buttons: List<(Text, Text)> = [("Remember stones", "k"), ("Return stones",
 fn places(tab: BrowserTab) -> List<Spot> { saved_game(tab).pool.stones.places }
 
 fn meal(tab: BrowserTab) -> Spot? { saved_game(tab).pool.plan()?.meal }
+
+// A mark is a pale gray outline that's dark inside.
+fn marks(tab: BrowserTab) -> List<Spot> {
+  picture = pool_picture(tab)
+  spots.filter(place => {
+    at = stone_point(place)
+    [(-19.0, 0.0), (19.0, 0.0), (0.0, -14.0)].all(((x, y)) => {
+      color = picture.color_at(Point { x: at.x + x, y: at.y + y })
+      color.g > 160 and color.b >= color.r >= color.g and color.b - color.g < 25
+    }) and picture.color_at(at).g < 130
+  })
+}
 
 fn make_two_moves(tab: BrowserTab) {
   drag_stone(tab, 4, 48)
@@ -49,6 +61,7 @@ fn press_with_mouse(tab: BrowserTab, button: Str) {
 }
 
 test "returning brings back every stone and the meal, and is one move for Undo" {
+  set_time_limit(120s)
   tab = open_pool()
   forecast = text_of(tab, ".forecast p")
   expect tab.is_disabled("Return stones")
@@ -56,8 +69,9 @@ test "returning brings back every stone and the meal, and is one move for Undo" 
   expect text_of(tab, ".toast").contains("Stones remembered.")
   expect tab.is_disabled("Return stones") and tab.is_disabled("Undo")
   make_two_moves(tab)
-  expect meal(tab) == 48 and not tab.is_disabled("Return stones")
+  expect meal(tab) == 48 and not tab.is_disabled("Return stones") and marks(tab) == [4, 8]
   tab.click("Return stones")
+  expect marks(tab) == []
   expect places(tab) == first_places and meal(tab) == 44 and tab.is_disabled("Return stones")
   expect text_of(tab, ".forecast p") == forecast and date(tab) == "Spring, year 1. Low tide 1 of 6"
 
@@ -110,22 +124,62 @@ test "remembering again replaces the arrangement, and Undo passes over it" {
 }
 
 test "the arrangement outlasts a reload, and a new pool has none" {
+  set_time_limit(120s)
   tab = open_with_stones_away()
   tab.reload()
+  expect marks(tab) == [4, 8]
   tab.click("Return stones")
   expect places(tab) == first_places
   for button in ["New pool", "Adopt it"] { tab.click(button) }
   drag_stone(tab, 4, 48)
-  expect places(tab).has(48) and tab.is_disabled("Return stones")
+  expect places(tab).has(48) and tab.is_disabled("Return stones") and marks(tab) == []
 }
 
 test "a pool that was saved before has no arrangement, and is otherwise as it was" {
   tab = open_still(unremembered_save)
   expect text_of(tab, ".census h2") == "12 species" and tab.is_visible("5 of 10 done")
   drag_stone(tab, 14, 20)
-  expect places(tab).has(20) and tab.is_disabled("Return stones")
+  expect places(tab).has(20) and tab.is_disabled("Return stones") and marks(tab) == []
   tab.click("Undo")
   expect saved_game(tab) == after_two_moves(9)
+}
+
+test "a mark shows under a lifted stone, and goes under any stone, but never on the twin" {
+  set_time_limit(120s)
+  tab = open_with_stones_away()
+  click_at(tab, stone_point(14))
+  point_at(tab, stone_point(20))
+  expect marks(tab) == [4, 8, 14]
+  tab.click("Remember stones")
+  expect marks(tab) == [4, 8]
+  tab.click("Without the star")
+  expect marks(tab) == []
+  tab.click("Your pool")
+  drag_stone(tab, 35, 4)
+  expect marks(tab) == [8]
+}
+
+test "a mark can be seen in a crack that an uncovered crab is in" {
+  expect marks(open_with_crabs_uncovered()) == [35, 48]
+}
+
+test "returning redraws the rock just as it was, dashed line and all" {
+  set_time_limit(120s)
+  tab = open_still(json.encode(after_two_moves(9)))
+  tab.click("Remember stones")
+  before = corner_colors(tab)
+  drag_stone(tab, 35, 8)
+  drag_stone(tab, 48, 4)
+  expect corner_colors(tab) != before
+  tab.click("Return stones")
+  expect corner_colors(tab) == before
+}
+
+// The dashed line runs from crack to crack. The pointer is taken away, since it rings a patch.
+fn corner_colors(tab: BrowserTab) -> List<test_tabs.TestColor> {
+  tab.hover("Next low tide")
+  picture = pool_picture(tab)
+  spots.map(place => picture.color_at(stone_point(place)))
 }
 
 test "returning says so when it opens the star's nook" {

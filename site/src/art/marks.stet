@@ -1,10 +1,11 @@
-// What's drawn over the rock to explain it: the damp, the star's reach and its route.
+// What's drawn over the rock to explain it: the damp, the stones' remembered places, the star's
+// reach and its route.
 import browser
 import math { tau }
 import ../rules/grid { Spot }
 import ../rules/star { Trip }
 import ./brush { Pen, fill, rounded, stroke }
-import ./layout { Outline, height, middle, outline, width }
+import ./layout { Outline, height, middle, outline, stone_point, width }
 
 const ink = "rgb(12 18 30 / 0.7)"
 
@@ -21,6 +22,17 @@ pub fn draw_nook(pen: Pen, spot: Spot) {
   moon = Path2D("M{at.x + 3.0} {at.y - 8.0}a13 13 0 1 0 11 18a11.5 11.5 0 0 1-11-18z")
   stroke(pen, moon, ink, 5.0)
   fill(pen, moon, "#d9f6ff")
+}
+
+// A remembered place has the outline of a small stone. It's dimmed inside, since a rim or the dashed
+// line often runs through a crack.
+pub fn draw_vacancy(pen: Pen, place: Spot) {
+  at = stone_point(place)
+  pebble = Path2D()
+  pebble.ellipse(at.x, at.y, 19.0, 14.0, 0, 0, tau)
+  fill(pen, pebble, "rgb(12 18 30 / 0.55)")
+  stroke(pen, pebble, ink, 8.5)
+  stroke(pen, pebble, "#dedae6", 5.0)
 }
 
 // This is the plainest line in the picture: wider than a height's rim, and white on black. It often

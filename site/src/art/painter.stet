@@ -47,6 +47,7 @@ pub fn Painter.paint(
   rock.draw_water(pen, @waterline, seconds)
   marks.draw_damp_edge(pen, scene.damp)
   if moving is none { marks.draw_reach(pen, scene.reach) }
+  for place in scene.vacancies { marks.draw_vacancy(pen, place) }
   if pointing.stone is none and pointing.spot is some(spot) {
     marks.draw_ring(pen, spot, 43.0, "white", 2.0)
   }

@@ -6,6 +6,7 @@ import ../rules/growth { Bed }
 import ../rules/pool { Pool }
 import ../rules/season { Season }
 import ../rules/star { Trip }
+import ../rules/stones { Stones }
 import ./layout { Outline, outline }
 
 pub data Scene {
@@ -15,6 +16,8 @@ pub data Scene {
   stones: List<Spot>,
   damp: Outline,
   nooks: List<Spot> = [],
+  // The remembered places that no stone covers.
+  vacancies: List<Spot> = [],
   star: Spot? = none,
   reach: Outline = [],
   trip: Trip? = none,
@@ -24,9 +27,13 @@ pub data Scene {
 // they've asked to have picked out.
 pub data Pointing { spot: Spot?, stone: Int?, picked_out: List<Spot> }
 
-pub fn scene_of(pool: Pool) -> Scene {
+pub fn scene_of(pool: Pool, remembered: Stones? = none) -> Scene {
   claim result.trip == pool.plan() and result.star == pool.star and result.bed == pool.bed
   claim result.animals == pool.animals
+  claim every place: Spot {
+    result.vacancies.has(place)
+      == (remembered is some(stones) and stones.places.has(place) and not result.stones.has(place))
+  }
 
   Scene {
     season: pool.season(),
@@ -35,6 +42,7 @@ pub fn scene_of(pool: Pool) -> Scene {
     stones: pool.stones.places,
     damp: damp_outline(pool),
     nooks: spots.filter(spot => pool.ground(spot) == :nook),
+    vacancies: (remembered?.places else []).filter(place => not pool.stones.places.has(place)),
     star: pool.star,
     reach: outline(pool.reach()),
     trip: pool.plan(),
@@ -42,6 +50,8 @@ pub fn scene_of(pool: Pool) -> Scene {
 }
 
 pub fn starless_scene_of(pool: Pool) -> Scene {
+  claim result.vacancies.is_empty()
+
   Scene {
     season: pool.season(),
     bed: pool.starless,

@@ -18,7 +18,7 @@ import ./words
 live picture = if lens.is_starless {
   starless_scene_of(visit.shown)
 } else {
-  scene_of(hand.preview)
+  scene_of(hand.preview, remembered: visit.shown_game.remembered)
 }
 
 live pointing = Pointing { spot: hand.pointed_at, stone: hand.hold?.stone, picked_out: lens.lit }
