@@ -130,6 +130,14 @@ test "the help gives the animals' figures" {
   }
 }
 
+test "the help tells of remembering and returning the stones, and gives their keys" {
+  tab = open_pool()
+  tab.click("How it works")
+  for button in ["Remember stones", "Return stones"] {
+    expect tab.has_text(css(".help .remembering"), button) and tab.has_text(css(".help dl"), button)
+  }
+}
+
 test "the page fits a phone" {
   tab = open_pool()
   tab.resize(360, 740)

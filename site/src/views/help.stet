@@ -27,6 +27,12 @@ pub view Help(on.close) {
     <p>
       "Shift as many as you like. A stone keeps three patches damp, and those take only {Ground.damp.dryness()} drop. Two side by side make a nook, marked with a moon. The star can rest there, and needn't go back to the water."
     </p>
+    <p class="remembering">
+      <strong>"Remember stones"</strong>
+      " notes where all six lie, in place of any arrangement that it noted before. A small gray outline marks each of those places that no stone covers. "
+      <strong>"Return stones"</strong>
+      " puts each back in its own place, however many tides have passed, and is one move for Undo. Neither passes time, or brings back anything that a tide has taken."
+    </p>
     <h3>"The animals"</h3>
     <div class="animals">
       <p>
