@@ -24,8 +24,8 @@ pub fn draw_nook(pen: Pen, spot: Spot) {
   fill(pen, moon, "#d9f6ff")
 }
 
-// A remembered place has the outline of a small stone. It's dimmed inside, since a rim or the dashed
-// line often runs through a crack.
+// A remembered place has the outline of a small stone. It's dimmed inside, since a rim or the
+// dashed line often runs through a crack.
 pub fn draw_vacancy(pen: Pen, place: Spot) {
   at = stone_point(place)
   pebble = Path2D()

@@ -48,6 +48,10 @@ pub fn Game.remember_stones(edit self) {
 }
 
 pub fn Game.can_return_stones(self) -> Bool {
+  claim result
+    == (@remembered is some(stones)
+      and any stone: Stone { @pool.stones.places[stone] != stones.places[stone] })
+
   @remembered is some(stones) and stones != @pool.stones
 }
 
@@ -108,7 +112,7 @@ pub fn Game.forage(edit self) -> Trip? {
 pub fn Game.flood(edit self) {
   claim @pool == (old @pool).after_flood() and @name == old @name
   claim @remembered == old @remembered
-  claim @journal.is_up_to_date(@pool)
+  claim identical(@journal, with_low_tide(old @journal, @pool)) and @journal.is_up_to_date(@pool)
   claim every goal in old @goals { @goals.has(goal) }
 
   // A goal is ticked off when it's met, and not before.
@@ -137,5 +141,46 @@ pub fn Game.pass_tides(edit self, count: Size) {
 
     _ = @forage()
     @flood()
+  }
+}
+
+// The next three let a claim speak of what one tide would do.
+fn with_low_tide(journal: Journal, pool: Pool) -> Journal {
+  var written = copy journal
+  written.note_low_tide(pool)
+  written
+}
+
+fn Game.after_meal(self) -> Game {
+  var fed = copy self
+  _ = fed.forage()
+  fed
+}
+
+fn Game.after_flood(self) -> Game {
+  var flooded = copy self
+  flooded.flood()
+  flooded
+}
+
+spec fn Game.fares_as(self, other: Game) -> Bool {
+  identical(@pool, other.pool)
+    and identical(@journal, other.journal)
+    and every goal: Goal { @goals.has(goal) == other.goals.has(goal) }
+}
+
+// A tide takes no notice of what's remembered. If two games have the same pool, journal and goals,
+// a meal or a flood keeps them so, and so does any number of tides.
+pub proof fn meals_ignore_what_is_remembered(a: Game, b: Game) {
+  require a.fares_as(b)
+  claim if a.after_meal() returns first and b.after_meal() returns second { first.fares_as(second) }
+}
+
+pub proof fn floods_ignore_what_is_remembered(a: Game, b: Game) {
+  require a.fares_as(b)
+  claim if a.after_flood() returns first
+      and b.after_flood() returns second
+      and with_low_tide(a.journal, first.pool) returns _ {
+    first.fares_as(second)
   }
 }
