@@ -29,6 +29,18 @@ test "a tide in another tab reaches this one, and Undo can't take it back" {
   expect date(tab) == "Spring, year 1. Low tide 2 of 6" and tab.is_disabled("Undo")
 }
 
+test "stones that are remembered in another tab can be returned in this one" {
+  tab = open_pool()
+  other = open_pool()
+  other.click("Remember stones")
+  wait(200ms)
+  drag_stone(tab, 4, 48)
+  tab.click("Return stones")
+  wait(200ms)
+  expect saved_game(tab).pool.stones.places == [14, 4, 8, 23, 39, 51]
+  expect other.is_disabled("Return stones") and not tab.is_disabled("Undo")
+}
+
 test "a pool from before the animals opens as it was, and they come in their own time" {
   tab = open_still(old_save)
   expect date(tab) == "Summer, year 1. Low tide 4 of 6"
