@@ -98,6 +98,12 @@ the twin has its own. Each kind counts once as a species, so there can be sixtee
   or the limpet has grazed it.
 - **A shift moves that one stone, and a refused one moves nothing.** No two stones share a place.
 - **Neither a shift nor Undo changes the tide or any patch's owner.**
+- **Returning puts every stone just where it was remembered.** It's refused just when nothing is
+  remembered or every stone is there already. It changes nothing else but where the star rests, and
+  that only if its nook has gone.
+- **Remembering notes where the stones lie, and changes nothing else.** No meal or flood takes any
+  notice of what's remembered, in the pool, the journal or the goals. No shift, return, Undo or tide
+  changes it, and a new pool has none.
 - **However the stones lie, each has a patch from which Enter would choose it.**
 
 These proofs go as far as `Game`, whose fields the page can read but not write. They don't say when
@@ -108,8 +114,9 @@ catch up, is only tested.
 
 ### Checked as it runs
 
-A save is refused if an owner can't bear its height, two stones share a place or the star is in the
-open. Its animals, journal, goals and date are taken on trust (see Limits).
+A save is refused if an owner can't bear its height, two stones share a place, on the rock or as
+remembered, or the star is in the open. Its animals, journal, goals and date are taken on trust (see
+Limits).
 
 ### Only tested
 
@@ -120,7 +127,9 @@ open. Its animals, journal, goals and date are taken on trust (see Limits).
   for a patch. That model checks them, with stones moved, among nooks and in every season.
 - The animals of both pools, over years of shifts and tides, against another plain model. It also
   checks which patches touch and which a stone shades, which their proofs take as given.
-- That a pool saved before the animals came opens as it was.
+- That a pool saved before the animals came, or before stones could be remembered, opens as it was.
+- The two buttons for the stones: that a return is one move for Undo and remembering is none, and
+  what they do in a playback, with the twin or with a stone held. They're measured in ten windows.
 - That the twin has the same luck once the star has made the two differ.
 - That newcomers do arrive, that mussels take all of a pool with no star, and that a keeper can meet
   every goal. The tables of heights, lifespans, chances and who overgrows whom are the rules' own
@@ -134,10 +143,11 @@ open. Its animals, journal, goals and date are taken on trust (see Limits).
 - The rest of the page: dragging, touch, the keys, Undo, the playback, saving, two tabs, the
   panorama's scrolling, where the news lies, and the figures and sentences that it shows. Those
   include the animals' tallies, a stone's word on its crab, the warning, and the gains and losses.
-- The canvases. Tests read back the star, the ring round its meal, the dashed line, the heights' rims
-  and the panorama's counts. They tell all eleven attached species apart by color, on the rock, in
-  the panorama and in the field guide, and the four animals on the rock and in the guide. They follow
-  the limpet's walk, and measure the dashed line against the palest rim. Shapes have only been looked at.
+- The canvases. Tests read back the star, the ring round its meal, the dashed line, the heights'
+  rims, the remembered places' marks and the panorama's counts. They tell all eleven attached species
+  apart by color, on the rock, in the panorama and in the field guide, and the four animals on the
+  rock and in the guide. They follow the limpet's walk, and measure the dashed line against the
+  palest rim. Shapes have only been looked at.
 
 ## Where the brief was silent
 
@@ -160,9 +170,16 @@ open. Its animals, journal, goals and date are taken on trust (see Limits).
   tide. If that opens the star's nook, it drops back into the water.
 - A stone at the rock's edge has fewer patches to keep damp. On the bottom row it has just one, so
   two side by side there make no nook.
+- Two stones that have traded places aren't in their own, so they can be returned, though no mark
+  shows. All six return at once, so the star keeps a nook that's there both before and after.
+- The marks follow a held stone, as the dashed line does, so lifting one shows the mark beneath it.
+- Remember stones and Return stones act once for a double click, a double tap or a held key, and not
+  at all for a press that began during a playback. Both look disabled then, and with the twin.
+- Any save in another tab clears this tab's Undo, even one that only remembers the stones.
 - Undo takes back stones, but never a tide. Time only passes when the player says so.
   A held key says so once, and so does a run of quick clicks or taps, however long. A tap on a tide's
-  button within 0.4 seconds of one on Undo or Skip ahead is part of such a run.
+  button within 0.4 seconds of one on Undo, Skip ahead, Remember stones or Return stones is part of
+  such a run.
 - Skip ahead is a button of its own, well away from those that pass time. During a playback they and
   their keys do nothing, and nor does a press on them that began then. They keep the focus, and
   skipping never gives it to them. Escape skips, and lets go of a chosen species or gap as well.
@@ -187,6 +204,7 @@ open. Its animals, journal, goals and date are taken on trust (see Limits).
   panorama from drawing.
 - A version from before the animals drops them from a save, and can't read one that has either of
   the last two goals.
+- A version from before stones could be remembered drops the arrangement from a save.
 - A browser that's killed may lose the last minute of play.
 
 ## The code
@@ -197,7 +215,7 @@ open. Its animals, journal, goals and date are taken on trust (see Limits).
 | art/ | The canvas drawings. There are no image files but the tab's icon. |
 | state/ | The saved game and its playback, the stone in the hand, and what's picked out. |
 | views/ | The markup and the sentences. |
-| samples/ | A save from before the animals, for the tests. |
+| samples/ | Saves from two earlier versions, for the tests. |
 
 The page uses Stet's look, icons, dialog, toasts, tooltips, shortcuts and extra/undo. It leaves
 three parts that might have fitted. extra/zoomable pans on a drag, which here moves a stone.
