@@ -138,6 +138,7 @@ pub fn Game.pass_tides(edit self, count: Size) {
 
   for passed in 0..count {
     invariant @pool == after_tides(old @pool, passed)
+    invariant if passed > 0 { @journal.is_up_to_date(@pool) }
 
     _ = @forage()
     @flood()
