@@ -63,54 +63,73 @@ the twin has its own. Each kind counts once as a species, so there can be sixtee
 
 ### Proved
 
+The star and the rock:
+
 - **A patch has at most one attached owner,** since its type has room for no more. That owner can
   always bear the patch's height.
 - **The star chooses the best meal that it can reach and return from.** Its trip goes from patch to
   touching patch, ends in the water or a nook, and takes no more moisture than it has. No such trip,
   by any route, leads to a richer meal, or to an equal one for less moisture. It only goes hungry if
-  there's none. It clears that one patch and no other. The search for its routes always ends.
+  no meal is in reach. It clears that one patch and no other. The search for its routes always ends.
 - **It makes the very trip that was forecast,** by the same route, even when meals tie.
 - **Its reach is just the patches that it could get to and return from.** Every patch has a cost,
   which is that of its cheapest trip. A patch is out of reach just when that's more than the star has.
 - **The star always rests in the water or a nook,** however the stones are shifted.
 - **The species count is what's living:** each species that holds a patch, once, each kind of animal,
-  once, and the star. So is the twin's, without the star, and so are the journal's at each tide.
-- **Animals come, move and go only at a high tide,** and each pool's by its own rock, as the sea has
-  changed it. No shift, Undo or meal of the star's changes them, and they don't sway its choice.
-  A stone that's shifted and put back changes nothing but, at most, where the star rests.
+  once, and the star. So is the twin's, without the star.
+- **Each tide that's passed is one turn for the star and then one high tide,** and moves no stone.
+  If the twin's rock and animals are the same as yours, a high tide keeps them so.
+- **A high tide only changes a patch in the ways allowed.** Unless the limpet grazes it, a pioneer may
+  settle bare rock, or a newcomer may overgrow an owner that it's able to and that's no longer young.
+  Otherwise the owner gets one tide older, up to 99, or dies if it has reached its lifespan or is a
+  sponge out of the shade.
+- **No high tide leaves a sponge in the open,** takes a patch from the mussels or makes them a poorer
+  meal.
+
+The animals:
+
+- **Animals come, move and go only at a high tide.** Each pool's animals follow its own rock, as that
+  tide has changed it. No shift, Undo or meal of the star's changes them, and they don't sway its choice.
 - **A crab, the sculpin, the slug and the limpet are there just when their rules say.** The slug is on
   a sponge, and keeps to its own while that lives. The limpet's meal is the nearest food by any route
   that it may take, and the first along the rows among equals. Which sponge the slug goes to, and
   where the sculpin is shown, are only tested.
 - **The limpet clears only its food,** on the one patch where it has just fed.
-- **A tide only changes any other patch in the ways allowed.** A pioneer settles bare rock, or a
-  newcomer overgrows an owner that it's able to and that's no longer young. Otherwise an owner dies if
-  it has reached its lifespan or is a sponge out of the shade, and if not it gets one tide older, up to 99.
-  No tide leaves a sponge in the open, takes a patch from the mussels or makes them a poorer meal.
-- **Each tide that's passed is one turn for the star and then one flood,** and moves no stone.
-  A flood ticks off just the goals that are met, and they stay so. If the twin's rock and animals
-  are the same as yours, a flood keeps them so.
-- **The twin has no say in any goal.** The sponge's goal is met just when one lives on your own rock,
-  all eleven just when every attached species does, and all sixteen just when every kind of animal is
-  there too. What meets the other seven is only tested.
-- **Writing in the journal loses no gap of the last ten years,** and changes no earlier line of its
-  story. It makes up no gap, and an open one gains a line just when someone has newly settled there
-  or the limpet has grazed it.
+
+The stones:
+
 - **A shift moves that one stone, and a refused one moves nothing.** No two stones share a place.
+  A stone that's shifted and put back changes nothing but, at most, where the star rests.
 - **Neither a shift nor Undo changes the tide or any patch's owner.**
 - **Returning puts every stone just where it was remembered.** It's refused just when nothing is
   remembered or every stone is there already. It changes nothing else but where the star rests, and
   that only if its nook has gone.
-- **Remembering notes where the stones lie, and changes nothing else.** No meal or flood takes any
-  notice of what's remembered, in the pool, the journal or the goals. No shift, return, Undo or tide
-  changes it, and a new pool has none.
-- **However the stones lie, each has a patch from which Enter would choose it.**
+- **Remembering notes where the stones lie, and changes nothing else.** It has no effect on what later
+  tides bring to the pool. No shift, return, Undo or tide changes what's remembered, and a new pool
+  has nothing remembered.
+- **The keys can choose any stone,** however the stones lie: each has a patch where Enter picks it.
 
-These proofs go as far as `Game`, whose fields the page can read but not write. They don't say when
-the page calls it, or what's drawn and written. The compiler does check that no control passes
-a tide except by way of `commands.run`, and that nothing is saved except by `visit.save`. That the
-first turns away repeats and presses during a playback, and that the second has a tab that's behind
-catch up, is only tested.
+The journal, which the panorama shows, and the goals:
+
+- **The journal's latest species counts are true,** for both pools. That it keeps the earlier ones
+  unchanged is only tested.
+- **A goal that's been ticked off stays so.**
+- **The twin has no say in whether a goal is met.** The sponge's goal is met just when one lives on
+  your own rock, all eleven just when every attached species does, and all sixteen just when every
+  kind of animal is there too. What meets the other seven is only tested.
+
+The next three rules are proved for a single high tide. Next low tide and Next season string meals and
+high tides together, and that these three still hold across a whole press is only tested.
+
+- **A high tide ticks off just the goals that are met.**
+- **The journal loses no recent gap, makes none up, and changes no earlier line of a gap's story.** An
+  open gap gains a line just when someone has newly settled there or the limpet has grazed it. That
+  "recent" is ten years, and when a gap stops being open, are only tested.
+- **What's remembered has no effect on the journal or the goals.**
+
+All of these proofs are about the rules. They don't say when the page applies a rule, or what it
+draws and writes. The compiler does check that every control passes tides through one function,
+`commands.run`, and that all saving goes through another, `visit.save`.
 
 ### Checked as it runs
 
@@ -120,9 +139,9 @@ Limits).
 
 ### Only tested
 
-- What those proofs take as given: which patches touch, which ones a stone shades, how much each
-  dries the star, and its moisture in each season. They're compared with a plain model that shares
-  none of their code.
+- What those proofs take as given: which patches touch, which ones a stone shades, what makes a nook,
+  how much each patch dries the star, and its moisture in each season. They're compared with a plain
+  model that shares none of their code.
 - That the dashed line goes round the star's reach, how ties are broken, and the reason that's given
   for a patch. That model checks them, with stones moved, among nooks and in every season.
 - The animals of both pools, over years of shifts and tides, against another plain model. It also
@@ -137,7 +156,8 @@ Limits).
 - What meets each goal, on both sides of its edge.
 - That each gap's whole story is true. It's compared with a plain reading of each tide's rock.
 - That time only passes when the player says so: a double click, a double tap or a held key passes
-  it once. Waiting passes none, and nor does asking with a stone held.
+  it once. Waiting passes none, and nor does asking during a playback or with a stone held.
+- That a tab that has missed another's save catches up, and doesn't save over it.
 - That asking to skip never passes time, early or late, by mouse, finger or key. The buttons' places
   are measured in six windows, from 320 to 1280 pixels wide.
 - The rest of the page: dragging, touch, the keys, Undo, the playback, saving, two tabs, the
