@@ -26,6 +26,18 @@ pub fn open_still(saved: Str) -> BrowserTab {
   tab
 }
 
+// Opens a game on a touch screen, with reduced motion.
+pub fn open_on_phone(game: Game, wide: Int, tall: Int) -> BrowserTab {
+  tab = open_blank_tab()
+  tab.add_touch_screen()
+  tab.store(:local, "pool", json.encode(game))
+  tab.resize(wide, tall)
+  tab.set_reduced_motion(true)
+  tab.set_frame_rate(2)
+  tab.visit("/")
+  tab
+}
+
 pub fn saved_game(tab: BrowserTab) -> Game {
   saved = tab.stored(:local, "pool") else panic("nothing has been saved")
   json.try_decode<Game>(saved) else panic("the save can't be read")
@@ -102,6 +114,30 @@ pub fn carry_stone(tab: BrowserTab, from: Spot, to: Point) {
 pub fn drag_stone(tab: BrowserTab, from: Spot, to: Spot) {
   carry_stone(tab, from, stone_point(to))
   tab.pointer_up()
+}
+
+// Puts a finger on a point of the picture, and slides it through places that are so many of the
+// screen's pixels from there. It doesn't lift.
+pub fn touch(tab: BrowserTab, point: Point, slips: [(F64, F64)] = []) {
+  pixel = on_screen(tab, point)
+  tab.finger_down(css("#pool"), pixel.x, pixel.y)
+  for (right, down) in slips { tab.finger_move(css("#pool"), pixel.x + right, pixel.y + down) }
+}
+
+pub fn tap_at(tab: BrowserTab, point: Point, slips: [(F64, F64)] = []) {
+  touch(tab, point, slips: slips)
+  tab.finger_up()
+}
+
+pub fn carry_by_finger(tab: BrowserTab, from: Spot, to: Spot) {
+  touch(tab, stone_point(from))
+  pixel = on_screen(tab, stone_point(to))
+  tab.finger_move(css("#pool"), pixel.x, pixel.y)
+}
+
+pub fn drag_by_finger(tab: BrowserTab, from: Spot, to: Spot) {
+  carry_by_finger(tab, from, to)
+  tab.finger_up()
 }
 
 pub fn text_of(tab: BrowserTab, selector: Str) -> Text { tab.texts(css(selector)).join(" ") }
