@@ -3,7 +3,7 @@
 A tide pool to look after. Mussels would take every inch of its rock, and one hungry sea star is
 what keeps room for everyone else. You can't tell the star what to eat. You can only shift six stones.
 
-- **Drag a stone,** or click it and then click where it goes. It keeps three patches damp, and two
+- **Drag a stone,** or click or tap it and then where it goes. It keeps three patches damp, and two
   side by side make a nook where the star can rest. The star's route changes as you move.
 - **Next low tide** lets the star eat one patch. Then the sea comes in, and brings newcomers.
   **Skip ahead,** or Escape, cuts that playback short. A line under the buttons then names the
@@ -58,6 +58,16 @@ the twin has its own. Each kind counts once as a species, so there can be sixtee
   puts that stone back.
 - **The arrangement is saved with the pool.** A new pool has none, and nor has one that was saved
   before stones could be remembered.
+
+## On a phone
+
+- **A touch that never goes more than 10 pixels from where it began is a tap,** at any size of
+  picture, and does just what a steady tap there does. A pen counts as a finger.
+- **A tap on or beside a stone lifts it.** The caption says that it's held, and how to set it down or
+  put it back, and tells of the animals. A second tap within 10 pixels of the first puts it back,
+  even if another crack is nearer. So one tap never moves a stone that wasn't already in the hand.
+- **Turning the phone** passes no time and changes nothing in the pool. A stone that's under a finger
+  goes back.
 
 ## The rules that it keeps
 
@@ -157,6 +167,8 @@ Limits).
 - That each gap's whole story is true. It's compared with a plain reading of each tide's rock.
 - That time only passes when the player says so: a double click, a double tap or a held key passes
   it once. Waiting passes none, and nor does asking during a playback or with a stone held.
+- That a tap that wobbles does what a steady one does, and that a second puts the stone back. They're
+  drawn at random on five screens.
 - That a tab that has missed another's save catches up, and doesn't save over it.
 - That asking to skip never passes time, early or late, by mouse, finger or key. The buttons' places
   are measured in six windows, from 320 to 1280 pixels wide.

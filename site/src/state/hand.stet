@@ -1,6 +1,6 @@
 // The player's hand: what it's pointing at, and the stone that it's holding.
 //
-// A stone can be dragged, or lifted with one click and set down with another, or moved by the keys.
+// A stone can be dragged, or lifted with one click or tap and set down with another, or moved by the keys.
 // The pool doesn't change until the stone is set down.
 import widgets/toasts
 import ../art/layout {
@@ -12,13 +12,22 @@ import ../rules/stones { Stone }
 import ./lens
 import ./visit
 
-// `place` is where the stone would land. It's none while the stone is off the rock.
-pub data Hold { stone: Stone, place: Spot? }
+// `place` is where the stone would land. It's none while the stone is off the rock. `tapped_at` is
+// where a tap lifted it, until it's carried somewhere.
+pub data Hold { stone: Stone, place: Spot?, tapped_at: Point? = none }
 
-// A press that lifted a stone stays a click until it has gone some way from `start`.
-data Press { pointer: Int, start: Point, is_lifting: Bool }
+// A mouse, or a touch by a finger or a pen. `point` is in the picture's units, `pixel` is in the
+// window's, and `scale` is how many pixels there are to a unit.
+pub data Pointer { id: Int, is_touch: Bool, point: Point, pixel: Point, scale: F64 }
+
+// A press that lifted a stone stays a click until it has gone `drag_distance` from `start`. Any
+// touch stays a tap until it has gone `tap_pixels`.
+data Press { start: Pointer, is_lifting: Bool, is_tap: Bool }
 
 const drag_distance = 16.0
+
+// It's 10, and a little for the way that a browser rounds a touch's position.
+const tap_pixels = 10.05
 
 pub var hold: Hold? = none
 pub var pointed_at: Spot? = none
@@ -35,7 +44,7 @@ pub live pointed_crack: Spot? = if @tip is some(point) {
 }
 
 // The pool as it would be if the stone were set down now.
-pub live preview = if @hold is some(Hold { stone, place: some(place) }) {
+pub live preview = if @hold is some(Hold { stone, place: some(place), .. }) {
   visit.shown.with_stone(stone, place)
 } else {
   visit.shown
@@ -50,25 +59,47 @@ pub fn stone_near(point: Point, reach: F64) -> Stone? {
   stone
 }
 
-pub fn press_at(point: Point, pointer: Int, reach: F64) {
+pub fn press_at(pointer: Pointer, reach: F64) {
   if @press is not none { return }
   lens.clear_pick()
-  stone = if @hold is none { stone_near(point, reach) } else { none }
-  if stone is some(found) { lift(found) }
-  @press = Press { pointer, start: point, is_lifting: stone is not none }
-  aim(point)
-  move_to(point, pointer)
+  stone = if @hold is none { stone_near(pointer.point, reach) } else { none }
+  @press = Press { start: pointer, is_lifting: stone is not none, is_tap: pointer.is_touch }
+  aim(pointer.point)
+  if stone is some(found) {
+    lift(found, tapped_at: if pointer.is_touch { pointer.point } else { none })
+  } else if not is_second_tap(pointer) {
+    carry_to(stone_place_at(pointer.point))
+  }
 }
 
-pub fn move_to(point: Point, pointer: Int) {
+// A tap by the one that lifted a stone means to put it back, though another crack may be nearer.
+fn is_second_tap(pointer: Pointer) -> Bool {
+  first = @hold?.tapped_at else return false
+  pointer.is_touch and first.distance_to(pointer.point) * pointer.scale <= tap_pixels
+}
+
+pub fn move_to(pointer: Pointer) {
   if edit @press is some(pressing) {
-    if pressing.pointer != pointer { return }
-    if pressing.is_lifting and pressing.start.distance_to(point) < drag_distance { return }
+    start = copy pressing.start
+    if start.id != pointer.id { return }
+
+    // Turning a phone moves the rock under a finger that hasn't moved at all.
+    if pointer.is_touch and pointer.scale != start.scale { return put_back() }
+    if pressing.is_tap and start.pixel.distance_to(pointer.pixel) <= tap_pixels { return }
+    pressing.is_tap = false
+    if pressing.is_lifting and start.point.distance_to(pointer.point) < drag_distance { return }
     pressing.is_lifting = false
+  } else if pointer.is_touch and @hold?.tapped_at is not none {
+    // The stone waits for the next tap, whatever a second finger or a hovering pen does.
+    return
   }
 
-  aim(point)
-  if edit @hold is some(held) { held.place = stone_place_at(point) }
+  aim(pointer.point)
+  carry_to(stone_place_at(pointer.point))
+}
+
+fn carry_to(place: Spot?) {
+  if @hold?.stone is some(stone) { @hold = Hold { stone, place } }
 }
 
 fn aim(point: Point) {
@@ -76,9 +107,9 @@ fn aim(point: Point) {
   @tip = point
 }
 
-pub fn release(pointer: Int) {
+pub fn release(id: Int) {
   pressing = copy @press else return
-  if pressing.pointer != pointer { return }
+  if pressing.start.id != id { return }
   @press = none
   if not pressing.is_lifting { set_down() }
 }
@@ -94,7 +125,7 @@ pub fn step(right: Int, down: Int) {
   to = spot_at(column_of(from) + right, row_of(from) + down) else from
   @pointed_at = to
   @tip = none
-  if edit @hold is some(held) { held.place = to }
+  carry_to(to)
 }
 
 pub fn lift_or_set_down() {
@@ -103,10 +134,10 @@ pub fn lift_or_set_down() {
   lift(stone_for_keys(visit.pool.stones, @pointed_at else visit.pool.star))
 }
 
-fn lift(stone: Stone) {
+fn lift(stone: Stone, tapped_at: Point? = none) {
   visit.skip_playback()
   lens.clear_pick()
-  @hold = Hold { stone, place: visit.pool.stones.places[stone] }
+  @hold = Hold { stone, place: visit.pool.stones.places[stone], tapped_at }
 }
 
 pub fn put_back() {

@@ -38,7 +38,7 @@ fn choose_caption() -> Text {
 // A finger can't touch a patch that's beside a stone without lifting that stone, so its animals are
 // named until the stone is moved.
 fn holding_caption(held: hand.Hold) -> Text {
-  text = words.holding(visit.pool, held.stone, held.place)
+  text = words.holding(visit.pool, held.stone, held.place, held.tapped_at is not none)
   (home, spot) = (visit.pool.stones.places[held.stone], hand.pointed_at else return text)
   if held.place != home or not shades(home, spot) { return text }
   text + words.visitors(visit.pool.animals, spot)
@@ -117,6 +117,16 @@ fn point_of(event: PointerEvent) -> Point {
   Point { x: event.x * width / event.width, y: event.y * height / event.height }
 }
 
+fn pointer_of(event: PointerEvent) -> hand.Pointer {
+  hand.Pointer {
+    id: event.id,
+    is_touch: event.touch or event.pen,
+    point: point_of(event),
+    pixel: Point { x: event.client_x, y: event.client_y },
+    scale: event.width / width,
+  }
+}
+
 // A finger is less exact than a mouse, and usually on a smaller picture.
 fn reach_of(event: PointerEvent) -> F64 {
   if event.touch { 56.0 } else { 38.0 }
@@ -147,10 +157,10 @@ view Rock() {
     class.holding={hand.hold is not none}
     on.mount={await animate(element)}
     on.pointerdown={
-      if event.button == 0 { hand.press_at(point_of(event), event.id, reach_of(event)) }
+      if event.button == 0 { hand.press_at(pointer_of(event), reach_of(event)) }
     }
     on.pointermove={
-      hand.move_to(point_of(event), event.id)
+      hand.move_to(pointer_of(event))
       @is_over_stone = hand.stone_near(point_of(event), reach_of(event)) is not none
     }
     on.pointerup={hand.release(event.id)}

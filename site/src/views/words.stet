@@ -87,13 +87,17 @@ fn verdict(pool: Pool, spot: Spot) -> Text {
   "It ties with a meal that comes first along the rows."
 }
 
-pub fn holding(pool: Pool, stone: Stone, place: Spot?) -> Text {
+pub fn holding(pool: Pool, stone: Stone, place: Spot?, is_tapped: Bool) -> Text {
   target = place else return "That's off the rock, so the stone would go back where it was."
   if pool.stones.at(target) is some(other) and other != stone {
     return "There's a stone there already."
   }
 
   crab = crack(pool.bed, pool.animals, target, true)
+  if is_tapped {
+    return "This stone is held. Tap a new place to set it down, or here again to put it back. {crab}"
+  }
+
   "A stone keeps three patches damp. Two side by side make a nook where the star can rest. {crab}"
 }
 
