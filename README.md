@@ -5,6 +5,7 @@ what keeps room for everyone else. You can't tell the star what to eat. You can 
 
 - **Drag a stone,** or click or tap it and then where it goes. It keeps three patches damp, and two
   side by side make a nook where the star can rest. The star's route changes as you move.
+  **Undo** keeps the last fifty moves, until the tide comes in.
 - **Next low tide** lets the star eat one patch. Then the sea comes in, and brings newcomers.
   **Skip ahead,** or Escape, cuts that playback short. A line under the buttons then names the
   species that were gained and lost.

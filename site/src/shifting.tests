@@ -165,3 +165,18 @@ test "pointing at a patch says why the star will or won't go there" {
     expect text_of(tab, ".caption") == words
   }
 }
+
+test "Undo keeps the last fifty moves" {
+  set_time_limit(120s)
+  tab = open_pool()
+  tab.set_frame_rate(1)
+  tab.focus(css("#pool"))
+  point_at(tab, middle(4))
+  for move in 0..51 {
+    for key in ["enter", if move % 2 == 0 { "right" } else { "left" }, "enter"] { tab.press(key) }
+  }
+
+  for _ in 0..49 { tab.press("ctrl+z") }
+  tab.click("Undo")
+  expect tab.is_disabled("Undo") and saved_game(tab).pool.stones.places == [14, 5, 8, 23, 39, 51]
+}
