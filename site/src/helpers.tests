@@ -141,3 +141,11 @@ pub fn drag_by_finger(tab: BrowserTab, from: Spot, to: Spot) {
 }
 
 pub fn text_of(tab: BrowserTab, selector: Str) -> Text { tab.texts(css(selector)).join(" ") }
+
+pub fn is_in_view(tab: BrowserTab, target: Str, wide: Int, tall: Int) -> Bool {
+  box = tab.bounding_box(target)
+  0.0 <= box.x <= F64(wide) - box.width and 0.0 <= box.y <= F64(tall) - box.height
+}
+
+// How far down the page has been scrolled.
+pub fn scrolled(tab: BrowserTab) -> F64 { -tab.bounding_box(css("html")).y }

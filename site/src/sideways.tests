@@ -1,0 +1,61 @@
+// A phone that's held sideways.
+import test_tabs { BrowserTab, css, wait }
+import ./helpers {
+  date, drag_by_finger, is_in_view, open_on_phone, saved_game, scrolled, wait_out_playback,
+}
+import ./rules/samples { untouched }
+
+with test_tabs
+
+fn expect_ready_to_play(tab: BrowserTab, wide: Int, tall: Int) {
+  for target in [css("#pool"), css(".caption"), "Undo", "Next season", "Next low tide"] {
+    expect (wide, tall, target, is_in_view(tab, target, wide, tall)) == (wide, tall, target, true)
+  }
+
+  expect tab.bounding_box(css("#pool")).width >= 300.0 and scrolled(tab) == 0.0
+}
+
+// Slides a finger down from a point of the window, or up if `distance` is negative.
+fn swipe(tab: BrowserTab, x: F64, y: F64, distance: F64) {
+  top = scrolled(tab)
+  tab.finger_down(css("html"), x, top + y)
+  tab.finger_move(css("html"), x, top + y + distance)
+  tab.finger_up()
+  wait(500ms)
+}
+
+test "a sideways phone plays a tide with no scrolling, and swipes reach the rest of the page" {
+  set_time_limit(120s)
+  (wide, tall) = each((667, 375), (844, 390), (932, 430))
+  tab = open_on_phone(untouched(0), wide, tall)
+  tab.set_reduced_motion(false)
+  expect_ready_to_play(tab, wide, tall)
+  drag_by_finger(tab, 4, 48)
+  drag_by_finger(tab, 8, 35)
+  tab.tap("Next low tide")
+  expect is_in_view(tab, "Skip ahead", wide, tall)
+  expect_ready_to_play(tab, wide, tall)
+  wait_out_playback(tab)
+  expect_ready_to_play(tab, wide, tall)
+
+  x = F64(wide) * 0.8
+  for part in [".forecast .plan", ".census h2", ".season-names span:first-child"] {
+    for _ in 0..8 {
+      if not is_in_view(tab, css(part), wide, tall) { swipe(tab, x, 300.0, -200.0) }
+    }
+
+    expect (part, is_in_view(tab, css(part), wide, tall)) == (part, true)
+  }
+
+  for _ in 0..8 {
+    if scrolled(tab) > 0.0 { swipe(tab, x, 60.0, 300.0) }
+  }
+
+  played = saved_game(tab)
+  tab.resize(tall, wide)
+  wait(500ms)
+  tab.resize(wide, tall)
+  expect_ready_to_play(tab, wide, tall)
+  expect saved_game(tab) == played and played.pool.stones.places == [14, 48, 35, 23, 39, 51]
+  expect date(tab) == "Spring, year 1. Low tide 2 of 6"
+}
