@@ -1,8 +1,10 @@
 // A phone that's held sideways.
+import random
 import test_tabs { BrowserTab, css, wait }
 import ./helpers {
   date, drag_by_finger, is_in_view, open_on_phone, saved_game, scrolled, wait_out_playback,
 }
+import ./rules/game { Game }
 import ./rules/samples { untouched }
 
 with test_tabs
@@ -58,4 +60,57 @@ test "a sideways phone plays a tide with no scrolling, and swipes reach the rest
   expect_ready_to_play(tab, wide, tall)
   expect saved_game(tab) == played and played.pool.stones.places == [14, 48, 35, 23, 39, 51]
   expect date(tab) == "Spring, year 1. Low tide 2 of 6"
+}
+
+test "every sideways phone opens ready to play, whatever the pool is called" {
+  set_time_limit(120s)
+  tab = open_on_phone(Game(each("Otter Hollow", "W".repeat(24)), 2), 667, 375)
+  var dice = random.new(1)
+  between = List.filled_by(12, _ => (667 + dice.below(266), 375 + dice.below(56)))
+  for (wide, tall) in between + [(667, 375), (667, 430), (932, 375), (932, 430)] {
+    tab.resize(wide, tall)
+    expect_ready_to_play(tab, wide, tall)
+    expect not tab.overflows_horizontally(css("html"))
+  }
+}
+
+test "a sideways phone is ready to play under the word that its save couldn't be read" {
+  (wide, tall) = each((667, 375), (932, 375))
+  tab = open_on_phone(untouched(0), wide, tall)
+  tab.store(:local, "pool", "mine")
+  tab.reload()
+  expect is_in_view(tab, css(".alert"), wide, tall)
+  expect_ready_to_play(tab, wide, tall)
+}
+
+test "the rock leaves a quarter of any touch screen to swipe on" {
+  set_time_limit(120s)
+  tab = open_on_phone(untouched(0), 667, 375)
+  var dice = random.new(2)
+  for _ in 0..60 {
+    (wide, tall) = (320 + dice.below(900), 320 + dice.below(600))
+    tab.resize(wide, tall)
+    rock = tab.bounding_box(css("#pool"))
+    share = rock.width * min(rock.height, F64(tall)) / F64(wide * tall)
+    expect (wide, tall, share <= 0.75) == (wide, tall, true)
+  }
+}
+
+test "however the page is scrolled, a swipe scrolls it from anywhere but the rock" {
+  set_time_limit(120s)
+  tab = open_on_phone(untouched(0), 844, 390)
+  for top in [0.0, 140.0, 500.0, 900.0] {
+    for (x, y) in [(200.0, 200.0), (620.0, 130.0), (620.0, 260.0), (780.0, 190.0)] {
+      tab.scroll_by(css("html"), 0.0, top - scrolled(tab))
+      wait(500ms)
+      (before, rock) = (scrolled(tab), tab.bounding_box(css("#pool")))
+      if rock.overlaps(test_tabs.BoundingBox { x, y, width: 1.0, height: 1.0 }) {
+        expect x < 422.0
+        continue
+      }
+
+      swipe(tab, x, y, if top > 0.0 { 100.0 } else { -100.0 })
+      expect (top, x, y, scrolled(tab) != before) == (top, x, y, true)
+    }
+  }
 }
