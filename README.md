@@ -67,6 +67,10 @@ the twin has its own. Each kind counts once as a species, so there can be sixtee
 - **A tap on or beside a stone lifts it.** The caption says that it's held, and how to set it down or
   put it back, and tells of the animals. A second tap within 10 pixels of the first puts it back,
   even if another crack is nearer. So one tap never moves a stone that wasn't already in the hand.
+- **Held sideways,** from 667 by 375 to 932 by 430, the page opens with the whole rock in view, at
+  least 300 pixels wide, and the caption and the buttons beside it. A long name is cut short there.
+- **A swipe scrolls from anywhere but the rock,** which never takes more than three quarters of a
+  touch screen.
 - **Turning the phone** passes no time and changes nothing in the pool. A stone that's under a finger
   goes back.
 
@@ -170,6 +174,8 @@ Limits).
   it once. Waiting passes none, and nor does asking during a playback or with a stone held.
 - That a tap that wobbles does what a steady one does, and that a second puts the stone back. They're
   drawn at random on five screens.
+- What a sideways phone has in view, and how much of a touch screen is rock, at sizes that are drawn
+  at random. Touch has only been emulated.
 - That a tab that has missed another's save catches up, and doesn't save over it.
 - That asking to skip never passes time, early or late, by mouse, finger or key. The buttons' places
   are measured in six windows, from 320 to 1280 pixels wide.

@@ -314,7 +314,14 @@ button.entry[aria-pressed="true"] { background: var(--paper); box-shadow: inset 
   main { grid-template-columns: minmax(0, 1fr); gap: 0.75rem; }
 }
 
-@media (max-width: 40rem) {
+/* A swipe on the rock doesn't scroll, so the rock mustn't fill the screen. */
+@media (max-width: 56rem) and (pointer: coarse) {
+  #pool { max-width: 100svh; margin-inline: auto; }
+}
+
+/* Phones, upright or sideways */
+
+@media (max-width: 40rem), (35rem <= width <= 62rem) and (height <= 34rem) {
   .page { padding-inline: 0.5rem; }
   .masthead { gap: 0 0.7rem; padding: 0.4rem 0.25rem 0.6rem; }
   .masthead h1 { flex: 1 0 60%; font-size: 1.25rem; }
@@ -323,7 +330,7 @@ button.entry[aria-pressed="true"] { background: var(--paper); box-shadow: inset 
   .twin-switch button { padding-block: 0; line-height: 1.05; white-space: normal; }
   .arrangement { padding-inline-end: 0.5rem; }
   .strip { grid-column: 1 / -1; grid-template-columns: 7.3rem 1fr; padding-inline: 0.5rem; }
-  .heights { font-size: min(1em, 3.6vw); }
+  .heights { font-size: min(1em, 3.8cqi); }
   .controls { flex-wrap: wrap; padding-inline: 0.5rem; }
   .changes { margin: 0; padding-inline: 0.5rem; }
   .caption { flex-basis: 100%; min-height: 2.6em; }
@@ -335,11 +342,40 @@ button.entry[aria-pressed="true"] { background: var(--paper); box-shadow: inset 
   .pool-name, .date { font-size: 0.82rem; }
   .news { padding-block: 0.35rem; }
   .news li { line-height: 1.2; }
+}
 
+@container (width <= 22.875rem) {
   /* The twin's switch and the stones' buttons have to fit in one row. */
   .twin-switch button, .arrangement button { padding-inline: 0.4rem; font-size: 0.8rem; }
 
   /* The tide's buttons have room for their words, but not for their icons too. */
   .controls button:not(.icon) { padding-inline: 0.5rem; white-space: normal; }
   .controls button:not(.icon) svg { display: none; }
+}
+
+/* Sideways, the rock lies in the stage's padding. What would be under it is beside it, and is laid
+   out as on an upright phone of that width. */
+@media (35rem <= width <= 62rem) and (height <= 34rem) {
+  .page { --stage-height: calc(100svh - 3.25rem); }
+  .page:has(> .alert) { --stage-height: calc(100svh - 5.75rem); }
+  .page > .alert { margin-bottom: 0.25rem; padding-block: 0.35rem; }
+
+  .masthead { flex-wrap: nowrap; min-height: 2.75rem; padding-block: 0; }
+  .masthead h1 { flex: none; }
+  .masthead nav { order: 2; }
+  .masthead .wide-only { display: none; }
+  .pool-name, .date { white-space: nowrap; }
+  .pool-name { overflow: hidden; text-overflow: ellipsis; }
+
+  main { grid-template-columns: minmax(0, 1fr); }
+  aside { display: flex; }
+
+  .stage {
+    --rock-width: min(100% - 19rem, var(--stage-height) * 1120 / 810);
+    align-content: start;
+    min-height: calc(var(--stage-height) + 2px);
+    padding-left: var(--rock-width);
+  }
+
+  #pool { position: absolute; left: 0; grid-column: auto; width: var(--rock-width); max-width: none; }
 }
