@@ -1,7 +1,11 @@
 // On a phone, the warning of who's left uncovered has to be seen by someone about to pass the tide.
+import random
 import test_tabs { BoundingBox, BrowserTab, css, wait }
-import ./helpers { carry_by_finger, drag_by_finger, is_in_view, open_on_phone, scrolled, text_of }
-import ./rules/samples { after_two_moves }
+import ./art/layout { Point, middle, stone_point }
+import ./helpers {
+  carry_by_finger, drag_by_finger, is_in_view, open_on_phone, point_at, scrolled, tap_at, text_of,
+}
+import ./rules/samples { after_moves, after_two_moves }
 
 with test_tabs
 
@@ -56,4 +60,61 @@ test "word of an opened nook and of remembered stones covers neither the warning
   }
 
   expect tab.count(css(".toast")) == 3
+}
+
+test "the warning is in view on any phone, upright or sideways, whatever the pool is called" {
+  set_time_limit(120s)
+  game = after_moves(48, 35, 9, name: each("Otter Hollow", "W".repeat(24)))
+  tab = open_on_phone(game, 320, 568)
+  drag_by_finger(tab, 35, 8)
+  var dice = random.new(3)
+  for _ in 0..8 {
+    upright = (320 + dice.below(111), 568 + dice.below(100))
+    for (wide, tall) in [upright, (667 + dice.below(266), 375 + dice.below(56))] {
+      tab.resize(wide, tall)
+      expect_warning_in_view(tab, wide, tall)
+    }
+  }
+}
+
+test "whatever the caption and the warning say, they're in view and move nothing" {
+  set_time_limit(120s)
+  (wide, tall) = each((320, 568), (430, 739), (667, 375), (932, 430))
+  tab = open_on_phone(after_two_moves(9), wide, tall)
+  before = rock_and_buttons(tab)
+  drag_by_finger(tab, 48, 4)
+  tap_at(tab, middle(35))
+  var dice = random.new(wide)
+  for is_holding in [true, false] {
+    drawn = List.filled_by(3, _ => middle(dice.below(117)))
+    for point in drawn + [Point { x: 9.0, y: 99.0 }, middle(35), middle(48), stone_point(8)] {
+      expect rock_and_buttons(tab) == before
+      for target in [css(".caption"), css(".uncovered")] {
+        expect is_in_view(tab, target, wide, tall) and not tab.overflows_horizontally(target)
+      }
+
+      point_at(tab, point)
+    }
+
+    if is_holding { tap_at(tab, stone_point(8)) }
+  }
+
+  expect text_of(tab, ".uncovered") == "2 crabs and 3 sponges are left uncovered."
+}
+
+test "however a phone's page is scrolled, no passing message covers what the player needs" {
+  set_time_limit(120s)
+  (wide, tall) = each((320, 568), (390, 664), (667, 375), (844, 390))
+  tab = open_on_phone(after_two_moves(0), wide, tall)
+  tab.press("s")
+  drag_by_finger(tab, 35, 8)
+  drag_by_finger(tab, 14, 8)
+  for _ in 0..3 { tab.press("k") }
+  wait(500ms)
+  expect tab.count(css(".toast")) == 3 and tab.count(css(".news")) == 1
+  for _ in 0..7 {
+    expect_nothing_covered(tab)
+    tab.scroll_by(css("html"), 0.0, 70.0)
+    wait(200ms)
+  }
 }

@@ -14,8 +14,8 @@ pub fn shift(edit game: Game, from: Spot, to: Spot) {
 }
 
 // The first pool, so many tides after the stones on 4 and 8 have gone to these places.
-pub fn after_moves(first: Spot, second: Spot, tides: Size) -> Game {
-  var game = Game("Otter Hollow", 2)
+pub fn after_moves(first: Spot, second: Spot, tides: Size, name: Str = "Otter Hollow") -> Game {
+  var game = Game(name, 2)
   shift(edit game, 4, first)
   shift(edit game, 8, second)
   game.pass_tides(tides)
