@@ -69,6 +69,11 @@ the twin has its own. Each kind counts once as a species, so there can be sixtee
   even if another crack is nearer. So one tap never moves a stone that wasn't already in the hand.
 - **Held sideways,** from 667 by 375 to 932 by 430, the page opens with the whole rock in view, at
   least 300 pixels wide, and the caption and the buttons beside it. A long name is cut short there.
+- **The warning of uncovered crabs and sponges is just above the tide's buttons,** and not in the
+  forecast. On those sideways phones, and upright ones from 320 by 568, it's in view with them and the
+  rock, even while the stone is held. The caption is below the buttons, so neither moves them.
+- **Passing messages** hang below the caption, newest first, and scroll with it. So they never cover
+  the rock, the warning or the buttons.
 - **A swipe scrolls from anywhere but the rock,** which never takes more than three quarters of a
   touch screen.
 - **Turning the phone** passes no time and changes nothing in the pool. A stone that's under a finger
@@ -174,8 +179,9 @@ Limits).
   it once. Waiting passes none, and nor does asking during a playback or with a stone held.
 - That a tap that wobbles does what a steady one does, and that a second puts the stone back. They're
   drawn at random on five screens.
-- What a sideways phone has in view, and how much of a touch screen is rock, at sizes that are drawn
-  at random. Touch has only been emulated.
+- What a phone has in view, upright or sideways, and how much of a touch screen is rock, at sizes that
+  are drawn at random. That no passing message covers the warning or the buttons is measured on four
+  phones as the page scrolls. Touch has only been emulated.
 - That a tab that has missed another's save catches up, and doesn't save over it.
 - That asking to skip never passes time, early or late, by mouse, finger or key. The buttons' places
   are measured in six windows, from 320 to 1280 pixels wide.
@@ -244,6 +250,8 @@ Limits).
 - A version from before the animals drops them from a save, and can't read one that has either of
   the last two goals.
 - A version from before stones could be remembered drops the arrangement from a save.
+- In a browser without CSS anchor positioning, a phone's passing messages stay at the foot of the
+  window, where they can cover the buttons.
 - A browser that's killed may lose the last minute of play.
 
 ## The code

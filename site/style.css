@@ -126,6 +126,7 @@ aside, .readings { display: flex; flex-direction: column; gap: 0.75rem; }
 
 .caption { flex: 1; margin: 0; font-size: 0.9rem; line-height: 1.3; }
 .controls button { flex: none; }
+.controls .uncovered { display: none; }
 .tide { min-width: 9.2rem; }
 
 .changes {
@@ -323,23 +324,49 @@ button.entry[aria-pressed="true"] { background: var(--paper); box-shadow: inset 
 
 @media (max-width: 40rem), (35rem <= width <= 62rem) and (height <= 34rem) {
   .page { padding-inline: 0.5rem; }
-  .masthead { gap: 0 0.7rem; padding: 0.4rem 0.25rem 0.6rem; }
+  .page > .alert { margin-bottom: 0.25rem; padding-block: 0.35rem; font-size: 0.85rem; }
+  .masthead { gap: 0 0.7rem; padding: 0 0.25rem 0.25rem; }
   .masthead h1 { flex: 1 0 60%; font-size: 1.25rem; }
   .pool-name, .date { order: 1; font-size: 0.9rem; }
-  .twin-switch { position: static; display: flex; margin: 0.5rem 0.5rem 0; translate: none; }
+  .twin-switch { position: static; display: flex; margin: 0.25rem 0.5rem 0; translate: none; }
   .twin-switch button { padding-block: 0; line-height: 1.05; white-space: normal; }
-  .arrangement { padding-inline-end: 0.5rem; }
-  .strip { grid-column: 1 / -1; grid-template-columns: 7.3rem 1fr; padding-inline: 0.5rem; }
+  .arrangement { padding: 0.25rem 0.5rem 0 0; }
+  .strip { grid-column: 1 / -1; grid-template-columns: 7.3rem 1fr; max-height: 3rem; padding: 0.25rem 0.5rem 0; }
   .heights { font-size: min(1em, 3.8cqi); }
-  .controls { flex-wrap: wrap; padding-inline: 0.5rem; }
+  .controls { flex-wrap: wrap; row-gap: 0.2rem; padding: 0.2rem 0.5rem 0; anchor-name: --controls; }
   .changes { margin: 0; padding-inline: 0.5rem; }
-  .caption { flex-basis: 100%; min-height: 2.6em; }
   .controls .tide { flex: 1; min-width: 0; }
+
+  /* The warning has a line to itself above the tide's buttons, and the caption is below them, so
+     that neither moves them. */
+  .forecast .uncovered { display: none; }
+  .controls .uncovered { display: block; min-height: 1rem; }
+  .caption { order: 1; min-height: 4rem; }
+  .controls .uncovered, .caption { flex-basis: 100%; font-size: min(0.85rem, 4.25cqi); line-height: 1rem; }
+
+  /* Toasts hang below the caption and scroll with it. At the foot of the window, they would cover
+     whatever was scrolled there. */
+  @supports (position-anchor: --controls) {
+    .toasts {
+      --toasts-inset: anchor(bottom) anchor(right) auto anchor(left);
+      position-anchor: --controls;
+      width: auto;
+    }
+  }
+
+  .toast { margin: 0.2rem 0.25rem 0; padding-block: 0.25rem; font-size: 0.85rem; line-height: 1.2; }
+}
+
+/* An upright phone has room under the rock for all of that. */
+@media (max-width: 40rem) and (pointer: coarse) {
+  #pool { max-width: max(19rem, (100svh - 22rem) * 1120 / 810); }
 }
 
 @media (max-width: 24rem) {
   /* These leave room in a short window for both the species that changed and the news. */
   .pool-name, .date { font-size: 0.82rem; }
+  main { gap: 0.4rem; }
+  .changes { padding-bottom: 0.2rem; line-height: 1rem; }
   .news { padding-block: 0.35rem; }
   .news li { line-height: 1.2; }
 }
@@ -357,8 +384,7 @@ button.entry[aria-pressed="true"] { background: var(--paper); box-shadow: inset 
    out as on an upright phone of that width. */
 @media (35rem <= width <= 62rem) and (height <= 34rem) {
   .page { --stage-height: calc(100svh - 3.25rem); }
-  .page:has(> .alert) { --stage-height: calc(100svh - 5.75rem); }
-  .page > .alert { margin-bottom: 0.25rem; padding-block: 0.35rem; }
+  .page:has(> .alert) { --stage-height: calc(100svh - 5.5rem); }
 
   .masthead { flex-wrap: nowrap; min-height: 2.75rem; padding-block: 0; }
   .masthead h1 { flex: none; }

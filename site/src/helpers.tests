@@ -121,7 +121,9 @@ pub fn drag_stone(tab: BrowserTab, from: Spot, to: Spot) {
 pub fn touch(tab: BrowserTab, point: Point, slips: [(F64, F64)] = []) {
   pixel = on_screen(tab, point)
   tab.finger_down(css("#pool"), pixel.x, pixel.y)
-  for (right, down) in slips { tab.finger_move(css("#pool"), pixel.x + right, pixel.y + down) }
+  for (right, down) in slips {
+    tab.finger_move(css("#pool"), pixel.x + right, pixel.y + down)
+  }
 }
 
 pub fn tap_at(tab: BrowserTab, point: Point, slips: [(F64, F64)] = []) {

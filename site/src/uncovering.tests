@@ -7,7 +7,7 @@ import ./helpers { carry_stone, drag_stone, open_still, point_at, saved_game, te
 import ./rules/samples { after_two_moves }
 import ./views/words
 
-fn warning(tab: BrowserTab) -> Text { text_of(tab, ".forecast .uncovered") }
+fn warning(tab: BrowserTab) -> Text { text_of(tab, ".uncovered") }
 
 test "the warning follows a held stone, and the forecast keeps its height" with test_tabs {
   tab = open_still(json.encode(after_two_moves(9)))

@@ -1,7 +1,7 @@
 // The player's hand: what it's pointing at, and the stone that it's holding.
 //
-// A stone can be dragged, or lifted with one click or tap and set down with another, or moved by the keys.
-// The pool doesn't change until the stone is set down.
+// A stone can be dragged, or lifted with one click or tap and set down with another, or moved by
+// the keys. The pool doesn't change until the stone is set down.
 import widgets/toasts
 import ../art/layout {
   Point, crack_at, nearest_stone, patch_at, stone_for_keys, stone_place_at, stone_point,

@@ -19,6 +19,7 @@ pub view Forecast() {
     } else {
       <Plan pool={hand.preview}/>
     }
+    <Warning/>
   </section>
 }
 
@@ -36,5 +37,11 @@ view Plan(pool: Pool) {
     <p class="plan">"It can't reach a meal and get back, so it will go hungry."</p>
     <p class="cost muted">"Lay stones toward the mussels to give it a damp route."</p>
   }
-  <div class="uncovered" aria-live="polite">{words.uncovered(pool)}</div>
+}
+
+// A phone shows this by the tide's buttons, and any other screen in the forecast.
+pub view Warning() {
+  <div class="uncovered" aria-live="polite">
+    if not lens.is_starless and not visit.is_playing { {words.uncovered(hand.preview)} }
+  </div>
 }

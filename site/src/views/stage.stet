@@ -13,6 +13,7 @@ import ../state/commands { Command }
 import ../state/hand
 import ../state/lens
 import ../state/visit
+import ./forecast { Warning }
 import ./words
 
 live picture = if lens.is_starless {
@@ -101,6 +102,7 @@ pub view Stage() {
     <TwinSwitch/>
     <Arrangement/>
     <div class="controls" on.mousedown={keep_hold(event)}>
+      <Warning/>
       <p class="caption" aria-live="polite">{@caption}</p>
       <Buttons/>
     </div>
@@ -156,9 +158,7 @@ view Rock() {
     class.over-stone={@is_over_stone}
     class.holding={hand.hold is not none}
     on.mount={await animate(element)}
-    on.pointerdown={
-      if event.button == 0 { hand.press_at(pointer_of(event), reach_of(event)) }
-    }
+    on.pointerdown={if event.button == 0 { hand.press_at(pointer_of(event), reach_of(event)) }}
     on.pointermove={
       hand.move_to(pointer_of(event))
       @is_over_stone = hand.stone_near(point_of(event), reach_of(event)) is not none
