@@ -1,6 +1,13 @@
 // The page never leaves the player thinking that an unsaved pool is saved.
+import json
+import random
 import test_tabs { BrowserTab, css, wait }
-import ./helpers { date, drag_stone, open_pool, pass_season, pass_tide, saved_game }
+import ./helpers {
+  date, drag_by_finger, drag_stone, is_in_view, open_on_phone, open_pool, pass_season, pass_tide,
+  saved_game,
+}
+import ./rules/game { Game }
+import ./rules/samples { after_two_moves, shift }
 
 with test_tabs
 
@@ -39,4 +46,105 @@ test "every change that isn't saved is owned up to, until a save that has them a
   expect date(tab) == "Winter, year 1. Low tide 2 of 6" and not says_unsaved(tab)
   game = saved_game(tab)
   expect game.pool.stones.places == [14, 48, 8, 23, 39, 51] and game.remembered == game.pool.stones
+}
+
+type Step = tide | season | shift | undo | remember | return_stones | look_away | play_elsewhere
+
+// Takes a step on the page, and in `game`, which is the pool that the player now believes in.
+// Returns whether the page had anything to save.
+fn take_step(tab: BrowserTab, step: Step, edit game: Game) -> Bool {
+  match step {
+    :tide | :season => {
+      tab.press(if step == :tide { "n" } else { "s" })
+      game.pass_tides(if step == :tide { 1 } else { 6 - game.pool.tide % 6 })
+    }
+    :shift | :undo => {
+      (from, before) = (game.pool.stones.places[0], copy game)
+      to = if from == 14 { 100 } else { 14 }
+      drag_stone(tab, from, to)
+      shift(edit game, from, to)
+      if step == :undo {
+        dismiss_all(tab)
+        tab.press("ctrl+z")
+        game = before
+      }
+    }
+    :remember => {
+      tab.press("k")
+      game.remember_stones()
+    }
+    :return_stones => {
+      tab.press("r")
+      return game.return_stones() is not none
+    }
+    :look_away => {
+      tab.hide()
+      wait(1m)
+      tab.show()
+      return false
+    }
+    :play_elsewhere => {
+      game = saved_game(tab)
+      game.pass_tides(1)
+      tab.store(:local, "pool", json.encode(game))
+      wait(100ms)
+      expect not says_unsaved(tab)
+      return false
+    }
+  }
+
+  true
+}
+
+test "whatever is done as the storage fills and empties, an unsaved pool is said to be so" {
+  set_time_limit(120s)
+  var dice = random.new(each(0..4)), game = after_two_moves(9), steps = Step.all[..] + Step.all
+  tab = open_on_phone(game, 1280, 800)
+  dice.shuffle(edit steps)
+  for step in steps {
+    is_full = step != :play_elsewhere and dice.chance(0.6)
+    tab.set_storage_full(is_full)
+    had_change = take_step(tab, step, edit game)
+    is_saved = saved_game(tab) == game
+    expect (step, is_saved or says_unsaved(tab)) == (step, true)
+    if had_change and not is_full { expect is_saved and not says_unsaved(tab) }
+    dismiss_all(tab)
+  }
+}
+
+test "remembering the same stones again neither hides a failed save nor skips the next" {
+  tab = open_on_phone(after_two_moves(9), 1280, 800)
+  for is_full in [true, true, false] {
+    tab.set_storage_full(is_full)
+    tab.press("k")
+    expect says_unsaved(tab) == is_full and (saved_game(tab).remembered is none) == is_full
+    dismiss_all(tab)
+  }
+}
+
+test "a new pool that can't be saved is owned up to" {
+  tab = open_on_phone(after_two_moves(9), 1280, 800)
+  tab.set_storage_full(true)
+  tab.press("k")
+  dismiss_all(tab)
+  for button in ["New pool", "Adopt it"] { tab.click(button) }
+  expect says_unsaved(tab) and saved_game(tab).name == "Otter Hollow"
+}
+
+test "the words stay in view as the page scrolls, and neither move nor cover the game" {
+  set_time_limit(120s)
+  (wide, tall) = each((320, 568), (667, 375), (1280, 800))
+  tab = open_on_phone(after_two_moves(9), wide, tall)
+  game = css("#pool, .masthead p, .masthead button, .stage button")
+  before = tab.bounding_boxes(game)
+  tab.set_storage_full(true)
+  drag_by_finger(tab, 35, 8)
+  words = css("[role=alert]", showing: unsaved)
+  expect tab.bounding_boxes(game) == before
+  expect before.filter(box => box.overlaps(tab.bounding_box(words))) == []
+  for _ in 0..3 {
+    expect is_in_view(tab, words, wide, tall)
+    tab.scroll_by(css("html"), 0.0, 700.0)
+    wait(500ms)
+  }
 }
