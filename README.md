@@ -16,7 +16,9 @@ what keeps room for everyone else. You can't tell the star what to eat. You can 
 - **Without the star** shows the same rock under the same tides, had there never been a star.
 - **The seasons,** below the pool, shows each gap and the succession of species that filled it.
 
-*How it works* has the figures and the keys. The pool is saved in the browser.
+*How it works* has the figures and the keys. The pool is saved in the browser. If a change can't be,
+the page says so in the title's place, and play goes on. Those words can't be dismissed, and go once
+a save works. That save has everything.
 
     stet run --watch    # serves the page
     stet prove          # proves the claims
@@ -182,6 +184,8 @@ Limits).
 - What a phone has in view, upright or sideways, and how much of a touch screen is rock, at sizes that
   are drawn at random. That no passing message covers the warning or the buttons is measured on four
   phones as the page scrolls. Touch has only been emulated.
+- That the page says so whenever the pool that it shows isn't the one that's saved, with changes made
+  in a random order as the storage fills and empties.
 - That a tab that has missed another's save catches up, and doesn't save over it.
 - That asking to skip never passes time, early or late, by mouse, finger or key. The buttons' places
   are measured in six windows, from 320 to 1280 pixels wide.
@@ -230,6 +234,7 @@ Limits).
   skipping never gives it to them. Escape skips, and lets go of a chosen species or gap as well.
 - While a stone is in the hand, asking for a tide, a season or Undo only puts that stone back.
 - A tab that has missed another's save only catches up, whatever it's asked to change, and says so.
+  One that has unsaved changes doesn't (see Limits).
 - A goal is earned just as its title says, and only by your own pool. The news of it has a line for
   each goal, and never covers the next hint, the rock or the tide's buttons. It goes five seconds
   after its last goal, unless it's being pointed at.
@@ -252,6 +257,8 @@ Limits).
 - A version from before stones could be remembered drops the arrangement from a save.
 - In a browser without CSS anchor positioning, a phone's passing messages stay at the foot of the
   window, where they can cover the buttons.
+- If another tab saves while this one has changes that it couldn't, this one neither catches up nor
+  saves over that. It plays on, and says that it's unsaved, until a reload brings the other's pool.
 - A browser that's killed may lose the last minute of play.
 
 ## The code

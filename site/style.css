@@ -39,6 +39,21 @@ dialog h2 { outline: none; }
 .date { margin: 0; display: flex; gap: 0.6rem; }
 .date span { color: var(--muted-foreground); }
 
+/* A trouble takes the title's place, so that nothing moves, and stays in view as the page scrolls. */
+.troubles { position: sticky; top: 0; z-index: 1; width: 13rem; height: 0; }
+.troubles:has(.alert) + .masthead h1 { opacity: 0; }
+
+.troubles .alert {
+  position: relative;
+  top: 0.6rem;
+  margin: 0 0 0.2rem;
+  padding: 0.2rem 0.5rem;
+  border: 1px solid var(--destructive);
+  font-size: 0.85rem;
+  font-weight: 600;
+  line-height: 1.15;
+}
+
 main {
   display: grid;
   grid-template-columns: minmax(0, 1fr) 21rem;
@@ -327,6 +342,8 @@ button.entry[aria-pressed="true"] { background: var(--paper); box-shadow: inset 
   .page > .alert { margin-bottom: 0.25rem; padding-block: 0.35rem; font-size: 0.85rem; }
   .masthead { gap: 0 0.7rem; padding: 0 0.25rem 0.25rem; }
   .masthead h1 { flex: 1 0 60%; font-size: 1.25rem; }
+  .troubles { width: 11rem; }
+  .troubles .alert { top: 0.25rem; font-size: 0.75rem; }
   .pool-name, .date { order: 1; font-size: 0.9rem; }
   .twin-switch { position: static; display: flex; margin: 0.25rem 0.5rem 0; translate: none; }
   .twin-switch button { padding-block: 0; line-height: 1.05; white-space: normal; }

@@ -35,6 +35,7 @@ view Page() {
       }
     }
   >
+    <Troubles/>
     <Masthead/>
     if visit.is_save_unreadable {
       <p class="alert warning" role="alert">
@@ -55,6 +56,15 @@ view Page() {
     </main>
     <toasts.ToastList/>
     <tooltips.Tooltips/>
+  </div>
+}
+
+// These can't be dismissed. Each stays for as long as it's true.
+view Troubles() {
+  <div class="troubles">
+    if visit.is_unsaved {
+      <p class="alert danger" role="alert">"Your changes couldn't be saved on this device."</p>
+    }
   </div>
 }
 

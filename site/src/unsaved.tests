@@ -84,11 +84,15 @@ fn take_step(tab: BrowserTab, step: Step, edit game: Game) -> Bool {
       return false
     }
     :play_elsewhere => {
+      was_unsaved = says_unsaved(tab)
       game = saved_game(tab)
       game.pass_tides(1)
       tab.store(:local, "pool", json.encode(game))
       wait(100ms)
-      expect not says_unsaved(tab)
+      expect says_unsaved(tab) == was_unsaved
+
+      // A tab with changes of its own only takes the other's pool at a reload.
+      if was_unsaved { tab.reload() }
       return false
     }
   }
@@ -107,7 +111,10 @@ test "whatever is done as the storage fills and empties, an unsaved pool is said
     had_change = take_step(tab, step, edit game)
     is_saved = saved_game(tab) == game
     expect (step, is_saved or says_unsaved(tab)) == (step, true)
-    if had_change and not is_full { expect is_saved and not says_unsaved(tab) }
+    if had_change and not is_full {
+      expect (step, is_saved, says_unsaved(tab)) == (step, true, false)
+    }
+
     dismiss_all(tab)
   }
 }
@@ -120,6 +127,18 @@ test "remembering the same stones again neither hides a failed save nor skips th
     expect says_unsaved(tab) == is_full and (saved_game(tab).remembered is none) == is_full
     dismiss_all(tab)
   }
+}
+
+test "an unsaved pool neither gives way to another tab's save nor erases it, and says so still" {
+  tab = open_on_phone(after_two_moves(0), 1280, 800)
+  tab.set_storage_full(true)
+  tab.press("n")
+  tab.set_storage_full(false)
+  tab.store(:local, "pool", json.encode(after_two_moves(9)), is_heard: each(true, false))
+  wait(100ms)
+  tab.press("n")
+  expect date(tab) == "Spring, year 1. Low tide 3 of 6" and says_unsaved(tab)
+  expect saved_game(tab) == after_two_moves(9)
 }
 
 test "a new pool that can't be saved is owned up to" {

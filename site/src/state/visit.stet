@@ -12,11 +12,12 @@ import ../rules/stones { Stone }
 import ./lens
 
 // Everyone's first pool is the same one, which was picked as a good one to learn on.
-live saved = storage.slot("pool", Game("Otter Hollow", 2), on.outside_change: forget_moves())
+live saved = storage.slot("pool", Game("Otter Hollow", 2), shows_notice: false, on.outside_change: forget_moves())
 
 pub live game = @saved.value
 pub live pool = @game.pool
 pub live is_save_unreadable = @saved.is_unreadable
+pub live is_unsaved = @saved.has_failed
 
 // Tides take effect at once, and are then played back on a copy of the game as it was. So a
 // playback can be cut short at any moment, and nothing is lost.
