@@ -75,6 +75,16 @@ await withChromium(async (address, send) => {
   const save = () => run("localStorage.pool");
   const stones = async () => JSON.parse(await save()).pool.stones.places;
 
+  // This notes the canvases that aren't on the page, too.
+  await tab("Page.enable");
+  await tab("Page.addScriptToEvaluateOnNewDocument", {
+    source: `window.canvases = new Set();
+      const getContext = HTMLCanvasElement.prototype.getContext;
+      HTMLCanvasElement.prototype.getContext = function (...options) {
+        canvases.add(this);
+        return getContext.apply(this, options);
+      };`,
+  });
   await resize(1000, 700);
   await setMotion("reduce");
   await load();
@@ -100,4 +110,55 @@ await withChromium(async (address, send) => {
   assert.equal(await run(`document.querySelector(".date").innerText`), "Summer, year 1\nLow tide 4 of 6");
   await click("Undo");
   assert.deepEqual(await stones(), [14, 48, 35, 23, 39, 51]);
+
+  // A browser may also take just some of the canvases. That can only be acted out.
+  const wipe = which => run(`[...canvases].filter(canvas => ${which}).forEach(canvas => {
+    canvas.dispatchEvent(new Event("contextlost"));
+    canvas.getContext("2d").reset();
+    canvas.dispatchEvent(new Event("contextrestored"));
+  })`);
+
+  const mishaps = {
+    "a tide passes before they're restored": async () => {
+      await crash();
+      await click("Next season");
+    },
+    "the phone is turned before they're restored": async () => {
+      await crash();
+      await resize(844, 390);
+    },
+    "a pool is adopted before they're restored": async () => {
+      await click("New pool");
+      await crash();
+      await click("Adopt it");
+    },
+    "they restart during a playback": async () => {
+      await setMotion("no-preference");
+      await click("Next season");
+      await crash();
+      await sleep(1000);
+      await press("Escape");
+      await setMotion("reduce");
+    },
+    "they restart while the tab is hidden": async () => {
+      const other = await send("Target.createTarget", { url: "about:blank" });
+      await soon(() => run("document.hidden"));
+      await send("Browser.crashGpuProcess");
+      await sleep(1500);
+      await send("Target.closeTarget", other);
+      await tab("Page.bringToFront");
+    },
+    "only the canvases off the page are lost": () => wipe("!canvas.isConnected"),
+    "only those on the page are lost": () => wipe("canvas.isConnected"),
+  };
+
+  // Whatever has happened, three seconds later each canvas shows just what a reload would.
+  for (const [when, happen] of Object.entries(mishaps)) {
+    await load();
+    await happen();
+    await sleep(3000);
+    const shown = await pictures();
+    await load();
+    assert.deepEqual(shown, await pictures(), `the pictures differ when ${when}`);
+  }
 });

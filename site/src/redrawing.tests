@@ -1,0 +1,38 @@
+// What the page says of a picture that the browser has taken. test/graphics_restart.mjs tests that
+// the pictures come back.
+import test_tabs { BrowserTab, css, wait }
+import ./helpers { open_on_phone, saved_game }
+import ./rules/samples { after_two_moves }
+
+with test_tabs
+
+fn asks_for_reload(tab: BrowserTab) -> Bool {
+  tab.is_visible("A picture can't be drawn. The page needs a reload.")
+}
+
+const canvases: List<Text> = ["#pool", "#panorama", ".census li:first-child canvas"]
+
+test "a picture that stays lost for three seconds is owned up to, until it's restored" {
+  set_time_limit(120s)
+  canvas = css(each(canvases))
+  tab = open_on_phone(after_two_moves(9), 390, 664)
+  tab.fire_event(canvas, "contextlost")
+  wait(2s)
+  expect not asks_for_reload(tab)
+  wait(2s)
+  expect asks_for_reload(tab)
+  tab.fire_event(canvas, "contextrestored")
+  wait(1s)
+  expect not asks_for_reload(tab) and saved_game(tab) == after_two_moves(9)
+}
+
+test "the page asks for a reload just when some picture isn't restored with the others" {
+  set_time_limit(120s)
+  restored = canvases[..each(2, 3)]
+  tab = open_on_phone(after_two_moves(9), 390, 664)
+  for canvas in canvases { tab.fire_event(css(canvas), "contextlost") }
+  wait(500ms)
+  for canvas in restored { tab.fire_event(css(canvas), "contextrestored") }
+  wait(5s)
+  expect asks_for_reload(tab) == (restored.size == 2)
+}
