@@ -22,7 +22,7 @@ a save works. That save has everything.
 
     stet run --watch    # serves the page
     stet prove          # proves the claims
-    stet test           # runs the tests, which need Chromium
+    stet test --scripts # runs the tests, which need Chromium
 
 It's written in Stet, whose pages are experimental. It has only been tried in Chromium.
 
@@ -192,6 +192,9 @@ Limits).
 - The rest of the page: dragging, touch, the keys, Undo, the playback, saving, two tabs, the
   panorama's scrolling, where the news lies, and the figures and sentences that it shows. Those
   include the animals' tallies, a stone's word on its crab, the warning, and the gains and losses.
+- That every picture comes back as it was when the browser's graphics restart, with no change to the
+  pool. test/graphics_restart.mjs crashes Chromium's graphics process for that. A canvas that's never
+  restored has only been acted out.
 - The canvases. Tests read back the star, the ring round its meal, the dashed line, the heights'
   rims, the remembered places' marks and the panorama's counts. They tell all eleven attached species
   apart by color, on the rock, in the panorama and in the field guide, and the four animals on the
@@ -259,6 +262,9 @@ Limits).
   window, where they can cover the buttons.
 - If another tab saves while this one has changes that it couldn't, this one neither catches up nor
   saves over that. It plays on, and says that it's unsaved, until a reload brings the other's pool.
+- When the browser's graphics restart, every picture is redrawn as soon as the browser restores its
+  canvas. If one isn't restored within three seconds, the page says that it needs a reload, until it
+  is. A browser that wipes a canvas without telling the page gets neither.
 - A browser that's killed may lose the last minute of play.
 
 ## The code

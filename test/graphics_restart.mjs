@@ -152,12 +152,16 @@ await withChromium(async (address, send) => {
     "only those on the page are lost": () => wipe("canvas.isConnected"),
   };
 
-  // Whatever has happened, three seconds later each canvas shows just what a reload would.
+  // Whatever has happened, once the browser can draw again each canvas shows just what a reload would.
   for (const [when, happen] of Object.entries(mishaps)) {
     await load();
     await happen();
-    await sleep(3000);
+    await sleep(1000);
+    await soon(() => run(`[...document.querySelectorAll("canvas")]
+      .every(canvas => !canvas.getContext("2d").isContextLost())`));
+    await sleep(500);
     const shown = await pictures();
+    assert.equal(await run(`document.querySelector(".alert")?.innerText`), undefined);
     await load();
     assert.deepEqual(shown, await pictures(), `the pictures differ when ${when}`);
   }

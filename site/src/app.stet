@@ -2,6 +2,7 @@ import icons { Icon }
 import widgets/shortcuts
 import widgets/toasts
 import widgets/tooltips
+import ./art/graphics
 import ./rules/game { Game }
 import ./state/commands
 import ./state/visit
@@ -64,6 +65,9 @@ view Troubles() {
   <div class="troubles">
     if visit.is_unsaved {
       <p class="alert danger" role="alert">"Your changes couldn't be saved on this device."</p>
+    }
+    if graphics.needs_reload {
+      <p class="alert danger" role="alert">"A picture can't be drawn. The page needs a reload."</p>
     }
   </div>
 }

@@ -2,6 +2,7 @@
 import browser
 import math { tau }
 import random { Rng }
+import ./graphics
 import ./layout { Outline, Point }
 
 pub type Pen = CanvasRenderingContext2D
@@ -88,7 +89,8 @@ pub fn sheet(wide: F64, tall: F64, scale: F64, draw: fn(Pen)) -> HTMLCanvasEleme
   canvas = document.create_element("canvas")
   canvas.width = wide * scale
   canvas.height = tall * scale
-  if canvas.get_context("2d") is some(pen) {
+  graphics.watch_sheet(canvas)
+  if graphics.pen_of(canvas) is some(pen) {
     pen.scale(scale, scale)
     draw(pen)
   }
@@ -106,7 +108,7 @@ pub fn fitted_pen(canvas: HTMLCanvasElement, wide: F64, tall: F64) -> Pen? {
     canvas.height = rows
   }
 
-  pen = try canvas.get_context("2d")
+  pen = try graphics.pen_of(canvas)
   pen.set_transform(pixels / wide, 0, 0, pixels / wide, 0, 0)
   pen.clear_rect(0, 0, wide, tall)
   pen

@@ -12,7 +12,12 @@ import ../rules/stones { Stone }
 import ./lens
 
 // Everyone's first pool is the same one, which was picked as a good one to learn on.
-live saved = storage.slot("pool", Game("Otter Hollow", 2), shows_notice: false, on.outside_change: forget_moves())
+live saved = storage.slot(
+  "pool",
+  Game("Otter Hollow", 2),
+  shows_notice: false,
+  on.outside_change: forget_moves(),
+)
 
 pub live game = @saved.value
 pub live pool = @game.pool

@@ -1,8 +1,10 @@
 // Who lives in the pool, as a field guide that counts them.
 import browser
+import ../art/brush { Pen }
 import ../art/clumps { clump_size, draw_clump }
 import ../art/creatures
 import ../art/figures
+import ../art/graphics
 import ../rules/animals { Animal }
 import ../rules/growth { cover }
 import ../rules/species { Species }
@@ -52,7 +54,7 @@ view Entry(species: Species) {
       width="112"
       height="112"
       aria-hidden="true"
-      on.mount={draw_portrait(element, species)}
+      on.mount={await keep_drawn(element, pen => draw_portrait(pen, species))}
     ></canvas>
     <span class="name">{species.label}</span>
     if @patches > 0 {
@@ -69,7 +71,7 @@ view StarEntry() {
       width="112"
       height="112"
       aria-hidden="true"
-      on.mount={draw_portrait(element, none)}
+      on.mount={await keep_drawn(element, pen => draw_portrait(pen, none))}
     ></canvas>
     <span class="name">"Ochre star"</span>
     if lens.is_starless {
@@ -93,7 +95,7 @@ view AnimalEntry(animal: Animal) {
       width="112"
       height="112"
       aria-hidden="true"
-      on.mount={draw_animal_portrait(element, animal)}
+      on.mount={await keep_drawn(element, pen => draw_animal_portrait(pen, animal))}
     ></canvas>
     <span class="name">{animal.label}</span>
     if @count > 0 {
@@ -104,8 +106,20 @@ view AnimalEntry(animal: Animal) {
   </button>
 }
 
-fn draw_animal_portrait(canvas: HTMLCanvasElement, animal: Animal) {
-  pen = canvas.get_context("2d") else return
+fn keep_drawn(canvas: HTMLCanvasElement, draw: fn(Pen)) {
+  loop {
+    drawn_after = graphics.restorations
+    if graphics.pen_of(canvas) is some(pen) {
+      pen.reset_transform()
+      pen.clear_rect(0, 0, clump_size, clump_size)
+      draw(pen)
+    }
+
+    await until graphics.restorations != drawn_after
+  }
+}
+
+fn draw_animal_portrait(pen: Pen, animal: Animal) {
   pen.translate(clump_size / 2.0, clump_size / 2.0 + 3.0)
   zoom = if animal == :sculpin { 1.1 } else { 1.35 }
   pen.scale(zoom, zoom)
@@ -113,8 +127,7 @@ fn draw_animal_portrait(canvas: HTMLCanvasElement, animal: Animal) {
 }
 
 // With no species, it's the star's portrait.
-fn draw_portrait(canvas: HTMLCanvasElement, species: Species?) {
-  pen = canvas.get_context("2d") else return
+fn draw_portrait(pen: Pen, species: Species?) {
   pen.translate(clump_size / 2.0, clump_size / 2.0)
   match species {
     some(attached) => draw_clump(pen, attached, :old, 1)

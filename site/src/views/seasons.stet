@@ -1,6 +1,7 @@
 // The panorama of the seasons, and the story of the gap that's chosen in it.
 import browser
 import icons { Icon }
+import ../art/graphics
 import ../art/panorama
 import ../rules/journal { Journal }
 import ../rules/season { tides_a_season, tides_a_year }
@@ -71,14 +72,14 @@ fn scroll_to(column: Int) {
 // The canvas has twice the pixels of the drawing, so that it's sharp at any usual size.
 fn paint(journal: Journal, first_tide: Size) {
   canvas = document.element("canvas#panorama")
-  pen = canvas.get_context("2d") else return
+  pen = graphics.pen_of(canvas) else return
   pen.set_transform(2, 0, 0, 2, 0, 0)
   panorama.draw_panorama(pen, journal, first_tide, visit.shown.tide)
 }
 
 view Panorama(first_tide: Size) {
   task repaint {
-    restart on @journal, first_tide
+    restart on @journal, first_tide, graphics.restorations
 
     await next_draw()
     paint(@journal, first_tide)

@@ -2,6 +2,7 @@
 import browser
 import icons { Icon }
 import ../art/brush { fitted_pen }
+import ../art/graphics
 import ../art/layout { Point, height, width }
 import ../art/painter { Painter }
 import ../art/rock { rim_color }
@@ -150,6 +151,13 @@ fn press_key(event: KeyEvent) {
 view Rock() {
   var is_over_stone = false
 
+  task paint {
+    restart on graphics.restorations
+
+    await next_draw()
+    await animate(document.element("canvas#pool"))
+  }
+
   <canvas
     id="pool"
     tabindex="0"
@@ -157,7 +165,6 @@ view Rock() {
     aria-label="The rock. The arrow keys look around, and Enter lifts the nearest stone or sets it down."
     class.over-stone={@is_over_stone}
     class.holding={hand.hold is not none}
-    on.mount={await animate(element)}
     on.pointerdown={if event.button == 0 { hand.press_at(pointer_of(event), reach_of(event)) }}
     on.pointermove={
       hand.move_to(pointer_of(event))
