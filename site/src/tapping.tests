@@ -124,12 +124,13 @@ test "a second finger that slips doesn't carry off the stone that the first has 
   expect text_of(tab, ".caption").starts_with(held) and text_of(tab, ".uncovered") == ""
 }
 
-test "turning the phone with a finger on a stone doesn't drag it" {
+test "turning the phone with a finger on a stone puts it back, even in the middle of a drag" {
+  is_dragging = each(false, true)
   tab = open_on_phone(after_two_moves(9), 390, 664)
-  touch(tab, stone_point(35))
+  touch(tab, stone_point(35), slips: if is_dragging { [(-60.0, 0.0)] } else { [] })
   tab.resize(667, 375)
   elsewhere = on_screen(tab, stone_point(8))
-  tab.finger_move(css("#pool"), elsewhere.x, elsewhere.y)
+  if not is_dragging { tab.finger_move(css("#pool"), elsewhere.x, elsewhere.y) }
   tab.finger_up()
-  expect places(tab) == tended_places
+  expect places(tab) == tended_places and not is_holding(tab)
 }

@@ -82,9 +82,7 @@ pub fn move_to(pointer: Pointer) {
   if edit @press is some(pressing) {
     start = copy pressing.start
     if start.id != pointer.id { return }
-
-    // Turning a phone moves the rock under a finger that hasn't moved at all.
-    if pointer.is_touch and pointer.scale != start.scale { return put_back() }
+    if was_turned(start, pointer) { return put_back() }
     if pressing.is_tap and start.pixel.distance_to(pointer.pixel) <= tap_pixels { return }
     pressing.is_tap = false
     if pressing.is_lifting and start.point.distance_to(pointer.point) < drag_distance { return }
@@ -98,6 +96,9 @@ pub fn move_to(pointer: Pointer) {
   carry_to(stone_place_at(pointer.point))
 }
 
+// Turning a phone moves the rock under a finger that hasn't moved at all.
+fn was_turned(start: Pointer, now: Pointer) -> Bool { now.is_touch and now.scale != start.scale }
+
 fn carry_to(place: Spot?) {
   if @hold?.stone is some(stone) { @hold = Hold { stone, place } }
 }
@@ -107,9 +108,10 @@ fn aim(point: Point) {
   @tip = point
 }
 
-pub fn release(id: Int) {
+pub fn release(pointer: Pointer) {
   pressing = copy @press else return
-  if pressing.start.id != id { return }
+  if pressing.start.id != pointer.id { return }
+  if was_turned(pressing.start, pointer) { return put_back() }
   @press = none
   if not pressing.is_lifting { set_down() }
 }

@@ -170,7 +170,7 @@ view Rock() {
       hand.move_to(pointer_of(event))
       @is_over_stone = hand.stone_near(point_of(event), reach_of(event)) is not none
     }
-    on.pointerup={hand.release(event.id)}
+    on.pointerup={hand.release(pointer_of(event))}
     on.pointercancel={hand.put_back()}
     on.pointerleave={if not event.touch { hand.leave() }}
     on.blur={hand.put_back()}
