@@ -11,7 +11,7 @@ what keeps room for everyone else. You can't tell the star what to eat. You can 
   species that were gained and lost.
 - **Point at a patch** to learn why the star will or won't go there, and choose a species in the
   field guide to see what it needs. Try to have all sixteen at once.
-- **Point at a stone** to learn of its crab. The forecast warns of crabs and sponges left uncovered.
+- **Point at a stone** to learn of its crab. The page warns of crabs and sponges left uncovered.
 - **Remember stones** notes where the six lie, and **Return stones** puts them all back there.
 - **Without the star** shows the same rock under the same tides, had there never been a star.
 - **The seasons,** below the pool, shows each gap and the succession of species that filled it.
@@ -65,7 +65,7 @@ the twin has its own. Each kind counts once as a species, so there can be sixtee
 ## On a phone
 
 - **A touch that never goes more than 10 pixels from where it began is a tap,** at any size of
-  picture, and does just what a steady tap there does. A pen counts as a finger.
+  picture, and does just what a steady tap there does. A pen's touch is a tap in the same way.
 - **A tap on or beside a stone lifts it.** The caption says that it's held, and how to set it down or
   put it back, and tells of the animals. A second tap within 10 pixels of the first puts it back,
   even if another crack is nearer. So one tap never moves a stone that wasn't already in the hand.
@@ -183,7 +183,7 @@ Limits).
   drawn at random on five screens.
 - What a phone has in view, upright or sideways, and how much of a touch screen is rock, at sizes that
   are drawn at random. That no passing message covers the warning or the buttons is measured on four
-  phones as the page scrolls. Touch has only been emulated.
+  phones as the page scrolls. Touch has only been emulated, and a pen hasn't been tried.
 - That the page says so whenever the pool that it shows isn't the one that's saved, with changes made
   in a random order as the storage fills and empties.
 - That a tab that has missed another's save catches up, and doesn't save over it.
@@ -215,7 +215,7 @@ Limits).
   is played back while the sea is in, for the pool that's being shown. In a season's time-lapse the
   sea is only drawn at the last tide.
 - A stone tells of its crab when it's pointed at or held, which is how a finger asks. The keys point at
-  it by way of its patch. The forecast's warning is of your own pool, and isn't shown with the twin.
+  it by way of its patch. The warning is of your own pool, and isn't shown with the twin.
 - The species gained and lost are always your own pool's, even while the twin is shown. They aren't
   saved, so a reload clears them, as does a new pool or a tide in another tab.
 - Stones lie in the cracks between patches, so they crush nothing. Any number can be shifted at one
@@ -272,14 +272,15 @@ Limits).
 | In site/src | What's there |
 |-|-|
 | rules/ | The pool as plain values, with the claims. Begin with game.stet, pool.stet, star.stet and animals.stet. |
-| art/ | The canvas drawings. There are no image files but the tab's icon. |
+| art/ | The canvas drawings, and graphics.stet, which notices when they're lost. There are no image files but the tab's icon. |
 | state/ | The saved game and its playback, the stone in the hand, and what's picked out. |
 | views/ | The markup and the sentences. |
 | samples/ | Saves from two earlier versions, for the tests. |
 
 The page uses Stet's look, icons, dialog, toasts, tooltips, shortcuts and extra/undo. It leaves
-three parts that might have fitted. extra/zoomable pans on a drag, which here moves a stone.
+four parts that might have fitted. extra/zoomable pans on a drag, which here moves a stone.
+extra/gestures tells taps from drags by a slack of its own, and here that has to be 10 pixels.
 extra/data_table suits rows to sort, and the field guide is sixteen pictures in a fixed order.
 widgets/tabs switches panels, and the two pools change parts of several, so they have a pair of buttons.
-The news of goals isn't a toast, since those are fixed to the window, and would cover whatever is
-scrolled beneath them.
+The news of goals isn't a toast, since on a wide screen those are fixed to the window, and would cover
+whatever is scrolled beneath them. Nor is the word of an unsaved pool, since a toast can be dismissed.
