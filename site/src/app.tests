@@ -1,8 +1,9 @@
 // The first pool is always the same. Its star is on spot 71, and its first meal is on spot 44.
-import test_tabs { BrowserTab, css, open_blank_tab, wait }
+import test_tabs { css, wait }
 import ./art/layout { Point, middle }
 import ./helpers {
-  color_at, date, is_orange, on_screen, open_pool, pass_season, pass_tide, wait_out_playback,
+  Screen, color_at, date, is_orange, on_screen, open_page, pass_season, pass_tide, shows_star,
+  touch_screen, wait_out_playback,
 }
 import ./rules/game { Game }
 import ./rules/grid { Spot }
@@ -11,15 +12,15 @@ import ./rules/season { Season }
 with test_tabs
 
 test "the pool is drawn as water below dry rock, with the star in it" {
-  tab = open_pool()
+  tab = open_page()
   water = color_at(tab, Point { x: 605.0, y: 487.0 })
   rock = color_at(tab, Point { x: 10.0, y: 200.0 })
   expect water.b > water.r + 40 and rock.r > rock.b
-  expect is_orange(color_at(tab, middle(71)))
+  expect shows_star(tab, 71)
 }
 
 test "the forecast gives the meal and its cost" {
-  tab = open_pool()
+  tab = open_page()
   expect tab.texts(css(".forecast p")) == [
     "It will eat grown mussels on the low shore, and rest in the water.",
     "The trip takes 4 of its 12 drops of moisture.",
@@ -28,19 +29,20 @@ test "the forecast gives the meal and its cost" {
 }
 
 test "the star goes to its meal and back, and then the tide turns" {
-  tab = open_pool()
+  tab = open_page()
   tab.click("Next low tide")
   wait(1200ms)
-  expect is_orange(color_at(tab, middle(44))) and not is_orange(color_at(tab, middle(71)))
+  expect shows_star(tab, 44) and not is_orange(color_at(tab, middle(71)))
   expect date(tab) == "Spring, year 1. Low tide 1 of 6"
 
   wait(4s)
-  expect is_orange(color_at(tab, middle(57))) and not is_orange(color_at(tab, middle(44)))
+  expect shows_star(tab, 57) and not is_orange(color_at(tab, middle(44)))
   expect date(tab) == "Spring, year 1. Low tide 2 of 6" and not tab.is_visible("Skip ahead")
 }
 
 test "the playback visits the start, the meal and the resting place in that order" {
-  tab = open_pool()
+  set_time_limit(120s)
+  tab = open_page()
   tab.set_frame_rate(20)
   tab.click("Next low tide")
   places = [71, 44, 57].map(spot => (spot, on_screen(tab, middle(spot))))
@@ -57,14 +59,14 @@ test "the playback visits the start, the meal and the resting place in that orde
 }
 
 test "a double click passes one tide" {
-  tab = open_pool()
+  tab = open_page()
   tab.double_click(css(".tide"))
   wait_out_playback(tab)
   expect date(tab) == "Spring, year 1. Low tide 2 of 6"
 }
 
 test "Next season stops at the season's first tide, when the star has less moisture" {
-  tab = open_pool()
+  tab = open_page()
   pass_tide(tab)
   pass_season(tab)
   expect date(tab) == "Summer, year 1. Low tide 1 of 6" and tab.count(css(".drops i")) == 10
@@ -73,7 +75,7 @@ test "Next season stops at the season's first tide, when the star has less moist
 }
 
 test "a season plays to its end by itself" {
-  tab = open_pool()
+  tab = open_page()
   tab.click("Next season")
   expect tab.is_disabled("Next season")
   wait_out_playback(tab)
@@ -82,7 +84,7 @@ test "a season plays to its end by itself" {
 
 test "a playback ends on the pool that was saved" {
   set_time_limit(120s)
-  tab = open_pool()
+  tab = open_page()
   tab.click("Next season")
   expect test_tabs.becomes_true(20s, () => date(tab).starts_with("Summer"))
   expect tab.is_visible("Skip ahead")
@@ -92,14 +94,14 @@ test "a playback ends on the pool that was saved" {
 }
 
 test "someone who asks for less motion gets the next tide at once" {
-  tab = open_pool()
+  tab = open_page()
   tab.set_reduced_motion(true)
   tab.click("Next low tide")
   expect date(tab) == "Spring, year 1. Low tide 2 of 6" and not tab.is_visible("Skip ahead")
 }
 
 test "the help gives the star's figures" {
-  tab = open_pool()
+  tab = open_page()
   tab.click("How it works")
   expect tab.has_text(
     css(".costs"),
@@ -115,7 +117,7 @@ test "the help gives the star's figures" {
 }
 
 test "the help gives the animals' figures" {
-  tab = open_pool()
+  tab = open_page()
   tab.click("How it works")
   for figure in [
     "there can be 16",
@@ -131,7 +133,7 @@ test "the help gives the animals' figures" {
 }
 
 test "the help tells of remembering and returning the stones, and gives their keys" {
-  tab = open_pool()
+  tab = open_page()
   tab.click("How it works")
   for button in ["Remember stones", "Return stones"] {
     expect tab.has_text(css(".help .remembering"), button) and tab.has_text(css(".help dl"), button)
@@ -139,18 +141,15 @@ test "the help tells of remembering and returning the stones, and gives their ke
 }
 
 test "the page fits a phone" {
-  tab = open_pool()
+  tab = open_page()
   tab.resize(360, 740)
   pass_season(tab)
   expect not tab.overflows_horizontally(css("html"))
-  expect is_orange(color_at(tab, middle(star_after(6))))
+  expect shows_star(tab, star_after(6))
 }
 
 test "the tide's buttons hold their words on a narrow touch screen" {
-  tab = open_blank_tab()
-  tab.add_touch_screen()
-  tab.set_frame_rate(5)
-  tab.visit("/")
+  tab = open_page(screen: touch_screen(320, 640))
   for wide in [320, 344, 360, 375, 385, 390] {
     tab.resize(wide, 640)
     (season, tide) = (tab.bounding_box("Next season"), tab.bounding_box(css(".tide")))
@@ -161,30 +160,22 @@ test "the tide's buttons hold their words on a narrow touch screen" {
   }
 }
 
-fn open_in_window(width: Int, pixel_ratio: F64 = 1.0) -> BrowserTab {
-  tab = open_blank_tab()
-  tab.resize(width, 740, pixel_ratio: pixel_ratio)
-  tab.set_frame_rate(5)
-  tab.visit("/")
-  wait(400ms)
-  tab
-}
-
 // That's the width that a canvas has until it's given one.
 test "the star is where it should be in a picture that's just 300 pixels wide" {
-  tab = open_in_window(318)
+  tab = open_page(screen: Screen { wide: 318, tall: 740 })
   expect tab.bounding_box(css("#pool")).width == 300.0
-  expect is_orange(color_at(tab, middle(71)))
+  expect shows_star(tab, 71)
 }
 
 test "the picture has a pixel for each of the screen's, whatever window it opens in" {
   set_time_limit(120s)
-  (window, ratio) = each((317, 1.0), (318, 1.0), (218, 1.5), (390, 2.0), (900, 1.25))
-  tab = open_in_window(window, pixel_ratio: ratio)
+  (wide, pixel_ratio) = each((317, 1.0), (318, 1.0), (218, 1.5), (390, 2.0), (900, 1.25))
+  tab = open_page(screen: Screen { wide, tall: 740, pixel_ratio })
+  wait(400ms)
   box = tab.bounding_box(css("#pool"))
   for (side, length) in [("width", box.width), ("height", box.height)] {
     pixels = tab.attribute(css("#pool"), side)?.to_float() else 0.0
-    expect (pixels - length * ratio).abs() <= 1.0
+    expect (pixels - length * pixel_ratio).abs() <= 1.0
   }
 }
 
@@ -196,5 +187,5 @@ fn star_after(tides: Int) -> Spot {
 
 test "nothing breaks under random clicks, keys and reloads" {
   set_time_limit(120s)
-  open_pool().run_random_steps(60)
+  open_page().run_random_steps(60)
 }

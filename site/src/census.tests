@@ -1,9 +1,8 @@
 // The species count and the field guide, read back against the pool that's behind them.
-import json
 import test_tabs { BrowserTab, css }
 import ./art/layout { middle }
 import ./helpers {
-  color_at, drag_stone, is_orange, open_pool, open_still, pass_season, point_at, text_of,
+  color_at, drag_stone, is_orange, open_game, open_page, pass_season, point_at, shows_star, text_of,
 }
 import ./rules/animals { Animals }
 import ./rules/patch { Patch }
@@ -44,14 +43,14 @@ fn expect_census(tab: BrowserTab, bed: [Patch], animals: Animals, has_star: Bool
 }
 
 test "the first pool has five species on its rock, and the star" {
-  tab = open_pool()
+  tab = open_page()
   expect text_of(tab, ".census h2") == "6 species"
   expect text_of(tab, ".other-count") == "5 without the star"
   expect tab.texts(css(".tally")) == ["4", "3", "9", "10", "90", "1"]
 }
 
 test "the count follows what's living, with the star and without it" {
-  tab = open_pool()
+  tab = open_page()
   var pool = Pool(2)
   for _ in 0..3 {
     for _ in 0..3 { pass_season(tab) }
@@ -70,7 +69,7 @@ test "the count follows what's living, with the star and without it" {
 
 test "two crabs have a tally of two, and count as one species" {
   game = after_two_moves(7)
-  tab = open_still(json.encode(game))
+  tab = open_game(game)
   expect text_of(tab, ".census h2") == "11 species"
   expect text_of(tab, ".census li:nth-child(13) .tally") == "2"
   expect_census(tab, game.pool.bed, game.pool.animals, true)
@@ -79,7 +78,7 @@ test "two crabs have a tally of two, and count as one species" {
 }
 
 test "the twin has no star, and its stones can't be lifted" {
-  tab = open_pool()
+  tab = open_page()
   tab.click("Without the star")
   expect not is_orange(color_at(tab, middle(71)))
   drag_stone(tab, 4, 48)
@@ -87,11 +86,11 @@ test "the twin has no star, and its stones can't be lifted" {
   point_at(tab, middle(44))
   expect text_of(tab, ".caption") == "Grown mussels on the low shore."
   tab.click("Your pool")
-  expect is_orange(color_at(tab, middle(71)))
+  expect shows_star(tab, 71)
 }
 
 test "choosing a species says what it needs, and dims the rest of the rock" {
-  tab = open_pool()
+  tab = open_page()
   (lettuce, sacs) = (color_at(tab, middle(47)), color_at(tab, middle(80)))
   tab.click(css(".entry", showing: "Sea lettuce"))
   expect text_of(tab, ".lore")

@@ -2,7 +2,7 @@
 import json
 import test_tabs { BrowserTab, css, wait }
 import ./helpers {
-  drag_stone, open_pool, open_still, pass_tide, saved_game, text_of, wait_out_playback,
+  drag_stone, open_game, open_page, pass_tide, saved_game, text_of, wait_out_playback,
 }
 import ./rules/samples { after_two_moves }
 
@@ -14,7 +14,7 @@ fn changes(tab: BrowserTab) -> Text { text_of(tab, ".changes") }
 
 test "a season's changes leave out the nori that came and went, and wait for the playback" {
   set_time_limit(120s)
-  tab = open_pool()
+  tab = open_page()
   tab.set_frame_rate(2)
   drag_stone(tab, 4, 48)
   drag_stone(tab, 8, 35)
@@ -29,7 +29,7 @@ test "a season's changes leave out the nori that came and went, and wait for the
 }
 
 test "each press has its own changes, or says that there were none" {
-  tab = open_still(json.encode(after_two_moves(7)))
+  tab = open_game(after_two_moves(7))
   tab.press("n")
   expect changes(tab) == "No species changed."
   tab.press("n")
@@ -42,7 +42,7 @@ test "each press has its own changes, or says that there were none" {
 
 test "the changes outlast stones, Undo, Escape, the twin and a wait" {
   set_time_limit(120s)
-  tab = open_still(json.encode(after_two_moves(0)))
+  tab = open_game(after_two_moves(0))
   tab.set_frame_rate(1)
   tab.click("Next season")
   drag_stone(tab, 35, 8)
@@ -59,7 +59,7 @@ test "the changes outlast stones, Undo, Escape, the twin and a wait" {
 type Parting = reload | adoption | tide_elsewhere
 
 test "the changes go with a reload, a new pool or another tab's tide, but not its stone" {
-  tab = open_pool()
+  tab = open_page()
   pass_tide(tab)
   var elsewhere = saved_game(tab)
   _ = elsewhere.shift_stone(0, 100)
@@ -82,7 +82,7 @@ test "the changes go with a reload, a new pool or another tab's tide, but not it
 test "the changes are in sight below the button that was pressed" {
   set_time_limit(120s)
   (wide, tall) = each((1280, 800), (390, 800), (320, 640))
-  tab = open_still(json.encode(after_two_moves(0)))
+  tab = open_game(after_two_moves(0))
   tab.resize(wide, tall)
   tab.press("s")
   line = tab.bounding_box(css(".changes"))

@@ -1,11 +1,10 @@
 // The picture of the pool, read back against the pool that's behind it.
-import json
 import test_tabs { BrowserTab, css }
 import ./art/layout { Point, middle, outline }
 import ./art/scene { scene_of, starless_scene_of }
 import ./helpers {
-  color_at, drag_stone, is_orange, on_screen, open_pool, open_still, pass_season, pool_picture,
-  saved_game,
+  color_at, drag_stone, is_orange, on_screen, open_game, open_page, pass_season, pool_picture,
+  saved_game, sharp_screen,
 }
 import ./rules/game { Game }
 import ./rules/grid { Spot, spots }
@@ -34,7 +33,7 @@ fn is_ringed(tab: BrowserTab, spot: Spot) -> Bool {
 }
 
 test "the orange ring is round the star's next meal" with test_tabs {
-  tab = open_pool()
+  tab = open_page()
   tab.set_reduced_motion(true)
   expect is_ringed(tab, 44) and not is_ringed(tab, 48)
   drag_stone(tab, 4, 48)
@@ -55,7 +54,7 @@ fn shows_ring(picture: helpers.Picture, spot: Spot) -> Bool {
 
 test "the star eats the patch that was ringed, even when another meal ties with it" with test_tabs {
   set_time_limit(120s)
-  tab = open_still(json.encode(Game("Test", 2)))
+  tab = open_game(Game("Test", 2), screen: sharp_screen)
   var ties = 0
   for _ in 0..12 {
     before = saved_game(tab).pool
@@ -82,7 +81,7 @@ fn shows_mussels(tab: BrowserTab, spot: Spot) -> Bool {
 
 test "mussels are drawn on just the patches that they hold, in both pools" with test_tabs {
   set_time_limit(120s)
-  tab = open_pool()
+  tab = open_page()
   for _ in 0..3 { pass_season(tab) }
   var game = Game("", 2)
   game.pass_tides(18)

@@ -1,9 +1,8 @@
 // The rims that tell the heights apart. Their colors are written out here, and not taken from art/.
-import json
-import test_tabs { BrowserTab, TestColor, css }
+import test_tabs { TestColor, css }
 import ./art/layout { Point, corners, middle, stone_point }
 import ./art/rock { contour, rim_width }
-import ./helpers { Picture, open_still, pool_picture }
+import ./helpers { Picture, Screen, open_game, pool_picture, sharp_screen }
 import ./rules/game { Game }
 import ./rules/grid { Spot, neighbors, spots }
 import ./rules/shore { first_bed }
@@ -28,15 +27,9 @@ fn rims_between(picture: Picture, from: Spot, to: Spot) -> List<Height> {
   crossed
 }
 
-fn open_game(game: Game, wide: Int) -> BrowserTab {
-  tab = open_still(json.encode(game))
-  tab.resize(wide, 800, pixel_ratio: 2.0)
-  tab
-}
-
 test "an edge parts the old mussels on 5 from those on 18, but not from those on 6" with test_tabs {
   set_time_limit(120s)
-  tab = open_game(Game("Test", 2), each(1280, 390))
+  tab = open_game(Game("Test", 2), screen: Screen { ..sharp_screen, wide: each(1280, 390) })
   for button in ["Your pool", "Without the star"] {
     tab.click(button)
     picture = pool_picture(tab)
@@ -45,7 +38,7 @@ test "an edge parts the old mussels on 5 from those on 18, but not from those on
 }
 
 test "the key names each rim's color, and fits a small phone" with test_tabs {
-  tab = open_game(Game("Test", 2), 320)
+  tab = open_game(Game("Test", 2), screen: Screen { ..sharp_screen, wide: 320 })
   expect tab.texts(css(".heights li")) == ["High shore", "Middle shore", "Low shore", "Pool"]
   for i, color in ["236, 220, 154", "201, 120, 92", "63, 125, 88"] {
     expect tab.attribute(css(".heights li:nth-child({i + 1}) i"), "style")
@@ -61,7 +54,7 @@ test "touching patches have their two rims between them just when their heights 
     with test_tabs {
   set_time_limit(120s)
   game = Game("Test", each(2, 1))
-  tab = open_game(game, 390)
+  tab = open_game(game, screen: Screen { ..sharp_screen, wide: 390 })
 
   // The twin has no dashed line or route to lie over the rims, but it has the stones.
   tab.click("Without the star")
@@ -106,7 +99,8 @@ fn colors_across(picture: Picture, from: Spot, to: Spot) -> List<TestColor> {
 
 test "the dashed line is wider and brighter than the palest rim, with a dark edge" with test_tabs {
   set_time_limit(120s)
-  picture = pool_picture(open_game(Game("Test", 2), each(1280, 320)))
+  tab = open_game(Game("Test", 2), screen: Screen { ..sharp_screen, wide: each(1280, 320) })
+  picture = pool_picture(tab)
   rims = colors_across(picture, 5, 18)
   palest = brightness(TestColor { r: 236, g: 220, b: 154, a: 255 })
   expect rims.map(brightness).max() == palest

@@ -1,41 +1,49 @@
 // What the page tests share.
 import json
-import test_tabs { BrowserTab, TestColor, becomes_true, css, open_blank_tab, open_tab, wait }
-import ./art/layout { Point, stone_point, width }
+import test_tabs { BrowserTab, TestColor, becomes_true, css, open_blank_tab, wait }
+import ./art/layout { Point, middle, stone_point, width }
 import ./rules/game { Game }
 import ./rules/grid { Spot }
 
-// Every frame has to be painted, so the tests run at a low frame rate.
-pub fn open_pool() -> BrowserTab {
-  tab = open_tab("/")
-  tab.resize(1280, 800)
-  tab.set_frame_rate(5)
-  wait(400ms)
-  tab
+// The window that a page opens in. A mouse and a finger both work in any, but only on a touch
+// screen does the page lay itself out for a finger.
+pub data Screen {
+  wide: Int = 1280,
+  tall: Int = 800,
+  pixel_ratio: F64 = 1.0,
+  is_touch: Bool = false,
+  // Every frame has to be painted, so the tests have few in a second.
+  frame_rate: Int = 5,
 }
 
-// Opens a saved game on a sharp screen where nothing moves, so that thin lines can be read.
-pub fn open_still(saved: Str) -> BrowserTab {
+// Thin lines and small figures can be read on this one.
+pub const sharp_screen = Screen { pixel_ratio: 2.0 }
+
+pub fn touch_screen(wide: Int, tall: Int) -> Screen {
+  Screen { wide, tall, is_touch: true, frame_rate: 2 }
+}
+
+// With no `saved` text, the browser keeps what it has, which in a new one brings the first pool.
+// `is_still` asks for reduced motion, so that nothing sways and a tide has no playback.
+pub fn open_page(
+  screen: Screen = Screen {},
+  saved: Str? = none,
+  is_still: Bool = false,
+) -> BrowserTab {
   tab = open_blank_tab()
-  tab.store(:local, "pool", saved)
-  tab.resize(1280, 800, pixel_ratio: 2.0)
-  tab.set_reduced_motion(true)
-  tab.set_frame_rate(5)
+  if screen.is_touch { tab.add_touch_screen() }
+  if saved is some(text) { tab.store(:local, "pool", text) }
+  if is_still { tab.set_reduced_motion(true) }
+  tab.resize(screen.wide, screen.tall, pixel_ratio: screen.pixel_ratio)
+  tab.set_frame_rate(screen.frame_rate)
   tab.visit("/")
   expect tab.count(css(".alert")) == 0
   tab
 }
 
-// Opens a game on a touch screen, with reduced motion.
-pub fn open_on_phone(game: Game, wide: Int, tall: Int) -> BrowserTab {
-  tab = open_blank_tab()
-  tab.add_touch_screen()
-  tab.store(:local, "pool", json.encode(game))
-  tab.resize(wide, tall)
-  tab.set_reduced_motion(true)
-  tab.set_frame_rate(2)
-  tab.visit("/")
-  tab
+// Opens the page on a saved game, and keeps it still.
+pub fn open_game(game: Game, screen: Screen = Screen {}) -> BrowserTab {
+  open_page(screen: screen, saved: json.encode(game), is_still: true)
 }
 
 pub fn saved_game(tab: BrowserTab) -> Game {
@@ -75,6 +83,12 @@ pub fn pool_picture(tab: BrowserTab) -> Picture {
 
 pub fn is_orange(color: TestColor) -> Bool {
   color.r > 230 and 90 < color.g < 190 and color.b < 110
+}
+
+// The dots of its route are orange too, and march through the middles of the patches.
+pub fn shows_star(tab: BrowserTab, spot: Spot) -> Bool {
+  color = color_at(tab, middle(spot))
+  is_orange(color) and color != TestColor { r: 255, g: 177, b: 61, a: 255 }
 }
 
 pub fn date(tab: BrowserTab) -> Text { tab.texts(css(".date > *")).join(". ") }

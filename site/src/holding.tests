@@ -2,7 +2,7 @@
 // on the real one, however the stone was lifted and however the command is given.
 import test_tabs { BrowserTab, css, wait }
 import ./art/layout { middle, stone_point }
-import ./helpers { carry_stone, click_at, drag_stone, open_pool, point_at, saved_game, text_of }
+import ./helpers { carry_stone, click_at, drag_stone, open_page, point_at, saved_game, text_of }
 
 with test_tabs
 
@@ -46,7 +46,7 @@ test "with a stone in the hand, a command only puts it back, and works when it's
     (Grip.keyed, Way.click),
     (Grip.keyed, Way.tap),
   )
-  tab = open_pool()
+  tab = open_page()
   tab.press("k")
   drag_stone(tab, 51, 116)
   before = saved_game(tab)

@@ -4,7 +4,7 @@ import json
 import test_tabs { BrowserTab, TestColor, css, wait }
 import ./art/layout { Point, middle }
 import ./art/panorama { bead_point }
-import ./helpers { Picture, open_still, pool_picture, saved_game }
+import ./helpers { Picture, open_game, open_page, pool_picture, saved_game, sharp_screen }
 import ./rules/game { Game }
 import ./rules/grid { Spot }
 import ./rules/journal { Arrival, Gap, Journal }
@@ -128,7 +128,7 @@ test "every patch shows its own species, or bare rock, in both pools" {
     first,
     json.encode(starless),
   )
-  tab = open_still(saved)
+  tab = open_page(screen: sharp_screen, saved: saved, is_still: true)
   trip = saved_game(tab).pool.plan() else panic("there are mussels in reach")
 
   var looked_at = Set<Owner>()
@@ -174,9 +174,9 @@ test "every species has a bead of its own" {
     }
   })
 
-  tab = open_still(
+  saved =
     swapped(json.encode(game), "journal", json.encode(game.journal), json.encode(Journal { gaps }))
-  )
+  tab = open_page(screen: sharp_screen, saved: saved, is_still: true)
   expect_beads(tab, gaps, 0)
 }
 
@@ -184,7 +184,7 @@ test "each gap's beads are its newcomers in order, after a season passes and a y
   set_time_limit(120s)
   var game = Game("Test", 2)
   game.pass_tides(36)
-  tab = open_still(json.encode(game))
+  tab = open_game(game, screen: sharp_screen)
   tab.click("Next season")
   gaps = saved_game(tab).journal.gaps
   expect gaps.size == 42 and gaps.any(gap => gap.arrivals.size >= 4)
@@ -194,7 +194,7 @@ test "each gap's beads are its newcomers in order, after a season passes and a y
 }
 
 test "the field guide has each species' picture over its name" {
-  tab = open_still(json.encode(Game("Test", 2)))
+  tab = open_game(Game("Test", 2), screen: sharp_screen)
   for i, species in Species.all {
     entry = ".census li:nth-child({i + 1})"
     expect tab.texts(css("{entry} .name")) == [species.label]

@@ -1,13 +1,13 @@
 // The goals, reached by doing what their hints say.
 import test_tabs { BrowserTab, css, wait }
-import ./helpers { drag_stone, open_pool, pass_season, pass_tide, text_of }
+import ./helpers { drag_stone, open_page, pass_season, pass_tide, text_of }
 
 with test_tabs
 
 fn news(tab: BrowserTab) -> List<Text> { tab.texts(css(".news li")) }
 
 test "a goal is ticked off when it's met, stays so, and is announced once" {
-  tab = open_pool()
+  tab = open_page()
   expect text_of(tab, ".notebook p").starts_with("Open a gap.") and tab.is_visible("0 of 10 done")
   pass_tide(tab)
   expect news(tab) == ["Done: Open a gap."]
@@ -25,7 +25,7 @@ test "a goal is ticked off when it's met, stays so, and is announced once" {
 }
 
 fn open_with_nook() -> BrowserTab {
-  tab = open_pool()
+  tab = open_page()
   drag_stone(tab, 4, 48)
   drag_stone(tab, 8, 35)
   tab
@@ -89,7 +89,7 @@ test "the news is in sight and in nothing's way in any window, however the page 
 }
 
 test "the news goes five seconds after the last goal, unless it's being pointed at" {
-  tab = open_pool()
+  tab = open_page()
   pass_tide(tab)
   wait(3s)
   drag_stone(tab, 4, 48)
@@ -105,7 +105,7 @@ test "the news goes five seconds after the last goal, unless it's being pointed 
 }
 
 test "the news can be dismissed, and doesn't follow the keeper to a new pool" {
-  tab = open_pool()
+  tab = open_page()
   pass_tide(tab)
   expect news(tab).size == 1
   for button in each(["Dismiss"][..], ["New pool", "Adopt it"][..]) { tab.click(button) }

@@ -1,8 +1,7 @@
 // What the caption says of the animals, and of the stones that a crab could live under.
-import json
 import test_tabs { BrowserTab, css }
 import ./art/layout { Point, animal_point, middle, stone_point }
-import ./helpers { carry_stone, drag_stone, on_screen, open_still, point_at, text_of }
+import ./helpers { carry_stone, drag_stone, on_screen, open_game, point_at, text_of }
 import ./rules/samples { after_two_moves, untouched }
 
 with test_tabs
@@ -17,7 +16,7 @@ fn caption_at(tab: BrowserTab, point: Point) -> Text {
 }
 
 test "pointing at an animal's patch names it, in the pool that's shown" {
-  tab = open_still(json.encode(after_two_moves(9)))
+  tab = open_game(after_two_moves(9))
   expect caption_at(tab, middle(35))
     == "Red sponge on the middle shore, in the damp. The star doesn't eat this. A sea slug lives here. {has_crab}"
   expect caption_at(tab, middle(36)).ends_with(". A limpet lives here.")
@@ -30,7 +29,7 @@ test "pointing at an animal's patch names it, in the pool that's shown" {
 }
 
 test "pointing at the pool's deepest patch names the sculpin, once it has come" {
-  tab = open_still(json.encode(untouched(13)))
+  tab = open_game(untouched(13))
   expect not caption_at(tab, middle(71)).contains("sculpin")
   tab.click("Next low tide")
   expect caption_at(tab, middle(71)).ends_with(". A sculpin lives here.")
@@ -38,7 +37,7 @@ test "pointing at the pool's deepest patch names the sculpin, once it has come" 
 
 test "a stone tells of its crab, or how many more tides one needs, or why the place won't do" {
   set_time_limit(120s)
-  tab = open_still(json.encode(after_two_moves(0)))
+  tab = open_game(after_two_moves(0))
   expect caption_at(tab, stone_point(35)) == "A crab needs the stone here for 6 more tides."
   expect caption_at(tab, stone_point(14)) == no_low_shore
   for _ in 0..5 { tab.press("n") }
@@ -53,7 +52,7 @@ test "a stone tells of its crab, or how many more tides one needs, or why the pl
 }
 
 test "an uncovered crab is named, and a stone that's held says what it would do for one" {
-  tab = open_still(json.encode(after_two_moves(9)))
+  tab = open_game(after_two_moves(9))
   drag_stone(tab, 35, 8)
   for point in [animal_point(:crab, 35), middle(35)] {
     expect caption_at(tab, point).contains("A shore crab is uncovered here")
@@ -66,7 +65,7 @@ test "an uncovered crab is named, and a stone that's held says what it would do 
 }
 
 test "the keys point at a stone by way of its patch" {
-  tab = open_still(json.encode(after_two_moves(4)))
+  tab = open_game(after_two_moves(4))
   expect not caption_at(tab, middle(35)).contains("crab")
   tab.press_in(css("#pool"), "left")
   expect not text_of(tab, ".caption").contains("crab")
@@ -75,7 +74,7 @@ test "the keys point at a stone by way of its patch" {
 }
 
 test "a tap on the slug names it and the crab, though it lifts the stone beside it" {
-  tab = open_still(json.encode(after_two_moves(9)))
+  tab = open_game(after_two_moves(9))
   tab.resize(390, 800)
   slug = on_screen(tab, middle(35))
   tab.finger_down(css("#pool"), slug.x, slug.y)
@@ -85,7 +84,7 @@ test "a tap on the slug names it and the crab, though it lifts the stone beside 
 }
 
 test "a stone that Enter lifts from further off doesn't name the animal that was pointed at" {
-  tab = open_still(json.encode(untouched(14)))
+  tab = open_game(untouched(14))
   expect caption_at(tab, middle(71)).contains("sculpin")
   tab.press_in(css("#pool"), "enter")
   expect text_of(tab, ".caption").ends_with(no_low_shore)

@@ -1,11 +1,10 @@
 // The dashed line and the reasons that are given for a patch, against a plain model that's written
 // from How it works and the README. It shares no figure and no helper with the rules, so it also
 // tests what their proofs take as given.
-import json
 import test_tabs { BrowserTab, TestColor }
 import ./art/layout { Outline, Point, corners, middle, stone_point }
 import ./art/scene { scene_of }
-import ./helpers { Picture, carry_stone, open_still, pool_picture, saved_game }
+import ./helpers { Picture, carry_stone, open_game, pool_picture, saved_game, sharp_screen }
 import ./rules/game { Game }
 import ./rules/grid { Spot, spots }
 import ./rules/pool { Pool }
@@ -211,14 +210,14 @@ fn expect_dashed_line(tab: BrowserTab, pool: Pool) {
 test "the dashed line on the canvas follows a stone that's being carried" with test_tabs {
   set_time_limit(120s)
   game = Game("Test", 2)
-  tab = open_still(json.encode(game))
+  tab = open_game(game, screen: sharp_screen)
   carry_stone(tab, 4, stone_point(48))
   expect_dashed_line(tab, game.pool.with_stone(1, 48))
 }
 
 test "the dashed line on the canvas is right in summer, among nooks" with test_tabs {
   set_time_limit(120s)
-  tab = open_still(json.encode(game_with_nooks()))
+  tab = open_game(game_with_nooks(), screen: sharp_screen)
   tab.click("Next season")
   expect saved_game(tab).pool.season() == :summer
   expect_dashed_line(tab, saved_game(tab).pool)

@@ -1,7 +1,7 @@
 // What the page says of a picture that the browser has taken. test/graphics_restart.mjs tests that
 // the pictures come back.
 import test_tabs { BrowserTab, css, wait }
-import ./helpers { open_on_phone, saved_game }
+import ./helpers { open_game, saved_game, touch_screen }
 import ./rules/samples { after_two_moves }
 
 with test_tabs
@@ -15,7 +15,7 @@ const canvases: List<Text> = ["#pool", "#panorama", ".census li:first-child canv
 test "a picture that stays lost for three seconds is owned up to, until it's restored" {
   set_time_limit(120s)
   canvas = css(each(canvases))
-  tab = open_on_phone(after_two_moves(9), 390, 664)
+  tab = open_game(after_two_moves(9), screen: touch_screen(390, 664))
   tab.fire_event(canvas, "contextlost")
   wait(2s)
   expect not asks_for_reload(tab)
@@ -29,7 +29,7 @@ test "a picture that stays lost for three seconds is owned up to, until it's res
 test "the page asks for a reload just when some picture isn't restored with the others" {
   set_time_limit(120s)
   restored = canvases[..each(2, 3)]
-  tab = open_on_phone(after_two_moves(9), 390, 664)
+  tab = open_game(after_two_moves(9), screen: touch_screen(390, 664))
   for canvas in canvases { tab.fire_event(css(canvas), "contextlost") }
   wait(500ms)
   for canvas in restored { tab.fire_event(css(canvas), "contextrestored") }

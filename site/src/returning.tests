@@ -1,10 +1,9 @@
 // Remember stones and Return stones, on the page.
-import json
-import test_tabs { BrowserTab, css, open_blank_tab, wait }
+import test_tabs { BrowserTab, css }
 import ./art/layout { Point, stone_point }
 import ./helpers {
-  click_at, date, drag_stone, open_pool, open_still, point_at, pool_picture, saved_game, text_of,
-  wait_out_playback,
+  Screen, click_at, date, drag_stone, open_game, open_page, point_at, pool_picture, saved_game,
+  sharp_screen, text_of, wait_out_playback,
 }
 import ./rules/grid { Spot, spots }
 import ./rules/samples { after_two_moves, unremembered_save }
@@ -38,7 +37,7 @@ fn make_two_moves(tab: BrowserTab) {
 
 // The first places are remembered, and then the two moves are made.
 fn open_with_stones_away() -> BrowserTab {
-  tab = open_pool()
+  tab = open_page()
   tab.click("Remember stones")
   make_two_moves(tab)
   tab
@@ -46,7 +45,7 @@ fn open_with_stones_away() -> BrowserTab {
 
 // The crabs' cracks are remembered, and then their stones are sent off.
 fn open_with_crabs_uncovered() -> BrowserTab {
-  tab = open_still(json.encode(after_two_moves(9)))
+  tab = open_game(after_two_moves(9), screen: sharp_screen)
   tab.click("Remember stones")
   drag_stone(tab, 35, 8)
   drag_stone(tab, 48, 4)
@@ -62,7 +61,7 @@ fn press_with_mouse(tab: BrowserTab, button: Str) {
 
 test "returning brings back every stone and the meal, and is one move for Undo" {
   set_time_limit(120s)
-  tab = open_pool()
+  tab = open_page()
   forecast = text_of(tab, ".forecast p")
   expect tab.is_disabled("Return stones")
   tab.click("Remember stones")
@@ -111,7 +110,7 @@ test "returning after the tide brings nobody back, and the crabs need their six 
 }
 
 test "remembering again replaces the arrangement, and Undo passes over it" {
-  tab = open_pool()
+  tab = open_page()
   for (from, to) in [(4, 48), (8, 35)] {
     drag_stone(tab, from, to)
     tab.click("Remember stones")
@@ -136,7 +135,7 @@ test "the arrangement outlasts a reload, and a new pool has none" {
 }
 
 test "a pool that was saved before has no arrangement, and is otherwise as it was" {
-  tab = open_still(unremembered_save)
+  tab = open_page(screen: sharp_screen, saved: unremembered_save, is_still: true)
   expect text_of(tab, ".census h2") == "12 species" and tab.is_visible("5 of 10 done")
   drag_stone(tab, 14, 20)
   expect places(tab).has(20) and tab.is_disabled("Return stones") and marks(tab) == []
@@ -165,7 +164,7 @@ test "a mark can be seen in a crack that an uncovered crab is in" {
 
 test "returning redraws the rock just as it was, dashed line and all" {
   set_time_limit(120s)
-  tab = open_still(json.encode(after_two_moves(9)))
+  tab = open_game(after_two_moves(9), screen: sharp_screen)
   tab.click("Remember stones")
   before = corner_colors(tab)
   drag_stone(tab, 35, 8)
@@ -201,7 +200,7 @@ test "either button only puts back a held stone, even at a double click" {
 }
 
 test "Return stones puts back a held stone even while it's disabled" {
-  tab = open_pool()
+  tab = open_page()
   click_at(tab, stone_point(14))
   expect tab.count(css(".holding")) == 1 and tab.is_disabled("Return stones")
   press_with_mouse(tab, "Return stones")
@@ -259,7 +258,7 @@ fn ask(tab: BrowserTab, way: Way, button: Str, key: Str) {
 
 test "both work by finger and by key, and straight after a tap on Undo" {
   way = each(Way.all)
-  tab = open_pool()
+  tab = open_page()
   make_two_moves(tab)
   ask(tab, way, "Remember stones", "k")
   tab.tap("Undo")
@@ -271,10 +270,7 @@ test "both work by finger and by key, and straight after a tap on Undo" {
 test "both buttons hold their words, and cover nothing, in any window" {
   set_time_limit(120s)
   is_touch = each(false, true)
-  tab = open_blank_tab()
-  if is_touch { tab.add_touch_screen() }
-  tab.set_frame_rate(5)
-  tab.visit("/")
+  tab = open_page(screen: Screen { is_touch })
   for wide in [320, 360, 385, 640, 641, 725, 840, 897, 1100, 1280] {
     tab.resize(wide, 800)
     rock = tab.bounding_box(css("#pool"))

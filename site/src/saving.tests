@@ -1,10 +1,8 @@
 // Keeping a pool between visits, and adopting another.
 import json
 import test_tabs { BrowserTab, css, wait }
-import ./art/layout { middle }
 import ./helpers {
-  color_at, date, drag_stone, is_orange, open_pool, open_still, pass_season, pass_tide, saved_game,
-  text_of,
+  date, drag_stone, open_page, pass_season, pass_tide, saved_game, shows_star, text_of,
 }
 import ./rules/game { Game }
 import ./rules/samples { old_save }
@@ -12,26 +10,26 @@ import ./rules/samples { old_save }
 with test_tabs
 
 test "a reload in the middle of a playback keeps the tide, the stones and the star" {
-  tab = open_pool()
+  tab = open_page()
   drag_stone(tab, 4, 48)
   drag_stone(tab, 8, 35)
   tab.click("Next low tide")
   tab.reload()
   expect date(tab) == "Spring, year 1. Low tide 2 of 6"
-  expect is_orange(color_at(tab, middle(48)))
+  expect shows_star(tab, 48)
 }
 
 test "a tide in another tab reaches this one, and Undo can't take it back" {
-  tab = open_pool()
+  tab = open_page()
   drag_stone(tab, 4, 48)
-  pass_tide(open_pool())
+  pass_tide(open_page())
   wait(200ms)
   expect date(tab) == "Spring, year 1. Low tide 2 of 6" and tab.is_disabled("Undo")
 }
 
 test "stones that are remembered in another tab can be returned in this one" {
-  tab = open_pool()
-  other = open_pool()
+  tab = open_page()
+  other = open_page()
   other.click("Remember stones")
   wait(200ms)
   drag_stone(tab, 4, 48)
@@ -42,7 +40,7 @@ test "stones that are remembered in another tab can be returned in this one" {
 }
 
 test "a pool from before the animals opens as it was, and they come in their own time" {
-  tab = open_still(old_save)
+  tab = open_page(saved: old_save, is_still: true)
   expect date(tab) == "Summer, year 1. Low tide 4 of 6"
     and text_of(tab, ".census h2") == "9 species"
   expect tab.texts(css(".tally")) == ["2", "4", "2", "4", "3", "4", "1", "96", "1"]
@@ -60,7 +58,7 @@ test "a pool from before the animals opens as it was, and they come in their own
 }
 
 test "a save that earned all twelve has earned all eleven attached, and not all sixteen" {
-  tab = open_still(old_save.replace(`"goals":[`, `"goals":["everyone",`))
+  tab = open_page(saved: old_save.replace(`"goals":[`, `"goals":["everyone",`), is_still: true)
   tab.click("6 of 10 done")
   expect tab.texts(css(".met strong")).last() == "Have all eleven attached species at once"
   expect tab.texts(css(".goals strong"))[8..]
@@ -68,7 +66,7 @@ test "a save that earned all twelve has earned all eleven attached, and not all 
 }
 
 test "a save that can't be read is owned up to, and the first pool stands in" {
-  tab = open_pool()
+  tab = open_page()
   expect tab.count(css(".alert")) == 0
   tab.store(:local, "pool", `{"name":"Mine"}`)
   tab.reload()
@@ -78,7 +76,7 @@ test "a save that can't be read is owned up to, and the first pool stands in" {
 }
 
 test "the pool can still be tended when the browser's storage is full" {
-  tab = open_pool()
+  tab = open_page()
   tab.set_storage_full(true)
   pass_tide(tab)
   pass_tide(tab)
@@ -89,7 +87,7 @@ test "the pool can still be tended when the browser's storage is full" {
 }
 
 test "a save that failed isn't taken for another tab's, and is made good by the next" {
-  tab = open_pool()
+  tab = open_page()
   pass_tide(tab)
   tab.set_storage_full(true)
   drag_stone(tab, 4, 48)
@@ -104,7 +102,7 @@ test "a save that failed isn't taken for another tab's, and is made good by the 
 }
 
 test "adopting a pool starts afresh under a new name, even during a playback" {
-  tab = open_pool()
+  tab = open_page()
   expect text_of(tab, ".pool-name") == "Otter Hollow"
   tab.click("Next season")
   tab.click("New pool")
@@ -117,7 +115,7 @@ test "adopting a pool starts afresh under a new name, even during a playback" {
 }
 
 test "a new pool needs a name, and thinking better of it changes nothing" {
-  tab = open_pool()
+  tab = open_page()
   pass_season(tab)
   tab.click("New pool")
   tab.type("Its name", "  ")
@@ -130,7 +128,7 @@ test "a new pool needs a name, and thinking better of it changes nothing" {
 }
 
 test "a pool can be adopted by the keys alone" {
-  tab = open_pool()
+  tab = open_page()
   tab.press_in("New pool", "enter")
   tab.press("tab")
   expect tab.is_focused("Its name")
@@ -140,7 +138,7 @@ test "a pool can be adopted by the keys alone" {
 }
 
 test "pressing Enter twice on New pool doesn't give up the old one" {
-  tab = open_pool()
+  tab = open_page()
   pass_season(tab)
   tended = saved_game(tab)
   tab.press_in("New pool", "enter")
@@ -160,7 +158,7 @@ fn press_repeatedly(tab: BrowserTab, target: Str, way: Way) {
 test "giving up a pool takes a second choice, however often one control is pressed" {
   set_time_limit(120s)
   way = each(Way.all)
-  tab = open_pool()
+  tab = open_page()
   pass_tide(tab)
   for target in ["New pool", "How it works", css(".notebook .link"), css(".tide"), css("#pool")] {
     press_repeatedly(tab, target, way)
@@ -182,7 +180,7 @@ fn pass_tides_unheard(tab: BrowserTab, count: Size) -> Game {
 }
 
 test "Undo can't take back a tide that this tab didn't hear of" {
-  tab = open_pool()
+  tab = open_page()
   drag_stone(tab, 4, 48)
   later = pass_tides_unheard(tab, 2)
   tab.click("Undo")
@@ -191,7 +189,7 @@ test "Undo can't take back a tide that this tab didn't hear of" {
 }
 
 test "a stone that's shifted once a tab has caught up is all that Undo takes back" {
-  tab = open_pool()
+  tab = open_page()
   pass_tide(tab)
   later = pass_tides_unheard(tab, 2)
   drag_stone(tab, 4, 48)
@@ -203,7 +201,7 @@ test "a stone that's shifted once a tab has caught up is all that Undo takes bac
 }
 
 test "a tab whose forecast is out of date catches up, and passes no tide on it" {
-  tab = open_pool()
+  tab = open_page()
   pass_tide(tab)
   later = pass_tides_unheard(tab, 2)
   tab.click(each("Next season", "Next low tide"))
@@ -214,7 +212,7 @@ test "a tab whose forecast is out of date catches up, and passes no tide on it" 
 }
 
 test "Undo doesn't take back a stone that another tab shifted" {
-  tab = open_pool()
+  tab = open_page()
   drag_stone(tab, 4, 48)
   var later = saved_game(tab)
   _ = later.shift_stone(0, 100)
@@ -224,7 +222,7 @@ test "Undo doesn't take back a stone that another tab shifted" {
 }
 
 test "adopting doesn't give up a pool other than the one that the dialog named" {
-  tab = open_pool()
+  tab = open_page()
   save_unheard(tab, Game("Nan's Sink", 7))
   tab.click("New pool")
   expect text_of(tab, "dialog p").contains("You'll leave Otter Hollow")
@@ -233,7 +231,7 @@ test "adopting doesn't give up a pool other than the one that the dialog named" 
 }
 
 test "a shift isn't blamed for a star that moved in another tab" {
-  tab = open_pool()
+  tab = open_page()
   pass_tide(tab)
   save_unheard(tab, Game("Nan's Sink", 7))
   drag_stone(tab, 4, 48)
@@ -261,7 +259,7 @@ test "whatever a tab has missed, and whatever it's asked for, it only catches up
   set_time_limit(120s)
   missed = each(Change.shift, Change.tide, Change.adoption, Change.remembering)
   asked = each(Change.all)
-  tab = open_pool()
+  tab = open_page()
   tab.press("k")
   drag_stone(tab, 4, 48)
   var later = saved_game(tab)

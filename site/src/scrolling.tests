@@ -1,21 +1,13 @@
 // On a phone the panorama is wider than its frame, and scrolls sideways in it.
-import json
 import random
-import test_tabs { BrowserTab, css, open_blank_tab, wait }
-import ./helpers { date, drag_stone, open_still, pass_season, saved_game }
-import ./rules/game { Game }
+import test_tabs { BrowserTab, css, wait }
+import ./helpers { Screen, date, drag_stone, open_game, open_page, pass_season, saved_game }
+import ./rules/samples { untouched }
 import ./views/words
 
 with test_tabs
 
-fn open_phone() -> BrowserTab {
-  tab = open_blank_tab()
-  tab.resize(390, 800)
-  tab.set_frame_rate(5)
-  tab.visit("/")
-  wait(400ms)
-  tab
-}
+const narrow_screen = Screen { wide: 390 }
 
 fn is_in_frame(tab: BrowserTab, target: Str) -> Bool {
   (frame, box) = (tab.bounding_box(css(".scroller")), tab.bounding_box(target))
@@ -29,7 +21,7 @@ fn page_top(tab: BrowserTab) -> F64 { tab.bounding_box(css("html")).y }
 
 test "after seven seasons a phone shows the present and the last gap, and a new pool its spring" {
   set_time_limit(120s)
-  tab = open_phone()
+  tab = open_page(screen: narrow_screen)
   for _ in 0..7 { pass_season(tab) }
   for _ in 0..2 {
     wait(400ms)
@@ -43,15 +35,6 @@ test "after seven seasons a phone shows the present and the last gap, and a new 
   tab.click("Adopt it")
   wait(400ms)
   expect is_in_frame(tab, css(".season-names span", text: "Spring, year 1"))
-}
-
-fn open_at(tide: Size, wide: Int) -> BrowserTab {
-  var game = Game("Test", 2)
-  game.pass_tides(tide)
-  tab = open_still(json.encode(game))
-  tab.resize(wide, 800)
-  tab.reload()
-  tab
 }
 
 // The seasons that the panorama has, and how far it's scrolled.
@@ -68,7 +51,7 @@ fn expect_present_in_frame(tab: BrowserTab) {
 }
 
 test "a panorama that's turned back stays put as a tide passes, until Later brings the present" {
-  tab = open_at(42, 390)
+  tab = open_game(untouched(42), screen: narrow_screen)
   tab.click("Earlier")
   before = part_shown(tab)
   tab.press("n")
@@ -101,7 +84,7 @@ fn take_step(tab: BrowserTab, step: Step, swipe: F64) {
 test "the panorama goes to the present just when it should, and otherwise stays where it is" {
   set_time_limit(120s)
   (start, wide) = each((0, 320), (40, 390), (100, 700))
-  tab = open_at(start, wide)
+  tab = open_game(untouched(start), screen: Screen { wide })
   var dice = random.new(start)
   expect_present_in_frame(tab)
   for _ in 0..40 {
@@ -122,7 +105,7 @@ test "the panorama goes to the present just when it should, and otherwise stays 
 }
 
 test "nothing else takes the panorama from where the player scrolled it" {
-  tab = open_at(42, 390)
+  tab = open_game(untouched(42), screen: narrow_screen)
   tab.scroll_by(css(".scroller"), -900.0, 0.0)
   wait(400ms)
   before = part_shown(tab)
@@ -136,7 +119,7 @@ test "nothing else takes the panorama from where the player scrolled it" {
 
 test "a panorama that's turned back stays put, even as the journal forgets its first tides" {
   set_time_limit(120s)
-  tab = open_at(240, 390)
+  tab = open_game(untouched(240), screen: narrow_screen)
   while tab.is_enabled("Earlier") { tab.click("Earlier") }
   before = part_shown(tab)
   tab.press("n")

@@ -3,7 +3,7 @@ import json
 import test_tabs { BrowserTab, TestColor, css, wait }
 import ./art/layout { Point, middle }
 import ./art/panorama { bead_point, count_point }
-import ./helpers { color_at, open_pool, open_still, pass_season, pass_tide, text_of }
+import ./helpers { color_at, open_game, open_page, pass_season, pass_tide, sharp_screen, text_of }
 import ./rules/game { Game }
 import ./rules/samples { after_two_moves }
 import ./views/words
@@ -18,7 +18,7 @@ fn panorama_color(tab: BrowserTab, point: Point) -> TestColor {
 fn season_names(tab: BrowserTab) -> List<Text> { tab.texts(css(".season-names span")) }
 
 test "the first meal opens the first gap, whose patch can be lit up" {
-  tab = open_pool()
+  tab = open_page()
   expect text_of(tab, ".story") == "No gaps yet. The star's first meal will open one."
   expect tab.count(css(".gap")) == 0 and tab.is_disabled("Earlier") and tab.is_disabled("Later")
 
@@ -32,7 +32,7 @@ test "the first meal opens the first gap, whose patch can be lit up" {
 }
 
 test "a gap's story tells of the limpet's grazing, and goes on with the next newcomer" {
-  tab = open_still(json.encode(after_two_moves(6)))
+  tab = open_game(after_two_moves(6))
   tab.click("Gap of spring, year 1, tide 3")
   so_far = "Opened on the middle shore in spring, year 1, tide 3. Nori came after 1 tide. A limpet grazed it bare 3 tides later."
   expect text_of(tab, ".story") == "{so_far} It's still open."
@@ -41,7 +41,7 @@ test "a gap's story tells of the limpet's grazing, and goes on with the next new
 }
 
 test "the panorama keeps up with the present, and turns back a year at a time" {
-  tab = open_pool()
+  tab = open_page()
   for _ in 0..9 { pass_season(tab) }
   expect season_names(tab)
     == ["Autumn, year 2", "Winter, year 2", "Spring, year 3", "Summer, year 3"]
@@ -56,7 +56,7 @@ test "the panorama keeps up with the present, and turns back a year at a time" {
 
 test "each gap has its story and a bead for each newcomer, above the counts of its tide" {
   set_time_limit(120s)
-  tab = open_pool()
+  tab = open_page()
   for _ in 0..5 { pass_season(tab) }
   wait(200ms)
   var game = Game("", 2)
@@ -87,7 +87,11 @@ test "each gap has its story and a bead for each newcomer, above the counts of i
 test "the panorama has room for sixteen species, below the feet of the stalks" {
   journal = json.encode(Game("Test", 2).journal)
   saved = json.encode(Game("Test", 2))
-  tab = open_still(saved.replace(journal, journal.replace(`"with_star":6`, `"with_star":16`)))
+  tab = open_page(
+    screen: sharp_screen,
+    saved: saved.replace(journal, journal.replace(`"with_star":6`, `"with_star":16`)),
+    is_still: true,
+  )
   wait(200ms)
   top = panorama_color(tab, count_point(0, 16))
   expect top.r > top.b + 80 and count_point(0, 16).y > bead_point(0, 0, 1).y + 80.0

@@ -3,8 +3,8 @@
 import test_tabs { BrowserTab, css, wait }
 import ./art/layout { Point, middle, stone_point }
 import ./helpers {
-  carry_stone, click_at, color_at, date, drag_stone, is_orange, on_screen, open_pool, pass_tide,
-  point_at, saved_game, text_of,
+  carry_stone, click_at, color_at, date, drag_stone, on_screen, open_page, pass_tide, point_at,
+  saved_game, shows_star, text_of,
 }
 
 with test_tabs
@@ -20,7 +20,7 @@ fn expect_nothing_moved(tab: BrowserTab) {
 }
 
 test "a dragged stone changes the forecast before it's let go, and Undo takes it back" {
-  tab = open_pool()
+  tab = open_page()
   before = color_at(tab, stone_point(48))
   carry_stone(tab, 4, stone_point(48))
   expect plan(tab) == damp_plan and tab.is_disabled("Undo") and tab.count(css(".holding")) == 1
@@ -31,7 +31,7 @@ test "a dragged stone changes the forecast before it's let go, and Undo takes it
 }
 
 test "one click lifts a stone, and another sets it down" {
-  tab = open_pool()
+  tab = open_page()
   click_at(tab, stone_point(4))
   click_at(tab, stone_point(48))
   point_at(tab, middle(100))
@@ -39,14 +39,14 @@ test "one click lifts a stone, and another sets it down" {
 }
 
 test "clicking a stone twice isn't a move" {
-  tab = open_pool()
+  tab = open_page()
   click_at(tab, stone_point(4))
   click_at(tab, stone_point(4))
   expect_nothing_moved(tab)
 }
 
 test "a finger can drag a stone" {
-  tab = open_pool()
+  tab = open_page()
   (from, to) = (on_screen(tab, stone_point(4)), on_screen(tab, stone_point(48)))
   tab.finger_down(css("#pool"), from.x, from.y)
   tab.finger_move(css("#pool"), to.x, to.y)
@@ -55,7 +55,7 @@ test "a finger can drag a stone" {
 }
 
 test "the keys can move a stone" {
-  tab = open_pool()
+  tab = open_page()
   tab.focus(css("#pool"))
   for key in "right right right right right up enter left left left enter".words() {
     tab.press(key)
@@ -67,7 +67,7 @@ test "the keys can move a stone" {
 }
 
 test "the keys can lift a stone in the corner, though another lies beside it" {
-  tab = open_pool()
+  tab = open_page()
   drag_stone(tab, 4, 102)
   drag_stone(tab, 8, 116)
   point_at(tab, middle(116))
@@ -76,7 +76,7 @@ test "the keys can lift a stone in the corner, though another lies beside it" {
 }
 
 test "a stone goes back if it's dropped in the sky or on another, or if Escape is pressed" {
-  tab = open_pool()
+  tab = open_page()
   carry_stone(tab, 4, Point { x: 500.0, y: 30.0 })
   expect text_of(tab, ".caption") == "That's off the rock, so the stone would go back where it was."
   tab.pointer_up()
@@ -93,17 +93,17 @@ test "a stone goes back if it's dropped in the sky or on another, or if Escape i
 }
 
 test "a tide that's asked for in the middle of a drag leaves the stone where it was" {
-  tab = open_pool()
+  tab = open_page()
   carry_stone(tab, 4, stone_point(48))
   tab.press("n")
   tab.pointer_up()
   expect text_of(tab, ".toast").contains("no tide has passed")
   pass_tide(tab)
-  expect tab.is_disabled("Undo") and is_orange(color_at(tab, middle(57)))
+  expect tab.is_disabled("Undo") and shows_star(tab, 57)
 }
 
 test "the star doesn't eat one meal while the forecast promises another" {
-  tab = open_pool()
+  tab = open_page()
   carry_stone(tab, 4, stone_point(48))
   expect plan(tab) == damp_plan
   tab.press("n")
@@ -113,7 +113,7 @@ test "the star doesn't eat one meal while the forecast promises another" {
 }
 
 test "with a stone in the hand, the Undo button leaves the move before alone" {
-  tab = open_pool()
+  tab = open_page()
   drag_stone(tab, 4, 48)
   click_at(tab, stone_point(8))
   tab.click("Undo")
@@ -121,7 +121,7 @@ test "with a stone in the hand, the Undo button leaves the move before alone" {
 }
 
 test "lifting a stone ends a playback, and a tide can't be undone" {
-  tab = open_pool()
+  tab = open_page()
   drag_stone(tab, 4, 48)
   tab.click("Next low tide")
   wait(400ms)
@@ -130,23 +130,23 @@ test "lifting a stone ends a playback, and a tide can't be undone" {
 }
 
 test "the star rests in a nook, and drops into the water when that's opened" {
-  tab = open_pool()
+  tab = open_page()
   drag_stone(tab, 4, 48)
   drag_stone(tab, 8, 35)
   expect plan(tab) == nook_plan
   expect text_of(tab, ".cost") == "The trip takes 1 of its 12 drops of moisture."
   pass_tide(tab)
-  expect is_orange(color_at(tab, middle(48)))
+  expect shows_star(tab, 48)
 
   drag_stone(tab, 35, 8)
   expect text_of(tab, ".toast").contains("dropped back into the water")
-  expect is_orange(color_at(tab, middle(71))) and not is_orange(color_at(tab, middle(48)))
+  expect shows_star(tab, 71) and not shows_star(tab, 48)
   tab.click("Undo")
-  expect is_orange(color_at(tab, middle(48)))
+  expect shows_star(tab, 48)
 }
 
 test "pointing at a patch says why the star will or won't go there" {
-  tab = open_pool()
+  tab = open_page()
   for (spot, words) in [
     (44, "Grown mussels on the low shore. This is the star's next meal."),
     (48, "Old mussels on the middle shore. Too dry: the trip takes 14 drops, and the star has 12."),
@@ -168,7 +168,7 @@ test "pointing at a patch says why the star will or won't go there" {
 
 test "Undo keeps the last fifty moves" {
   set_time_limit(120s)
-  tab = open_pool()
+  tab = open_page()
   tab.set_frame_rate(1)
   tab.focus(css("#pool"))
   point_at(tab, middle(4))

@@ -2,7 +2,8 @@
 import random
 import test_tabs { BrowserTab, css, wait }
 import ./helpers {
-  date, drag_by_finger, is_in_view, open_on_phone, saved_game, scrolled, wait_out_playback,
+  date, drag_by_finger, is_in_view, open_game, saved_game, scrolled, touch_screen,
+  wait_out_playback,
 }
 import ./rules/game { Game }
 import ./rules/samples { untouched }
@@ -29,7 +30,7 @@ fn swipe(tab: BrowserTab, x: F64, y: F64, distance: F64) {
 test "a sideways phone plays a tide with no scrolling, and swipes reach the rest of the page" {
   set_time_limit(120s)
   (wide, tall) = each((667, 375), (844, 390), (932, 430))
-  tab = open_on_phone(untouched(0), wide, tall)
+  tab = open_game(untouched(0), screen: touch_screen(wide, tall))
   tab.set_reduced_motion(false)
   expect_ready_to_play(tab, wide, tall)
   drag_by_finger(tab, 4, 48)
@@ -64,7 +65,7 @@ test "a sideways phone plays a tide with no scrolling, and swipes reach the rest
 
 test "every sideways phone opens ready to play, whatever the pool is called" {
   set_time_limit(120s)
-  tab = open_on_phone(Game(each("Otter Hollow", "W".repeat(24)), 2), 667, 375)
+  tab = open_game(Game(each("Otter Hollow", "W".repeat(24)), 2), screen: touch_screen(667, 375))
   var dice = random.new(1)
   between = List.filled_by(12, _ => (667 + dice.below(266), 375 + dice.below(56)))
   for (wide, tall) in between + [(667, 375), (667, 430), (932, 375), (932, 430)] {
@@ -76,7 +77,7 @@ test "every sideways phone opens ready to play, whatever the pool is called" {
 
 test "a sideways phone is ready to play under the word that its save couldn't be read" {
   (wide, tall) = each((667, 375), (932, 375))
-  tab = open_on_phone(untouched(0), wide, tall)
+  tab = open_game(untouched(0), screen: touch_screen(wide, tall))
   tab.store(:local, "pool", "mine")
   tab.reload()
   expect is_in_view(tab, css(".alert"), wide, tall)
@@ -85,7 +86,7 @@ test "a sideways phone is ready to play under the word that its save couldn't be
 
 test "the rock leaves a quarter of any touch screen to swipe on" {
   set_time_limit(120s)
-  tab = open_on_phone(untouched(0), 667, 375)
+  tab = open_game(untouched(0), screen: touch_screen(667, 375))
   var dice = random.new(2)
   for _ in 0..60 {
     (wide, tall) = (320 + dice.below(900), 320 + dice.below(600))
@@ -98,7 +99,7 @@ test "the rock leaves a quarter of any touch screen to swipe on" {
 
 test "however the page is scrolled, a swipe scrolls it from anywhere but the rock" {
   set_time_limit(120s)
-  tab = open_on_phone(untouched(0), 844, 390)
+  tab = open_game(untouched(0), screen: touch_screen(844, 390))
   for top in [0.0, 140.0, 500.0, 900.0] {
     for (x, y) in [(200.0, 200.0), (620.0, 130.0), (620.0, 260.0), (780.0, 190.0)] {
       tab.scroll_by(css("html"), 0.0, top - scrolled(tab))

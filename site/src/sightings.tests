@@ -3,7 +3,9 @@
 import json
 import test_tabs { BrowserTab, TestColor, css, wait }
 import ./art/layout { Point, middle, stone_point, width }
-import ./helpers { Picture, drag_stone, open_still, is_orange, pool_picture, text_of }
+import ./helpers {
+  Picture, drag_stone, is_orange, open_game, open_page, pool_picture, sharp_screen, text_of,
+}
 import ./rules/animals { Animal }
 import ./rules/game { Game }
 import ./rules/grid { Spot }
@@ -51,7 +53,7 @@ fn sightings(tab: BrowserTab) -> List<Text> {
 
 test "each pool's own animals are drawn where they live, on a phone too" {
   set_time_limit(120s)
-  tab = open_still(json.encode(after_two_moves(9)))
+  tab = open_game(after_two_moves(9), screen: sharp_screen)
   tab.resize(each(1280, 320), 800, pixel_ratio: 2.0)
   expect sightings(tab) == ["crab", "crab", "slug", "limpet", ""]
   tab.click("Without the star")
@@ -59,7 +61,7 @@ test "each pool's own animals are drawn where they live, on a phone too" {
 }
 
 test "the sculpin is drawn in the water once it has come" {
-  tab = open_still(json.encode(untouched(13)))
+  tab = open_game(untouched(13), screen: sharp_screen)
   tab.resize(320, 800, pixel_ratio: 2.0)
   expect sightings(tab) == ["", "", "", "", ""]
   tab.click("Next low tide")
@@ -67,7 +69,7 @@ test "the sculpin is drawn in the water once it has come" {
 }
 
 test "an uncovered crab is still drawn, until the sea comes in" {
-  tab = open_still(json.encode(after_two_moves(9)))
+  tab = open_game(after_two_moves(9), screen: sharp_screen)
   drag_stone(tab, 35, 8)
   expect sightings(tab) == ["crab", "crab", "slug", "limpet", ""]
   tab.click("Next low tide")
@@ -80,14 +82,14 @@ test "a limpet on the star's patch leaves the star's body in sight" {
   for stone, place in [48, 35, 11, 24] { _ = game.shift_stone(stone, place) }
   game.pass_tides(6)
   expect game.pool.star == 24 and game.pool.animals.limpet?.spot == 24
-  picture = pool_picture(open_still(json.encode(game)))
+  picture = pool_picture(open_game(game, screen: sharp_screen))
   expect animals_by(picture, middle(24)) == [:limpet]
   body = [-4.0, 0.0, 4.0].map(right => Point { x: middle(24).x + right, y: middle(24).y - 10.0 })
   expect body.any(point => is_orange(picture.color_at(point)))
 }
 
 test "the field guide has each animal's picture over its name" {
-  tab = open_still(json.encode(after_two_moves(9)))
+  tab = open_game(after_two_moves(9), screen: sharp_screen)
   for i, name in ["Shore crab", "Sculpin", "Sea slug", "Limpet"] {
     entry = ".census li:nth-child({i + 13})"
     expect text_of(tab, "{entry} .name") == name
@@ -100,7 +102,11 @@ test "the field guide has each animal's picture over its name" {
 test "choosing an animal says what it needs, and dims all of the rock but its home" {
   set_time_limit(120s)
   saved = json.encode(after_two_moves(9))
-  tab = open_still(saved.replace(`"has_sculpin":false`, `"has_sculpin":true`))
+  tab = open_page(
+    screen: sharp_screen,
+    saved: saved.replace(`"has_sculpin":false`, `"has_sculpin":true`),
+    is_still: true,
+  )
   for (name, needs, lit) in [
     ("Sculpin", "Comes when 10 of the pool's 12 patches", ["", "", "", "", "sculpin"]),
     ("Sea slug", "Comes when red sponge holds 3 patches", ["", "", "slug", "", ""]),
@@ -143,19 +149,19 @@ fn shows_limpet(picture: Picture, spot: Spot) -> Bool {
 
 test "the playback shows the limpet's walk, a patch at a time" {
   set_time_limit(120s)
-  tab = open_still(json.encode(after_moves(20, 19, 5)))
+  tab = open_game(after_moves(20, 19, 5), screen: sharp_screen)
   expect limpet_trail(tab, [18, 19, 20]) == [20, 19, 18]
 }
 
 test "the twin's playback shows its own limpet's walk, and not the keeper's" {
   set_time_limit(120s)
-  tab = open_still(json.encode(after_moves(20, 19, 5)))
+  tab = open_game(after_moves(20, 19, 5), screen: sharp_screen)
   tab.click("Without the star")
   expect limpet_trail(tab, [18, 19, 20]) == []
 
   var game = Game("Test", 15)
   game.pass_tides(36)
-  grazed = open_still(json.encode(game))
+  grazed = open_game(game, screen: sharp_screen)
   grazed.click("Without the star")
   expect limpet_trail(grazed, [12, 25, 38]) == [12, 25, 38]
 }

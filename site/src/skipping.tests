@@ -1,7 +1,9 @@
 // Asking to skip never passes time, however early or late it's asked.
-import test_tabs { BoundingBox, BrowserTab, css, open_blank_tab, wait }
+import test_tabs { BoundingBox, BrowserTab, css, wait }
 import ./art/layout { middle }
-import ./helpers { date, open_pool, pass_tide, point_at, saved_game, text_of, wait_out_playback }
+import ./helpers {
+  Screen, date, open_page, pass_tide, point_at, saved_game, text_of, wait_out_playback,
+}
 
 with test_tabs
 
@@ -32,7 +34,7 @@ test "asking to skip a tenth of a second after the playback ends passes no tide"
     ("Next low tide", 1, "Spring, year 1. Low tide 2 of 6"),
     ("Next season", 6, "Summer, year 1. Low tide 1 of 6"),
   )
-  tab = open_pool()
+  tab = open_page()
   if way == :finger { tab.resize(390, 800) }
   tab.set_frame_rate(2)
   tab.click(button)
@@ -55,10 +57,7 @@ fn with_margin(box: BoundingBox) -> BoundingBox {
 
 test "Skip ahead keeps well away from wherever a button that passes time is or will be" {
   set_time_limit(120s)
-  tab = open_blank_tab()
-  if each(false, true) { tab.add_touch_screen() }
-  tab.set_frame_rate(5)
-  tab.visit("/")
+  tab = open_page(screen: Screen { is_touch: each(false, true) })
   for (wide, tall) in [(320, 640), (390, 800), (640, 360), (641, 900), (900, 700), (1280, 800)] {
     tab.resize(wide, tall)
     var skips = List<BoundingBox>(), passers = List<BoundingBox>()
@@ -120,7 +119,7 @@ test "a control that passes time has no other job, and none for a press begun in
   press = each(Press.all)
   (button, shortcut, tides) =
     each((css(".tide"), "n", 2), (css("button", text: "Next season"), "s", 6))
-  tab = open_pool()
+  tab = open_page()
   tab.set_frame_rate(2)
   tab.press("n")
   hold(tab, press, button, shortcut, () => wait(500ms))
@@ -140,7 +139,7 @@ test "a control that passes time has no other job, and none for a press begun in
 }
 
 test "N and S leave a playback alone, Escape ends it, and Enter keeps its button" {
-  tab = open_pool()
+  tab = open_page()
   tab.press("n")
   wait(1s)
   tab.press("n")
@@ -157,7 +156,7 @@ test "N and S leave a playback alone, Escape ends it, and Enter keeps its button
 }
 
 test "Escape leaves the focus where it was, and still lets go of a chosen species" {
-  tab = open_pool()
+  tab = open_page()
   button = each("Next low tide", "Next season")
   tab.click(css(".entry", showing: "Nori"))
   tab.press_in(button, "enter")
@@ -170,7 +169,7 @@ test "Escape leaves the focus where it was, and still lets go of a chosen specie
 test "when Skip ahead goes, its focus isn't given to a button that passes time" {
   set_time_limit(120s)
   is_late = each(false, true)
-  tab = open_pool()
+  tab = open_page()
   tab.press_in("Next low tide", "enter")
   tab.focus("Skip ahead")
   if is_late { wait_out_playback(tab) }
@@ -184,7 +183,7 @@ test "when Skip ahead goes, its focus isn't given to a button that passes time" 
 }
 
 test "skipping doesn't scroll the page" {
-  tab = open_pool()
+  tab = open_page()
   tab.resize(390, 800)
   tab.scroll_by(css("html"), 0.0, 250.0)
   wait(400ms)

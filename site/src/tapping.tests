@@ -5,7 +5,9 @@ import random { Rng }
 import test_tabs { BrowserTab, css }
 import ./art/brush { between, polar }
 import ./art/layout { Point, middle, stone_point, width }
-import ./helpers { drag_by_finger, on_screen, open_on_phone, saved_game, tap_at, text_of, touch }
+import ./helpers {
+  drag_by_finger, on_screen, open_game, saved_game, tap_at, text_of, touch, touch_screen,
+}
 import ./rules/grid { Spot }
 import ./rules/samples { after_two_moves }
 
@@ -21,7 +23,7 @@ fn is_holding(tab: BrowserTab) -> Bool { tab.count(css(".holding")) == 1 }
 test "a tap that slips only lifts a stone, and another in the same place puts it back" {
   set_time_limit(120s)
   (wide, tall) = each((390, 664), (320, 568))
-  tab = open_on_phone(after_two_moves(9), wide, tall)
+  tab = open_game(after_two_moves(9), screen: touch_screen(wide, tall))
   for slip in [(0.0, -6.0), (0.0, -9.0), (0.0, 9.0), (-9.0, 0.0), (9.0, 0.0), (0.0, 0.0)] {
     tap_at(tab, middle(48), slips: [slip])
     expect places(tab) == tended_places and tab.is_disabled("Undo")
@@ -37,7 +39,7 @@ test "a tap that slips only lifts a stone, and another in the same place puts it
 }
 
 test "on the smallest phone a stone is dragged to the next crack, or tapped to a far one" {
-  tab = open_on_phone(after_two_moves(9), 320, 568)
+  tab = open_game(after_two_moves(9), screen: touch_screen(320, 568))
   drag_by_finger(tab, 35, 36)
   expect places(tab) == [14, 48, 36, 23, 39, 51]
   tab.tap("Undo")
@@ -74,7 +76,7 @@ fn outcome(tab: BrowserTab) -> (List<Spot>, Bool, Text, Text) {
 test "wherever a tap lands and however it wobbles, it does what a steady one does" {
   set_time_limit(120s)
   (wide, tall) = each(screens)
-  tab = open_on_phone(after_two_moves(9), wide, tall)
+  tab = open_game(after_two_moves(9), screen: touch_screen(wide, tall))
   var dice = random.new(wide)
   for round in 0..6 {
     // In every other round there's a stone in the hand already, which the tap may set down.
@@ -94,7 +96,7 @@ test "wherever a tap lands and however it wobbles, it does what a steady one doe
 test "wherever a tap lifts a stone, the caption says so, and a tap within 10 pixels puts it back" {
   set_time_limit(120s)
   (wide, tall) = each(screens)
-  tab = open_on_phone(after_two_moves(9), wide, tall)
+  tab = open_game(after_two_moves(9), screen: touch_screen(wide, tall))
   ten_pixels = 10.0 * width / tab.bounding_box(css("#pool")).width
   var dice = random.new(tall)
   for place in [14, 48, 35, 23] {
@@ -107,14 +109,14 @@ test "wherever a tap lifts a stone, the caption says so, and a tap within 10 pix
 }
 
 test "a touch that has gone more than 10 pixels is a drag, even if it comes back" {
-  tab = open_on_phone(after_two_moves(9), 320, 568)
+  tab = open_game(after_two_moves(9), screen: touch_screen(320, 568))
   if each(false, true) { tap_at(tab, middle(48)) }
   tap_at(tab, middle(48), slips: [(0.0, -11.0), (3.0, -6.0)])
   expect places(tab) == [14, 48, 36, 23, 39, 51] and not is_holding(tab)
 }
 
 test "a second finger that slips doesn't carry off the stone that the first has lifted" {
-  tab = open_on_phone(after_two_moves(9), 390, 664)
+  tab = open_game(after_two_moves(9), screen: touch_screen(390, 664))
   touch(tab, stone_point(35))
   other = on_screen(tab, stone_point(8))
   tab.finger_down(css("#pool"), other.x, other.y, finger: 2)
@@ -126,7 +128,7 @@ test "a second finger that slips doesn't carry off the stone that the first has 
 
 test "turning the phone with a finger on a stone puts it back, even in the middle of a drag" {
   is_dragging = each(false, true)
-  tab = open_on_phone(after_two_moves(9), 390, 664)
+  tab = open_game(after_two_moves(9), screen: touch_screen(390, 664))
   touch(tab, stone_point(35), slips: if is_dragging { [(-60.0, 0.0)] } else { [] })
   tab.resize(667, 375)
   elsewhere = on_screen(tab, stone_point(8))

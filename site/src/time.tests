@@ -1,27 +1,21 @@
 // Time only passes when the player says so, and once for each time that they say it.
-import test_tabs { BrowserTab, css, wait }
-import ./helpers { date, open_pool, saved_game, wait_out_playback }
+import test_tabs { BrowserTab, wait }
+import ./helpers { date, open_page, saved_game, wait_out_playback }
 
 with test_tabs
 
 // A tide is saved at once, while the date on the page waits for the playback.
 fn tides_passed(tab: BrowserTab) -> Int { saved_game(tab).pool.tide }
 
-fn open_with_motion(is_reduced: Bool) -> BrowserTab {
-  tab = open_pool()
-  tab.set_reduced_motion(is_reduced)
-  tab
-}
-
 test "a double click passes one tide or one season, with or without motion" {
-  tab = open_with_motion(each(false, true))
+  tab = open_page(is_still: each(false, true))
   (button, tides) = each(("Next low tide", 1), ("Next season", 6))
   tab.double_click(button)
   expect tides_passed(tab) == tides
 }
 
 test "a double click on Skip ahead only skips" {
-  tab = open_pool()
+  tab = open_page()
   tab.click("Next low tide")
   wait(1s)
   tab.double_click("Skip ahead")
@@ -29,7 +23,7 @@ test "a double click on Skip ahead only skips" {
 }
 
 test "a click on Skip ahead passes no tide if the playback ends before it's let go" {
-  tab = open_pool()
+  tab = open_page()
   tab.click("Next low tide")
   wait(1s)
   tab.hover("Skip ahead")
@@ -67,7 +61,7 @@ fn press_slowly(tab: BrowserTab, button: Str, way: Way, time: Duration) {
 test "a slow press does what the button said when the press began" {
   set_time_limit(120s)
   way = each(Way.all)
-  tab = open_pool()
+  tab = open_page()
   tab.set_frame_rate(2)
   tab.press("n")
   var tides = 1
@@ -87,7 +81,7 @@ test "a slow press does what the button said when the press began" {
 
 test "a held key passes one tide or one season, and works again once it's let go" {
   set_time_limit(120s)
-  tab = open_with_motion(each(false, true))
+  tab = open_page(is_still: each(false, true))
   (key, tides) = each(("n", 1), ("s", 6))
   tab.set_frame_rate(1)
   tab.key_down(key)
@@ -101,7 +95,7 @@ test "a held key passes one tide or one season, and works again once it's let go
 }
 
 test "holding Enter on a button presses it once" {
-  tab = open_with_motion(true)
+  tab = open_page(is_still: true)
   tab.focus("Next low tide")
   tab.key_down("enter")
   for _ in 0..5 { tab.key_repeat("enter") }
@@ -110,13 +104,13 @@ test "holding Enter on a button presses it once" {
 }
 
 test "separate clicks each pass a tide" {
-  tab = open_with_motion(true)
+  tab = open_page(is_still: true)
   for _ in 0..3 { tab.click("Next low tide") }
   expect date(tab) == "Spring, year 1. Low tide 4 of 6"
 }
 
 test "a double tap passes one tide, and a later tap passes another" {
-  tab = open_with_motion(true)
+  tab = open_page(is_still: true)
   tab.tap("Next low tide")
   wait(200ms)
   tab.tap("Next low tide")
@@ -128,7 +122,7 @@ test "a double tap passes one tide, and a later tap passes another" {
 
 test "a run of quick taps passes one tide, even if it outlasts the playback" {
   set_time_limit(120s)
-  tab = open_pool()
+  tab = open_page()
   for _ in 0..30 {
     tab.finger_down("Next low tide", 40.0, 15.0)
     tab.finger_up()
@@ -139,7 +133,7 @@ test "a run of quick taps passes one tide, even if it outlasts the playback" {
 }
 
 test "no tide passes while the page is left open, hidden or closed" {
-  tab = open_pool()
+  tab = open_page()
   tab.click("Next low tide")
   wait(10s)
   tab.hide()
@@ -147,5 +141,5 @@ test "no tide passes while the page is left open, hidden or closed" {
   tab.show()
   tab.close()
   wait(48h)
-  expect date(open_pool()) == "Spring, year 1. Low tide 2 of 6"
+  expect date(open_page()) == "Spring, year 1. Low tide 2 of 6"
 }

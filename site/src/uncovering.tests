@@ -1,16 +1,15 @@
 // The forecast's warning. After the two moves and nine tides, there are crabs at 35 and 48, and
 // sponges on 35, 47 and 48.
-import json
 import test_tabs { BrowserTab, css }
 import ./art/layout { Point, stone_point }
-import ./helpers { carry_stone, drag_stone, open_still, point_at, saved_game, text_of }
+import ./helpers { carry_stone, drag_stone, open_game, point_at, saved_game, text_of }
 import ./rules/samples { after_two_moves }
 import ./views/words
 
 fn warning(tab: BrowserTab) -> Text { text_of(tab, ".uncovered") }
 
 test "the warning follows a held stone, and the forecast keeps its height" with test_tabs {
-  tab = open_still(json.encode(after_two_moves(9)))
+  tab = open_game(after_two_moves(9))
   tab.resize(each(1280, 320), 800)
   height = tab.bounding_box(css(".forecast")).height
   carry_stone(tab, 35, stone_point(8))
@@ -25,7 +24,7 @@ test "the warning follows a held stone, and the forecast keeps its height" with 
 }
 
 test "another stone or Undo ends the warning, and nobody is lost" with test_tabs {
-  tab = open_still(json.encode(after_two_moves(9)))
+  tab = open_game(after_two_moves(9))
   expect warning(tab) == ""
   drag_stone(tab, 35, 8)
   expect warning(tab) == "1 crab and 2 sponges are left uncovered."
@@ -39,7 +38,7 @@ test "another stone or Undo ends the warning, and nobody is lost" with test_tabs
 }
 
 test "all that the forecast warned of is lost at the next tide" with test_tabs {
-  tab = open_still(json.encode(after_two_moves(9)))
+  tab = open_game(after_two_moves(9))
   drag_stone(tab, 35, 8)
   drag_stone(tab, 48, 4)
   expect warning(tab) == "2 crabs and 3 sponges are left uncovered."

@@ -3,8 +3,8 @@ import json
 import random
 import test_tabs { BrowserTab, css, wait }
 import ./helpers {
-  date, drag_by_finger, drag_stone, is_in_view, open_on_phone, open_pool, pass_season, pass_tide,
-  saved_game,
+  date, drag_by_finger, drag_stone, is_in_view, open_game, open_page, pass_season, pass_tide,
+  saved_game, touch_screen,
 }
 import ./rules/game { Game }
 import ./rules/samples { after_two_moves, shift }
@@ -23,7 +23,7 @@ fn dismiss_all(tab: BrowserTab) {
 
 test "every change that isn't saved is owned up to, until a save that has them all" {
   set_time_limit(120s)
-  tab = open_pool()
+  tab = open_page()
   pass_season(tab)
   tab.set_storage_full(true)
   expect not says_unsaved(tab)
@@ -103,7 +103,7 @@ fn take_step(tab: BrowserTab, step: Step, edit game: Game) -> Bool {
 test "whatever is done as the storage fills and empties, an unsaved pool is said to be so" {
   set_time_limit(120s)
   var dice = random.new(each(0..4)), game = after_two_moves(9), steps = Step.all[..] + Step.all
-  tab = open_on_phone(game, 1280, 800)
+  tab = open_game(game, screen: touch_screen(1280, 800))
   dice.shuffle(edit steps)
   for step in steps {
     is_full = step != :play_elsewhere and dice.chance(0.6)
@@ -120,7 +120,7 @@ test "whatever is done as the storage fills and empties, an unsaved pool is said
 }
 
 test "remembering the same stones again neither hides a failed save nor skips the next" {
-  tab = open_on_phone(after_two_moves(9), 1280, 800)
+  tab = open_game(after_two_moves(9), screen: touch_screen(1280, 800))
   for is_full in [true, true, false] {
     tab.set_storage_full(is_full)
     tab.press("k")
@@ -130,7 +130,7 @@ test "remembering the same stones again neither hides a failed save nor skips th
 }
 
 test "an unsaved pool neither gives way to another tab's save nor erases it, and says so still" {
-  tab = open_on_phone(after_two_moves(0), 1280, 800)
+  tab = open_game(after_two_moves(0), screen: touch_screen(1280, 800))
   tab.set_storage_full(true)
   tab.press("n")
   tab.set_storage_full(false)
@@ -142,7 +142,7 @@ test "an unsaved pool neither gives way to another tab's save nor erases it, and
 }
 
 test "a new pool that can't be saved is owned up to" {
-  tab = open_on_phone(after_two_moves(9), 1280, 800)
+  tab = open_game(after_two_moves(9), screen: touch_screen(1280, 800))
   tab.set_storage_full(true)
   tab.press("k")
   dismiss_all(tab)
@@ -153,7 +153,7 @@ test "a new pool that can't be saved is owned up to" {
 test "the words stay in view as the page scrolls, and neither move nor cover the game" {
   set_time_limit(120s)
   (wide, tall) = each((320, 568), (667, 375), (1280, 800))
-  tab = open_on_phone(after_two_moves(9), wide, tall)
+  tab = open_game(after_two_moves(9), screen: touch_screen(wide, tall))
   game = css("#pool, .masthead p, .masthead button, .stage button")
   before = tab.bounding_boxes(game)
   tab.set_storage_full(true)

@@ -3,7 +3,8 @@ import random
 import test_tabs { BoundingBox, BrowserTab, css, wait }
 import ./art/layout { Point, middle, stone_point }
 import ./helpers {
-  carry_by_finger, drag_by_finger, is_in_view, open_on_phone, point_at, scrolled, tap_at, text_of,
+  carry_by_finger, drag_by_finger, is_in_view, open_game, point_at, scrolled, tap_at, text_of,
+  touch_screen,
 }
 import ./rules/samples { after_moves, after_two_moves }
 
@@ -32,7 +33,7 @@ fn expect_nothing_covered(tab: BrowserTab) {
 test "the warning is in view while the stone is held and once it's down, and moves nothing" {
   set_time_limit(120s)
   (wide, tall) = each((320, 568), (390, 664), (667, 375), (844, 390))
-  tab = open_on_phone(after_two_moves(9), wide, tall)
+  tab = open_game(after_two_moves(9), screen: touch_screen(wide, tall))
   before = rock_and_buttons(tab)
   carry_by_finger(tab, 35, 8)
   expect_warning_in_view(tab, wide, tall)
@@ -46,7 +47,7 @@ test "the warning is in view while the stone is held and once it's down, and mov
 }
 
 test "word of an opened nook and of remembered stones covers neither the warning nor a button" {
-  tab = open_on_phone(after_two_moves(10), 320, 568)
+  tab = open_game(after_two_moves(10), screen: touch_screen(320, 568))
   drag_by_finger(tab, 35, 8)
   nook = css(".toast", showing: "You opened the star's nook")
   wait(300ms)
@@ -65,7 +66,7 @@ test "word of an opened nook and of remembered stones covers neither the warning
 test "the warning is in view on any phone, upright or sideways, whatever the pool is called" {
   set_time_limit(120s)
   game = after_moves(48, 35, 9, name: each("Otter Hollow", "W".repeat(24)))
-  tab = open_on_phone(game, 320, 568)
+  tab = open_game(game, screen: touch_screen(320, 568))
   drag_by_finger(tab, 35, 8)
   var dice = random.new(3)
   for _ in 0..8 {
@@ -80,7 +81,7 @@ test "the warning is in view on any phone, upright or sideways, whatever the poo
 test "whatever the caption and the warning say, they're in view and move nothing" {
   set_time_limit(120s)
   (wide, tall) = each((320, 568), (430, 739), (667, 375), (932, 430))
-  tab = open_on_phone(after_two_moves(9), wide, tall)
+  tab = open_game(after_two_moves(9), screen: touch_screen(wide, tall))
   before = rock_and_buttons(tab)
   drag_by_finger(tab, 48, 4)
   tap_at(tab, middle(35))
@@ -105,7 +106,7 @@ test "whatever the caption and the warning say, they're in view and move nothing
 test "however a phone's page is scrolled, no passing message covers what the player needs" {
   set_time_limit(120s)
   (wide, tall) = each((320, 568), (390, 664), (667, 375), (844, 390))
-  tab = open_on_phone(after_two_moves(0), wide, tall)
+  tab = open_game(after_two_moves(0), screen: touch_screen(wide, tall))
   tab.press("s")
   drag_by_finger(tab, 35, 8)
   drag_by_finger(tab, 14, 8)
