@@ -93,6 +93,54 @@ pub fn shows_star(tab: BrowserTab, spot: Spot) -> Bool {
 
 pub fn date(tab: BrowserTab) -> Text { tab.texts(css(".date > *")).join(". ") }
 
+// The ways to press a button. The last is the key that does the button's job.
+pub type Way = mouse | finger | enter | space | shortcut
+
+table shortcut_of(button: Str) -> Str {
+  "Next low tide"   => "n"
+  "Next season"     => "s"
+  "Skip ahead"      => "escape"
+  "Undo"            => "ctrl+z"
+  "Remember stones" => "k"
+  "Return stones"   => "r"
+  else              => panic("that button has no shortcut")
+}
+
+pub fn press(tab: BrowserTab, button: Str, way: Way) {
+  match way {
+    :mouse => tab.click(button)
+    :finger => tab.tap(button)
+    :enter | :space => tab.press_in(button, way.name)
+    :shortcut => tab.press(shortcut_of(button))
+  }
+}
+
+// Holds a button down for as long as `meanwhile` takes, and a key repeats before it's let go.
+// Unlike `press`, this doesn't mind if the button is disabled.
+pub fn press_slowly(tab: BrowserTab, button: Str, way: Way, meanwhile: fn()) {
+  match way {
+    :mouse => {
+      tab.hover(button)
+      tab.pointer_down()
+      meanwhile()
+      tab.pointer_up()
+    }
+    :finger => {
+      tab.finger_down(button, 40.0, 15.0)
+      meanwhile()
+      tab.finger_up()
+    }
+    :enter | :space | :shortcut => {
+      key: Text = if way == :shortcut { shortcut_of(button) } else { way.name }
+      if way != :shortcut { tab.focus(button) }
+      tab.key_down(key)
+      meanwhile()
+      for _ in 0..3 { tab.key_repeat(key) }
+      tab.key_up(key)
+    }
+  }
+}
+
 pub fn pass_tide(tab: BrowserTab) {
   tab.click("Next low tide")
   tab.click("Skip ahead")

@@ -2,7 +2,9 @@
 // on the real one, however the stone was lifted and however the command is given.
 import test_tabs { BrowserTab, css, wait }
 import ./art/layout { middle, stone_point }
-import ./helpers { carry_stone, click_at, drag_stone, open_page, point_at, saved_game, text_of }
+import ./helpers {
+  Way, carry_stone, click_at, drag_stone, open_page, point_at, press, saved_game, text_of,
+}
 
 with test_tabs
 
@@ -24,49 +26,33 @@ fn hold_stone(tab: BrowserTab, grip: Grip) {
   }
 }
 
-type Way = key | click | tap
-
-fn give(tab: BrowserTab, button: Str, key: Str, way: Way) {
-  match way {
-    :key => tab.press(key)
-    :click => tab.click(button)
-    :tap => tab.tap(button)
-  }
-}
-
 test "with a stone in the hand, a command only puts it back, and works when it's given again" {
   set_time_limit(120s)
 
   // A mouse that's dragging can't click as well.
   (grip, way) = each(
-    (Grip.dragged, Way.key),
-    (Grip.clicked, Way.key),
-    (Grip.clicked, Way.click),
-    (Grip.keyed, Way.key),
-    (Grip.keyed, Way.click),
-    (Grip.keyed, Way.tap),
+    (Grip.dragged, Way.shortcut),
+    (Grip.clicked, Way.shortcut),
+    (Grip.clicked, Way.mouse),
+    (Grip.keyed, Way.shortcut),
+    (Grip.keyed, Way.mouse),
+    (Grip.keyed, Way.finger),
   )
   tab = open_page()
   tab.press("k")
   drag_stone(tab, 51, 116)
   before = saved_game(tab)
   forecast = text_of(tab, ".plan")
-  for (button, key) in [
-    ("Remember stones", "k"),
-    ("Return stones", "r"),
-    ("Undo", "ctrl+z"),
-    ("Next season", "s"),
-    ("Next low tide", "n"),
-  ] {
+  for button in ["Remember stones", "Return stones", "Undo", "Next season", "Next low tide"] {
     hold_stone(tab, grip)
     expect text_of(tab, ".plan") != forecast
-    give(tab, button, key, way)
+    press(tab, button, way)
     if grip == :dragged { tab.pointer_up() }
     expect (button, saved_game(tab).pool.tide, saved_game(tab) == before) == (button, 0, true)
     expect text_of(tab, ".plan") == forecast and tab.count(css(".holding")) == 0
   }
 
   wait(1s)
-  give(tab, "Next low tide", "n", way)
+  press(tab, "Next low tide", way)
   expect saved_game(tab).journal.gaps.map(gap => some(gap.spot)) == [before.pool.plan()?.meal]
 }

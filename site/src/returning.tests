@@ -2,8 +2,8 @@
 import test_tabs { BrowserTab, css }
 import ./art/layout { Point, stone_point }
 import ./helpers {
-  Screen, click_at, date, drag_stone, open_game, open_page, point_at, pool_picture, saved_game,
-  sharp_screen, text_of, wait_out_playback,
+  Screen, Way, click_at, date, drag_stone, open_game, open_page, point_at, pool_picture, press,
+  press_slowly, saved_game, sharp_screen, text_of, wait_out_playback,
 }
 import ./rules/grid { Spot, spots }
 import ./rules/samples { after_two_moves, unremembered_save }
@@ -12,7 +12,7 @@ with test_tabs
 
 const first_places: List<Spot> = [14, 4, 8, 23, 39, 51]
 const moved_places: List<Spot> = [14, 48, 35, 23, 39, 51]
-const buttons: List<(Text, Text)> = [("Remember stones", "k"), ("Return stones", "r")]
+const buttons: List<Text> = ["Remember stones", "Return stones"]
 
 fn places(tab: BrowserTab) -> List<Spot> { saved_game(tab).pool.stones.places }
 
@@ -50,13 +50,6 @@ fn open_with_crabs_uncovered() -> BrowserTab {
   drag_stone(tab, 35, 8)
   drag_stone(tab, 48, 4)
   tab
-}
-
-// Unlike `click`, this doesn't mind if the button is disabled.
-fn press_with_mouse(tab: BrowserTab, button: Str) {
-  tab.hover(button)
-  tab.pointer_down()
-  tab.pointer_up()
 }
 
 test "returning brings back every stone and the meal, and is one move for Undo" {
@@ -189,7 +182,7 @@ test "returning says so when it opens the star's nook" {
 }
 
 test "either button only puts back a held stone, even at a double click" {
-  (button, is_double) = (each(buttons).0, each(false, true))
+  (button, is_double) = (each(buttons), each(false, true))
   tab = open_with_stones_away()
   before = saved_game(tab)
   click_at(tab, stone_point(14))
@@ -203,7 +196,7 @@ test "Return stones puts back a held stone even while it's disabled" {
   tab = open_page()
   click_at(tab, stone_point(14))
   expect tab.count(css(".holding")) == 1 and tab.is_disabled("Return stones")
-  press_with_mouse(tab, "Return stones")
+  press_slowly(tab, "Return stones", :mouse, () => {})
   expect tab.count(css(".holding")) == 0
 }
 
@@ -212,10 +205,10 @@ test "neither button does anything while the twin or a playback is shown" {
   tab = open_with_stones_away()
   tab.click(if is_twin { "Without the star" } else { "Next season" })
   before = saved_game(tab)
-  for (button, key) in buttons {
+  for button in buttons {
     expect tab.is_disabled(button)
-    press_with_mouse(tab, button)
-    tab.press(key)
+    press_slowly(tab, button, :mouse, () => {})
+    press(tab, button, :shortcut)
     expect saved_game(tab) == before and tab.is_visible("Skip ahead") != is_twin
   }
 
@@ -226,15 +219,12 @@ test "neither button does anything while the twin or a playback is shown" {
 
 test "a press that began during a playback does nothing when it's let go" {
   set_time_limit(120s)
-  (button, _) = each(buttons)
+  button = each(buttons)
   tab = open_with_stones_away()
   tab.set_frame_rate(2)
   tab.press("n")
   before = saved_game(tab)
-  tab.hover(button)
-  tab.pointer_down()
-  wait_out_playback(tab)
-  tab.pointer_up()
+  press_slowly(tab, button, :mouse, () => wait_out_playback(tab))
   expect saved_game(tab) == before
 }
 
@@ -242,27 +232,17 @@ test "the keys do nothing behind a dialog" {
   tab = open_with_stones_away()
   before = saved_game(tab)
   tab.click("How it works")
-  for (_, key) in buttons { tab.press(key) }
+  for button in buttons { press(tab, button, :shortcut) }
   expect saved_game(tab) == before
 }
 
-type Way = finger | enter | space | shortcut
-
-fn ask(tab: BrowserTab, way: Way, button: Str, key: Str) {
-  match way {
-    :finger => tab.tap(button)
-    :enter | :space => tab.press_in(button, way.name)
-    :shortcut => tab.press(key)
-  }
-}
-
 test "both work by finger and by key, and straight after a tap on Undo" {
-  way = each(Way.all)
+  way = each(Way.finger, Way.enter, Way.space, Way.shortcut)
   tab = open_page()
   make_two_moves(tab)
-  ask(tab, way, "Remember stones", "k")
+  press(tab, "Remember stones", way)
   tab.tap("Undo")
-  ask(tab, way, "Return stones", "r")
+  press(tab, "Return stones", way)
   expect places(tab) == moved_places
   if way is :enter | :space { expect tab.is_focused("Return stones") }
 }
@@ -274,7 +254,7 @@ test "both buttons hold their words, and cover nothing, in any window" {
   for wide in [320, 360, 385, 640, 641, 725, 840, 897, 1100, 1280] {
     tab.resize(wide, 800)
     rock = tab.bounding_box(css("#pool"))
-    for (button, _) in buttons {
+    for button in buttons {
       box = tab.bounding_box(button)
       expect box.x + box.width < rock.x + rock.width and box.y < rock.y + rock.height + 70.0
       expect not is_touch or min(box.width, box.height) >= 44.0

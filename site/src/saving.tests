@@ -2,7 +2,7 @@
 import json
 import test_tabs { BrowserTab, css, wait }
 import ./helpers {
-  date, drag_stone, open_page, pass_season, pass_tide, saved_game, shows_star, text_of,
+  Way, date, drag_stone, open_page, pass_season, pass_tide, saved_game, shows_star, text_of,
 }
 import ./rules/game { Game }
 import ./rules/samples { old_save }
@@ -146,8 +146,6 @@ test "pressing Enter twice on New pool doesn't give up the old one" {
   expect saved_game(tab).name == "Otter Hollow" and saved_game(tab) == tended
 }
 
-type Way = enter | space | mouse
-
 // Each press lands on whatever the one before has put in its way.
 fn press_repeatedly(tab: BrowserTab, target: Str, way: Way) {
   if way == :mouse { return tab.double_click(target) }
@@ -157,7 +155,7 @@ fn press_repeatedly(tab: BrowserTab, target: Str, way: Way) {
 
 test "giving up a pool takes a second choice, however often one control is pressed" {
   set_time_limit(120s)
-  way = each(Way.all)
+  way = each(Way.enter, Way.space, Way.mouse)
   tab = open_page()
   pass_tide(tab)
   for target in ["New pool", "How it works", css(".notebook .link"), css(".tide"), css("#pool")] {

@@ -2,12 +2,11 @@
 import test_tabs { BoundingBox, BrowserTab, css, wait }
 import ./art/layout { middle }
 import ./helpers {
-  Screen, date, open_page, pass_tide, point_at, saved_game, text_of, wait_out_playback,
+  Screen, Way, date, open_page, pass_tide, point_at, press, press_slowly, saved_game, text_of,
+  wait_out_playback,
 }
 
 with test_tabs
-
-type Way = mouse | finger | escape
 
 // Asks to skip as someone would who last saw Skip ahead in `place`, whatever is there now.
 fn ask_to_skip(tab: BrowserTab, way: Way, place: BoundingBox) {
@@ -23,13 +22,13 @@ fn ask_to_skip(tab: BrowserTab, way: Way, place: BoundingBox) {
       tab.finger_down(css("html"), x, y)
       tab.finger_up()
     }
-    :escape => tab.press("escape")
+    :enter | :space | :shortcut => press(tab, "Skip ahead", way)
   }
 }
 
 test "asking to skip a tenth of a second after the playback ends passes no tide" {
   set_time_limit(120s)
-  way = each(Way.all)
+  way = each(Way.mouse, Way.finger, Way.shortcut)
   (button, tides, shown) = each(
     ("Next low tide", 1, "Spring, year 1. Low tide 2 of 6"),
     ("Next season", 6, "Summer, year 1. Low tide 1 of 6"),
@@ -87,46 +86,18 @@ fn on_page(tab: BrowserTab, target: Str) -> BoundingBox {
   BoundingBox { ..box, x: box.x - page.x, y: box.y - page.y }
 }
 
-type Press = pointer | touch | enter | space | shortcut
-
-// Holds a button or its shortcut down for as long as `meanwhile` takes.
-fn hold(tab: BrowserTab, press: Press, button: Str, shortcut: Str, meanwhile: fn()) {
-  match press {
-    :pointer => {
-      tab.hover(button)
-      tab.pointer_down()
-      meanwhile()
-      tab.pointer_up()
-    }
-    :touch => {
-      tab.finger_down(button, 40.0, 15.0)
-      meanwhile()
-      tab.finger_up()
-    }
-    :enter | :space | :shortcut => {
-      key: Text = if press == :shortcut { shortcut } else { press.name }
-      if press != :shortcut { tab.focus(button) }
-      tab.key_down(key)
-      meanwhile()
-      for _ in 0..3 { tab.key_repeat(key) }
-      tab.key_up(key)
-    }
-  }
-}
-
 test "a control that passes time has no other job, and none for a press begun in a playback" {
   set_time_limit(120s)
-  press = each(Press.all)
-  (button, shortcut, tides) =
-    each((css(".tide"), "n", 2), (css("button", text: "Next season"), "s", 6))
+  way = each(Way.all)
+  (button, tides) = each(("Next low tide", 2), ("Next season", 6))
   tab = open_page()
   tab.set_frame_rate(2)
   tab.press("n")
-  hold(tab, press, button, shortcut, () => wait(500ms))
+  press_slowly(tab, button, way, () => wait(500ms))
   expect tab.is_visible("Skip ahead") and saved_game(tab).pool.tide == 1
 
   // Another key, pressed after the playback, doesn't make the press a new one.
-  hold(tab, press, button, shortcut, () => {
+  press_slowly(tab, button, way, () => {
     wait_out_playback(tab)
     tab.press("escape")
   })
@@ -134,7 +105,7 @@ test "a control that passes time has no other job, and none for a press begun in
   expect saved_game(tab).pool.tide == 1
 
   wait(1s)
-  hold(tab, press, button, shortcut, () => wait(500ms))
+  press_slowly(tab, button, way, () => wait(500ms))
   expect saved_game(tab).pool.tide == tides
 }
 

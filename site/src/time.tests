@@ -1,6 +1,6 @@
 // Time only passes when the player says so, and once for each time that they say it.
 import test_tabs { BrowserTab, wait }
-import ./helpers { date, open_page, saved_game, wait_out_playback }
+import ./helpers { Way, date, open_page, press_slowly, saved_game, wait_out_playback }
 
 with test_tabs
 
@@ -26,41 +26,13 @@ test "a click on Skip ahead passes no tide if the playback ends before it's let 
   tab = open_page()
   tab.click("Next low tide")
   wait(1s)
-  tab.hover("Skip ahead")
-  tab.pointer_down()
-  wait_out_playback(tab, within: 10s)
-  tab.pointer_up()
+  press_slowly(tab, "Skip ahead", :mouse, () => wait_out_playback(tab, within: 10s))
   expect tides_passed(tab) == 1
-}
-
-type Way = mouse | finger | space
-
-// Holds a button down for a while, and then lets it go.
-fn press_slowly(tab: BrowserTab, button: Str, way: Way, time: Duration) {
-  match way {
-    :mouse => {
-      tab.hover(button)
-      tab.pointer_down()
-      wait(time)
-      tab.pointer_up()
-    }
-    :finger => {
-      tab.finger_down(button, 40.0, 15.0)
-      wait(time)
-      tab.finger_up()
-    }
-    :space => {
-      tab.focus(button)
-      tab.key_down("space")
-      wait(time)
-      tab.key_up("space")
-    }
-  }
 }
 
 test "a slow press does what the button said when the press began" {
   set_time_limit(120s)
-  way = each(Way.all)
+  way = each(Way.mouse, Way.finger, Way.space)
   tab = open_page()
   tab.set_frame_rate(2)
   tab.press("n")
@@ -72,7 +44,7 @@ test "a slow press does what the button said when the press began" {
     ("Next low tide", 1s),
   ] {
     expect tab.is_visible("Skip ahead") == (label == "Skip ahead")
-    press_slowly(tab, label, way, time)
+    press_slowly(tab, label, way, () => wait(time))
     if label == "Next low tide" { tides += 1 }
     expect tides_passed(tab) == tides
     wait(1s)
