@@ -2,7 +2,8 @@
 import json
 import test_tabs { BrowserTab, css, wait }
 import ./helpers {
-  drag_stone, open_game, open_page, pass_tide, saved_game, text_of, wait_out_playback,
+  drag_stone, make_two_moves, open_game, open_page, pass_tide, saved_game, text_of,
+  wait_out_playback,
 }
 import ./rules/samples { after_two_moves }
 
@@ -16,8 +17,7 @@ test "a season's changes leave out the nori that came and went, and wait for the
   set_time_limit(120s)
   tab = open_page()
   tab.set_frame_rate(2)
-  drag_stone(tab, 4, 48)
-  drag_stone(tab, 8, 35)
+  make_two_moves(tab)
   expect changes(tab) == ""
   tab.click("Next season")
   wait(2s)

@@ -2,6 +2,7 @@
 import json
 import test_tabs { BrowserTab, TestColor, becomes_true, css, open_blank_tab, wait }
 import ./art/layout { Point, middle, stone_point, width }
+import ./art/panorama
 import ./rules/game { Game }
 import ./rules/grid { Spot }
 
@@ -51,17 +52,16 @@ pub fn saved_game(tab: BrowserTab) -> Game {
   json.try_decode<Game>(saved) else panic("the save can't be read")
 }
 
+// Where the six stones lie in the save.
+pub fn places(tab: BrowserTab) -> List<Spot> { saved_game(tab).pool.stones.places }
+
+// A tide is saved at once, while the date on the page waits for the playback.
+pub fn tides_passed(tab: BrowserTab) -> Int { saved_game(tab).pool.tide }
+
 // Turns the picture's units into the canvas's pixels.
 pub fn on_screen(tab: BrowserTab, point: Point) -> Point {
   scale = tab.bounding_box(css("#pool")).width / width
   Point { x: point.x * scale, y: point.y * scale }
-}
-
-// Waits for the next frame, and reads a point of it.
-pub fn color_at(tab: BrowserTab, point: Point) -> TestColor {
-  wait(200ms)
-  pixel = on_screen(tab, point)
-  tab.color_at(css("#pool"), pixel.x, pixel.y)
 }
 
 // A canvas, to be read at many points in its drawing's own units.
@@ -79,6 +79,14 @@ pub fn Picture.color_at(self, point: Point) -> TestColor {
 pub fn pool_picture(tab: BrowserTab) -> Picture {
   wait(200ms)
   Picture(tab, css("#pool"), width)
+}
+
+// The same, for just one point.
+pub fn color_at(tab: BrowserTab, point: Point) -> TestColor { pool_picture(tab).color_at(point) }
+
+pub fn panorama_picture(tab: BrowserTab) -> Picture {
+  wait(200ms)
+  Picture(tab, css("#panorama"), panorama.width)
 }
 
 pub fn is_orange(color: TestColor) -> Bool {
@@ -178,6 +186,12 @@ pub fn drag_stone(tab: BrowserTab, from: Spot, to: Spot) {
   tab.pointer_up()
 }
 
+// These are the moves of `samples.after_two_moves`, which make a nook on 48.
+pub fn make_two_moves(tab: BrowserTab) {
+  drag_stone(tab, 4, 48)
+  drag_stone(tab, 8, 35)
+}
+
 // Puts a finger on a point of the picture, and slides it through places that are so many of the
 // screen's pixels from there. It doesn't lift.
 pub fn touch(tab: BrowserTab, point: Point, slips: [(F64, F64)] = []) {
@@ -203,6 +217,8 @@ pub fn drag_by_finger(tab: BrowserTab, from: Spot, to: Spot) {
   carry_by_finger(tab, from, to)
   tab.finger_up()
 }
+
+pub fn is_holding(tab: BrowserTab) -> Bool { tab.count(css(".holding")) == 1 }
 
 pub fn text_of(tab: BrowserTab, selector: Str) -> Text { tab.texts(css(selector)).join(" ") }
 

@@ -3,7 +3,8 @@
 import test_tabs { BrowserTab, css, wait }
 import ./art/layout { middle, stone_point }
 import ./helpers {
-  Way, carry_stone, click_at, drag_stone, open_page, point_at, press, saved_game, text_of,
+  Way, carry_stone, click_at, drag_stone, is_holding, open_page, point_at, press, saved_game,
+  text_of, tides_passed,
 }
 
 with test_tabs
@@ -48,8 +49,8 @@ test "with a stone in the hand, a command only puts it back, and works when it's
     expect text_of(tab, ".plan") != forecast
     press(tab, button, way)
     if grip == :dragged { tab.pointer_up() }
-    expect (button, saved_game(tab).pool.tide, saved_game(tab) == before) == (button, 0, true)
-    expect text_of(tab, ".plan") == forecast and tab.count(css(".holding")) == 0
+    expect (button, tides_passed(tab), saved_game(tab) == before) == (button, 0, true)
+    expect text_of(tab, ".plan") == forecast and not is_holding(tab)
   }
 
   wait(1s)

@@ -1,10 +1,12 @@
 // Each species is drawn as itself: on the rock, in a gap's succession and in the field guide. These
 // tests know a species by its colors, which are written out here and not taken from art/.
 import json
-import test_tabs { BrowserTab, TestColor, css, wait }
+import test_tabs { BrowserTab, TestColor, css }
 import ./art/layout { Point, middle }
 import ./art/panorama { bead_point }
-import ./helpers { Picture, open_game, open_page, pool_picture, saved_game, sharp_screen }
+import ./helpers {
+  Picture, open_game, open_page, panorama_picture, pool_picture, saved_game, sharp_screen,
+}
 import ./rules/game { Game }
 import ./rules/grid { Spot }
 import ./rules/journal { Arrival, Gap, Journal }
@@ -150,8 +152,7 @@ test "every patch shows its own species, or bare rock, in both pools" {
 }
 
 fn expect_beads(tab: BrowserTab, gaps: [Gap], first_tide: Int) {
-  wait(200ms)
-  picture = Picture(tab, css("#panorama"), panorama.width)
+  picture = panorama_picture(tab)
   for gap in gaps {
     count = gap.arrivals.size
     beads = List.filled_by(

@@ -1,6 +1,8 @@
 // The goals, reached by doing what their hints say.
 import test_tabs { BrowserTab, css, wait }
-import ./helpers { drag_stone, open_page, pass_season, pass_tide, text_of }
+import ./helpers {
+  drag_stone, is_in_view, make_two_moves, open_page, pass_season, pass_tide, text_of,
+}
 
 with test_tabs
 
@@ -13,8 +15,7 @@ test "a goal is ticked off when it's met, stays so, and is announced once" {
   expect news(tab) == ["Done: Open a gap."]
   expect text_of(tab, ".notebook p").starts_with("Open a gap on the middle shore.")
 
-  drag_stone(tab, 4, 48)
-  drag_stone(tab, 8, 35)
+  make_two_moves(tab)
   pass_tide(tab)
   drag_stone(tab, 35, 8)
   tab.reload()
@@ -22,13 +23,6 @@ test "a goal is ticked off when it's met, stays so, and is announced once" {
   tab.click("3 of 10 done")
   expect tab.texts(css(".met strong"))
     == ["Open a gap", "Open a gap on the middle shore", "Rest the star in a nook"]
-}
-
-fn open_with_nook() -> BrowserTab {
-  tab = open_page()
-  drag_stone(tab, 4, 48)
-  drag_stone(tab, 8, 35)
-  tab
 }
 
 // Each goal has one line, and the news covers nothing that the player needs next.
@@ -44,15 +38,11 @@ fn expect_news_in_its_place(tab: BrowserTab) {
   }
 }
 
-fn is_in_window(tab: BrowserTab, selector: Str, tall: F64) -> Bool {
-  box = tab.bounding_box(css(selector))
-  box.y >= 0.0 and box.y + box.height <= tall
-}
-
 test "over three seasons each goal is announced on its own line, with the next hint in sight" {
   set_time_limit(120s)
   is_skipped = each(false, true)
-  tab = open_with_nook()
+  tab = open_page()
+  make_two_moves(tab)
   tab.set_frame_rate(3)
   var announced = Set<Text>()
   for _ in 0..3 {
@@ -62,7 +52,7 @@ test "over three seasons each goal is announced on its own line, with the next h
       for line in news(tab) { announced.add(line) }
       if not news(tab).is_empty() {
         expect_news_in_its_place(tab)
-        expect is_in_window(tab, ".news", 800.0) and is_in_window(tab, ".notebook p", 800.0)
+        expect [".news", ".notebook p"].all(part => is_in_view(tab, css(part), 1280, 800))
       }
 
       if not tab.is_visible("Skip ahead") { break }
@@ -77,10 +67,11 @@ test "over three seasons each goal is announced on its own line, with the next h
 test "the news is in sight and in nothing's way in any window, however the page is scrolled" {
   set_time_limit(120s)
   (wide, tall) = each((320, 640), (390, 800), (768, 1024), (1000, 700), (1600, 1000))
-  tab = open_with_nook()
+  tab = open_page()
+  make_two_moves(tab)
   tab.resize(wide, tall)
   pass_season(tab)
-  expect news(tab).size >= 3 and is_in_window(tab, ".news", F64(tall))
+  expect news(tab).size >= 3 and is_in_view(tab, css(".news"), wide, tall)
   for _ in 0..5 {
     expect_news_in_its_place(tab)
     tab.scroll_by(css("html"), 0.0, 250.0)

@@ -1,7 +1,7 @@
 // What the caption says of the animals, and of the stones that a crab could live under.
 import test_tabs { BrowserTab, css }
 import ./art/layout { Point, animal_point, middle, stone_point }
-import ./helpers { carry_stone, drag_stone, on_screen, open_game, point_at, text_of }
+import ./helpers { carry_stone, drag_stone, is_holding, open_game, point_at, tap_at, text_of }
 import ./rules/samples { after_two_moves, untouched }
 
 with test_tabs
@@ -76,10 +76,8 @@ test "the keys point at a stone by way of its patch" {
 test "a tap on the slug names it and the crab, though it lifts the stone beside it" {
   tab = open_game(after_two_moves(9))
   tab.resize(390, 800)
-  slug = on_screen(tab, middle(35))
-  tab.finger_down(css("#pool"), slug.x, slug.y)
-  tab.finger_up()
-  expect tab.count(css(".holding")) == 1
+  tap_at(tab, middle(35))
+  expect is_holding(tab)
   expect text_of(tab, ".caption").ends_with("{has_crab} A sea slug lives here.")
 }
 

@@ -2,8 +2,8 @@
 import test_tabs { BrowserTab, css }
 import ./art/layout { Point, stone_point }
 import ./helpers {
-  Screen, Way, click_at, date, drag_stone, open_game, open_page, point_at, pool_picture, press,
-  press_slowly, saved_game, sharp_screen, text_of, wait_out_playback,
+  Screen, Way, click_at, date, drag_stone, is_holding, make_two_moves, open_game, open_page, places,
+  point_at, pool_picture, press, press_slowly, saved_game, sharp_screen, text_of, wait_out_playback,
 }
 import ./rules/grid { Spot, spots }
 import ./rules/samples { after_two_moves, unremembered_save }
@@ -13,8 +13,6 @@ with test_tabs
 const first_places: List<Spot> = [14, 4, 8, 23, 39, 51]
 const moved_places: List<Spot> = [14, 48, 35, 23, 39, 51]
 const buttons: List<Text> = ["Remember stones", "Return stones"]
-
-fn places(tab: BrowserTab) -> List<Spot> { saved_game(tab).pool.stones.places }
 
 fn meal(tab: BrowserTab) -> Spot? { saved_game(tab).pool.plan()?.meal }
 
@@ -28,11 +26,6 @@ fn marks(tab: BrowserTab) -> List<Spot> {
       color.g > 160 and color.b >= color.r >= color.g and color.b - color.g < 25
     }) and picture.color_at(at).g < 130
   })
-}
-
-fn make_two_moves(tab: BrowserTab) {
-  drag_stone(tab, 4, 48)
-  drag_stone(tab, 8, 35)
 }
 
 // The first places are remembered, and then the two moves are made.
@@ -187,17 +180,17 @@ test "either button only puts back a held stone, even at a double click" {
   before = saved_game(tab)
   click_at(tab, stone_point(14))
   point_at(tab, stone_point(20))
-  expect tab.count(css(".holding")) == 1
+  expect is_holding(tab)
   if is_double { tab.double_click(button) } else { tab.click(button) }
-  expect saved_game(tab) == before and tab.count(css(".holding")) == 0
+  expect saved_game(tab) == before and not is_holding(tab)
 }
 
 test "Return stones puts back a held stone even while it's disabled" {
   tab = open_page()
   click_at(tab, stone_point(14))
-  expect tab.count(css(".holding")) == 1 and tab.is_disabled("Return stones")
+  expect is_holding(tab) and tab.is_disabled("Return stones")
   press_slowly(tab, "Return stones", :mouse, () => {})
-  expect tab.count(css(".holding")) == 0
+  expect not is_holding(tab)
 }
 
 test "neither button does anything while the twin or a playback is shown" {

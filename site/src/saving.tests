@@ -2,7 +2,8 @@
 import json
 import test_tabs { BrowserTab, css, wait }
 import ./helpers {
-  Way, date, drag_stone, open_page, pass_season, pass_tide, saved_game, shows_star, text_of,
+  Way, date, drag_stone, make_two_moves, open_page, pass_season, pass_tide, places, saved_game,
+  shows_star, text_of, tides_passed,
 }
 import ./rules/game { Game }
 import ./rules/samples { old_save }
@@ -11,8 +12,7 @@ with test_tabs
 
 test "a reload in the middle of a playback keeps the tide, the stones and the star" {
   tab = open_page()
-  drag_stone(tab, 4, 48)
-  drag_stone(tab, 8, 35)
+  make_two_moves(tab)
   tab.click("Next low tide")
   tab.reload()
   expect date(tab) == "Spring, year 1. Low tide 2 of 6"
@@ -35,7 +35,7 @@ test "stones that are remembered in another tab can be returned in this one" {
   drag_stone(tab, 4, 48)
   tab.click("Return stones")
   wait(200ms)
-  expect saved_game(tab).pool.stones.places == [14, 4, 8, 23, 39, 51]
+  expect places(tab) == [14, 4, 8, 23, 39, 51]
   expect other.is_disabled("Return stones") and not tab.is_disabled("Undo")
 }
 
@@ -90,15 +90,14 @@ test "a save that failed isn't taken for another tab's, and is made good by the 
   tab = open_page()
   pass_tide(tab)
   tab.set_storage_full(true)
-  drag_stone(tab, 4, 48)
-  drag_stone(tab, 8, 35)
+  make_two_moves(tab)
   tab.click("Undo")
   pass_tide(tab)
-  expect saved_game(tab).pool.tide == 1
+  expect tides_passed(tab) == 1
   tab.set_storage_full(false)
   pass_tide(tab)
-  expect saved_game(tab).pool.tide == 3
-  expect saved_game(tab).pool.stones.places == [14, 48, 8, 23, 39, 51]
+  expect tides_passed(tab) == 3
+  expect places(tab) == [14, 48, 8, 23, 39, 51]
 }
 
 test "adopting a pool starts afresh under a new name, even during a playback" {
@@ -182,7 +181,7 @@ test "Undo can't take back a tide that this tab didn't hear of" {
   drag_stone(tab, 4, 48)
   later = pass_tides_unheard(tab, 2)
   tab.click("Undo")
-  expect saved_game(tab).pool.tide == 2 and saved_game(tab) == later
+  expect tides_passed(tab) == 2 and saved_game(tab) == later
   expect date(tab) == "Spring, year 1. Low tide 3 of 6" and tab.is_disabled("Undo")
 }
 
@@ -193,7 +192,7 @@ test "a stone that's shifted once a tab has caught up is all that Undo takes bac
   drag_stone(tab, 4, 48)
   expect saved_game(tab) == later and text_of(tab, ".toast").contains("has only caught up")
   drag_stone(tab, 4, 48)
-  expect saved_game(tab).pool.stones.places.has(48)
+  expect places(tab).has(48)
   tab.click("Undo")
   expect saved_game(tab) == later
 }
@@ -203,7 +202,7 @@ test "a tab whose forecast is out of date catches up, and passes no tide on it" 
   pass_tide(tab)
   later = pass_tides_unheard(tab, 2)
   tab.click(each("Next season", "Next low tide"))
-  expect saved_game(tab).pool.tide == 3 and saved_game(tab) == later
+  expect tides_passed(tab) == 3 and saved_game(tab) == later
   expect date(tab) == "Spring, year 1. Low tide 4 of 6"
   pass_season(tab)
   expect date(tab) == "Summer, year 1. Low tide 1 of 6"

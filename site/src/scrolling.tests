@@ -1,7 +1,9 @@
 // On a phone the panorama is wider than its frame, and scrolls sideways in it.
 import random
 import test_tabs { BrowserTab, css, wait }
-import ./helpers { Screen, date, drag_stone, open_game, open_page, pass_season, saved_game }
+import ./helpers {
+  Screen, date, drag_stone, open_game, open_page, pass_season, scrolled, tides_passed,
+}
 import ./rules/samples { untouched }
 import ./views/words
 
@@ -17,8 +19,6 @@ fn is_in_frame(tab: BrowserTab, target: Str) -> Bool {
 // The panorama has a column for each of a year's tides, which are counted from 0.
 fn column(index: Int) -> Text { css(".gaps > :nth-child({index + 1})") }
 
-fn page_top(tab: BrowserTab) -> F64 { tab.bounding_box(css("html")).y }
-
 test "after seven seasons a phone shows the present and the last gap, and a new pool its spring" {
   set_time_limit(120s)
   tab = open_page(screen: narrow_screen)
@@ -27,7 +27,7 @@ test "after seven seasons a phone shows the present and the last gap, and a new 
     wait(400ms)
     expect date(tab) == "Winter, year 2. Low tide 1 of 6"
     expect is_in_frame(tab, column(18)) and is_in_frame(tab, "Gap of autumn, year 2, tide 6")
-    expect page_top(tab) == 0.0
+    expect scrolled(tab) == 0.0
     tab.reload()
   }
 
@@ -43,7 +43,7 @@ fn part_shown(tab: BrowserTab) -> (List<Text>, F64) {
 }
 
 fn expect_present_in_frame(tab: BrowserTab) {
-  now = saved_game(tab).pool.tide
+  now = tides_passed(tab)
   for tide in max(now - 1, 0)..=now {
     season = part_shown(tab).0.find(words.season_and_year(tide)) else panic("{tide} isn't drawn")
     expect (tide, is_in_frame(tab, column(season * 6 + tide % 6))) == (tide, true)
@@ -67,7 +67,7 @@ type Step = tide | season | swipe | earlier | later | reload
 // Takes a step, and expects that the page hasn't moved for it.
 fn take_step(tab: BrowserTab, step: Step, swipe: F64) {
   tab.hover(css(".scroller"))
-  top = page_top(tab)
+  top = scrolled(tab)
   match step {
     :tide => tab.press("n")
     :season => tab.press("s")
@@ -78,7 +78,7 @@ fn take_step(tab: BrowserTab, step: Step, swipe: F64) {
   }
 
   wait(400ms)
-  if step != :reload { expect (step, page_top(tab)) == (step, top) }
+  if step != :reload { expect (step, scrolled(tab)) == (step, top) }
 }
 
 test "the panorama goes to the present just when it should, and otherwise stays where it is" {

@@ -1,19 +1,16 @@
 // The panorama, read back against the journal that's behind it.
 import json
-import test_tabs { BrowserTab, TestColor, css, wait }
+import test_tabs { BrowserTab, css }
 import ./art/layout { Point, middle }
 import ./art/panorama { bead_point, count_point }
-import ./helpers { color_at, open_game, open_page, pass_season, pass_tide, sharp_screen, text_of }
+import ./helpers {
+  color_at, open_game, open_page, panorama_picture, pass_season, pass_tide, sharp_screen, text_of,
+}
 import ./rules/game { Game }
 import ./rules/samples { after_two_moves }
 import ./views/words
 
 with test_tabs
-
-fn panorama_color(tab: BrowserTab, point: Point) -> TestColor {
-  scale = tab.bounding_box(css("#panorama")).width / panorama.width
-  tab.color_at(css("#panorama"), point.x * scale, point.y * scale)
-}
 
 fn season_names(tab: BrowserTab) -> List<Text> { tab.texts(css(".season-names span")) }
 
@@ -58,7 +55,7 @@ test "each gap has its story and a bead for each newcomer, above the counts of i
   set_time_limit(120s)
   tab = open_page()
   for _ in 0..5 { pass_season(tab) }
-  wait(200ms)
+  picture = panorama_picture(tab)
   var game = Game("", 2)
   game.pass_tides(30)
 
@@ -68,7 +65,7 @@ test "each gap has its story and a bead for each newcomer, above the counts of i
     for index, arrival in gap.arrivals {
       // The side of a bead is dark for mussels, and pale for anyone else.
       bead = bead_point(gap.tide - 12, index, gap.arrivals.size)
-      rim = panorama_color(tab, Point { x: bead.x - 15.0, y: bead.y + 15.0 })
+      rim = picture.color_at(Point { x: bead.x - 15.0, y: bead.y + 15.0 })
       expect (rim.r > 165) == (arrival.species != :mussel)
     }
 
@@ -77,8 +74,8 @@ test "each gap has its story and a bead for each newcomer, above the counts of i
   }
 
   for count in game.journal.counts[12..] {
-    with_star = panorama_color(tab, count_point(count.tide - 12, count.with_star))
-    starless = panorama_color(tab, count_point(count.tide - 12, count.starless))
+    with_star = picture.color_at(count_point(count.tide - 12, count.with_star))
+    starless = picture.color_at(count_point(count.tide - 12, count.starless))
     expect with_star.r > with_star.b + 80
     if count.starless != count.with_star { expect starless.b > 140 and starless.b > starless.r }
   }
@@ -92,7 +89,6 @@ test "the panorama has room for sixteen species, below the feet of the stalks" {
     saved: saved.replace(journal, journal.replace(`"with_star":6`, `"with_star":16`)),
     is_still: true,
   )
-  wait(200ms)
-  top = panorama_color(tab, count_point(0, 16))
+  top = panorama_picture(tab).color_at(count_point(0, 16))
   expect top.r > top.b + 80 and count_point(0, 16).y > bead_point(0, 0, 1).y + 80.0
 }

@@ -3,8 +3,8 @@
 import test_tabs { BrowserTab, css, wait }
 import ./art/layout { Point, middle, stone_point }
 import ./helpers {
-  carry_stone, click_at, color_at, date, drag_stone, on_screen, open_page, pass_tide, point_at,
-  saved_game, shows_star, text_of,
+  carry_stone, click_at, color_at, date, drag_by_finger, drag_stone, is_holding, make_two_moves,
+  open_page, pass_tide, places, point_at, shows_star, text_of,
 }
 
 with test_tabs
@@ -16,14 +16,14 @@ const nook_plan = "It will eat old mussels on the middle shore, and rest in a no
 fn plan(tab: BrowserTab) -> Text { text_of(tab, ".plan") }
 
 fn expect_nothing_moved(tab: BrowserTab) {
-  expect plan(tab) == first_plan and tab.is_disabled("Undo") and tab.count(css(".holding")) == 0
+  expect plan(tab) == first_plan and tab.is_disabled("Undo") and not is_holding(tab)
 }
 
 test "a dragged stone changes the forecast before it's let go, and Undo takes it back" {
   tab = open_page()
   before = color_at(tab, stone_point(48))
   carry_stone(tab, 4, stone_point(48))
-  expect plan(tab) == damp_plan and tab.is_disabled("Undo") and tab.count(css(".holding")) == 1
+  expect plan(tab) == damp_plan and tab.is_disabled("Undo") and is_holding(tab)
   tab.pointer_up()
   expect plan(tab) == damp_plan and color_at(tab, stone_point(48)) != before
   tab.click("Undo")
@@ -47,10 +47,7 @@ test "clicking a stone twice isn't a move" {
 
 test "a finger can drag a stone" {
   tab = open_page()
-  (from, to) = (on_screen(tab, stone_point(4)), on_screen(tab, stone_point(48)))
-  tab.finger_down(css("#pool"), from.x, from.y)
-  tab.finger_move(css("#pool"), to.x, to.y)
-  tab.finger_up()
+  drag_by_finger(tab, 4, 48)
   expect plan(tab) == damp_plan and not tab.is_disabled("Undo")
 }
 
@@ -72,7 +69,7 @@ test "the keys can lift a stone in the corner, though another lies beside it" {
   drag_stone(tab, 8, 116)
   point_at(tab, middle(116))
   for key in "enter left left enter".words() { tab.press_in(css("#pool"), key) }
-  expect saved_game(tab).pool.stones.places == [14, 102, 114, 23, 39, 51]
+  expect places(tab) == [14, 102, 114, 23, 39, 51]
 }
 
 test "a stone goes back if it's dropped in the sky or on another, or if Escape is pressed" {
@@ -117,7 +114,7 @@ test "with a stone in the hand, the Undo button leaves the move before alone" {
   drag_stone(tab, 4, 48)
   click_at(tab, stone_point(8))
   tab.click("Undo")
-  expect plan(tab) == damp_plan and tab.count(css(".holding")) == 0
+  expect plan(tab) == damp_plan and not is_holding(tab)
 }
 
 test "lifting a stone ends a playback, and a tide can't be undone" {
@@ -131,8 +128,7 @@ test "lifting a stone ends a playback, and a tide can't be undone" {
 
 test "the star rests in a nook, and drops into the water when that's opened" {
   tab = open_page()
-  drag_stone(tab, 4, 48)
-  drag_stone(tab, 8, 35)
+  make_two_moves(tab)
   expect plan(tab) == nook_plan
   expect text_of(tab, ".cost") == "The trip takes 1 of its 12 drops of moisture."
   pass_tide(tab)
@@ -178,5 +174,5 @@ test "Undo keeps the last fifty moves" {
 
   for _ in 0..49 { tab.press("ctrl+z") }
   tab.click("Undo")
-  expect tab.is_disabled("Undo") and saved_game(tab).pool.stones.places == [14, 5, 8, 23, 39, 51]
+  expect tab.is_disabled("Undo") and places(tab) == [14, 5, 8, 23, 39, 51]
 }

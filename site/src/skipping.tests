@@ -2,8 +2,8 @@
 import test_tabs { BoundingBox, BrowserTab, css, wait }
 import ./art/layout { middle }
 import ./helpers {
-  Screen, Way, date, open_page, pass_tide, point_at, press, press_slowly, saved_game, text_of,
-  wait_out_playback,
+  Screen, Way, date, open_page, pass_tide, point_at, press, press_slowly, scrolled, text_of,
+  tides_passed, wait_out_playback,
 }
 
 with test_tabs
@@ -41,7 +41,7 @@ test "asking to skip a tenth of a second after the playback ends passes no tide"
   wait_out_playback(tab, within: 60s)
   wait(100ms)
   ask_to_skip(tab, way, place)
-  expect saved_game(tab).pool.tide == tides and date(tab) == shown
+  expect tides_passed(tab) == tides and date(tab) == shown
 }
 
 // A finger that lands on nothing is taken to mean the nearest button, so a miss isn't enough.
@@ -94,7 +94,7 @@ test "a control that passes time has no other job, and none for a press begun in
   tab.set_frame_rate(2)
   tab.press("n")
   press_slowly(tab, button, way, () => wait(500ms))
-  expect tab.is_visible("Skip ahead") and saved_game(tab).pool.tide == 1
+  expect tab.is_visible("Skip ahead") and tides_passed(tab) == 1
 
   // Another key, pressed after the playback, doesn't make the press a new one.
   press_slowly(tab, button, way, () => {
@@ -102,11 +102,11 @@ test "a control that passes time has no other job, and none for a press begun in
     tab.press("escape")
   })
 
-  expect saved_game(tab).pool.tide == 1
+  expect tides_passed(tab) == 1
 
   wait(1s)
   press_slowly(tab, button, way, () => wait(500ms))
-  expect saved_game(tab).pool.tide == tides
+  expect tides_passed(tab) == tides
 }
 
 test "N and S leave a playback alone, Escape ends it, and Enter keeps its button" {
@@ -123,7 +123,7 @@ test "N and S leave a playback alone, Escape ends it, and Enter keeps its button
   wait_out_playback(tab)
   expect tab.is_focused("Next low tide")
   tab.press("enter")
-  expect saved_game(tab).pool.tide == 3
+  expect tides_passed(tab) == 3
 }
 
 test "Escape leaves the focus where it was, and still lets go of a chosen species" {
@@ -150,7 +150,7 @@ test "when Skip ahead goes, its focus isn't given to a button that passes time" 
     wait(1s)
   }
 
-  expect saved_game(tab).pool.tide == 1
+  expect tides_passed(tab) == 1
 }
 
 test "skipping doesn't scroll the page" {
@@ -160,5 +160,5 @@ test "skipping doesn't scroll the page" {
   wait(400ms)
   pass_tide(tab)
   wait(400ms)
-  expect tab.bounding_box(css("html")).y == -250.0
+  expect scrolled(tab) == 250.0
 }

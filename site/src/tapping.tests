@@ -6,7 +6,8 @@ import test_tabs { BrowserTab, css }
 import ./art/brush { between, polar }
 import ./art/layout { Point, middle, stone_point, width }
 import ./helpers {
-  drag_by_finger, on_screen, open_game, saved_game, tap_at, text_of, touch, touch_screen,
+  drag_by_finger, is_holding, on_screen, open_game, places, saved_game, tap_at, text_of, touch,
+  touch_screen,
 }
 import ./rules/grid { Spot }
 import ./rules/samples { after_two_moves }
@@ -15,10 +16,6 @@ with test_tabs
 
 const tended_places: List<Spot> = [14, 48, 35, 23, 39, 51]
 const held = "This stone is held. Tap a new place to set it down, or here again to put it back."
-
-fn places(tab: BrowserTab) -> List<Spot> { saved_game(tab).pool.stones.places }
-
-fn is_holding(tab: BrowserTab) -> Bool { tab.count(css(".holding")) == 1 }
 
 test "a tap that slips only lifts a stone, and another in the same place puts it back" {
   set_time_limit(120s)

@@ -1,11 +1,8 @@
 // Time only passes when the player says so, and once for each time that they say it.
-import test_tabs { BrowserTab, wait }
-import ./helpers { Way, date, open_page, press_slowly, saved_game, wait_out_playback }
+import test_tabs { wait }
+import ./helpers { Way, date, open_page, press_slowly, tides_passed, wait_out_playback }
 
 with test_tabs
-
-// A tide is saved at once, while the date on the page waits for the playback.
-fn tides_passed(tab: BrowserTab) -> Int { saved_game(tab).pool.tide }
 
 test "a double click passes one tide or one season, with or without motion" {
   tab = open_page(is_still: each(false, true))

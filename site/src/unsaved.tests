@@ -4,7 +4,7 @@ import random
 import test_tabs { BrowserTab, css, wait }
 import ./helpers {
   date, drag_by_finger, drag_stone, is_in_view, open_game, open_page, pass_season, pass_tide,
-  saved_game, touch_screen,
+  saved_game, tides_passed, touch_screen,
 }
 import ./rules/game { Game }
 import ./rules/samples { after_two_moves, shift }
@@ -37,7 +37,7 @@ test "every change that isn't saved is owned up to, until a save that has them a
   expect says_unsaved(tab)
   dismiss_all(tab)
   tab.click("Remember stones")
-  expect says_unsaved(tab) and saved_game(tab).pool.tide == 6
+  expect says_unsaved(tab) and tides_passed(tab) == 6
 
   tab.set_storage_full(false)
   pass_tide(tab)
