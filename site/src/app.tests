@@ -1,7 +1,7 @@
 // The first pool is always the same. Its star is on spot 71, and its first meal is on spot 44.
 import test_tabs { css, wait }
 import ./art/layout { Point, middle }
-import ./helpers {
+import ./tests/helpers {
   Screen, color_at, date, is_orange, on_screen, open_page, pass_season, pass_tide, shows_star,
   touch_screen, wait_out_playback,
 }

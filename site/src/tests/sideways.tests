@@ -5,8 +5,8 @@ import ./helpers {
   date, drag_by_finger, is_in_view, open_game, saved_game, scrolled, touch_screen,
   wait_out_playback,
 }
-import ./rules/game { Game }
-import ./rules/samples { untouched }
+import ../rules/game { Game }
+import ../rules/samples { untouched }
 
 with test_tabs
 

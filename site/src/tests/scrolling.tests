@@ -4,8 +4,8 @@ import test_tabs { BrowserTab, css, wait }
 import ./helpers {
   Screen, date, drag_stone, open_game, open_page, pass_season, scrolled, tides_passed,
 }
-import ./rules/samples { untouched }
-import ./views/words
+import ../rules/samples { untouched }
+import ../views/words
 
 with test_tabs
 

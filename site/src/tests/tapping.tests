@@ -3,14 +3,14 @@
 import math { tau }
 import random { Rng }
 import test_tabs { BrowserTab, css }
-import ./art/brush { between, polar }
-import ./art/layout { Point, middle, stone_point, width }
+import ../art/brush { between, polar }
+import ../art/layout { Point, middle, stone_point, width }
 import ./helpers {
   drag_by_finger, is_holding, on_screen, open_game, places, saved_game, tap_at, text_of, touch,
   touch_screen,
 }
-import ./rules/grid { Spot }
-import ./rules/samples { after_two_moves }
+import ../rules/grid { Spot }
+import ../rules/samples { after_two_moves }
 
 with test_tabs
 

@@ -2,7 +2,7 @@
 // the pictures come back.
 import test_tabs { BrowserTab, css, wait }
 import ./helpers { open_game, saved_game, touch_screen }
-import ./rules/samples { after_two_moves }
+import ../rules/samples { after_two_moves }
 
 with test_tabs
 

@@ -1,14 +1,14 @@
 // The panorama, read back against the journal that's behind it.
 import json
 import test_tabs { BrowserTab, css }
-import ./art/layout { Point, middle }
-import ./art/panorama { bead_point, count_point }
+import ../art/layout { Point, middle }
+import ../art/panorama { bead_point, count_point }
 import ./helpers {
   color_at, open_game, open_page, panorama_picture, pass_season, pass_tide, sharp_screen, text_of,
 }
-import ./rules/game { Game }
-import ./rules/samples { after_two_moves }
-import ./views/words
+import ../rules/game { Game }
+import ../rules/samples { after_two_moves }
+import ../views/words
 
 with test_tabs
 

@@ -1,6 +1,6 @@
 // Asking to skip never passes time, however early or late it's asked.
 import test_tabs { BoundingBox, BrowserTab, css, wait }
-import ./art/layout { middle }
+import ../art/layout { middle }
 import ./helpers {
   Screen, Way, date, open_page, pass_tide, point_at, press, press_slowly, scrolled, text_of,
   tides_passed, wait_out_playback,

@@ -1,8 +1,8 @@
 // What the caption says of the animals, and of the stones that a crab could live under.
 import test_tabs { BrowserTab, css }
-import ./art/layout { Point, animal_point, middle, stone_point }
+import ../art/layout { Point, animal_point, middle, stone_point }
 import ./helpers { carry_stone, drag_stone, is_holding, open_game, point_at, tap_at, text_of }
-import ./rules/samples { after_two_moves, untouched }
+import ../rules/samples { after_two_moves, untouched }
 
 with test_tabs
 

@@ -1,12 +1,12 @@
 // On a phone, the warning of who's left uncovered has to be seen by someone about to pass the tide.
 import random
 import test_tabs { BoundingBox, BrowserTab, css, wait }
-import ./art/layout { Point, middle, stone_point }
+import ../art/layout { Point, middle, stone_point }
 import ./helpers {
   carry_by_finger, drag_by_finger, is_in_view, open_game, point_at, scrolled, tap_at, text_of,
   touch_screen,
 }
-import ./rules/samples { after_moves, after_two_moves }
+import ../rules/samples { after_moves, after_two_moves }
 
 with test_tabs
 

@@ -5,7 +5,7 @@ import ./helpers {
   drag_stone, make_two_moves, open_game, open_page, pass_tide, saved_game, text_of,
   wait_out_playback,
 }
-import ./rules/samples { after_two_moves }
+import ../rules/samples { after_two_moves }
 
 with test_tabs
 

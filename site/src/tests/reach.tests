@@ -2,14 +2,14 @@
 // from How it works and the README. It shares no figure and no helper with the rules, so it also
 // tests what their proofs take as given.
 import test_tabs { BrowserTab, TestColor }
-import ./art/layout { Outline, Point, corners, middle, stone_point }
-import ./art/scene { scene_of }
+import ../art/layout { Outline, Point, corners, middle, stone_point }
+import ../art/scene { scene_of }
 import ./helpers { Picture, carry_stone, open_game, pool_picture, saved_game, sharp_screen }
-import ./rules/game { Game }
-import ./rules/grid { Spot, spots }
-import ./rules/pool { Pool }
-import ./rules/stones { Stone }
-import ./views/words
+import ../rules/game { Game }
+import ../rules/grid { Spot, spots }
+import ../rules/pool { Pool }
+import ../rules/stones { Stone }
+import ../views/words
 
 fn patches_below(spot: Int) -> List<Int> {
   (row, column) = (spot / 13, spot % 13)

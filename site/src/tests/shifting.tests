@@ -1,7 +1,7 @@
 // Shifting stones on the page. In the first pool they start on 14, 4, 8, 23, 39 and 51, and there
 // are old mussels on 48, two steps from the water.
 import test_tabs { BrowserTab, css, wait }
-import ./art/layout { Point, middle, stone_point }
+import ../art/layout { Point, middle, stone_point }
 import ./helpers {
   carry_stone, click_at, color_at, date, drag_by_finger, drag_stone, is_holding, make_two_moves,
   open_page, pass_tide, places, point_at, shows_star, text_of,

@@ -1,12 +1,12 @@
 // Remember stones and Return stones, on the page.
 import test_tabs { BrowserTab, css }
-import ./art/layout { Point, stone_point }
+import ../art/layout { Point, stone_point }
 import ./helpers {
   Screen, Way, click_at, date, drag_stone, is_holding, make_two_moves, open_game, open_page, places,
   point_at, pool_picture, press, press_slowly, saved_game, sharp_screen, text_of, wait_out_playback,
 }
-import ./rules/grid { Spot, spots }
-import ./rules/samples { after_two_moves, unremembered_save }
+import ../rules/grid { Spot, spots }
+import ../rules/samples { after_two_moves, unremembered_save }
 
 with test_tabs
 

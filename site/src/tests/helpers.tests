@@ -1,10 +1,10 @@
 // What the page tests share.
 import json
 import test_tabs { BrowserTab, TestColor, becomes_true, css, open_blank_tab, wait }
-import ./art/layout { Point, middle, stone_point, width }
-import ./art/panorama
-import ./rules/game { Game }
-import ./rules/grid { Spot }
+import ../art/layout { Point, middle, stone_point, width }
+import ../art/panorama
+import ../rules/game { Game }
+import ../rules/grid { Spot }
 
 // The window that a page opens in. A mouse and a finger both work in any, but only on a touch
 // screen does the page lay itself out for a finger.

@@ -1,7 +1,7 @@
 // While a stone is held, the page shows a pool that isn't yet the player's. So no command may act
 // on the real one, however the stone was lifted and however the command is given.
 import test_tabs { BrowserTab, css, wait }
-import ./art/layout { middle, stone_point }
+import ../art/layout { middle, stone_point }
 import ./helpers {
   Way, carry_stone, click_at, drag_stone, is_holding, open_page, point_at, press, saved_game,
   text_of, tides_passed,

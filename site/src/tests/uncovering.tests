@@ -1,10 +1,10 @@
 // The forecast's warning. After the two moves and nine tides, there are crabs at 35 and 48, and
 // sponges on 35, 47 and 48.
 import test_tabs { BrowserTab, css }
-import ./art/layout { Point, stone_point }
+import ../art/layout { Point, stone_point }
 import ./helpers { carry_stone, drag_stone, open_game, point_at, saved_game, text_of }
-import ./rules/samples { after_two_moves }
-import ./views/words
+import ../rules/samples { after_two_moves }
+import ../views/words
 
 fn warning(tab: BrowserTab) -> Text { text_of(tab, ".uncovered") }
 
