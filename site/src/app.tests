@@ -1,13 +1,13 @@
 // The first pool is always the same. Its star is on spot 71, and its first meal is on spot 44.
 import test_tabs { css, wait }
 import ./art/layout { Point, middle }
+import ./rules/game { Game }
+import ./rules/grid { Spot }
+import ./rules/season { Season }
 import ./tests/helpers {
   Screen, color_at, date, is_orange, on_screen, open_page, pass_season, pass_tide, shows_star,
   touch_screen, wait_out_playback,
 }
-import ./rules/game { Game }
-import ./rules/grid { Spot }
-import ./rules/season { Season }
 
 with test_tabs
 

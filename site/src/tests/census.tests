@@ -1,14 +1,14 @@
 // The species count and the field guide, read back against the pool that's behind them.
 import test_tabs { BrowserTab, css }
 import ../art/layout { middle }
-import ./helpers {
-  color_at, drag_stone, is_orange, open_game, open_page, pass_season, point_at, shows_star, text_of,
-}
 import ../rules/animals { Animals }
 import ../rules/patch { Patch }
 import ../rules/pool { Pool }
 import ../rules/samples { after_two_moves }
 import ../rules/species { Species }
+import ./helpers {
+  color_at, drag_stone, is_orange, open_game, open_page, pass_season, point_at, shows_star, text_of,
+}
 
 with test_tabs
 

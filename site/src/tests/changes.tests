@@ -1,11 +1,11 @@
 // The line that names the species gained and lost since the player last passed time.
 import json
 import test_tabs { BrowserTab, css, wait }
+import ../rules/samples { after_two_moves }
 import ./helpers {
   drag_stone, make_two_moves, open_game, open_page, pass_tide, saved_game, text_of,
   wait_out_playback,
 }
-import ../rules/samples { after_two_moves }
 
 with test_tabs
 

@@ -2,14 +2,14 @@
 import test_tabs { BrowserTab, css }
 import ../art/layout { Point, middle, outline }
 import ../art/scene { scene_of, starless_scene_of }
-import ./helpers {
-  color_at, drag_stone, is_orange, on_screen, open_game, open_page, pass_season, pool_picture,
-  saved_game, sharp_screen,
-}
 import ../rules/game { Game }
 import ../rules/grid { Spot, spots }
 import ../rules/pool { Pool }
 import ../rules/star { worth }
+import ./helpers {
+  color_at, drag_stone, is_orange, on_screen, open_game, open_page, pass_season, pool_picture,
+  saved_game, sharp_screen,
+}
 
 test "with no help from a stone, the star reaches the pool and the low shore" {
   pool = Pool(2)

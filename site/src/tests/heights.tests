@@ -1,12 +1,12 @@
 // The rims that tell the heights apart. Their colors are written out here, and not taken from art/.
 import test_tabs { TestColor, css }
-import ../art/layout { Point, corners, middle, stone_point }
+import ../art/layout { Point, corners, middle }
 import ../art/rock { contour, rim_width }
-import ./helpers { Picture, Screen, open_game, pool_picture, sharp_screen }
 import ../rules/game { Game }
 import ../rules/grid { Spot, neighbors, spots }
 import ../rules/shore { first_bed }
 import ../rules/species { Height }
+import ./helpers { Picture, Screen, open_game, pool_picture, sharp_screen }
 
 // The pool's own rim is under water, which changes its color.
 table whose_rim(red: Int, green: Int, blue: Int) -> Height? {

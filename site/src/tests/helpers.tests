@@ -229,3 +229,13 @@ pub fn is_in_view(tab: BrowserTab, target: Str, wide: Int, tall: Int) -> Bool {
 
 // How far down the page has been scrolled.
 pub fn scrolled(tab: BrowserTab) -> F64 { -tab.bounding_box(css("html")).y }
+
+// The first pool's forecast, and what it becomes with a stone on 48.
+pub const first_plan = "It will eat grown mussels on the low shore, and rest in the water."
+pub const damp_plan = "It will eat old mussels on the middle shore, and rest in the water."
+
+pub fn plan(tab: BrowserTab) -> Text { text_of(tab, ".plan") }
+
+pub fn expect_nothing_moved(tab: BrowserTab) {
+  expect plan(tab) == first_plan and tab.is_disabled("Undo") and not is_holding(tab)
+}

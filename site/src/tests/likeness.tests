@@ -4,14 +4,14 @@ import json
 import test_tabs { BrowserTab, TestColor, css }
 import ../art/layout { Point, middle }
 import ../art/panorama { bead_point }
-import ./helpers {
-  Picture, open_game, open_page, panorama_picture, pool_picture, saved_game, sharp_screen,
-}
 import ../rules/game { Game }
 import ../rules/grid { Spot }
 import ../rules/journal { Arrival, Gap, Journal }
 import ../rules/patch { Age, Owner, Patch }
 import ../rules/species { Species }
+import ./helpers {
+  Picture, open_game, open_page, panorama_picture, pool_picture, saved_game, sharp_screen,
+}
 
 with test_tabs
 

@@ -4,12 +4,13 @@
 import test_tabs { BrowserTab, TestColor }
 import ../art/layout { Outline, Point, corners, middle, stone_point }
 import ../art/scene { scene_of }
-import ./helpers { Picture, carry_stone, open_game, pool_picture, saved_game, sharp_screen }
 import ../rules/game { Game }
 import ../rules/grid { Spot, spots }
 import ../rules/pool { Pool }
+import ../rules/samples { shift }
 import ../rules/stones { Stone }
 import ../views/words
+import ./helpers { Picture, carry_stone, open_game, pool_picture, saved_game, sharp_screen }
 
 fn patches_below(spot: Int) -> List<Int> {
   (row, column) = (spot / 13, spot % 13)

@@ -1,8 +1,8 @@
 // What the page says of a picture that the browser has taken. test/graphics_restart.mjs tests that
 // the pictures come back.
 import test_tabs { BrowserTab, css, wait }
-import ./helpers { open_game, saved_game, touch_screen }
 import ../rules/samples { after_two_moves }
+import ./helpers { open_game, saved_game, touch_screen }
 
 with test_tabs
 

@@ -1,12 +1,12 @@
 // Keeping a pool between visits, and adopting another.
 import json
 import test_tabs { BrowserTab, css, wait }
+import ../rules/game { Game }
+import ../rules/samples { old_save }
 import ./helpers {
   Way, date, drag_stone, make_two_moves, open_page, pass_season, pass_tide, places, saved_game,
   shows_star, text_of, tides_passed,
 }
-import ../rules/game { Game }
-import ../rules/samples { old_save }
 
 with test_tabs
 

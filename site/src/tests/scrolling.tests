@@ -1,11 +1,11 @@
 // On a phone the panorama is wider than its frame, and scrolls sideways in it.
 import random
 import test_tabs { BrowserTab, css, wait }
+import ../rules/samples { untouched }
+import ../views/words
 import ./helpers {
   Screen, date, drag_stone, open_game, open_page, pass_season, scrolled, tides_passed,
 }
-import ../rules/samples { untouched }
-import ../views/words
 
 with test_tabs
 

@@ -3,12 +3,12 @@ import json
 import test_tabs { BrowserTab, css }
 import ../art/layout { Point, middle }
 import ../art/panorama { bead_point, count_point }
-import ./helpers {
-  color_at, open_game, open_page, panorama_picture, pass_season, pass_tide, sharp_screen, text_of,
-}
 import ../rules/game { Game }
 import ../rules/samples { after_two_moves }
 import ../views/words
+import ./helpers {
+  color_at, open_game, open_page, panorama_picture, pass_season, pass_tide, sharp_screen, text_of,
+}
 
 with test_tabs
 

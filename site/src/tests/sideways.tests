@@ -1,12 +1,12 @@
 // A phone that's held sideways.
 import random
 import test_tabs { BrowserTab, css, wait }
+import ../rules/game { Game }
+import ../rules/samples { untouched }
 import ./helpers {
   date, drag_by_finger, is_in_view, open_game, saved_game, scrolled, touch_screen,
   wait_out_playback,
 }
-import ../rules/game { Game }
-import ../rules/samples { untouched }
 
 with test_tabs
 

@@ -3,13 +3,13 @@
 import json
 import test_tabs { BrowserTab, TestColor, css, wait }
 import ../art/layout { Point, middle, stone_point, width }
-import ./helpers {
-  Picture, drag_stone, is_orange, open_game, open_page, pool_picture, sharp_screen, text_of,
-}
 import ../rules/animals { Animal }
 import ../rules/game { Game }
 import ../rules/grid { Spot }
 import ../rules/samples { after_moves, after_two_moves, untouched }
+import ./helpers {
+  Picture, drag_stone, is_orange, open_game, open_page, pool_picture, sharp_screen, text_of,
+}
 
 with test_tabs
 

@@ -2,9 +2,9 @@
 // sponges on 35, 47 and 48.
 import test_tabs { BrowserTab, css }
 import ../art/layout { Point, stone_point }
-import ./helpers { carry_stone, drag_stone, open_game, point_at, saved_game, text_of }
 import ../rules/samples { after_two_moves }
 import ../views/words
+import ./helpers { carry_stone, drag_stone, open_game, point_at, saved_game, text_of }
 
 fn warning(tab: BrowserTab) -> Text { text_of(tab, ".uncovered") }
 

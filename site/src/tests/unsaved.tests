@@ -2,12 +2,12 @@
 import json
 import random
 import test_tabs { BrowserTab, css, wait }
+import ../rules/game { Game }
+import ../rules/samples { after_two_moves, shift }
 import ./helpers {
   date, drag_by_finger, drag_stone, is_in_view, open_game, open_page, pass_season, pass_tide,
   saved_game, tides_passed, touch_screen,
 }
-import ../rules/game { Game }
-import ../rules/samples { after_two_moves, shift }
 
 with test_tabs
 

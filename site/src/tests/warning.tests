@@ -2,11 +2,11 @@
 import random
 import test_tabs { BoundingBox, BrowserTab, css, wait }
 import ../art/layout { Point, middle, stone_point }
+import ../rules/samples { after_moves, after_two_moves }
 import ./helpers {
   carry_by_finger, drag_by_finger, is_in_view, open_game, point_at, scrolled, tap_at, text_of,
   touch_screen,
 }
-import ../rules/samples { after_moves, after_two_moves }
 
 with test_tabs
 

@@ -1,23 +1,15 @@
-// Shifting stones on the page. In the first pool they start on 14, 4, 8, 23, 39 and 51, and there
-// are old mussels on 48, two steps from the water.
-import test_tabs { BrowserTab, css, wait }
+// Moving a stone by the mouse or the keys, and Undo. In the first pool the stones start on 14, 4,
+// 8, 23, 39 and 51, and there are old mussels on 48, two steps from the water.
+import test_tabs { css, wait }
 import ../art/layout { Point, middle, stone_point }
 import ./helpers {
-  carry_stone, click_at, color_at, date, drag_by_finger, drag_stone, is_holding, make_two_moves,
-  open_page, pass_tide, places, point_at, shows_star, text_of,
+  carry_stone, click_at, color_at, damp_plan, date, drag_stone, expect_nothing_moved, is_holding,
+  make_two_moves, open_page, pass_tide, places, plan, point_at, shows_star, text_of,
 }
 
 with test_tabs
 
-const first_plan = "It will eat grown mussels on the low shore, and rest in the water."
-const damp_plan = "It will eat old mussels on the middle shore, and rest in the water."
 const nook_plan = "It will eat old mussels on the middle shore, and rest in a nook."
-
-fn plan(tab: BrowserTab) -> Text { text_of(tab, ".plan") }
-
-fn expect_nothing_moved(tab: BrowserTab) {
-  expect plan(tab) == first_plan and tab.is_disabled("Undo") and not is_holding(tab)
-}
 
 test "a dragged stone changes the forecast before it's let go, and Undo takes it back" {
   tab = open_page()
@@ -43,12 +35,6 @@ test "clicking a stone twice isn't a move" {
   click_at(tab, stone_point(4))
   click_at(tab, stone_point(4))
   expect_nothing_moved(tab)
-}
-
-test "a finger can drag a stone" {
-  tab = open_page()
-  drag_by_finger(tab, 4, 48)
-  expect plan(tab) == damp_plan and not tab.is_disabled("Undo")
 }
 
 test "the keys can move a stone" {
@@ -89,34 +75,6 @@ test "a stone goes back if it's dropped in the sky or on another, or if Escape i
   expect_nothing_moved(tab)
 }
 
-test "a tide that's asked for in the middle of a drag leaves the stone where it was" {
-  tab = open_page()
-  carry_stone(tab, 4, stone_point(48))
-  tab.press("n")
-  tab.pointer_up()
-  expect text_of(tab, ".toast").contains("no tide has passed")
-  pass_tide(tab)
-  expect tab.is_disabled("Undo") and shows_star(tab, 57)
-}
-
-test "the star doesn't eat one meal while the forecast promises another" {
-  tab = open_page()
-  carry_stone(tab, 4, stone_point(48))
-  expect plan(tab) == damp_plan
-  tab.press("n")
-  tab.pointer_up()
-  expect tab.stored(:local, "pool") is none
-  expect_nothing_moved(tab)
-}
-
-test "with a stone in the hand, the Undo button leaves the move before alone" {
-  tab = open_page()
-  drag_stone(tab, 4, 48)
-  click_at(tab, stone_point(8))
-  tab.click("Undo")
-  expect plan(tab) == damp_plan and not is_holding(tab)
-}
-
 test "lifting a stone ends a playback, and a tide can't be undone" {
   tab = open_page()
   drag_stone(tab, 4, 48)
@@ -139,27 +97,6 @@ test "the star rests in a nook, and drops into the water when that's opened" {
   expect shows_star(tab, 71) and not shows_star(tab, 48)
   tab.click("Undo")
   expect shows_star(tab, 48)
-}
-
-test "pointing at a patch says why the star will or won't go there" {
-  tab = open_page()
-  for (spot, words) in [
-    (44, "Grown mussels on the low shore. This is the star's next meal."),
-    (48, "Old mussels on the middle shore. Too dry: the trip takes 14 drops, and the star has 12."),
-    (45, "Young mussels on the low shore. It's in reach, but so is a richer meal."),
-    (32, "Grown mussels on the low shore. It's in reach for 8 drops, but as good a meal takes 4."),
-    (56, "Grown mussels on the low shore. It ties with a meal that's fewer steps away."),
-    (69, "Grown mussels on the low shore. It ties with a meal that comes first along the rows."),
-    (47, "Sea lettuce on the low shore. The star doesn't eat this."),
-    (
-      27,
-      "Old mussels on the high shore, in the damp. Too dry: the trip takes 28 drops, and the star has 12.",
-    ),
-    (71, "Bare rock in the pool. It's waiting for a newcomer."),
-  ] {
-    point_at(tab, middle(spot))
-    expect text_of(tab, ".caption") == words
-  }
 }
 
 test "Undo keeps the last fifty moves" {

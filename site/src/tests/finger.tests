@@ -5,12 +5,12 @@ import random { Rng }
 import test_tabs { BrowserTab, css }
 import ../art/brush { between, polar }
 import ../art/layout { Point, middle, stone_point, width }
-import ./helpers {
-  drag_by_finger, is_holding, on_screen, open_game, places, saved_game, tap_at, text_of, touch,
-  touch_screen,
-}
 import ../rules/grid { Spot }
 import ../rules/samples { after_two_moves }
+import ./helpers {
+  damp_plan, drag_by_finger, is_holding, on_screen, open_game, open_page, places, plan, saved_game,
+  tap_at, text_of, touch, touch_screen,
+}
 
 with test_tabs
 
@@ -132,4 +132,19 @@ test "turning the phone with a finger on a stone puts it back, even in the middl
   if not is_dragging { tab.finger_move(css("#pool"), elsewhere.x, elsewhere.y) }
   tab.finger_up()
   expect places(tab) == tended_places and not is_holding(tab)
+}
+
+test "a finger can drag a stone" {
+  tab = open_page()
+  drag_by_finger(tab, 4, 48)
+  expect plan(tab) == damp_plan and not tab.is_disabled("Undo")
+}
+
+test "a tap on the slug names it and the crab, though it lifts the stone beside it" {
+  tab = open_game(after_two_moves(9))
+  tab.resize(390, 800)
+  tap_at(tab, middle(35))
+  expect is_holding(tab)
+  expect text_of(tab, ".caption")
+    .ends_with("A shore crab lives under the stone here. A sea slug lives here.")
 }

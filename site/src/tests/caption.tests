@@ -1,8 +1,8 @@
-// What the caption says of the animals, and of the stones that a crab could live under.
+// What the caption says of a patch, of the animals, and of the stones that a crab could live under.
 import test_tabs { BrowserTab, css }
 import ../art/layout { Point, animal_point, middle, stone_point }
-import ./helpers { carry_stone, drag_stone, is_holding, open_game, point_at, tap_at, text_of }
 import ../rules/samples { after_two_moves, untouched }
+import ./helpers { carry_stone, drag_stone, open_game, open_page, point_at, text_of }
 
 with test_tabs
 
@@ -73,17 +73,30 @@ test "the keys point at a stone by way of its patch" {
   expect text_of(tab, ".caption").ends_with(". A crab needs the stone here for 2 more tides.")
 }
 
-test "a tap on the slug names it and the crab, though it lifts the stone beside it" {
-  tab = open_game(after_two_moves(9))
-  tab.resize(390, 800)
-  tap_at(tab, middle(35))
-  expect is_holding(tab)
-  expect text_of(tab, ".caption").ends_with("{has_crab} A sea slug lives here.")
-}
-
 test "a stone that Enter lifts from further off doesn't name the animal that was pointed at" {
   tab = open_game(untouched(14))
   expect caption_at(tab, middle(71)).contains("sculpin")
   tab.press_in(css("#pool"), "enter")
   expect text_of(tab, ".caption").ends_with(no_low_shore)
+}
+
+test "pointing at a patch says why the star will or won't go there" {
+  tab = open_page()
+  for (spot, words) in [
+    (44, "Grown mussels on the low shore. This is the star's next meal."),
+    (48, "Old mussels on the middle shore. Too dry: the trip takes 14 drops, and the star has 12."),
+    (45, "Young mussels on the low shore. It's in reach, but so is a richer meal."),
+    (32, "Grown mussels on the low shore. It's in reach for 8 drops, but as good a meal takes 4."),
+    (56, "Grown mussels on the low shore. It ties with a meal that's fewer steps away."),
+    (69, "Grown mussels on the low shore. It ties with a meal that comes first along the rows."),
+    (47, "Sea lettuce on the low shore. The star doesn't eat this."),
+    (
+      27,
+      "Old mussels on the high shore, in the damp. Too dry: the trip takes 28 drops, and the star has 12.",
+    ),
+    (71, "Bare rock in the pool. It's waiting for a newcomer."),
+  ] {
+    point_at(tab, middle(spot))
+    expect text_of(tab, ".caption") == words
+  }
 }

@@ -1,12 +1,12 @@
 // Remember stones and Return stones, on the page.
 import test_tabs { BrowserTab, css }
 import ../art/layout { Point, stone_point }
-import ./helpers {
-  Screen, Way, click_at, date, drag_stone, is_holding, make_two_moves, open_game, open_page, places,
-  point_at, pool_picture, press, press_slowly, saved_game, sharp_screen, text_of, wait_out_playback,
-}
 import ../rules/grid { Spot, spots }
 import ../rules/samples { after_two_moves, unremembered_save }
+import ./helpers {
+  Screen, Way, click_at, date, drag_stone, make_two_moves, open_game, open_page, places, point_at,
+  pool_picture, press, press_slowly, saved_game, sharp_screen, text_of, wait_out_playback,
+}
 
 with test_tabs
 
@@ -172,25 +172,6 @@ test "returning says so when it opens the star's nook" {
   helpers.pass_tide(tab)
   tab.click("Return stones")
   expect text_of(tab, ".toast").contains("dropped back into the water")
-}
-
-test "either button only puts back a held stone, even at a double click" {
-  (button, is_double) = (each(buttons), each(false, true))
-  tab = open_with_stones_away()
-  before = saved_game(tab)
-  click_at(tab, stone_point(14))
-  point_at(tab, stone_point(20))
-  expect is_holding(tab)
-  if is_double { tab.double_click(button) } else { tab.click(button) }
-  expect saved_game(tab) == before and not is_holding(tab)
-}
-
-test "Return stones puts back a held stone even while it's disabled" {
-  tab = open_page()
-  click_at(tab, stone_point(14))
-  expect is_holding(tab) and tab.is_disabled("Return stones")
-  press_slowly(tab, "Return stones", :mouse, () => {})
-  expect not is_holding(tab)
 }
 
 test "neither button does anything while the twin or a playback is shown" {
