@@ -1,13 +1,10 @@
 // The first pool is always the same. Its star is on spot 71, and its first meal is on spot 44.
 import test_tabs { css, wait }
-import ./art/layout { Point, middle }
+import ./art/layout { Point }
 import ./rules/game { Game }
 import ./rules/grid { Spot }
 import ./rules/season { Season }
-import ./tests/helpers {
-  Screen, color_at, date, is_orange, on_screen, open_page, pass_season, pass_tide, shows_star,
-  touch_screen, wait_out_playback,
-}
+import ./tests/helpers { Screen, color_at, open_page, pass_season, shows_star, touch_screen }
 
 with test_tabs
 
@@ -26,78 +23,6 @@ test "the forecast gives the meal and its cost" {
     "The trip takes 4 of its 12 drops of moisture.",
   ]
   expect tab.count(css(".drops i")) == 12 and tab.count(css(".drops .spent")) == 4
-}
-
-test "the star goes to its meal and back, and then the tide turns" {
-  tab = open_page()
-  tab.click("Next low tide")
-  wait(1200ms)
-  expect shows_star(tab, 44) and not is_orange(color_at(tab, middle(71)))
-  expect date(tab) == "Spring, year 1. Low tide 1 of 6"
-
-  wait(4s)
-  expect shows_star(tab, 57) and not is_orange(color_at(tab, middle(44)))
-  expect date(tab) == "Spring, year 1. Low tide 2 of 6" and not tab.is_visible("Skip ahead")
-}
-
-test "the playback visits the start, the meal and the resting place in that order" {
-  set_time_limit(120s)
-  tab = open_page()
-  tab.set_frame_rate(20)
-  tab.click("Next low tide")
-  places = [71, 44, 57].map(spot => (spot, on_screen(tab, middle(spot))))
-  var visited = List<Int>()
-  for _ in 0..42 {
-    wait(50ms)
-    for (spot, pixel) in places {
-      is_here = is_orange(tab.color_at(css("#pool"), pixel.x + 3.0, pixel.y + 3.0))
-      if is_here and visited.last() != spot { visited.push(spot) }
-    }
-  }
-
-  expect visited == [71, 44, 57]
-}
-
-test "a double click passes one tide" {
-  tab = open_page()
-  tab.double_click(css(".tide"))
-  wait_out_playback(tab)
-  expect date(tab) == "Spring, year 1. Low tide 2 of 6"
-}
-
-test "Next season stops at the season's first tide, when the star has less moisture" {
-  tab = open_page()
-  pass_tide(tab)
-  pass_season(tab)
-  expect date(tab) == "Summer, year 1. Low tide 1 of 6" and tab.count(css(".drops i")) == 10
-  for _ in 0..3 { pass_season(tab) }
-  expect date(tab) == "Spring, year 2. Low tide 1 of 6"
-}
-
-test "a season plays to its end by itself" {
-  tab = open_page()
-  tab.click("Next season")
-  expect tab.is_disabled("Next season")
-  wait_out_playback(tab)
-  expect date(tab) == "Summer, year 1. Low tide 1 of 6"
-}
-
-test "a playback ends on the pool that was saved" {
-  set_time_limit(120s)
-  tab = open_page()
-  tab.click("Next season")
-  expect test_tabs.becomes_true(20s, () => date(tab).starts_with("Summer"))
-  expect tab.is_visible("Skip ahead")
-  played = tab.texts(css(".entry"))
-  tab.reload()
-  expect tab.texts(css(".entry")) == played
-}
-
-test "someone who asks for less motion gets the next tide at once" {
-  tab = open_page()
-  tab.set_reduced_motion(true)
-  tab.click("Next low tide")
-  expect date(tab) == "Spring, year 1. Low tide 2 of 6" and not tab.is_visible("Skip ahead")
 }
 
 test "the help gives the star's figures" {

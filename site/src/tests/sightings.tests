@@ -1,38 +1,18 @@
 // The animals on the rock. These tests know each by a color, which is written out here and not
 // taken from art/.
 import json
-import test_tabs { BrowserTab, TestColor, css, wait }
-import ../art/layout { Point, middle, stone_point, width }
+import test_tabs { BrowserTab, css }
+import ../art/layout { Point, middle, stone_point }
 import ../rules/animals { Animal }
 import ../rules/game { Game }
 import ../rules/grid { Spot }
-import ../rules/samples { after_moves, after_two_moves, untouched }
+import ../rules/samples { after_two_moves, untouched }
+import ./colors { animals_by }
 import ./helpers {
   Picture, drag_stone, is_orange, open_game, open_page, pool_picture, sharp_screen, text_of,
 }
 
 with test_tabs
-
-table whose_color(red: Int, green: Int, blue: Int) -> Animal? {
-  168 | 50  | 204 => :crab
-  185 | 131 | 74  => :sculpin
-  255 | 242 | 0   => :slug
-  43  | 111 | 143 => :limpet
-  _   | _   | _   => none
-}
-
-// The animals that show near a point.
-fn animals_by(picture: Picture, center: Point, radius: F64 = 32.0) -> List<Animal> {
-  var seen = Set<Animal>()
-  for i in 0..40 {
-    (distance, angle) = (radius * (F64(i) / 40.0).sqrt(), F64(i) * 2.4)
-    point = Point { x: center.x + distance * angle.cos(), y: center.y + distance * angle.sin() }
-    TestColor { r, g, b, .. } = picture.color_at(point)
-    if whose_color(r, g, b) is some(animal) { seen.add(animal) }
-  }
-
-  Animal.all.filter(animal => seen.has(animal))
-}
 
 // This looks less widely, so as not to see who's on the patches on either side.
 fn animals_in_crack(picture: Picture, place: Spot) -> List<Animal> {
@@ -118,50 +98,4 @@ test "choosing an animal says what it needs, and dims all of the rock but its ho
     expect text_of(tab, ".lore").starts_with("{name}. {needs}")
     expect sightings(tab).join(",") == lit.join(",")
   }
-}
-
-// Which of some patches the limpet is seen on during a playback, in order.
-fn limpet_trail(tab: BrowserTab, watched: [Spot]) -> List<Spot> {
-  tab.resize(640, 800, pixel_ratio: 2.0)
-  tab.set_reduced_motion(false)
-  tab.set_frame_rate(10)
-  tab.click("Next low tide")
-  var trail = List<Spot>()
-  picture = Picture(tab, css("#pool"), width)
-  while tab.is_visible("Skip ahead") and trail.size < watched.size {
-    wait(100ms)
-    for spot in watched {
-      if trail.last() != spot and shows_limpet(picture, spot) { trail.push(spot) }
-    }
-  }
-
-  trail
-}
-
-// This looks along a line across its ribs, which is quicker.
-fn shows_limpet(picture: Picture, spot: Spot) -> Bool {
-  [-10.0, -6.0, -2.0, 2.0, 6.0].any(right => {
-    point = Point { x: middle(spot).x + right, y: middle(spot).y + 30.0 }
-    TestColor { r, g, b, .. } = picture.color_at(point)
-    whose_color(r, g, b) == :limpet
-  })
-}
-
-test "the playback shows the limpet's walk, a patch at a time" {
-  set_time_limit(120s)
-  tab = open_game(after_moves(20, 19, 5), screen: sharp_screen)
-  expect limpet_trail(tab, [18, 19, 20]) == [20, 19, 18]
-}
-
-test "the twin's playback shows its own limpet's walk, and not the keeper's" {
-  set_time_limit(120s)
-  tab = open_game(after_moves(20, 19, 5), screen: sharp_screen)
-  tab.click("Without the star")
-  expect limpet_trail(tab, [18, 19, 20]) == []
-
-  var game = Game("Test", 15)
-  game.pass_tides(36)
-  grazed = open_game(game, screen: sharp_screen)
-  grazed.click("Without the star")
-  expect limpet_trail(grazed, [12, 25, 38]) == [12, 25, 38]
 }

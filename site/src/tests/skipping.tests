@@ -86,29 +86,6 @@ fn on_page(tab: BrowserTab, target: Str) -> BoundingBox {
   BoundingBox { ..box, x: box.x - page.x, y: box.y - page.y }
 }
 
-test "a control that passes time has no other job, and none for a press begun in a playback" {
-  set_time_limit(120s)
-  way = each(Way.all)
-  (button, tides) = each(("Next low tide", 2), ("Next season", 6))
-  tab = open_page()
-  tab.set_frame_rate(2)
-  tab.press("n")
-  press_slowly(tab, button, way, () => wait(500ms))
-  expect tab.is_visible("Skip ahead") and tides_passed(tab) == 1
-
-  // Another key, pressed after the playback, doesn't make the press a new one.
-  press_slowly(tab, button, way, () => {
-    wait_out_playback(tab)
-    tab.press("escape")
-  })
-
-  expect tides_passed(tab) == 1
-
-  wait(1s)
-  press_slowly(tab, button, way, () => wait(500ms))
-  expect tides_passed(tab) == tides
-}
-
 test "N and S leave a playback alone, Escape ends it, and Enter keeps its button" {
   tab = open_page()
   tab.press("n")
@@ -161,4 +138,20 @@ test "skipping doesn't scroll the page" {
   pass_tide(tab)
   wait(400ms)
   expect scrolled(tab) == 250.0
+}
+
+test "a double click on Skip ahead only skips" {
+  tab = open_page()
+  tab.click("Next low tide")
+  wait(1s)
+  tab.double_click("Skip ahead")
+  expect tides_passed(tab) == 1 and not tab.is_visible("Skip ahead")
+}
+
+test "a click on Skip ahead passes no tide if the playback ends before it's let go" {
+  tab = open_page()
+  tab.click("Next low tide")
+  wait(1s)
+  press_slowly(tab, "Skip ahead", :mouse, () => wait_out_playback(tab, within: 10s))
+  expect tides_passed(tab) == 1
 }

@@ -1,30 +1,32 @@
 // Time only passes when the player says so, and once for each time that they say it.
-import test_tabs { wait }
-import ./helpers { Way, date, open_page, press_slowly, tides_passed, wait_out_playback }
+import test_tabs { css, wait }
+import ./helpers {
+  Way, date, open_page, pass_season, pass_tide, press_slowly, tides_passed, wait_out_playback,
+}
 
 with test_tabs
+
+test "Next season stops at the season's first tide, when the star has less moisture" {
+  tab = open_page()
+  pass_tide(tab)
+  pass_season(tab)
+  expect date(tab) == "Summer, year 1. Low tide 1 of 6" and tab.count(css(".drops i")) == 10
+  for _ in 0..3 { pass_season(tab) }
+  expect date(tab) == "Spring, year 2. Low tide 1 of 6"
+}
+
+test "a double click passes one tide" {
+  tab = open_page()
+  tab.double_click(css(".tide"))
+  wait_out_playback(tab)
+  expect date(tab) == "Spring, year 1. Low tide 2 of 6"
+}
 
 test "a double click passes one tide or one season, with or without motion" {
   tab = open_page(is_still: each(false, true))
   (button, tides) = each(("Next low tide", 1), ("Next season", 6))
   tab.double_click(button)
   expect tides_passed(tab) == tides
-}
-
-test "a double click on Skip ahead only skips" {
-  tab = open_page()
-  tab.click("Next low tide")
-  wait(1s)
-  tab.double_click("Skip ahead")
-  expect tides_passed(tab) == 1 and not tab.is_visible("Skip ahead")
-}
-
-test "a click on Skip ahead passes no tide if the playback ends before it's let go" {
-  tab = open_page()
-  tab.click("Next low tide")
-  wait(1s)
-  press_slowly(tab, "Skip ahead", :mouse, () => wait_out_playback(tab, within: 10s))
-  expect tides_passed(tab) == 1
 }
 
 test "a slow press does what the button said when the press began" {
@@ -111,4 +113,27 @@ test "no tide passes while the page is left open, hidden or closed" {
   tab.close()
   wait(48h)
   expect date(open_page()) == "Spring, year 1. Low tide 2 of 6"
+}
+
+test "a control that passes time has no other job, and none for a press begun in a playback" {
+  set_time_limit(120s)
+  way = each(Way.all)
+  (button, tides) = each(("Next low tide", 2), ("Next season", 6))
+  tab = open_page()
+  tab.set_frame_rate(2)
+  tab.press("n")
+  press_slowly(tab, button, way, () => wait(500ms))
+  expect tab.is_visible("Skip ahead") and tides_passed(tab) == 1
+
+  // Another key, pressed after the playback, doesn't make the press a new one.
+  press_slowly(tab, button, way, () => {
+    wait_out_playback(tab)
+    tab.press("escape")
+  })
+
+  expect tides_passed(tab) == 1
+
+  wait(1s)
+  press_slowly(tab, button, way, () => wait(500ms))
+  expect tides_passed(tab) == tides
 }
