@@ -1,10 +1,10 @@
 // Remember stones and Return stones, on the page.
-import test_tabs { BrowserTab, css }
+import test_tabs { BrowserTab }
 import ../art/layout { Point, stone_point }
 import ../rules/grid { Spot, spots }
 import ../rules/samples { after_two_moves, unremembered_save }
 import ./helpers {
-  Screen, Way, click_at, date, drag_stone, make_two_moves, open_game, open_page, places, point_at,
+  Way, click_at, date, drag_stone, make_two_moves, open_game, open_page, places, point_at,
   pool_picture, press, press_slowly, saved_game, sharp_screen, text_of, wait_out_playback,
 }
 
@@ -219,32 +219,4 @@ test "both work by finger and by key, and straight after a tap on Undo" {
   press(tab, "Return stones", way)
   expect places(tab) == moved_places
   if way is :enter | :space { expect tab.is_focused("Return stones") }
-}
-
-test "both buttons hold their words, and cover nothing, in any window" {
-  set_time_limit(120s)
-  is_touch = each(false, true)
-  tab = open_page(screen: Screen { is_touch })
-  for wide in [320, 360, 385, 640, 641, 725, 840, 897, 1100, 1280] {
-    tab.resize(wide, 800)
-    rock = tab.bounding_box(css("#pool"))
-    for button in buttons {
-      box = tab.bounding_box(button)
-      expect box.x + box.width < rock.x + rock.width and box.y < rock.y + rock.height + 70.0
-      expect not is_touch or min(box.width, box.height) >= 44.0
-      for other in ["#pool", ".heights", ".twin-switch", ".controls"] {
-        expect (wide, other, box.overlaps(tab.bounding_box(css(other)))) == (wide, other, false)
-      }
-    }
-
-    for target in [
-      "Remember stones",
-      "Return stones",
-      css(".twin-switch"),
-      css(".strip"),
-      css("html"),
-    ] {
-      expect (wide, target, tab.overflows_horizontally(target)) == (wide, target, false)
-    }
-  }
 }

@@ -1,19 +1,67 @@
-// On a phone, the warning of who's left uncovered has to be seen by someone about to pass the tide.
+// The warning of who's left uncovered: what it says, and that it's seen by someone about to pass
+// the tide. After the two moves and nine tides, there are crabs at 35 and 48, and sponges on 35, 47
+// and 48.
 import random
 import test_tabs { BoundingBox, BrowserTab, css, wait }
 import ../art/layout { Point, middle, stone_point }
 import ../rules/samples { after_moves, after_two_moves }
+import ../views/words
 import ./helpers {
-  carry_by_finger, drag_by_finger, is_in_view, open_game, point_at, scrolled, tap_at, text_of,
-  touch_screen,
+  carry_by_finger, carry_stone, drag_by_finger, drag_stone, is_in_view, open_game, point_at,
+  saved_game, scrolled, tap_at, text_of, touch_screen,
 }
 
 with test_tabs
 
-const warning = "1 crab and 2 sponges are left uncovered."
+fn warning(tab: BrowserTab) -> Text { text_of(tab, ".uncovered") }
+
+test "the warning follows a held stone, and the forecast keeps its height" {
+  tab = open_game(after_two_moves(9))
+  tab.resize(each(1280, 320), 800)
+  height = tab.bounding_box(css(".forecast")).height
+  carry_stone(tab, 35, stone_point(8))
+  expect warning(tab) == "1 crab and 2 sponges are left uncovered."
+  expect tab.bounding_box(css(".forecast")).height == height
+  point_at(tab, stone_point(34))
+  expect warning(tab) == "1 crab and 1 sponge are left uncovered."
+
+  // From the sky, it would go back where it was.
+  point_at(tab, Point { x: 100.0, y: 30.0 })
+  expect warning(tab) == ""
+}
+
+test "another stone or Undo ends the warning, and nobody is lost" {
+  tab = open_game(after_two_moves(9))
+  expect warning(tab) == ""
+  drag_stone(tab, 35, 8)
+  expect warning(tab) == "1 crab and 2 sponges are left uncovered."
+  expect text_of(tab, ".census h2") == "12 species"
+  if each(false, true) { tab.click("Undo") } else { drag_stone(tab, 14, 35) }
+  expect warning(tab) == ""
+  tab.click("Next low tide")
+  pool = saved_game(tab).pool
+  expect pool.tide == 10 and pool.animals.crabs == [35, 48]
+  expect [35, 47, 48].all(spot => pool.bed[spot].species() == :sponge)
+}
+
+test "all that the forecast warned of is lost at the next tide" {
+  tab = open_game(after_two_moves(9))
+  drag_stone(tab, 35, 8)
+  drag_stone(tab, 48, 4)
+  expect warning(tab) == "2 crabs and 3 sponges are left uncovered."
+  tab.click("Next low tide")
+  expect warning(tab) == "" and text_of(tab, ".census h2") == "9 species"
+}
+
+test "the warning names only those that there are" {
+  expect words.uncovered(after_two_moves(7).pool.with_stone(1, 4)) == "1 crab is left uncovered."
+  expect words.uncovered(after_two_moves(5).pool.with_stone(2, 8)) == "1 sponge is left uncovered."
+}
+
+const one_stone_off = "1 crab and 2 sponges are left uncovered."
 
 fn expect_warning_in_view(tab: BrowserTab, wide: Int, tall: Int) {
-  expect tab.texts(css(".uncovered")) == [warning] and scrolled(tab) == 0.0
+  expect tab.texts(css(".uncovered")) == [one_stone_off] and scrolled(tab) == 0.0
   for target in [css(".uncovered"), css("#pool"), "Next low tide"] {
     expect (wide, tall, target, is_in_view(tab, target, wide, tall)) == (wide, tall, target, true)
   }
@@ -43,7 +91,7 @@ test "the warning is in view while the stone is held and once it's down, and mov
   expect rock_and_buttons(tab) == before
   tab.tap("Undo")
   wait(500ms)
-  expect text_of(tab, ".uncovered") == "" and rock_and_buttons(tab) == before
+  expect warning(tab) == "" and rock_and_buttons(tab) == before
 }
 
 test "word of an opened nook and of remembered stones covers neither the warning nor a button" {
@@ -100,7 +148,7 @@ test "whatever the caption and the warning say, they're in view and move nothing
     if is_holding { tap_at(tab, stone_point(8)) }
   }
 
-  expect text_of(tab, ".uncovered") == "2 crabs and 3 sponges are left uncovered."
+  expect warning(tab) == "2 crabs and 3 sponges are left uncovered."
 }
 
 test "however a phone's page is scrolled, no passing message covers what the player needs" {

@@ -1,14 +1,69 @@
-// A phone that's held sideways.
+// Where the rock and the buttons are in each window, and how a finger scrolls past them.
 import random
 import test_tabs { BrowserTab, css, wait }
 import ../rules/game { Game }
+import ../rules/grid { Spot }
 import ../rules/samples { untouched }
 import ./helpers {
-  date, drag_by_finger, is_in_view, open_game, saved_game, scrolled, touch_screen,
-  wait_out_playback,
+  Screen, date, drag_by_finger, is_in_view, open_game, open_page, pass_season, saved_game, scrolled,
+  shows_star, touch_screen, wait_out_playback,
 }
 
 with test_tabs
+
+test "the page fits a phone" {
+  tab = open_page()
+  tab.resize(360, 740)
+  pass_season(tab)
+  expect not tab.overflows_horizontally(css("html"))
+  expect shows_star(tab, star_after(6))
+}
+
+fn star_after(tides: Int) -> Spot {
+  var game = Game("", 2)
+  game.pass_tides(tides)
+  game.pool.star
+}
+
+test "the tide's buttons hold their words on a narrow touch screen" {
+  tab = open_page(screen: touch_screen(320, 640))
+  for wide in [320, 344, 360, 375, 385, 390] {
+    tab.resize(wide, 640)
+    (season, tide) = (tab.bounding_box("Next season"), tab.bounding_box(css(".tide")))
+    expect season.y == tide.y and season.height == tide.height and tide.height >= 44.0
+    for target in ["Next season", css(".tide"), css(".controls"), css("html")] {
+      expect (wide, target, tab.overflows_horizontally(target)) == (wide, target, false)
+    }
+  }
+}
+
+test "the stones' buttons hold their words, and cover nothing, in any window" {
+  set_time_limit(120s)
+  is_touch = each(false, true)
+  tab = open_page(screen: Screen { is_touch })
+  for wide in [320, 360, 385, 640, 641, 725, 840, 897, 1100, 1280] {
+    tab.resize(wide, 800)
+    rock = tab.bounding_box(css("#pool"))
+    for button in ["Remember stones", "Return stones"] {
+      box = tab.bounding_box(button)
+      expect box.x + box.width < rock.x + rock.width and box.y < rock.y + rock.height + 70.0
+      expect not is_touch or min(box.width, box.height) >= 44.0
+      for other in ["#pool", ".heights", ".twin-switch", ".controls"] {
+        expect (wide, other, box.overlaps(tab.bounding_box(css(other)))) == (wide, other, false)
+      }
+    }
+
+    for target in [
+      "Remember stones",
+      "Return stones",
+      css(".twin-switch"),
+      css(".strip"),
+      css("html"),
+    ] {
+      expect (wide, target, tab.overflows_horizontally(target)) == (wide, target, false)
+    }
+  }
+}
 
 fn expect_ready_to_play(tab: BrowserTab, wide: Int, tall: Int) {
   for target in [css("#pool"), css(".caption"), "Undo", "Next season", "Next low tide"] {
