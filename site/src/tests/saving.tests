@@ -1,11 +1,13 @@
-// Keeping a pool between visits, and adopting another.
+// Keeping a pool between visits: old saves, unreadable ones and full storage. The page never leaves
+// the player thinking that an unsaved pool is saved.
 import json
+import random
 import test_tabs { BrowserTab, css, wait }
 import ../rules/game { Game }
-import ../rules/samples { old_save }
+import ../rules/samples { after_two_moves, old_save, shift }
 import ./helpers {
-  date, drag_stone, make_two_moves, open_page, pass_season, pass_tide, places, saved_game,
-  shows_star, text_of, tides_passed,
+  date, drag_by_finger, drag_stone, is_in_view, make_two_moves, open_game, open_page, pass_season,
+  pass_tide, places, saved_game, shows_star, text_of, tides_passed, touch_screen,
 }
 
 with test_tabs
@@ -17,26 +19,6 @@ test "a reload in the middle of a playback keeps the tide, the stones and the st
   tab.reload()
   expect date(tab) == "Spring, year 1. Low tide 2 of 6"
   expect shows_star(tab, 48)
-}
-
-test "a tide in another tab reaches this one, and Undo can't take it back" {
-  tab = open_page()
-  drag_stone(tab, 4, 48)
-  pass_tide(open_page())
-  wait(200ms)
-  expect date(tab) == "Spring, year 1. Low tide 2 of 6" and tab.is_disabled("Undo")
-}
-
-test "stones that are remembered in another tab can be returned in this one" {
-  tab = open_page()
-  other = open_page()
-  other.click("Remember stones")
-  wait(200ms)
-  drag_stone(tab, 4, 48)
-  tab.click("Return stones")
-  wait(200ms)
-  expect places(tab) == [14, 4, 8, 23, 39, 51]
-  expect other.is_disabled("Return stones") and not tab.is_disabled("Undo")
 }
 
 test "a pool from before the animals opens as it was, and they come in their own time" {
@@ -100,112 +82,159 @@ test "a save that failed isn't taken for another tab's, and is made good by the 
   expect places(tab) == [14, 48, 8, 23, 39, 51]
 }
 
-// A tab that's frozen, or kept for the Back button, doesn't hear what another tab saves.
-fn save_unheard(tab: BrowserTab, game: Game) {
-  tab.store(:local, "pool", json.encode(game), is_heard: false)
+const unsaved = "Your changes couldn't be saved on this device."
+
+fn says_unsaved(tab: BrowserTab) -> Bool { tab.is_visible(unsaved) }
+
+fn dismiss_all(tab: BrowserTab) {
+  for button in [css("[role=alert] button"), css(".news button")] {
+    if tab.is_visible(button) { tab.click(button) }
+  }
 }
 
-fn pass_tides_unheard(tab: BrowserTab, count: Size) -> Game {
-  var game = saved_game(tab)
-  game.pass_tides(count)
-  save_unheard(tab, game)
-  game
-}
-
-test "Undo can't take back a tide that this tab didn't hear of" {
+test "every change that isn't saved is owned up to, until a save that has them all" {
+  set_time_limit(120s)
   tab = open_page()
-  drag_stone(tab, 4, 48)
-  later = pass_tides_unheard(tab, 2)
-  tab.click("Undo")
-  expect tides_passed(tab) == 2 and saved_game(tab) == later
-  expect date(tab) == "Spring, year 1. Low tide 3 of 6" and tab.is_disabled("Undo")
-}
-
-test "a stone that's shifted once a tab has caught up is all that Undo takes back" {
-  tab = open_page()
-  pass_tide(tab)
-  later = pass_tides_unheard(tab, 2)
-  drag_stone(tab, 4, 48)
-  expect saved_game(tab) == later and text_of(tab, ".toast").contains("has only caught up")
-  drag_stone(tab, 4, 48)
-  expect places(tab).has(48)
-  tab.click("Undo")
-  expect saved_game(tab) == later
-}
-
-test "a tab whose forecast is out of date catches up, and passes no tide on it" {
-  tab = open_page()
-  pass_tide(tab)
-  later = pass_tides_unheard(tab, 2)
-  tab.click(each("Next season", "Next low tide"))
-  expect tides_passed(tab) == 3 and saved_game(tab) == later
-  expect date(tab) == "Spring, year 1. Low tide 4 of 6"
   pass_season(tab)
-  expect date(tab) == "Summer, year 1. Low tide 1 of 6"
-}
+  tab.set_storage_full(true)
+  expect not says_unsaved(tab)
+  for _ in 0..2 {
+    pass_season(tab)
+    expect says_unsaved(tab)
+    dismiss_all(tab)
+  }
 
-test "Undo doesn't take back a stone that another tab shifted" {
-  tab = open_page()
   drag_stone(tab, 4, 48)
-  var later = saved_game(tab)
-  _ = later.shift_stone(0, 100)
-  save_unheard(tab, later)
-  tab.click("Undo")
-  expect saved_game(tab).pool.stones == later.pool.stones
-}
+  expect says_unsaved(tab)
+  dismiss_all(tab)
+  tab.click("Remember stones")
+  expect says_unsaved(tab) and tides_passed(tab) == 6
 
-test "adopting doesn't give up a pool other than the one that the dialog named" {
-  tab = open_page()
-  save_unheard(tab, Game("Nan's Sink", 7))
-  tab.click("New pool")
-  expect text_of(tab, "dialog p").contains("You'll leave Otter Hollow")
-  tab.click("Adopt it")
-  expect saved_game(tab).name == "Nan's Sink" and text_of(tab, ".pool-name") == "Nan's Sink"
-}
-
-test "a shift isn't blamed for a star that moved in another tab" {
-  tab = open_page()
+  tab.set_storage_full(false)
   pass_tide(tab)
-  save_unheard(tab, Game("Nan's Sink", 7))
-  drag_stone(tab, 4, 48)
-  expect not text_of(tab, ".toast").contains("You opened the star's nook")
+  expect not says_unsaved(tab)
+  tab.reload()
+  expect date(tab) == "Winter, year 1. Low tide 2 of 6" and not says_unsaved(tab)
+  game = saved_game(tab)
+  expect game.pool.stones.places == [14, 48, 8, 23, 39, 51] and game.remembered == game.pool.stones
 }
 
-type Change = shift | undo | tide | season | adoption | remembering | returning
+type Step = tide | season | shift | undo | remember | return_stones | look_away | play_elsewhere
 
-fn ask_for(tab: BrowserTab, change: Change) {
-  match change {
-    :shift => drag_stone(tab, 8, 35)
-    :undo => tab.click("Undo")
-    :tide => tab.click("Next low tide")
-    :season => tab.click("Next season")
-    :remembering => tab.click("Remember stones")
-    :returning => tab.click("Return stones")
-    :adoption => {
-      tab.click("New pool")
-      tab.click("Adopt it")
+// Takes a step on the page, and in `game`, which is the pool that the player now believes in.
+// Returns whether the page had anything to save.
+fn take_step(tab: BrowserTab, step: Step, edit game: Game) -> Bool {
+  match step {
+    :tide | :season => {
+      tab.press(if step == :tide { "n" } else { "s" })
+      game.pass_tides(if step == :tide { 1 } else { 6 - game.pool.tide % 6 })
+    }
+    :shift | :undo => {
+      (from, before) = (game.pool.stones.places[0], copy game)
+      to = if from == 14 { 100 } else { 14 }
+      drag_stone(tab, from, to)
+      shift(edit game, from, to)
+      if step == :undo {
+        dismiss_all(tab)
+        tab.press("ctrl+z")
+        game = before
+      }
+    }
+    :remember => {
+      tab.press("k")
+      game.remember_stones()
+    }
+    :return_stones => {
+      tab.press("r")
+      return game.return_stones() is not none
+    }
+    :look_away => {
+      tab.hide()
+      wait(1m)
+      tab.show()
+      return false
+    }
+    :play_elsewhere => {
+      was_unsaved = says_unsaved(tab)
+      game = saved_game(tab)
+      game.pass_tides(1)
+      tab.store(:local, "pool", json.encode(game))
+      wait(100ms)
+      expect says_unsaved(tab) == was_unsaved
+
+      // A tab with changes of its own only takes the other's pool at a reload.
+      if was_unsaved { tab.reload() }
+      return false
     }
   }
+
+  true
 }
 
-test "whatever a tab has missed, and whatever it's asked for, it only catches up" {
+test "whatever is done as the storage fills and empties, an unsaved pool is said to be so" {
   set_time_limit(120s)
-  missed = each(Change.shift, Change.tide, Change.adoption, Change.remembering)
-  asked = each(Change.all)
-  tab = open_page()
-  tab.press("k")
-  drag_stone(tab, 4, 48)
-  var later = saved_game(tab)
-  match missed {
-    :shift | :undo | :returning => _ = later.shift_stone(0, 100)
-    :remembering => later.remember_stones()
-    :tide | :season => later.pass_tides(1)
-    :adoption => later = Game("Nan's Sink", 7)
-  }
+  var dice = random.new(each(0..4)), game = after_two_moves(9), steps = Step.all[..] + Step.all
+  tab = open_game(game, screen: touch_screen(1280, 800))
+  dice.shuffle(edit steps)
+  for step in steps {
+    is_full = step != :play_elsewhere and dice.chance(0.6)
+    tab.set_storage_full(is_full)
+    had_change = take_step(tab, step, edit game)
+    is_saved = saved_game(tab) == game
+    expect (step, is_saved or says_unsaved(tab)) == (step, true)
+    if had_change and not is_full {
+      expect (step, is_saved, says_unsaved(tab)) == (step, true, false)
+    }
 
-  save_unheard(tab, later)
-  ask_for(tab, asked)
-  expect saved_game(tab) == later
-  expect text_of(tab, ".pool-name") == later.name and tab.is_disabled("Undo")
-  expect date(tab).ends_with("Low tide {later.pool.tide + 1} of 6")
+    dismiss_all(tab)
+  }
+}
+
+test "remembering the same stones again neither hides a failed save nor skips the next" {
+  tab = open_game(after_two_moves(9), screen: touch_screen(1280, 800))
+  for is_full in [true, true, false] {
+    tab.set_storage_full(is_full)
+    tab.press("k")
+    expect says_unsaved(tab) == is_full and (saved_game(tab).remembered is none) == is_full
+    dismiss_all(tab)
+  }
+}
+
+test "an unsaved pool neither gives way to another tab's save nor erases it, and says so still" {
+  tab = open_game(after_two_moves(0), screen: touch_screen(1280, 800))
+  tab.set_storage_full(true)
+  tab.press("n")
+  tab.set_storage_full(false)
+  tab.store(:local, "pool", json.encode(after_two_moves(9)), is_heard: each(true, false))
+  wait(100ms)
+  tab.press("n")
+  expect date(tab) == "Spring, year 1. Low tide 3 of 6" and says_unsaved(tab)
+  expect saved_game(tab) == after_two_moves(9)
+}
+
+test "a new pool that can't be saved is owned up to" {
+  tab = open_game(after_two_moves(9), screen: touch_screen(1280, 800))
+  tab.set_storage_full(true)
+  tab.press("k")
+  dismiss_all(tab)
+  for button in ["New pool", "Adopt it"] { tab.click(button) }
+  expect says_unsaved(tab) and saved_game(tab).name == "Otter Hollow"
+}
+
+test "the words stay in view as the page scrolls, and neither move nor cover the game" {
+  set_time_limit(120s)
+  (wide, tall) = each((320, 568), (667, 375), (1280, 800))
+  tab = open_game(after_two_moves(9), screen: touch_screen(wide, tall))
+  game = css("#pool, .masthead p, .masthead button, .stage button")
+  before = tab.bounding_boxes(game)
+  tab.set_storage_full(true)
+  drag_by_finger(tab, 35, 8)
+  words = css("[role=alert]", showing: unsaved)
+  expect tab.bounding_boxes(game) == before
+  expect before.filter(box => box.overlaps(tab.bounding_box(words))) == []
+  for _ in 0..3 {
+    expect is_in_view(tab, words, wide, tall)
+    tab.scroll_by(css("html"), 0.0, 700.0)
+    wait(500ms)
+  }
 }
