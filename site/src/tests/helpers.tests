@@ -239,3 +239,9 @@ pub fn plan(tab: BrowserTab) -> Text { text_of(tab, ".plan") }
 pub fn expect_nothing_moved(tab: BrowserTab) {
   expect plan(tab) == first_plan and tab.is_disabled("Undo") and not is_holding(tab)
 }
+
+// A save with the value of one field swapped for another.
+pub fn swapped(saved: Str, field: Str, from: Str, to: Str) -> Text {
+  expect saved.contains("\"{field}\":{from}")
+  saved.replace("\"{field}\":{from}", "\"{field}\":{to}")
+}

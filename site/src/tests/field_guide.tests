@@ -1,13 +1,16 @@
 // The species count and the field guide, read back against the pool that's behind them.
 import test_tabs { BrowserTab, css }
-import ../art/layout { middle }
-import ../rules/animals { Animals }
+import ../art/layout { Point, middle }
+import ../rules/animals { Animal, Animals }
+import ../rules/game { Game }
 import ../rules/patch { Patch }
 import ../rules/pool { Pool }
 import ../rules/samples { after_two_moves }
 import ../rules/species { Species }
+import ./colors { animals_by, species_at }
 import ./helpers {
-  color_at, drag_stone, is_orange, open_game, open_page, pass_season, point_at, shows_star, text_of,
+  Picture, color_at, drag_stone, is_orange, open_game, open_page, pass_season, point_at,
+  sharp_screen, shows_star, text_of,
 }
 
 with test_tabs
@@ -89,15 +92,22 @@ test "the twin has no star, and its stones can't be lifted" {
   expect shows_star(tab, 71)
 }
 
-test "choosing a species says what it needs, and dims the rest of the rock" {
-  tab = open_page()
-  (lettuce, sacs) = (color_at(tab, middle(47)), color_at(tab, middle(80)))
-  tab.click(css(".entry", showing: "Sea lettuce"))
-  expect text_of(tab, ".lore")
-    .starts_with("Sea lettuce. Pool, low shore and middle shore. Settles on bare rock.")
-  expect color_at(tab, middle(47)).g > lettuce.g - 30
-  expect color_at(tab, middle(80)).g < sacs.g - 30
+test "the field guide has each species' picture over its name" {
+  tab = open_game(Game("Test", 2), screen: sharp_screen)
+  for i, species in Species.all {
+    entry = ".census li:nth-child({i + 1})"
+    expect tab.texts(css("{entry} .name")) == [species.label]
+    expect species_at(Picture(tab, css("{entry} canvas"), 112.0), Point { x: 56.0, y: 56.0 }, 24.0)
+      == species
+  }
+}
 
-  tab.click(css(".entry", showing: "Sea lettuce"))
-  expect color_at(tab, middle(80)) == sacs
+test "the field guide has each animal's picture over its name" {
+  tab = open_game(after_two_moves(9), screen: sharp_screen)
+  for i, name in ["Shore crab", "Sculpin", "Sea slug", "Limpet"] {
+    entry = ".census li:nth-child({i + 13})"
+    expect text_of(tab, "{entry} .name") == name
+    portrait = Picture(tab, css("{entry} canvas"), 112.0)
+    expect animals_by(portrait, Point { x: 56.0, y: 56.0 }) == [Animal.all[i]]
+  }
 }
