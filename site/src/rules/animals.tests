@@ -1,7 +1,7 @@
 import ./game { Game }
 import ./journal
 import ./pool { Pool }
-import ./samples { after_two_moves, bare_rock, old_save, planted, shift, untouched }
+import ./samples { after_two_moves, bare_rock, planted, save_before_animals, shift, untouched }
 
 test "a new pool has no animals" (seed: Int) {
   expect Pool(seed).animals == Animals {} and Pool(seed).starless_animals == Animals {}
@@ -113,7 +113,7 @@ test "each kind counts once, in its own pool and in the journal" {
 }
 
 test "a pool that was saved before the animals came has none until the sea comes in" {
-  var game = json.try_decode<Game>(old_save) else panic("the save can't be read")
+  var game = json.try_decode<Game>(save_before_animals) else panic("the save can't be read")
   expect game.pool.animals == Animals {} and game.pool.starless_animals == Animals {}
   expect game.pool.species_count() == 9
   game.pass_tides(1)

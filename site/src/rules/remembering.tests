@@ -2,7 +2,7 @@
 import json
 import ./game { Game }
 import ./grid { Spot }
-import ./samples { after_two_moves, shift, unremembered_save }
+import ./samples { after_two_moves, save_before_remembering, shift }
 import ./shore { deep_end }
 import ./stones { Stone }
 
@@ -70,7 +70,7 @@ test "a keeper who remembers and returns fares as one who keeps the places on pa
 }
 
 test "a save from before stones could be remembered opens as it was, with none" {
-  game = json.try_decode<Game>(unremembered_save) else panic("the save can't be read")
+  game = json.try_decode<Game>(save_before_remembering) else panic("the save can't be read")
   expect game == after_two_moves(9) and game.remembered is none and not game.can_return_stones()
 }
 
@@ -81,6 +81,7 @@ test "a save is refused unless its arrangement is six different places on the ro
     ("1,2,3,4,5", false),
     ("1,2,3,4,5,117", false),
   )
-  saved = unremembered_save.replace(`"goals":`, `"remembered":{"places":[` + places + `]},"goals":`)
+  saved =
+    save_before_remembering.replace(`"goals":`, `"remembered":{"places":[` + places + `]},"goals":`)
   expect (json.try_decode<Game>(saved) is not none) == is_sound
 }

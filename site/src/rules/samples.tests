@@ -26,10 +26,10 @@ pub fn after_moves(first: Spot, second: Spot, tides: Size, name: Str = "Otter Ho
 pub fn after_two_moves(tides: Size) -> Game { after_moves(48, 35, tides) }
 
 // The last version without animals wrote this, after the two moves and nine tides.
-pub const old_save: Str = embed "../samples/before_animals.json"
+pub const save_before_animals: Str = embed "../samples/before_animals.json"
 
 // The last version that couldn't remember stones wrote this, at the same tide.
-pub const unremembered_save: Str = embed "../samples/before_remembering.json"
+pub const save_before_remembering: Str = embed "../samples/before_remembering.json"
 
 pub fn untouched(tides: Size) -> Game {
   var game = Game("Otter Hollow", 2)

@@ -2,7 +2,7 @@
 import test_tabs { BrowserTab }
 import ../art/layout { Point, stone_point }
 import ../rules/grid { Spot, spots }
-import ../rules/samples { after_two_moves, unremembered_save }
+import ../rules/samples { after_two_moves, save_before_remembering }
 import ./helpers {
   Way, click_at, date, drag_stone, make_two_moves, open_game, open_page, places, point_at,
   pool_picture, press, press_slowly, saved_game, sharp_screen, text_of, wait_out_playback,
@@ -121,7 +121,7 @@ test "the arrangement outlasts a reload, and a new pool has none" {
 }
 
 test "a pool that was saved before has no arrangement, and is otherwise as it was" {
-  tab = open_page(screen: sharp_screen, saved: unremembered_save, is_still: true)
+  tab = open_page(screen: sharp_screen, saved: save_before_remembering, is_still: true)
   expect text_of(tab, ".census h2") == "12 species" and tab.is_visible("5 of 10 done")
   drag_stone(tab, 14, 20)
   expect places(tab).has(20) and tab.is_disabled("Return stones") and marks(tab) == []

@@ -4,7 +4,7 @@ import json
 import random
 import test_tabs { BrowserTab, css, wait }
 import ../rules/game { Game }
-import ../rules/samples { after_two_moves, old_save, shift }
+import ../rules/samples { after_two_moves, save_before_animals, shift }
 import ./helpers {
   date, drag_by_finger, drag_stone, is_in_view, make_two_moves, open_game, open_page, pass_season,
   pass_tide, places, saved_game, shows_star, text_of, tides_passed, touch_screen,
@@ -22,7 +22,7 @@ test "a reload in the middle of a playback keeps the tide, the stones and the st
 }
 
 test "a pool from before the animals opens as it was, and they come in their own time" {
-  tab = open_page(saved: old_save, is_still: true)
+  tab = open_page(saved: save_before_animals, is_still: true)
   expect date(tab) == "Summer, year 1. Low tide 4 of 6"
     and text_of(tab, ".census h2") == "9 species"
   expect tab.texts(css(".tally")) == ["2", "4", "2", "4", "3", "4", "1", "96", "1"]
@@ -40,7 +40,10 @@ test "a pool from before the animals opens as it was, and they come in their own
 }
 
 test "a save that earned all twelve has earned all eleven attached, and not all sixteen" {
-  tab = open_page(saved: old_save.replace(`"goals":[`, `"goals":["everyone",`), is_still: true)
+  tab = open_page(
+    saved: save_before_animals.replace(`"goals":[`, `"goals":["everyone",`),
+    is_still: true,
+  )
   tab.click("6 of 10 done")
   expect tab.texts(css(".met strong")).last() == "Have all eleven attached species at once"
   expect tab.texts(css(".goals strong"))[8..]

@@ -1,6 +1,5 @@
-import ./grid { Spot }
+import ./game { Game }
 import ./growth { Bed }
-import ./journal { Arrival, Gap, tides_kept }
 import ./samples { after_two_moves, kinds_of }
 import ./stones { Stone }
 
@@ -34,7 +33,7 @@ fn expect_true_journal(seed: Int, shifts: [(Stone, Spot)], tides: Int) {
   var beds: List<Bed> = [game.pool.bed], limpets: List<Spot?> = [none]
   var kinds: List<Int> = [0]
   for tide in 0..tides {
-    if shifts.get(tide) is some((stone, place)) { _ = game.pool.shift_stone(stone, place) }
+    if shifts.get(tide) is some((stone, place)) { _ = game.shift_stone(stone, place) }
     meals.push(game.forage()?.meal)
     game.flood()
     beds.push(game.pool.bed)
@@ -89,11 +88,11 @@ test "grazing opens no gap, and is told only by the one that's open there" {
 }
 
 test "a gap is given up when the star eats the barnacles in it" {
-  var game = Game("Test", 1)
-  game.journal.note_meal(0, 5)
-  game.journal.note_meal(1, 6)
-  game.journal.note_meal(2, 5)
-  expect game.journal.gaps.map(gap => gap.is_open()) == [false, true, true]
+  var journal = Journal {}
+  journal.note_meal(0, 5)
+  journal.note_meal(1, 6)
+  journal.note_meal(2, 5)
+  expect journal.gaps.map(gap => gap.is_open()) == [false, true, true]
 }
 
 test "the journal keeps ten years, and the game can still be saved" {
