@@ -111,3 +111,25 @@ test "the field guide has each animal's picture over its name" {
     expect animals_by(portrait, Point { x: 56.0, y: 56.0 }) == [Animal.all[i]]
   }
 }
+
+test "a species that's absent can be chosen, dims nothing, and stays chosen with the twin" {
+  tab = open_game(after_two_moves(9))
+  (nori, rock) = (css(".entry", showing: "Nori"), color_at(tab, Point { x: 10.0, y: 200.0 }))
+  lore = "Nori. Middle shore and high shore. Settles on bare rock. Dries crisp at low tide, and comes with the cold."
+  expect tab.count(css(".entry.absent", showing: "Nori")) == 1
+  tab.click(nori)
+  expect text_of(tab, ".lore") == lore and color_at(tab, Point { x: 10.0, y: 200.0 }) == rock
+  tab.click("Without the star")
+  expect text_of(tab, ".census h2") == "8 species"
+  expect text_of(tab, ".other-count") == "12 with the star"
+  expect text_of(tab, ".lore") == lore and tab.attribute(nori, "aria-pressed") == "true"
+}
+
+test "every entry but the star's is a button, and the twin's guide grays the star" {
+  tab = open_game(after_two_moves(9))
+  star = ".entry:not(button)"
+  expect tab.count(css("button.entry")) == 15 and text_of(tab, "{star} .name") == "Ochre star"
+  expect text_of(tab, "{star} .tally") == "1" and tab.count(css("{star}.absent")) == 0
+  tab.click("Without the star")
+  expect tab.count(css("{star} .tally")) == 0 and tab.count(css("{star}.absent")) == 1
+}

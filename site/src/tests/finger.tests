@@ -2,14 +2,14 @@
 // touch on the sponge on 48 lifts the one on 35.
 import math { tau }
 import random { Rng }
-import test_tabs { BrowserTab, css }
+import test_tabs { BrowserTab, css, wait }
 import ../art/brush { between, polar }
 import ../art/layout { Point, middle, stone_point, width }
 import ../rules/grid { Spot }
 import ../rules/samples { after_two_moves }
 import ./helpers {
-  damp_plan, drag_by_finger, is_holding, on_screen, open_game, open_page, places, plan, saved_game,
-  tap_at, text_of, touch, touch_screen,
+  damp_plan, drag_by_finger, is_holding, on_screen, open_game, open_page, pixels_right, places,
+  plan, saved_game, tap_at, text_of, touch, touch_screen,
 }
 
 with test_tabs
@@ -147,4 +147,31 @@ test "a tap on the slug names it and the crab, though it lifts the stone beside 
   expect is_holding(tab)
   expect text_of(tab, ".caption")
     .ends_with("A shore crab lives under the stone here. A sea slug lives here.")
+}
+
+test "a tap lifts a stone from 33 pixels away, but not from 45" {
+  tab = open_page(screen: touch_screen(1280, 800))
+  tap_at(tab, pixels_right(tab, stone_point(4), 45.0))
+  expect not is_holding(tab)
+  tap_at(tab, pixels_right(tab, stone_point(4), 33.0))
+  expect is_holding(tab)
+}
+
+test "a tapped stone goes back from the sky or another stone, but stays held as the phone turns" {
+  tab = open_game(after_two_moves(9), screen: touch_screen(390, 664))
+  tap_at(tab, stone_point(35))
+  expect is_holding(tab)
+  tap_at(tab, Point { x: 500.0, y: 30.0 })
+  expect places(tab) == tended_places and not is_holding(tab)
+
+  for place in [35, 14] { tap_at(tab, stone_point(place)) }
+  expect text_of(tab, ".toast").contains("There's a stone there already.")
+  expect not is_holding(tab) and tab.is_disabled("Undo")
+
+  tap_at(tab, stone_point(35))
+  tab.resize(664, 390)
+  wait(500ms)
+  expect is_holding(tab)
+  tap_at(tab, stone_point(8))
+  expect places(tab) == [14, 48, 8, 23, 39, 51] and not is_holding(tab)
 }

@@ -3,10 +3,11 @@ import test_tabs { BrowserTab, css }
 import ../art/layout { Point, middle }
 import ../rules/game { Game }
 import ../rules/grid { Spot, spots }
+import ../rules/samples { untouched }
 import ../rules/star { worth }
 import ./helpers {
-  Picture, color_at, drag_stone, is_orange, open_game, open_page, pool_picture, saved_game,
-  sharp_screen,
+  Picture, color_at, date, drag_stone, is_orange, open_game, open_page, pool_picture, saved_game,
+  sharp_screen, shows_star,
 }
 
 with test_tabs
@@ -60,4 +61,18 @@ test "the star eats the patch that was ringed, even when another meal ties with 
   }
 
   expect ties >= 4
+}
+
+test "a star with no meal in reach is said to go hungry, and stays where it is" {
+  tab = open_game(untouched(52))
+  expect date(tab) == "Spring, year 3. Low tide 5 of 6" and tab.count(css(".drops i")) == 0
+  expect tab.texts(css(".forecast p")) == [
+    "It can't reach a meal and get back, so it will go hungry.",
+    "Lay stones toward the mussels to give it a damp route.",
+  ]
+  tab.click("Next low tide")
+  expect date(tab) == "Spring, year 3. Low tide 6 of 6" and shows_star(tab, 84)
+  for game in [untouched(52), saved_game(tab)] {
+    expect game.pool.star == 84 and game.journal.gaps.size == 52
+  }
 }

@@ -163,6 +163,11 @@ pub fn wait_out_playback(tab: BrowserTab, within: Duration = 20s) {
   expect becomes_true(within, () => not tab.is_visible("Skip ahead"))
 }
 
+// The point of the picture that's so many of the screen's pixels to the right of another.
+pub fn pixels_right(tab: BrowserTab, point: Point, pixels: F64) -> Point {
+  Point { x: point.x + pixels * width / tab.bounding_box(css("#pool")).width, y: point.y }
+}
+
 pub fn point_at(tab: BrowserTab, point: Point) {
   pixel = on_screen(tab, point)
   tab.point_at(css("#pool"), pixel.x, pixel.y)

@@ -3,10 +3,10 @@ import random
 import test_tabs { BrowserTab, css, wait }
 import ../rules/game { Game }
 import ../rules/grid { Spot }
-import ../rules/samples { untouched }
+import ../rules/samples { after_two_moves, untouched }
 import ./helpers {
-  Screen, date, drag_by_finger, is_in_view, open_game, open_page, pass_season, saved_game, scrolled,
-  shows_star, touch_screen, wait_out_playback,
+  Screen, date, drag_by_finger, drag_stone, is_in_view, open_game, open_page, pass_season,
+  saved_game, scrolled, shows_star, touch_screen, wait_out_playback,
 }
 
 with test_tabs
@@ -168,5 +168,25 @@ test "however the page is scrolled, a swipe scrolls it from anywhere but the roc
       swipe(tab, x, y, if top > 0.0 { 100.0 } else { -100.0 })
       expect (top, x, y, scrolled(tab) != before) == (top, x, y, true)
     }
+  }
+}
+
+test "on each side of a layout's edge, the rock has its width and the warning its one place" {
+  set_time_limit(120s)
+  tab = open_game(after_two_moves(9))
+  drag_stone(tab, 35, 8)
+  for (wide, tall, rock_width, holder) in [
+    (640, 800, 622.0, ".controls"),
+    (992, 544, 670.0, ".controls"),
+    (641, 800, 607.0, ".forecast"),
+    (896, 800, 862.0, ".forecast"),
+    (897, 800, 511.0, ".forecast"),
+    (993, 544, 606.0, ".forecast"),
+    (992, 545, 606.0, ".forecast"),
+  ] {
+    tab.resize(wide, tall)
+    expect (wide, tall, tab.bounding_box(css("#pool")).width.round()) == (wide, tall, rock_width)
+    expect tab.texts(css(".uncovered")) == ["1 crab and 2 sponges are left uncovered."]
+    expect (wide, tall, tab.is_visible(css("{holder} .uncovered"))) == (wide, tall, true)
   }
 }

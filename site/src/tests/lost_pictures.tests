@@ -2,7 +2,7 @@
 // the pictures come back.
 import test_tabs { BrowserTab, css, wait }
 import ../rules/samples { after_two_moves }
-import ./helpers { open_game, saved_game, touch_screen }
+import ./helpers { Screen, open_game, saved_game, touch_screen }
 
 with test_tabs
 
@@ -35,4 +35,17 @@ test "the page asks for a reload just when some picture isn't restored with the 
   for canvas in restored { tab.fire_event(css(canvas), "contextrestored") }
   wait(5s)
   expect asks_for_reload(tab) == (restored.size == 2)
+}
+
+test "a lost picture and an unsaved pool are both owned up to, each for as long as it lasts" {
+  unsaved = "Your changes couldn't be saved on this device."
+  tab = open_game(after_two_moves(9), screen: Screen { frame_rate: 2 })
+  tab.set_storage_full(true)
+  tab.click("Remember stones")
+  tab.fire_event(css("#pool"), "contextlost")
+  wait(4s)
+  expect tab.is_visible(unsaved) and asks_for_reload(tab)
+  tab.fire_event(css("#pool"), "contextrestored")
+  wait(1s)
+  expect tab.texts(css(".alert")) == [unsaved]
 }

@@ -4,7 +4,7 @@ import test_tabs { css, wait }
 import ../art/layout { Point, middle, stone_point }
 import ./helpers {
   carry_stone, click_at, color_at, damp_plan, date, drag_stone, expect_nothing_moved, is_holding,
-  make_two_moves, open_page, pass_tide, places, plan, point_at, shows_star, text_of,
+  make_two_moves, open_page, pass_tide, pixels_right, places, plan, point_at, shows_star, text_of,
 }
 
 with test_tabs
@@ -35,6 +35,42 @@ test "clicking a stone twice isn't a move" {
   click_at(tab, stone_point(4))
   click_at(tab, stone_point(4))
   expect_nothing_moved(tab)
+}
+
+test "a click lifts a stone from 25 pixels away, but not from 33" {
+  tab = open_page()
+  click_at(tab, pixels_right(tab, stone_point(4), 33.0))
+  expect not is_holding(tab)
+  click_at(tab, pixels_right(tab, stone_point(4), 25.0))
+  expect is_holding(tab)
+}
+
+test "a press on a stone is still a click after 11 pixels, and a drag after 13" {
+  tab = open_page()
+  carry_stone(tab, 4, pixels_right(tab, stone_point(4), 11.0))
+  tab.pointer_up()
+  expect is_holding(tab)
+  expect text_of(tab, ".caption").starts_with("A stone keeps three patches damp.")
+  tab.press("escape")
+  carry_stone(tab, 4, pixels_right(tab, stone_point(4), 13.0))
+  tab.pointer_up()
+  expect_nothing_moved(tab)
+}
+
+test "Tab puts back a stone that the keys hold, and Space does what Enter does" {
+  tab = open_page()
+  tab.focus(css("#pool"))
+  point_at(tab, middle(4))
+  for key in "enter up up right".words() { tab.press(key) }
+  expect is_holding(tab)
+  tab.press("tab")
+  expect_nothing_moved(tab)
+  expect tab.stored(:local, "pool") is none
+
+  tab.focus(css("#pool"))
+  point_at(tab, pixels_right(tab, middle(4), 1.0))
+  for key in "space up up right space".words() { tab.press(key) }
+  expect places(tab) == [14, 5, 8, 23, 39, 51]
 }
 
 test "the keys can move a stone" {
