@@ -3,6 +3,7 @@ import widgets/shortcuts
 import widgets/toasts
 import ./hand
 import ./lens
+import ./pointer { device_of }
 import ./visit
 
 pub type Command = next_tide | next_season | skip | undo | remember | return_stones | escape
@@ -54,18 +55,21 @@ pub fn run(command: Command, is_stray: Bool) {
   }
 }
 
-// A browser counts a mouse's clicks, but may not count taps, so those are timed here.
+// A browser may not count a finger's taps, so those are timed here. A pen's are left to the browser
+// to count, as a mouse's clicks are.
 const double_tap_ms = 400.0
 
 var last_tap: (Command, F64)? = none
 
 pub fn click(command: Command, event: PointerEvent, began_in_playback: Bool = false) {
+  is_finger = device_of(event) == :finger
+
   // A tide can't be undone, so its buttons are wary of a tap that follows one on any other.
-  is_double_tap = event.touch
+  is_double_tap = is_finger
     and @last_tap is some((tapped, time))
     and event.time_stamp - time < double_tap_ms
     and (tapped == command or command is :next_tide | :next_season)
-  if event.touch { @last_tap = (command, event.time_stamp) }
+  if is_finger { @last_tap = (command, event.time_stamp) }
   run(command, event.click_count > 1 or is_double_tap or began_in_playback)
 }
 

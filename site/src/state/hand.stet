@@ -10,34 +10,32 @@ import ../rules/grid { Spot, column_of, row_of, spot_at }
 import ../rules/pool { Pool }
 import ../rules/stones { Stone }
 import ./lens
+import ./pointer { Device, Pointer }
+import ./press { Press, is_touch_on }
 import ./visit
 
-// `place` is where the stone would land. It's none while the stone is off the rock. `tapped_at` is
-// where a tap lifted it, until it's carried somewhere.
-pub data Hold { stone: Stone, place: Spot?, tapped_at: Point? = none }
+// A stone that a tap has lifted waits where it is for a second tap. Any other is carried about.
+pub type Grip = carried | tapped(at: Point)
 
-// A mouse, or a touch by a finger or a pen. `point` is in the picture's units, `pixel` is in the
-// window's, and `scale` is how many pixels there are to a unit.
-pub data Pointer { id: Int, is_touch: Bool, point: Point, pixel: Point, scale: F64 }
+// `place` is where the stone would land. It's none while the stone is off the rock.
+pub data Hold { stone: Stone, place: Spot?, grip: Grip }
 
-// A press that lifted a stone stays a click until it has gone `drag_distance` from `start`. Any
-// touch stays a tap until it has gone `tap_pixels`.
-data Press { start: Pointer, is_lifting: Bool, is_tap: Bool }
-
-const drag_distance = 16.0
-
-// It's 10, and a little for the way that a browser rounds a touch's position.
-const tap_pixels = 10.05
+// A pointer aims at an exact point, and the keys only at a whole patch.
+type Aim = nowhere | pointer(Point) | keys(Spot)
 
 pub var hold: Hold? = none
-pub var pointed_at: Spot? = none
+var aim = Aim.nowhere
 var press: Press? = none
 
-// Just where the mouse or the finger is. The keys only point at a whole patch.
-var tip: Point? = none
-pub live is_by_keys = @tip is none
+pub live is_by_keys = @aim is :keys(_)
 
-pub live pointed_crack: Spot? = if @tip is some(point) {
+pub live pointed_at: Spot? = match @aim {
+  :nowhere => none
+  :pointer(point) => patch_at(point)
+  :keys(spot) => spot
+}
+
+pub live pointed_crack: Spot? = if @aim is :pointer(point) {
   crack_at(point, visit.shown.stones, lens.animals.crabs)
 } else {
   none
@@ -50,96 +48,91 @@ pub live preview = if @hold is some(Hold { stone, place: some(place), .. }) {
   visit.shown
 }
 
-// `reach` is how near the point a stone has to be. The twin is only for looking at, so it has no
-// stones to lift.
-pub fn stone_near(point: Point, reach: F64) -> Stone? {
+// The stone that a pointer is near enough to lift. The twin is only for looking at, so it has none.
+pub fn stone_near(pointer: Pointer) -> Stone? {
   if lens.is_starless { return none }
-  stone = nearest_stone(visit.pool.stones, point)
-  if stone_point(visit.pool.stones.places[stone]).distance_to(point) > reach { return none }
-  stone
+  stone = nearest_stone(visit.pool.stones, pointer.point)
+  distance = stone_point(visit.pool.stones.places[stone]).distance_to(pointer.point)
+  if distance > pointer.device.grab_radius { none } else { stone }
 }
 
-pub fn press_at(pointer: Pointer, reach: F64) {
+pub fn press_at(pointer: Pointer) {
   if @press is not none { return }
   lens.clear_pick()
-  stone = if @hold is none { stone_near(pointer.point, reach) } else { none }
-  @press = Press { start: pointer, is_lifting: stone is not none, is_tap: pointer.is_touch }
-  aim(pointer.point)
-  if stone is some(found) {
-    lift(found, tapped_at: if pointer.is_touch { pointer.point } else { none })
-  } else if not is_second_tap(pointer) {
-    carry_to(stone_place_at(pointer.point))
+  @aim = :pointer(pointer.point)
+  if @hold is none and stone_near(pointer) is some(stone) {
+    @press = Press.lifting(pointer)
+    lift(stone, if pointer.device.is_touch { :tapped(pointer.point) } else { :carried })
+  } else {
+    @press = Press.plain(pointer)
+    if not is_second_tap(pointer) { carry_to(stone_place_at(pointer.point)) }
   }
 }
 
 // A tap by the one that lifted a stone means to put it back, though another crack may be nearer.
 fn is_second_tap(pointer: Pointer) -> Bool {
-  first = @hold?.tapped_at else return false
-  pointer.is_touch and first.distance_to(pointer.point) * pointer.scale <= tap_pixels
+  @hold?.grip is some(:tapped(first)) and is_touch_on(pointer, first)
 }
 
 pub fn move_to(pointer: Pointer) {
-  if edit @press is some(pressing) {
-    start = copy pressing.start
-    if start.id != pointer.id { return }
-    if was_turned(start, pointer) { return put_back() }
-    if pressing.is_tap and start.pixel.distance_to(pointer.pixel) <= tap_pixels { return }
-    pressing.is_tap = false
-    if pressing.is_lifting and start.point.distance_to(pointer.point) < drag_distance { return }
-    pressing.is_lifting = false
-  } else if pointer.is_touch and @hold?.tapped_at is not none {
-    // The stone waits for the next tap, whatever a second finger or a hovering pen does.
-    return
+  match copy @press {
+    none => hover(pointer)
+    some(pressing) if pressing.start.id != pointer.id => {}
+    some(pressing) if pressing.was_turned(pointer) => put_back()
+    some(pressing) => {
+      moved = pressing.moved_to(pointer)
+      @press = moved
+      if moved.gesture == :drag { follow(pointer.point) }
+    }
   }
-
-  aim(pointer.point)
-  carry_to(stone_place_at(pointer.point))
 }
 
-// Turning a phone moves the rock under a finger that hasn't moved at all.
-fn was_turned(start: Pointer, now: Pointer) -> Bool { now.is_touch and now.scale != start.scale }
+// A tapped stone waits for the next tap, whatever a second finger or a hovering pen does.
+fn hover(pointer: Pointer) {
+  is_waiting = pointer.device.is_touch and @hold?.grip is some(:tapped(_))
+  if not is_waiting { follow(pointer.point) }
+}
+
+fn follow(point: Point) {
+  @aim = :pointer(point)
+  carry_to(stone_place_at(point))
+}
 
 fn carry_to(place: Spot?) {
-  if @hold?.stone is some(stone) { @hold = Hold { stone, place } }
-}
-
-fn aim(point: Point) {
-  @pointed_at = patch_at(point)
-  @tip = point
+  if @hold?.stone is some(stone) { @hold = Hold { stone, place, grip: :carried } }
 }
 
 pub fn release(pointer: Pointer) {
   pressing = copy @press else return
   if pressing.start.id != pointer.id { return }
-  if was_turned(pressing.start, pointer) { return put_back() }
+  if pressing.was_turned(pointer) { return put_back() }
   @press = none
-  if not pressing.is_lifting { set_down() }
+  if pressing.sets_down() { set_down() }
 }
 
-pub fn leave() {
-  @pointed_at = none
-  @tip = none
+// A finger leaves whenever it's lifted, so what it last touched stays pointed at.
+pub fn leave(device: Device) {
+  if device.can_hover { @aim = :nowhere }
 }
 
 // Moves the held stone by whole patches, or the place that's pointed at if there isn't one.
 pub fn step(right: Int, down: Int) {
   from = @hold?.place else @pointed_at else visit.pool.star
   to = spot_at(column_of(from) + right, row_of(from) + down) else from
-  @pointed_at = to
-  @tip = none
+  @aim = :keys(to)
   carry_to(to)
 }
 
 pub fn lift_or_set_down() {
   if @hold is not none { return set_down() }
   if lens.is_starless { return }
-  lift(stone_for_keys(visit.pool.stones, @pointed_at else visit.pool.star))
+  lift(stone_for_keys(visit.pool.stones, @pointed_at else visit.pool.star), :carried)
 }
 
-fn lift(stone: Stone, tapped_at: Point? = none) {
+fn lift(stone: Stone, grip: Grip) {
   visit.skip_playback()
   lens.clear_pick()
-  @hold = Hold { stone, place: visit.pool.stones.places[stone], tapped_at }
+  @hold = Hold { stone, place: visit.pool.stones.places[stone], grip }
 }
 
 pub fn put_back() {

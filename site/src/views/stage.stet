@@ -3,7 +3,7 @@ import browser
 import icons { Icon }
 import ../art/brush { fitted_pen }
 import ../art/graphics
-import ../art/layout { Point, height, width }
+import ../art/layout { height, width }
 import ../art/painter { Painter }
 import ../art/rock { rim_color }
 import ../art/scene { Pointing, scene_of, starless_scene_of }
@@ -13,6 +13,7 @@ import ../rules/stones { shades }
 import ../state/commands { Command }
 import ../state/hand
 import ../state/lens
+import ../state/pointer { device_of, pointer_of }
 import ../state/visit
 import ./forecast { Warning }
 import ./words
@@ -40,7 +41,7 @@ fn choose_caption() -> Text {
 // A finger can't touch a patch that's beside a stone without lifting that stone, so its animals are
 // named until the stone is moved.
 fn holding_caption(held: hand.Hold) -> Text {
-  text = words.holding(visit.pool, held.stone, held.place, held.tapped_at is not none)
+  text = words.holding(visit.pool, held.stone, held.place, held.grip is :tapped(_))
   (home, spot) = (visit.pool.stones.places[held.stone], hand.pointed_at else return text)
   if held.place != home or not shades(home, spot) { return text }
   text + words.visitors(visit.pool.animals, spot)
@@ -116,25 +117,6 @@ fn keep_hold(event: PointerEvent) {
   if hand.hold is not none { event.prevent_default() }
 }
 
-fn point_of(event: PointerEvent) -> Point {
-  Point { x: event.x * width / event.width, y: event.y * height / event.height }
-}
-
-fn pointer_of(event: PointerEvent) -> hand.Pointer {
-  hand.Pointer {
-    id: event.id,
-    is_touch: event.touch or event.pen,
-    point: point_of(event),
-    pixel: Point { x: event.client_x, y: event.client_y },
-    scale: event.width / width,
-  }
-}
-
-// A finger is less exact than a mouse, and usually on a smaller picture.
-fn reach_of(event: PointerEvent) -> F64 {
-  if event.touch { 56.0 } else { 38.0 }
-}
-
 fn press_key(event: KeyEvent) {
   match event.key {
     "ArrowLeft" => hand.step(-1, 0)
@@ -165,14 +147,14 @@ view Rock() {
     aria-label="The rock. The arrow keys look around, and Enter lifts the nearest stone or sets it down."
     class.over-stone={@is_over_stone}
     class.holding={hand.hold is not none}
-    on.pointerdown={if event.button == 0 { hand.press_at(pointer_of(event), reach_of(event)) }}
+    on.pointerdown={if event.button == 0 { hand.press_at(pointer_of(event)) }}
     on.pointermove={
       hand.move_to(pointer_of(event))
-      @is_over_stone = hand.stone_near(point_of(event), reach_of(event)) is not none
+      @is_over_stone = hand.stone_near(pointer_of(event)) is not none
     }
     on.pointerup={hand.release(pointer_of(event))}
     on.pointercancel={hand.put_back()}
-    on.pointerleave={if not event.touch { hand.leave() }}
+    on.pointerleave={hand.leave(device_of(event))}
     on.blur={hand.put_back()}
     on.keydown={press_key(event)}
   ></canvas>
