@@ -8,7 +8,8 @@ import ../rules/pool { Pool }
 import ../rules/season { season_of, tide_in_season, tides_a_season, year_of }
 import ../rules/species { Height }
 import ../rules/star { Trip, worth }
-import ../rules/stones { Ground, Stone }
+import ../rules/stones { Ground }
+import ../state/hand { Hold }
 
 pub fn season_and_year(tide: Size) -> Text { "{season_of(tide).label}, year {year_of(tide)}" }
 
@@ -87,26 +88,26 @@ fn verdict(pool: Pool, spot: Spot) -> Text {
   "It ties with a meal that comes first along the rows."
 }
 
-pub fn holding(pool: Pool, stone: Stone, place: Spot?, is_tapped: Bool) -> Text {
-  target = place else return "That's off the rock, so the stone would go back where it was."
-  if pool.stones.at(target) is some(other) and other != stone {
+pub fn holding(pool: Pool, held: Hold) -> Text {
+  target = held.place else return "That's off the rock, so the stone would go back where it was."
+  if pool.stones.at(target) is some(other) and other != held.stone {
     return "There's a stone there already."
   }
 
-  crab = crack(pool.bed, pool.animals, target, true)
-  if is_tapped {
+  crab = under_stone(pool.bed, pool.animals, target)
+  if held.grip is :tapped(_) {
     return "This stone is held. Tap a new place to set it down, or here again to put it back. {crab}"
   }
 
   "A stone keeps three patches damp. Two side by side make a nook where the star can rest. {crab}"
 }
 
-// Tells of the crab in a crack, or of what one would need under a stone there.
-pub fn crack(bed: Bed, animals: Animals, place: Spot, is_covered: Bool) -> Text {
-  if animals.crabs.has(place) {
-    if is_covered { return "A shore crab lives under the stone here." }
-    return "A shore crab is uncovered here, and will go with the tide unless a stone is put back."
-  }
+pub const uncovered_crab =
+  "A shore crab is uncovered here, and will go with the tide unless a stone is put back."
+
+// Tells of the crab under a stone in this crack, or of what one would need there.
+pub fn under_stone(bed: Bed, animals: Animals, place: Spot) -> Text {
+  if animals.crabs.has(place) { return "A shore crab lives under the stone here." }
 
   if low_shore_by(bed, place).is_empty() {
     return "This place won't do for a crab: it has no low shore."
@@ -121,7 +122,7 @@ pub fn crack(bed: Bed, animals: Animals, place: Spot, is_covered: Bool) -> Text 
   "A crab needs the stone here for {wait.with_noun("more tide", "more tides")}."
 }
 
-// A sentence for each animal on a patch, with a space before it. Crabs are told of by `crack`.
+// A sentence for each animal on a patch, with a space before it. A crab is in a crack instead.
 pub fn visitors(animals: Animals, spot: Spot) -> Text {
   here = Animal.all.filter(animal => animal != :crab and animals.homes(animal).has(spot))
   here.map(animal => " A {animal.label.lower_ascii()} lives here.").join("")
