@@ -16,7 +16,7 @@ pub live animals = if @is_starless { visit.shown.starless_animals } else { visit
 // What's lit up on the rock: a species from the field guide, or a gap from the panorama.
 pub type Pick = nothing | species(Species) | animal(Animal) | gap(tide: Size)
 
-var pick = Pick.nothing
+pub var pick = Pick.nothing
 
 pub live species: Species? = if @pick is :species(chosen) { chosen } else { none }
 pub live animal: Animal? = if @pick is :animal(chosen) { chosen } else { none }

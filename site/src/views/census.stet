@@ -1,10 +1,7 @@
 // Who lives in the pool, as a field guide that counts them.
 import browser
-import ../art/brush { Pen }
-import ../art/clumps { clump_size, draw_clump }
-import ../art/creatures
-import ../art/figures
 import ../art/graphics
+import ../art/portraits { Resident, draw_portrait, portrait_size }
 import ../rules/animals { Animal }
 import ../rules/growth { cover }
 import ../rules/species { Species }
@@ -33,105 +30,87 @@ pub view Census() {
       </p>
     </header>
     <ul>
-      for species in Species.all { <li><Entry species={species}/></li> }
-      <li><StarEntry/></li>
-      for animal in Animal.all { <li><AnimalEntry animal={animal}/></li> }
+      for species in Species.all { <Entry resident={:attached(species)}/> }
+      <Entry resident={:star}/>
+      for animal in Animal.all { <Entry resident={:animal(animal)}/> }
     </ul>
     <Lore/>
   </section>
 }
 
-view Entry(species: Species) {
-  live patches = cover(lens.bed, species)
+view Entry(resident: Resident) {
+  live count = count_of(resident)
 
-  <button
-    class="plain entry"
-    class.absent={@patches == 0}
-    aria-pressed={lens.species == species}
-    on.click={lens.toggle(:species(species))}
-  >
-    <canvas
-      width="112"
-      height="112"
-      aria-hidden="true"
-      on.mount={await keep_drawn(element, pen => draw_portrait(pen, species))}
-    ></canvas>
-    <span class="name">{species.label}</span>
-    if @patches > 0 {
-      <span class="tally" aria-label={@patches.with_noun("patch", "patches")}>{@patches}</span>
+  <li>
+    if pick_of(resident) is some(pick) {
+      <button
+        class="plain entry"
+        class.absent={@count == 0}
+        aria-pressed={lens.pick == pick}
+        on.click={lens.toggle(pick)}
+      >
+        <Card resident={resident} count={@count}/>
+      </button>
     } else {
-      <span class="sr-only">"none"</span>
+      <div class="entry" class.absent={@count == 0}>
+        <Card resident={resident} count={@count}/>
+      </div>
     }
-  </button>
+  </li>
 }
 
-view StarEntry() {
-  <div class="entry" class.absent={lens.is_starless}>
-    <canvas
-      width="112"
-      height="112"
-      aria-hidden="true"
-      on.mount={await keep_drawn(element, pen => draw_portrait(pen, none))}
-    ></canvas>
-    <span class="name">"Ochre star"</span>
-    if lens.is_starless {
-      <span class="sr-only">"none"</span>
-    } else {
-      <span class="tally">"1"</span>
-    }
-  </div>
-}
+view Card(resident: Resident, count: Size) {
+  live patches: Text? = if resident is :attached(_) {
+    count.with_noun("patch", "patches")
+  } else {
+    none
+  }
 
-view AnimalEntry(animal: Animal) {
-  live count = lens.animals.homes(animal).size
-
-  <button
-    class="plain entry"
-    class.absent={@count == 0}
-    aria-pressed={lens.animal == animal}
-    on.click={lens.toggle(:animal(animal))}
-  >
-    <canvas
-      width="112"
-      height="112"
-      aria-hidden="true"
-      on.mount={await keep_drawn(element, pen => draw_animal_portrait(pen, animal))}
-    ></canvas>
-    <span class="name">{animal.label}</span>
-    if @count > 0 {
-      <span class="tally">{@count}</span>
-    } else {
-      <span class="sr-only">"none"</span>
-    }
-  </button>
-}
-
-fn keep_drawn(canvas: HTMLCanvasElement, draw: fn(Pen)) {
-  loop {
-    drawn_after = graphics.restorations
-    if graphics.pen_of(canvas) is some(pen) {
-      pen.reset_transform()
-      pen.clear_rect(0, 0, clump_size, clump_size)
-      draw(pen)
-    }
-
-    await until graphics.restorations != drawn_after
+  <canvas
+    width={portrait_size}
+    height={portrait_size}
+    aria-hidden="true"
+    on.mount={await keep_drawn(element, resident)}
+  ></canvas>
+  <span class="name">{name_of(resident)}</span>
+  if count > 0 {
+    <span class="tally" aria-label={@patches}>{count}</span>
+  } else {
+    <span class="sr-only">"none"</span>
   }
 }
 
-fn draw_animal_portrait(pen: Pen, animal: Animal) {
-  pen.translate(clump_size / 2.0, clump_size / 2.0 + 3.0)
-  zoom = if animal == :sculpin { 1.1 } else { 1.35 }
-  pen.scale(zoom, zoom)
-  creatures.draw_animal(pen, animal)
+fn name_of(resident: Resident) -> Str {
+  match resident {
+    :attached(species) => species.label
+    :star => "Ochre star"
+    :animal(animal) => animal.label
+  }
 }
 
-// With no species, it's the star's portrait.
-fn draw_portrait(pen: Pen, species: Species?) {
-  pen.translate(clump_size / 2.0, clump_size / 2.0)
-  match species {
-    some(attached) => draw_clump(pen, attached, :old, 1)
-    none => figures.draw_star(pen, 0.0)
+// An attached species is counted by its patches.
+fn count_of(resident: Resident) -> Size {
+  match resident {
+    :attached(species) => cover(lens.bed, species)
+    :star => if lens.is_starless { 0 } else { 1 }
+    :animal(animal) => lens.animals.homes(animal).size
+  }
+}
+
+// The star can't be chosen.
+fn pick_of(resident: Resident) -> lens.Pick? {
+  match resident {
+    :attached(species) => :species(species)
+    :star => none
+    :animal(animal) => :animal(animal)
+  }
+}
+
+fn keep_drawn(canvas: HTMLCanvasElement, resident: Resident) {
+  loop {
+    drawn_after = graphics.restorations
+    if graphics.pen_of(canvas) is some(pen) { draw_portrait(pen, resident) }
+    await until graphics.restorations != drawn_after
   }
 }
 
