@@ -10,6 +10,9 @@
   --rule: light-dark(#ded5c2, #2b3c47);
   --star: light-dark(#b9480f, #ffa04d);
   --water: light-dark(#1a97b3, #5ccbe3);
+
+  /* The picture's width over its height, as in src/art/layout.stet. */
+  --rock-shape: 1120 / 810;
 }
 
 body { background: var(--paper); }
@@ -17,12 +20,9 @@ body { background: var(--paper); }
 h1, h2, h3 { font-family: var(--font-heading); letter-spacing: 0; }
 dialog h2 { outline: none; }
 
-/* The page is as wide as it can be while the whole pool and its buttons fit in the window. */
-.page {
-  max-width: max(62rem, calc((100dvh - 12.75rem) * 1120 / 810 + 24rem));
-  margin: 0 auto;
-  padding: 0 1rem 3rem;
-}
+/* The rules from here to the help are for every window. The layouts, at the end, add the rest. */
+
+.page { margin: 0 auto; padding: 0 1rem 3rem; }
 
 .masthead {
   display: flex;
@@ -54,11 +54,7 @@ dialog h2 { outline: none; }
   line-height: 1.15;
 }
 
-main {
-  display: grid;
-  grid-template-columns: minmax(0, 1fr) 21rem;
-  gap: 1rem;
-}
+main { display: grid; grid-template-columns: minmax(0, 1fr); gap: 0.75rem; }
 
 aside, .readings { display: flex; flex-direction: column; gap: 0.75rem; }
 .readings { position: relative; flex: 1; }
@@ -87,8 +83,9 @@ aside, .readings { display: flex; flex-direction: column; gap: 0.75rem; }
 
 #pool {
   display: block;
-  width: 100%;
-  aspect-ratio: 1120 / 810;
+  width: var(--rock-width, 100%);
+  margin-inline: auto;
+  aspect-ratio: var(--rock-shape);
   touch-action: none;
   outline-offset: -3px;
 }
@@ -210,9 +207,16 @@ aside, .readings { display: flex; flex-direction: column; gap: 0.75rem; }
   white-space: normal;
 }
 
+.entry canvas {
+  width: var(--portrait-size, 3.4rem);
+  height: var(--portrait-size, 3.4rem);
+  border-radius: 50%;
+  background: #cfc6b2;
+  transition: 0.4s;
+}
+
 button.entry:hover { background: var(--paper); }
 button.entry[aria-pressed="true"] { background: var(--paper); box-shadow: inset 0 0 0 2px var(--water); }
-.entry canvas { width: 3.4rem; height: 3.4rem; border-radius: 50%; background: #cfc6b2; transition: 0.4s; }
 .entry.absent { color: var(--muted-foreground); }
 .entry.absent canvas { filter: grayscale(1); opacity: 0.3; }
 
@@ -308,36 +312,60 @@ button.entry[aria-pressed="true"] { background: var(--paper); box-shadow: inset 
 .help p { margin: 0.4rem 0; }
 .help > button { margin-top: 1rem; }
 
-/* Tall and narrow screens */
+/* The layouts
 
-@media (height < 56rem) and (width > 56rem) {
-  .entry canvas { width: 2.5rem; height: 2.5rem; }
+   Every window gets just one of these four, so none overrides another.
+
+     width:                        35rem      40rem      56rem      62rem
+     over 34rem high      upright    | upright  | narrow   | wide     | wide
+     up to 34rem high     upright    | sideways | sideways | sideways | wide
+
+   A window that's just on an edge gets the layout to its left, except that 35rem is sideways.
+   The rock fills the stage's width, unless its layout sets --rock-width. */
+
+/* Wide: the panels are in a column beside the stage. */
+@media (width > 62rem), (width > 56rem) and (height > 34rem) {
+  /* The page is as wide as it can be while the whole stage fits in the window. */
+  .page {
+    /* The masthead, the heights' key, the tide's buttons, the species that changed, and a margin. */
+    --above-and-below-rock: 12.75rem;
+
+    /* The column of panels, the gap before it and the page's padding. */
+    --beside-rock: 24rem;
+
+    max-width: max(62rem, (100dvh - var(--above-and-below-rock)) * var(--rock-shape) + var(--beside-rock));
+  }
+
+  main { grid-template-columns: minmax(0, 1fr) 21rem; gap: 1rem; }
+
+  /* The field guide's pictures grow with the stage beside them. */
+  @media (height < 56rem) {
+    .census { --portrait-size: 2.5rem; }
+  }
+
+  @media (height >= 60rem) {
+    .census { --portrait-size: 4.2rem; }
+  }
+
+  /* When the stage is shorter than the column beside it, the goals move under the stage. */
+  @media (width < 74rem), (height < 47rem) {
+    main { grid-template-rows: auto 1fr; row-gap: 0.75rem; }
+    aside { display: contents; }
+    .readings { grid-area: 1 / 2 / 3; }
+    .notebook { grid-area: 2 / 1; min-height: 0; }
+  }
 }
 
-@media (min-height: 60rem) and (min-width: 56.01rem) {
-  .entry canvas { width: 4.2rem; height: 4.2rem; }
+/* Narrow: the panels are under the stage, as the rules for every window have them. */
+@media (40rem < width <= 56rem) and (height > 34rem) {
+  /* A swipe on the rock doesn't scroll, so the rock mustn't fill a touch screen. */
+  @media (pointer: coarse) {
+    .stage { --rock-width: min(100%, 100svh); }
+  }
 }
 
-/* When the pool is shorter than the column beside it, the goals move under the pool. */
-@media (56rem < width < 74rem), (width > 56rem) and (height < 47rem) {
-  main { grid-template-rows: auto 1fr; row-gap: 0.75rem; }
-  aside { display: contents; }
-  .readings { grid-area: 1 / 2 / 3; }
-  .notebook { grid-area: 2 / 1; min-height: 0; }
-}
-
-@media (max-width: 56rem) {
-  main { grid-template-columns: minmax(0, 1fr); gap: 0.75rem; }
-}
-
-/* A swipe on the rock doesn't scroll, so the rock mustn't fill the screen. */
-@media (max-width: 56rem) and (pointer: coarse) {
-  #pool { max-width: 100svh; margin-inline: auto; }
-}
-
-/* Phones, upright or sideways */
-
-@media (max-width: 40rem), (35rem <= width <= 62rem) and (height <= 34rem) {
+/* Phones: what the upright and the sideways layouts share, and then each of them. */
+@media (width <= 40rem), (width <= 62rem) and (height <= 34rem) {
   .page { padding-inline: 0.5rem; }
   .page > .alert { margin-bottom: 0.25rem; padding-block: 0.35rem; font-size: 0.85rem; }
   .masthead { gap: 0 0.7rem; padding: 0 0.25rem 0.25rem; }
@@ -372,53 +400,71 @@ button.entry[aria-pressed="true"] { background: var(--paper); box-shadow: inset 
   }
 
   .toast { margin: 0.2rem 0.25rem 0; padding-block: 0.25rem; font-size: 0.85rem; line-height: 1.2; }
-}
 
-/* An upright phone has room under the rock for all of that. */
-@media (max-width: 40rem) and (pointer: coarse) {
-  #pool { max-width: max(19rem, (100svh - 22rem) * 1120 / 810); }
-}
+  /* This is the stage of an upright phone that's 24rem wide, less the page's padding and its own
+     border. A sideways phone may have as little room beside the rock. */
+  @container (width <= 22.875rem) {
+    /* The twin's switch and the stones' buttons have to fit in one row. */
+    .twin-switch button, .arrangement button { padding-inline: 0.4rem; font-size: 0.8rem; }
 
-@media (max-width: 24rem) {
-  /* These leave room in a short window for both the species that changed and the news. */
-  .pool-name, .date { font-size: 0.82rem; }
-  main { gap: 0.4rem; }
-  .changes { padding-bottom: 0.2rem; line-height: 1rem; }
-  .news { padding-block: 0.35rem; }
-  .news li { line-height: 1.2; }
-}
-
-@container (width <= 22.875rem) {
-  /* The twin's switch and the stones' buttons have to fit in one row. */
-  .twin-switch button, .arrangement button { padding-inline: 0.4rem; font-size: 0.8rem; }
-
-  /* The tide's buttons have room for their words, but not for their icons too. */
-  .controls button:not(.icon) { padding-inline: 0.5rem; white-space: normal; }
-  .controls button:not(.icon) svg { display: none; }
-}
-
-/* Sideways, the rock lies in the stage's padding. What would be under it is beside it, and is laid
-   out as on an upright phone of that width. */
-@media (35rem <= width <= 62rem) and (height <= 34rem) {
-  .page { --stage-height: calc(100svh - 3.25rem); }
-  .page:has(> .alert) { --stage-height: calc(100svh - 5.5rem); }
-
-  .masthead { flex-wrap: nowrap; min-height: 2.75rem; padding-block: 0; }
-  .masthead h1 { flex: none; }
-  .masthead nav { order: 2; }
-  .masthead .wide-only { display: none; }
-  .pool-name, .date { white-space: nowrap; }
-  .pool-name { overflow: hidden; text-overflow: ellipsis; }
-
-  main { grid-template-columns: minmax(0, 1fr); }
-  aside { display: flex; }
-
-  .stage {
-    --rock-width: min(100% - 19rem, var(--stage-height) * 1120 / 810);
-    align-content: start;
-    min-height: calc(var(--stage-height) + 2px);
-    padding-left: var(--rock-width);
+    /* The tide's buttons have room for their words, but not for their icons too. */
+    .controls button:not(.icon) { padding-inline: 0.5rem; white-space: normal; }
+    .controls button:not(.icon) svg { display: none; }
   }
 
-  #pool { position: absolute; left: 0; grid-column: auto; width: var(--rock-width); max-width: none; }
+  /* Upright: the buttons and the caption are under the rock. */
+  @media (width < 35rem), (height > 34rem) {
+    /* On a touch screen the rock shrinks to keep the whole stage in view, but not below 19rem. */
+    @media (pointer: coarse) {
+      .stage {
+        /* The masthead, the heights' key, both rows of buttons, the warning, the caption and the
+           species that changed, with a line to spare. */
+        --above-and-below-rock: 22rem;
+
+        --rock-width: min(100%, max(19rem, (100svh - var(--above-and-below-rock)) * var(--rock-shape)));
+      }
+    }
+
+    /* These leave room on the smallest phones for both the species that changed and the news. */
+    @media (width <= 24rem) {
+      .pool-name, .date { font-size: 0.82rem; }
+      main { gap: 0.4rem; }
+      .changes { padding-bottom: 0.2rem; line-height: 1rem; }
+      .news { padding-block: 0.35rem; }
+      .news li { line-height: 1.2; }
+    }
+  }
+
+  /* Sideways: the rock lies in the stage's padding. The buttons and the caption are beside it, and
+     are laid out as on an upright phone of that width. */
+  @media (width >= 35rem) and (height <= 34rem) {
+    /* The stage has all of the window but the masthead, a margin and any word of an unread save. */
+    .page { --stage-height: calc(100svh - 3.25rem); }
+    .page:has(> .alert) { --stage-height: calc(100svh - 5.5rem); }
+
+    .masthead { flex-wrap: nowrap; min-height: 2.75rem; padding-block: 0; }
+    .masthead h1 { flex: none; }
+    .masthead nav { order: 2; }
+    .masthead .wide-only { display: none; }
+    .pool-name, .date { white-space: nowrap; }
+    .pool-name { overflow: hidden; text-overflow: ellipsis; }
+
+    .stage {
+      /* The buttons and the caption get at least as much as on the smallest upright phone. */
+      --beside-rock: 19rem;
+
+      --rock-width: min(100% - var(--beside-rock), var(--stage-height) * var(--rock-shape));
+      align-content: start;
+      min-height: calc(var(--stage-height) + 2px);
+      padding-left: var(--rock-width);
+    }
+
+    #pool { position: absolute; left: 0; grid-column: auto; }
+
+    /* The widest of these have the compact panels of a short window in the wide layout. */
+    @media (width > 56rem) {
+      .census { --portrait-size: 2.5rem; }
+      .notebook { min-height: 0; }
+    }
+  }
 }
