@@ -6,7 +6,7 @@ import ../rules/growth { Bed }
 import ../rules/pool { Pool }
 import ../rules/season { Season }
 import ../rules/star { Trip }
-import ../rules/stones { Stones }
+import ../rules/stones { Stone, Stones }
 import ./layout { Outline, outline }
 
 pub data Scene {
@@ -25,7 +25,7 @@ pub data Scene {
 
 // The patch that the player is pointing at, the stone that they're holding, and any patches that
 // they've asked to have picked out.
-pub data Pointing { spot: Spot?, stone: Int?, picked_out: List<Spot> }
+pub data Pointing { spot: Spot?, stone: Stone?, picked_out: List<Spot> }
 
 pub fn scene_of(pool: Pool, remembered: Stones? = none) -> Scene {
   claim result.trip == pool.plan() and result.star == pool.star and result.bed == pool.bed

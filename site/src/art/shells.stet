@@ -1,4 +1,5 @@
-// The animals of the rock. Each function draws one of them, about the origin.
+// The attached species that aren't weeds: the mussels, the barnacles, the sponge and the anemones.
+// Each function draws one of them, about the origin.
 import browser
 import math { tau }
 import random { Rng }

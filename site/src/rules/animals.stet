@@ -93,7 +93,7 @@ pub fn Animals.after_tide(self, bed: Bed, stones: Stones) -> Animals {
 
   claim result.limpet == next_limpet(@limpet, bed)
 
-  prove every spot: Spot { spots[spot] == spot and spots.has(spot) }
+  proof grid.every_spot_is_listed()
   cracks: Cracks = List.filled_by(patch_count, place => {
     if stones.places.has(place) { min(@cracks[place] + 1, crab_comes_at) } else { 0 }
   })
@@ -132,7 +132,7 @@ pub fn low_shore_by(bed: Bed, place: Spot) -> List<Spot> {
     result.has(spot) == (shades(place, spot) and bed[spot].height == :low)
   }
 
-  prove every spot: Spot { spots[spot] == spot and spots.has(spot) }
+  proof grid.every_spot_is_listed()
   spots.filter(spot => shades(place, spot) and bed[spot].height == :low)
 }
 

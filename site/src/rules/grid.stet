@@ -10,6 +10,12 @@ pub type Spot = Int where 0 <= it < patch_count
 
 pub const spots: List<Spot> = List.filled_by(patch_count, i => i)
 
+// A claim about every spot needs this when its code filters `spots`, since the prover doesn't see
+// by itself that the list leaves none out.
+pub proof fn every_spot_is_listed() {
+  claim every spot: Spot { spots[spot] == spot and spots.has(spot) }
+}
+
 pub fn row_of(spot: Spot) -> Int { spot / columns }
 
 pub fn column_of(spot: Spot) -> Int { spot % columns }

@@ -53,7 +53,7 @@ pub fn Stones.count_beside(self, spot: Spot) -> Size {
 pub fn Stones.shade(self) -> List<Spot> {
   claim every spot: Spot { result.has(spot) == @are_shading(spot) }
 
-  prove every spot: Spot { spots[spot] == spot and spots.has(spot) }
+  proof grid.every_spot_is_listed()
   spots.filter(spot => @count_beside(spot) > 0)
 }
 

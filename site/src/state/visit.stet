@@ -16,7 +16,7 @@ live saved = storage.slot(
   "pool",
   Game("Otter Hollow", 2),
   shows_notice: false,
-  on.outside_change: forget_moves(),
+  on.outside_change: clear_undo_and_playback(),
 )
 
 pub live game = @saved.value
@@ -48,7 +48,8 @@ pub live last_passage = if @passage is some((_, after)) and after.is_same_low_ti
 var history = undo.History<Pool>.new(max_steps: 50)
 pub live can_undo = @history.can_undo()
 
-fn forget_moves() {
+// Neither is of any use once the game has been replaced, by a new pool or by another tab's save.
+fn clear_undo_and_playback() {
   @history.clear()
   skip_playback()
 }
@@ -64,7 +65,7 @@ fn save(changed: Game) -> Bool {
   })
 
   if not is_saved {
-    forget_moves()
+    clear_undo_and_playback()
     toasts.show("Your pool had changed in another tab, so this one has only caught up.")
   }
 
@@ -72,7 +73,7 @@ fn save(changed: Game) -> Bool {
 }
 
 pub fn adopt(name: Str) {
-  if save(Game(name, Random.below(1_000_000_000))) { forget_moves() }
+  if save(Game(name, Random.below(1_000_000_000))) { clear_undo_and_playback() }
 }
 
 pub fn shift_stone(stone: Stone, place: Spot) {
